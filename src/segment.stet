@@ -1,0 +1,68 @@
+// Tests one straight piece of an outline or a route against a tile. All of it is exact.
+//
+// Every test is about the tile's inside, without its border. That's why a shape that only touches
+// a corner or a side doesn't need the tile: the points it touches lie in a neighbor too.
+import ./tile { Point, Tile, max_side }
+
+// A corridor of the greatest width covers the largest map from any point on it.
+pub type Width = Int where 0 <= it <= 4 * max_side
+
+// Its ends may be the same point.
+pub data Segment { from: Point, to: Point }
+
+// Zero if the point is in line with the segment. Otherwise its sign tells the two sides apart, and
+// its size is the point's distance from the line times the segment's length.
+pub fn Segment.offset(self, point: Point) -> Int {
+  (@to.x - @from.x) * (point.y - @from.y) - (@to.y - @from.y) * (point.x - @from.x)
+}
+
+// Whether some point of the segment is strictly inside the tile.
+pub fn Segment.enters(self, tile: Tile) -> Bool {
+  if max(@from.x, @to.x) <= tile.left or min(@from.x, @to.x) >= tile.right() { return false }
+  if max(@from.y, @to.y) <= tile.top or min(@from.y, @to.y) >= tile.bottom() { return false }
+  if @from == @to { return true }
+
+  corners = tile.corners()
+  corners.any(corner => @offset(corner) < 0) and corners.any(corner => @offset(corner) > 0)
+}
+
+// The ground within half a width of a segment, so its ends are round. With no width, it's just the
+// segment.
+pub data Corridor { center: Segment, width: Width }
+
+// Whether some point of the corridor is strictly inside the tile.
+pub fn Corridor.enters(self, tile: Tile) -> Bool {
+  // A segment and a square that don't cross are closest at an end of one or a corner of the other.
+  @center.enters(tile)
+    or is_near(@center.from, closest_point(tile, @center.from), @width)
+    or is_near(@center.to, closest_point(tile, @center.to), @width)
+    or tile.corners().any(corner => @surrounds(corner))
+}
+
+// Whether the whole tile is strictly inside the corridor, which is convex.
+pub fn Corridor.fills(self, tile: Tile) -> Bool { tile.corners().all(corner => @surrounds(corner)) }
+
+// Whether the point is less than half the width from the segment.
+fn Corridor.surrounds(self, point: Point) -> Bool {
+  Segment { from, to } = @center
+  length_squared = distance_squared(from, to)
+  along = (to.x - from.x) * (point.x - from.x) + (to.y - from.y) * (point.y - from.y)
+  if along <= 0 { return is_near(point, from, @width) }
+  if along >= length_squared { return is_near(point, to, @width) }
+
+  offset = i128(@center.offset(point))
+  4 * offset * offset < i128(@width) * @width * length_squared
+}
+
+// Whether two points are less than half a width apart.
+fn is_near(a: Point, b: Point, width: Width) -> Bool {
+  4 * i128(distance_squared(a, b)) < i128(width) * width
+}
+
+fn distance_squared(a: Point, b: Point) -> Int {
+  (a.x - b.x) * (a.x - b.x) + (a.y - b.y) * (a.y - b.y)
+}
+
+fn closest_point(tile: Tile, point: Point) -> Point {
+  Point { x: point.x.clamp(tile.left, tile.right()), y: point.y.clamp(tile.top, tile.bottom()) }
+}
