@@ -15,6 +15,9 @@ pub type Level = Int where 0 <= it <= max_level
 pub fn side_at(level: Level) -> Coordinate { 1 << level }
 pub fn area_at(level: Level) -> Int { side_at(level) * side_at(level) }
 
+// The sizes of tile that may be listed.
+pub data Levels { finest: Level, coarsest: Level } where finest <= coarsest
+
 // A square that includes its own border.
 pub type Tile {
   pub readonly left: Coordinate,
@@ -50,6 +53,21 @@ pub fn Tile.quarter(self, quarter: Quarter) -> Tile {
 
   half = side_at(@level - 1)
   Tile { left: @left + quarter % 2 * half, top: @top + quarter / 2 * half, level: @level - 1 }
+}
+
+pub spec fn Tile.contains(self, other: Tile) -> Bool {
+  @left <= other.left
+    and other.right() <= @right()
+    and @top <= other.top
+    and other.bottom() <= @bottom()
+}
+
+// Whether two tiles share no ground, though they may share a border.
+pub spec fn Tile.is_apart_from(self, other: Tile) -> Bool {
+  @right() <= other.left
+    or other.right() <= @left
+    or @bottom() <= other.top
+    or other.bottom() <= @top
 }
 
 // The usual name, zoom/column/row.

@@ -1,0 +1,42 @@
+// Facts about the tiles that a cover stands for.
+part of cover
+
+proof fn stays_inside(cover: Cover, tile: Tile) {
+  claim every each in listed(cover, tile) { tile.contains(each) }
+}
+
+pub proof fn never_overlaps(cover: Cover, tile: Tile) {
+  claim are_apart(listed(cover, tile))
+
+  if cover is :split(split) and tile.level > 0 {
+    prove every at in 0..4 { are_apart(listed(split.quarters[at], tile.quarter(at))) } by {
+      never_overlaps(split.quarters[at], tile.quarter(at))
+    }
+
+    stays_inside(split.quarters[0], tile.quarter(0))
+    stays_inside(split.quarters[1], tile.quarter(1))
+    stays_inside(split.quarters[2], tile.quarter(2))
+    stays_inside(split.quarters[3], tile.quarter(3))
+    a = listed(split.quarters[0], tile.quarter(0))
+    b = listed(split.quarters[1], tile.quarter(1))
+    c = listed(split.quarters[2], tile.quarter(2))
+    d = listed(split.quarters[3], tile.quarter(3))
+    joins_apart(a, b)
+    joins_apart(a + b, c)
+    joins_apart(a + b + c, d)
+  }
+}
+
+proof fn joins_apart(first: [Tile], second: [Tile]) {
+  require are_apart(first), are_apart(second)
+  require every a in first {
+    every b in second { a.is_apart_from(b) }
+  }
+
+  claim are_apart(first + second)
+}
+
+pub proof fn has_allowed_sizes(cover: Cover, tile: Tile, levels: Levels) {
+  require is_sound(cover, tile, levels)
+  claim every each in listed(cover, tile) { levels.finest <= each.level <= levels.coarsest }
+}
