@@ -1,0 +1,36 @@
+import ./tile { Coordinate }
+
+// Draws the 16 tiles of zoom 2 on a map of side 8: # is filled, . is missed and + is neither.
+fn picture(corners: [(Coordinate, Coordinate)]) -> Text {
+  map = Tile.whole_map(3)
+  outline = Outline.new(corners.map(((x, y)) => Point { x, y }), map)
+  var text = ""
+  for row in 0..4 {
+    if row > 0 { text.add(" ") }
+    for column in 0..4 {
+      parent = map.quarter(row / 2 * 2 + column / 2)
+      view = outline.narrow(map, parent).narrow(parent, parent.quarter(row % 2 * 2 + column % 2))
+      text.add(if view.fills_tile() { "#" } else if view.misses_tile() { "." } else { "+" })
+    }
+  }
+
+  text
+}
+
+test "a square on tile borders fills its own tiles and misses those that it touches" {
+  expect picture([(2, 2), (6, 2), (6, 6), (2, 6)]) == ".... .##. .##. ...."
+  expect picture([(0, 0), (8, 0), (8, 8), (0, 8)]) == "#### #### #### ####"
+}
+
+test "a diagonal through corners misses the tiles beside it, whichever way it's drawn" {
+  expect picture([(0, 0), (8, 0), (0, 8)]) == "###+ ##+. #+.. +..."
+  expect picture([(0, 8), (8, 0), (0, 0)]) == "###+ ##+. #+.. +..."
+  expect picture([(0, 0), (8, 0), (8, 8)]) == "+### .+## ..+# ...+"
+  expect picture([(0, 0), (8, 8), (0, 8)]) == "+... #+.. ##+. ###+"
+}
+
+test "a polygon that crosses itself, or goes around twice, has all that it surrounds" {
+  expect picture([(0, 0), (8, 8), (8, 0), (0, 8)]) == "+..+ #++# #++# +..+"
+  expect picture([(2, 2), (6, 2), (6, 6), (2, 6), (2, 2), (6, 2), (6, 6), (2, 6)])
+    == ".... .##. .##. ...."
+}
