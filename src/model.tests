@@ -1,0 +1,150 @@
+// A slow, plain planner, written from the rules. It calls nothing of the real one, and finds its
+// answers in other ways: by clipping, by casting rays, and by trying every tile.
+
+pub data Spot { x: Int, y: Int }
+pub type Figure = polygon(List<Spot>) | route(Int, List<Spot>)
+pub data Square { zoom: Int, column: Int, row: Int }
+
+// A map of 2^depth units a side, with what's requested on it.
+pub data World { depth: Int, figures: List<Figure>, min_zoom: Int, max_zoom: Int }
+
+data Fraction { over: Int, under: Int } where under > 0
+data Rectangle { low: Spot, high: Spot }
+
+fn Fraction.is_below(self, other: Fraction) -> Bool { @over * other.under < other.over * @under }
+
+// Clips the line to the open rectangle, one axis at a time, and sees whether any of it is left.
+fn crosses(a: Spot, b: Spot, box: Rectangle) -> Bool {
+  var enter = Fraction { over: 0, under: 1 }, leave = Fraction { over: 1, under: 1 }
+  for (start, end, low, high) in [
+    (a.x, b.x, box.low.x, box.high.x),
+    (a.y, b.y, box.low.y, box.high.y),
+  ] {
+    if start == end {
+      if not (low < start < high) { return false }
+      continue
+    }
+
+    under = (end - start).abs()
+    first = Fraction { over: if start < end { low - start } else { start - high }, under }
+    last = Fraction { over: first.over + high - low, under }
+    if enter.is_below(first) { enter = first }
+    if last.is_below(leave) { leave = last }
+  }
+
+  enter.is_below(leave)
+}
+
+// The square of the distance from p to the closest point between a and b.
+pub fn gap_squared(p: Spot, a: Spot, b: Spot) -> (Int, Int) {
+  (dx, dy) = (b.x - a.x, b.y - a.y)
+  whole = max(dx * dx + dy * dy, 1)
+  part = ((p.x - a.x) * dx + (p.y - a.y) * dy).clamp(0, whole)
+  x = (a.x - p.x) * whole + dx * part
+  y = (a.y - p.y) * whole + dy * part
+  (x * x + y * y, whole * whole)
+}
+
+fn comes_near(a: Spot, b: Spot, width: Int, box: Rectangle) -> Bool {
+  ring = [
+    box.low,
+    Spot { x: box.high.x, y: box.low.y },
+    box.high,
+    Spot { x: box.low.x, y: box.high.y },
+  ]
+  for (c, d) in sides(ring) {
+    gaps = [gap_squared(a, c, d), gap_squared(b, c, d), gap_squared(c, a, b)]
+    if gaps.any(((over, under)) => 4 * over < width * width * under) { return true }
+  }
+
+  false
+}
+
+pub fn sides(ring: [Spot]) -> List<(Spot, Spot)> {
+  List.filled_by(ring.size, at => (ring[at], ring[(at + 1) % ring.size]))
+}
+
+pub fn legs(path: [Spot]) -> List<(Spot, Spot)> {
+  List.filled_by(path.size, at => (path[at], path[min(at + 1, path.size - 1)]))
+}
+
+// Casts a ray to the right from p, with the ring magnified by `scale`.
+pub fn winds_around(ring: [Spot], scale: Int, p: Spot) -> Bool {
+  var turns = 0
+  for (a, b) in sides(ring) {
+    (upper, lower, turn) = if a.y < b.y { (a, b, 1) } else { (b, a, -1) }
+    if not (upper.y * scale <= p.y < lower.y * scale) { continue }
+    height = lower.y - upper.y
+    if upper.x * scale * height + (lower.x - upper.x) * (p.y - upper.y * scale) > p.x * height {
+      turns += turn
+    }
+  }
+
+  turns != 0
+}
+
+pub fn World.side_of(self, square: Square) -> Int { 1 << (@depth - square.zoom) }
+
+fn World.needs(self, square: Square) -> Bool {
+  side = @side_of(square)
+  low = Spot { x: square.column * side, y: square.row * side }
+  box = Rectangle { low, high: Spot { x: low.x + side, y: low.y + side } }
+  twice_center = Spot { x: 2 * low.x + side, y: 2 * low.y + side }
+  @figures.any(figure => match figure {
+    :polygon(ring) =>
+      winds_around(ring, 2, twice_center) or sides(ring).any(((a, b)) => crosses(a, b, box))
+    :route(width, path) =>
+      legs(path).any(((a, b)) => crosses(a, b, box) or comes_near(a, b, width, box))
+  })
+}
+
+pub fn Square.ancestor(self, zoom: Int) -> Square {
+  Square { zoom, column: @column >> (@zoom - zoom), row: @row >> (@zoom - zoom) }
+}
+
+pub fn Square.holds(self, other: Square) -> Bool {
+  other.zoom >= @zoom and other.ancestor(@zoom) == self
+}
+
+// The quarters that lead to it from the whole map, which is what the list is sorted by.
+fn Square.path(self) -> List<Int> {
+  List.filled_by(@zoom, at => @ancestor(at + 1).row % 2 * 2 + @ancestor(at + 1).column % 2)
+}
+
+pub fn World.area_of(self, squares: [Square]) -> Int {
+  squares.sum(square => @side_of(square) * @side_of(square))
+}
+
+// Of the allowed tiles that hold two or more listed ones, the first that adds the least ground.
+fn World.best_merge(self, listed: [Square]) -> (Square, Int)? {
+  var held = Map<Square, List<Square>>()
+  for square in listed {
+    for zoom in @min_zoom..square.zoom {
+      held.get_or_insert(square.ancestor(zoom), []).push(square)
+    }
+  }
+
+  held
+    .filter_map((parent, squares) => {
+      if squares.size >= 2 { (parent, @area_of([parent]) - @area_of(squares)) } else { none }
+    })
+    .min_by(((_, waste)) => waste)
+}
+
+pub fn World.plan(self) -> List<Square> {
+  var listed = List<Square>()
+  for column in 0..1 << @max_zoom {
+    for row in 0..1 << @max_zoom {
+      square = Square { zoom: @max_zoom, column, row }
+      if @needs(square) { listed.push(square) }
+    }
+  }
+
+  listed.sort_by(square => square.path())
+  while @best_merge(listed) is some((parent, waste)) and waste == 0 {
+    listed = listed.map(square => if parent.holds(square) { parent } else { square })
+    listed.dedup()
+  }
+
+  listed
+}

@@ -1,0 +1,55 @@
+// What one tile sees of all the shapes. Shapes and pieces that miss the tile are left out.
+import ./outline { Outline }
+import ./segment { Corridor, Segment, Width }
+import ./tile { Point, Quarter, Tile }
+
+pub type Shape = polygon(points: List<Point>) | route(width: Width, points: List<Point>)
+
+pub type View { pub readonly tile: Tile, outlines: List<Outline>, corridors: List<Corridor> }
+
+// The whole map's view. The shapes' points have to be on the map.
+pub fn View.new(shapes: [Shape], map: Tile) -> View {
+  claim result.tile == map
+
+  var outlines = List<Outline>(), corridors = List<Corridor>()
+  for shape in shapes {
+    match shape {
+      :polygon(points) => outlines.push(Outline.new(points, map))
+      :route(width, points) =>
+        corridors.append(legs_of(points).map(center => Corridor { center, width }))
+    }
+  }
+
+  outlines.retain(outline => not outline.misses_tile())
+  corridors.retain(corridor => corridor.enters(map))
+  View { tile: map, outlines, corridors }
+}
+
+// A route with one point has one leg, which goes nowhere.
+fn legs_of(points: [Point]) -> List<Segment> {
+  if points is [only] { return [Segment { from: only, to: only }] }
+  List.filled_by(points.size - 1, at => Segment { from: points[at], to: points[at + 1] })
+}
+
+pub fn View.quarter(self, quarter: Quarter) -> View {
+  require @tile.level > 0
+  claim result.tile == @tile.quarter(quarter)
+
+  part = @tile.quarter(quarter)
+  var outlines = List<Outline>()
+  for outline in @outlines {
+    narrowed = outline.narrow(@tile, part)
+    if not narrowed.misses_tile() { outlines.push(narrowed) }
+  }
+
+  View { tile: part, outlines, corridors: @corridors.filter(corridor => corridor.enters(part)) }
+}
+
+// Whether nothing strictly inside the tile was requested.
+pub fn View.is_empty(self) -> Bool { @outlines.is_empty() and @corridors.is_empty() }
+
+// Whether one shape has all of the tile. Several that only fill it together don't count.
+pub fn View.is_filled(self) -> Bool {
+  @outlines.any(outline => outline.fills_tile())
+    or @corridors.any(corridor => corridor.fills(@tile))
+}
