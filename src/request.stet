@@ -1,0 +1,97 @@
+// Reads the map and its shapes from text such as this:
+//
+//     map 1024  # A comment runs to the end of its line.
+//     polygon 100,100 900,150 500,800
+//     route 20 0,0 500,500
+//       1024,600
+import ./segment { Width }
+import ./tile { Coordinate, Point, Tile, max_level, max_side, side_at }
+import ./view { Shape }
+
+pub data Request { map: Tile, shapes: List<Shape> }
+
+pub table Problem | message: LogLine {
+  no_map          | "the input has to begin with `map` and the map's side, as in `map 1024`"
+  bad_side        | "the map's side has to be a power of two from 1 to 1073741824"
+  not_a_shape     | "expected `polygon` or `route`"
+  bad_width       | "a route begins with its width, a whole number from 0 to 4294967296"
+  not_a_point     | "expected `polygon`, `route` or a point in whole numbers, such as 12,34"
+  off_the_map     | "a point's x and y have to be from 0 to the map's side"
+  short_polygon   | "a polygon needs at least three points"
+  short_route     | "a route needs at least one point"
+  only_a_point    | "a shape that's a single point with no width has no ground to cover"
+}
+
+// `word` is where the problem was found, and is empty if the input has no words at all.
+pub data BadInput { line: Int, word: Text, problem: Problem }
+
+data Word { text: Str, line: Int }
+
+fn Word.refused(self, problem: Problem) -> BadInput {
+  BadInput { line: @line, word: @text, problem }
+}
+
+fn Word.starts_shape(self) -> Bool { @text == "polygon" or @text == "route" }
+
+pub fn parse(text: Str) -> Request {
+  words = words_of(text)
+  first = words.first() else fail BadInput { line: 1, word: "", problem: :no_map }
+  if first.text != "map" or words.size < 2 { fail first.refused(:no_map) }
+  map = parse_map(words[1])
+
+  var shapes = List<Shape>(), rest = words[2..]
+  while not rest.is_empty() {
+    size = 1 + (rest[1..].find_where(word => word.starts_shape()) else rest.size - 1)
+    shapes.push(parse_shape(rest[0], rest[1..size], map))
+    rest = rest[size..]
+  }
+
+  Request { map, shapes }
+}
+
+fn words_of(input: Str) -> List<Word> {
+  var words = List<Word>()
+  for index, line in input.trim_prefix("\u{feff}").lines() {
+    for text in line.cut('#').0.words() { words.push(Word { text, line: index + 1 }) }
+  }
+
+  words
+}
+
+fn parse_map(side: Word) -> Tile {
+  for level in 0..=max_level {
+    if side.text.to_int() == side_at(level) { return Tile.whole_map(level) }
+  }
+
+  fail side.refused(:bad_side)
+}
+
+fn parse_shape(keyword: Word, words: [Word], map: Tile) -> Shape {
+  if not keyword.starts_shape() { fail keyword.refused(:not_a_shape) }
+  if keyword.text == "polygon" {
+    points = words.map(word => parse_point(word, map))
+    if points.size < 3 { fail keyword.refused(:short_polygon) }
+    if are_all_the_same(points) { fail keyword.refused(:only_a_point) }
+    return :polygon(points)
+  }
+
+  width_word = words.first() else fail keyword.refused(:bad_width)
+  width = parse_width(width_word.text) else fail width_word.refused(:bad_width)
+  points = words[1..].map(word => parse_point(word, map))
+  if points.is_empty() { fail keyword.refused(:short_route) }
+  if width == 0 and are_all_the_same(points) { fail keyword.refused(:only_a_point) }
+  :route(width, points)
+}
+
+fn parse_width(text: Str) -> Width? { Width.of(try text.to_int()) }
+
+fn parse_point(word: Word, map: Tile) -> Point {
+  claim if succeeds { result.x <= map.side() and result.y <= map.side() }
+
+  (before, some(after)) = word.text.cut(',') else fail word.refused(:not_a_point)
+  (some(x), some(y)) = (before.to_int(), after.to_int()) else fail word.refused(:not_a_point)
+  if not (0 <= x <= map.side() and 0 <= y <= map.side()) { fail word.refused(:off_the_map) }
+  Point { x, y }
+}
+
+fn are_all_the_same(points: [Point]) -> Bool { points.all(point => point == points[0]) }

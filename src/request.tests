@@ -1,0 +1,48 @@
+fn refusal(text: Str) -> (Int, Text, Problem)? {
+  _ = parse(text) catch bad { return (bad.line, bad.word, bad.problem) }
+  none
+}
+
+test "shapes may span lines and have comments" {
+  request = parse("\u{feff}# a lake\r\nmap 16\r\n\npolygon 0,0 16,0 # north\n\t3,16\nroute 2 1,2#x")
+  expect request.map == Tile.whole_map(4)
+  expect request.shapes == [
+    :polygon([Point { x: 0, y: 0 }, Point { x: 16, y: 0 }, Point { x: 3, y: 16 }]),
+    :route(2, [Point { x: 1, y: 2 }]),
+  ]
+}
+
+test "the smallest and largest numbers are accepted" {
+  expect parse("map 1").shapes.is_empty()
+  expect parse("map 1073741824 route 4294967296 1073741824,0").map.side() == max_side
+}
+
+test "each mistake is reported with its line and word" {
+  expect refusal("") == (1, "", :no_map)
+  expect refusal("map") == (1, "map", :no_map)
+  expect refusal("\npolygon 0,0 1,0 0,1") == (2, "polygon", :no_map)
+  expect refusal("map 0") == (1, "0", :bad_side)
+  expect refusal("map 1000") == (1, "1000", :bad_side)
+  expect refusal("map 2147483648") == (1, "2147483648", :bad_side)
+  expect refusal("map 8\ncircle 1,1") == (2, "circle", :not_a_shape)
+  expect refusal("map 8\nroute") == (2, "route", :bad_width)
+  expect refusal("map 8\nroute 1,1 2,2") == (2, "1,1", :bad_width)
+  expect refusal("map 8\nroute -1 2,2") == (2, "-1", :bad_width)
+  expect refusal("map 8\nroute 4294967297 2,2") == (2, "4294967297", :bad_width)
+  expect refusal("map 8\nroute 1 1,1\n2.5,2") == (3, "2.5,2", :not_a_point)
+  expect refusal("map 8\nroute 1 1,1,1") == (2, "1,1,1", :not_a_point)
+  expect refusal("map 8\nroute 1 1,1\nmap 8") == (3, "map", :not_a_point)
+  expect refusal("map 8\nroute 1 9,1") == (2, "9,1", :off_the_map)
+  expect refusal("map 8\nroute 1 1,-1") == (2, "1,-1", :off_the_map)
+  expect refusal("map 8\npolygon 0,0 1,1\nroute 1 1,1") == (2, "polygon", :short_polygon)
+  expect refusal("map 8\nroute 1") == (2, "route", :short_route)
+  expect refusal("map 8\nroute 0 4,4 4,4") == (2, "route", :only_a_point)
+  expect refusal("map 8\npolygon 4,4 4,4 4,4") == (2, "polygon", :only_a_point)
+}
+
+test "damaged input is read or refused, and never panics" (position: u8, new_byte: u8?) {
+  var input = copy "map 16 # c\npolygon 0,0 16,0 3,16\nroute 2 1,2 3,4\n".bytes
+  index = Int(position) % input.size
+  if new_byte is some(byte) { input[index] = byte } else { input.truncate(index) }
+  _ = refusal(input.utf8_lossy())
+}
