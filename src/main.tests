@@ -49,6 +49,20 @@ test "touching a corner or a side adds no tile" with scenarios {
   })
 }
 
+test "a line with no width along a border gets the tiles on one side" with scenarios {
+  with_tool(() => {
+    expect run_command("--max-zoom 2", input: "map 8 route 0 2,4 6,4") == listing("2/1/2 2/2/2", 8)
+    expect run_command("--max-zoom 2", input: "map 8 route 0 8,6 8,2") == listing("2/3/1 2/3/2", 8)
+    expect run_command("--max-zoom 2", input: "map 8 polygon 0,0 2,0 2,6 2,2 0,2")
+      == listing("2/0/0 2/1/1 2/1/2", 12)
+
+    // The slit that leads to a hole has ground on both sides, and adds nothing.
+    ring = "map 8 polygon 0,0 6,0 6,6 0,6 0,2 2,2 2,4 4,4 4,2 0,2"
+    expect run_command("--max-zoom 2", input: ring)
+      == listing("2/0/0 2/1/0 2/0/1 2/2/0 2/2/1 2/0/2 2/1/2 2/2/2", 32)
+  })
+}
+
 test "wrong input and wrong options exit with 2" with scenarios {
   with_tool(() => {
     expect run_command("x --max-zoom 1") == refusal(2, "\"x\": no such file or folder")

@@ -98,6 +98,36 @@ fn World.needs(self, square: Square) -> Bool {
   })
 }
 
+// The unit squares that are chosen for lines that have no width and run between two of them.
+fn World.hairline_cells(self) -> List<Square> {
+  var cells = List<Square>()
+  last = (1 << @depth) - 1
+  for figure in @figures {
+    (ring, lines) = match figure {
+      :polygon(ring) => (ring, sides(ring))
+      :route(width, path) => (List<Spot>(), if width == 0 { legs(path) } else { [] })
+    }
+
+    for (a, b) in lines.filter(((a, b)) => a.x == b.x or a.y == b.y) {
+      for step in 0..(a.x - b.x).abs() + (a.y - b.y).abs() {
+        (x, y) = if a.y == b.y { (min(a.x, b.x) + step, a.y) } else { (a.x, min(a.y, b.y) + step) }
+
+        // Ground just above the line, or just left of it, already has it as its border.
+        before = if a.y == b.y {
+          Spot { x: 128 * x + 64, y: 128 * y - 1 }
+        } else {
+          Spot { x: 128 * x - 1, y: 128 * y + 64 }
+        }
+
+        if winds_around(ring, 128, before) { continue }
+        cells.push(Square { zoom: @depth, column: min(x, last), row: min(y, last) })
+      }
+    }
+  }
+
+  cells
+}
+
 pub fn Square.ancestor(self, zoom: Int) -> Square {
   Square { zoom, column: @column >> (@zoom - zoom), row: @row >> (@zoom - zoom) }
 }
@@ -132,11 +162,12 @@ fn World.best_merge(self, listed: [Square]) -> (Square, Int)? {
 }
 
 pub fn World.plan(self) -> List<Square> {
+  hairline_cells = @hairline_cells()
   var listed = List<Square>()
   for column in 0..1 << @max_zoom {
     for row in 0..1 << @max_zoom {
       square = Square { zoom: @max_zoom, column, row }
-      if @needs(square) { listed.push(square) }
+      if @needs(square) or hairline_cells.any(cell => square.holds(cell)) { listed.push(square) }
     }
   }
 

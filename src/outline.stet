@@ -19,9 +19,8 @@ pub fn edges_of(points: [Point]) -> List<Segment> {
   })
 }
 
-// The whole map's view. The points have to be on the map.
-pub fn Outline.new(points: [Point], map: Tile) -> Outline {
-  edges = edges_of(points)
+// The whole map's view. The edges have to be all of a polygon's, and on the map.
+pub fn Outline.new(edges: [Segment], map: Tile) -> Outline {
   off_the_map = Point { x: map.right(), y: map.top }
   Outline {
     edges: edges.filter(edge => edge.enters(map)),

@@ -3,7 +3,7 @@ import ./tile { Coordinate }
 // Draws the 16 tiles of zoom 2 on a map of side 8: # is filled, . is missed and + is neither.
 fn picture(corners: [(Coordinate, Coordinate)]) -> Text {
   map = Tile.whole_map(3)
-  outline = Outline.new(corners.map(((x, y)) => Point { x, y }), map)
+  outline = Outline.new(edges_of(corners.map(((x, y)) => Point { x, y })), map)
   var text = ""
   for row in 0..4 {
     if row > 0 { text.add(" ") }

@@ -20,7 +20,11 @@ fn random_world(seed: u64) -> World {
       })
     }
 
-    figures.push(if is_polygon { :polygon(spots) } else { :route(rng.below(side / 2 + 2), spots) })
+    // The parser refuses a single point with no width.
+    is_one_point = spots.all(spot => spot == spots[0])
+    width = if rng.below(3) == 0 { 0 } else { 1 + rng.below(side / 2 + 1) }
+    if is_one_point and (is_polygon or width == 0) { continue }
+    figures.push(if is_polygon { :polygon(spots) } else { :route(width, spots) })
   }
 
   max_zoom = if rng.below(2) == 0 { depth } else { rng.below(depth + 1) }
@@ -56,4 +60,36 @@ test "the list is the plain planner's" (seed: u64) {
 test "the same shapes magnified to the largest map need the same tiles" (seed: u64) {
   world = random_world(seed)
   expect real_plan(world, magnify: tile.max_level - world.depth) == real_plan(world)
+}
+
+// Whether a point, given in quarters of a unit, is on or in a shape.
+fn is_requested(world: World, point: Spot) -> Bool {
+  world.figures.any(figure => match figure {
+    :polygon(ring) => {
+      model.winds_around(ring, 4, point)
+        or model.sides(ring).any(((a, b)) => is_within(point, a, b, 0))
+    }
+    :route(width, path) => model.legs(path).any(((a, b)) => is_within(point, a, b, width))
+  })
+}
+
+fn is_within(point: Spot, a: Spot, b: Spot, width: Int) -> Bool {
+  (over, under) =
+    model.gap_squared(point, Spot { x: 4 * a.x, y: 4 * a.y }, Spot { x: 4 * b.x, y: 4 * b.y })
+  over <= 4 * width * width * under
+}
+
+test "every requested point lies in a listed tile, even on a border" (seed: u64) {
+  world = random_world(seed)
+  listed = real_plan(world)
+  for x in 0..=4 << world.depth {
+    for y in 0..=4 << world.depth {
+      is_covered = listed.any(square => {
+        side = 4 * world.side_of(square)
+        0 <= x - square.column * side <= side and 0 <= y - square.row * side <= side
+      })
+
+      expect is_covered or not is_requested(world, Spot { x, y })
+    }
+  }
 }

@@ -1,4 +1,5 @@
 // What one tile sees of all the shapes. Shapes and pieces that miss the tile are left out.
+import ./hairlines
 import ./outline { Outline }
 import ./segment { Corridor, Segment, Width }
 import ./tile { Point, Quarter, Tile }
@@ -14,15 +15,23 @@ pub fn View.new(shapes: [Shape], map: Tile) -> View {
   var outlines = List<Outline>(), corridors = List<Corridor>()
   for shape in shapes {
     match shape {
-      :polygon(points) => outlines.push(Outline.new(points, map))
+      :polygon(points) => {
+        edges = outline.edges_of(points)
+        outlines.push(Outline.new(edges, map))
+        corridors.append(hairlines.spikes(edges).map(spike => corridor_along(spike, 0, map)))
+      }
       :route(width, points) =>
-        corridors.append(legs_of(points).map(center => Corridor { center, width }))
+        corridors.append(legs_of(points).map(leg => corridor_along(leg, width, map)))
     }
   }
 
-  outlines.retain(outline => not outline.misses_tile())
+  outlines.retain(polygon => not polygon.misses_tile())
   corridors.retain(corridor => corridor.enters(map))
   View { tile: map, outlines, corridors }
+}
+
+fn corridor_along(line: Segment, width: Width, map: Tile) -> Corridor {
+  Corridor { center: if width == 0 { hairlines.tilt(line, map) } else { line }, width }
 }
 
 // A route with one point has one leg, which goes nowhere.
