@@ -11,7 +11,9 @@ pub type Cover =
 
 pub type Split { quarters: [Cover; 4], totals: Totals }
 
-pub data Totals { count: Int, area: Int }
+// A merge replaces two or more tiles by one of an allowed size that contains them. Its waste is the
+// ground that it adds. `least_waste` is none if there's no merge left to make.
+pub data Totals { count: Int, area: Int, least_waste: Int? = none }
 
 // The tiles that a cover stands for.
 pub spec fn listed(cover: Cover, tile: Tile) -> [Tile] {
@@ -55,6 +57,31 @@ pub spec fn are_totals_of(totals: Totals, tiles: [Tile]) -> Bool {
 
 pub spec fn area_of(tiles: [Tile]) -> Int { tiles.sum(tile => tile.area()) }
 
+// What each possible merge would waste.
+pub spec fn wastes(cover: Cover, tile: Tile, levels: Levels) -> [Int] {
+  decreases tile.level
+
+  :split(split) = cover else return []
+  if tile.level == 0 { return [] }
+  tiles = listed(cover, tile)
+  wastes(split.quarters[0], tile.quarter(0), levels)
+    + wastes(split.quarters[1], tile.quarter(1), levels)
+    + wastes(split.quarters[2], tile.quarter(2), levels)
+    + wastes(split.quarters[3], tile.quarter(3), levels)
+    + if tile.level <= levels.coarsest and tiles.size >= 2 {
+      [tile.area() - area_of(tiles)]
+    } else {
+      []
+    }
+}
+
+pub spec fn is_least(least: Int?, amounts: [Int]) -> Bool {
+  match least {
+    none => amounts.is_empty()
+    some(found) => amounts.has(found) and every amount in amounts { found <= amount }
+  }
+}
+
 // Every listed tile has an allowed size, and all the stored totals are right.
 pub spec fn is_sound(cover: Cover, tile: Tile, levels: Levels) -> Bool {
   decreases tile.level
@@ -65,6 +92,7 @@ pub spec fn is_sound(cover: Cover, tile: Tile, levels: Levels) -> Bool {
     :split(split) => {
       tile.level > levels.finest
         and are_totals_of(split.totals, listed(cover, tile))
+        and is_least(split.totals.least_waste, wastes(cover, tile, levels))
         and every at in 0..4 { is_sound(split.quarters[at], tile.quarter(at), levels) }
     }
   }
@@ -82,24 +110,68 @@ pub fn Cover.join(take quarters: [Cover; 4], tile: Tile, levels: Levels) -> Cove
     if covers(listed_in(quarters, tile), piece) { covers(listed(result, tile), piece) }
   }
 
+  claim listed(result, tile).size <= listed_in(quarters, tile).size
   claim area_of(listed(result, tile)) == area_of(listed_in(quarters, tile))
 
   if quarters.all(quarter => quarter is :empty) { return :empty }
   if quarters.all(quarter => quarter is :whole) and tile.level <= levels.coarsest { return :whole }
 
-  totals = add_up(quarters, tile)
+  totals = add_up(quarters, tile, levels)
   :split(Split { quarters, totals })
 }
 
-fn add_up(quarters: [Cover; 4], tile: Tile) -> Totals {
+fn add_up(quarters: [Cover; 4], tile: Tile, levels: Levels) -> Totals {
   var totals = Totals { count: 0, area: 0 }
   for at, quarter in quarters {
     part = quarter.totals(tile.quarter(at))
     totals.count += part.count
     totals.area += part.area
+    totals.least_waste = lesser(totals.least_waste, part.least_waste)
+  }
+
+  if tile.level <= levels.coarsest and totals.count >= 2 {
+    totals.least_waste = lesser(totals.least_waste, tile.area() - totals.area)
   }
 
   totals
+}
+
+fn lesser(a: Int?, b: Int?) -> Int? {
+  if (a, b) is (some(first), some(second)) { min(first, second) } else { a else b }
+}
+
+// Makes the merge that wastes least, or the first of them in the list, and then any that it has
+// made free.
+pub fn Cover.merge_cheapest(take self, tile: Tile, levels: Levels) -> Cover {
+  proved require is_sound(self, tile, levels) and not wastes(self, tile, levels).is_empty()
+  claim is_sound(result, tile, levels)
+  claim listed(result, tile).size < listed(self, tile).size
+
+  // No ground is lost.
+  claim every piece: Tile {
+    if covers(listed(self, tile), piece) { covers(listed(result, tile), piece) }
+  }
+
+  // No other merge would have added less ground.
+  claim is_least(
+    area_of(listed(result, tile)) - area_of(listed(self, tile)),
+    wastes(self, tile, levels),
+  )
+
+  proof stays_inside(self, tile)
+  proof finds_least_waste(self, tile, levels)
+  :split(split) = take self else panic("only a split tile has anything to merge")
+  least_waste = split.totals.least_waste
+  var quarters = take split.quarters
+  at = quarters.find_where(quarter => quarter.least_waste() == least_waste) else return :whole
+  spec before = quarters
+  quarters[at] = replace(edit quarters[at], :empty).merge_cheapest(tile.quarter(at), levels)
+  proof replaces_quarter(before, quarters, at, tile)
+  Cover.join(quarters, tile, levels)
+}
+
+fn Cover.least_waste(self) -> Int? {
+  if self is :split(split) { split.totals.least_waste } else { none }
 }
 
 pub fn Cover.totals(self, tile: Tile) -> Totals {

@@ -1,10 +1,10 @@
-// tilecover [FILE] --max-zoom ZOOM [--min-zoom ZOOM]
+// tilecover [FILE] --max-zoom ZOOM [--min-zoom ZOOM] [--limit COUNT]
 //
 // Reads a map and its shapes, and prints the tiles that cover them and their total area.
 import cli
 import io
 import system
-import ./planner { Plan }
+import ./planner { OverLimit, Plan }
 import ./request { BadInput, Request }
 import ./tile { Levels, Tile, max_level }
 
@@ -14,25 +14,33 @@ data Options {
   file: cli.FileOrDash?,
   max_zoom: Zoom,      // the zoom of the smallest tiles that may be listed
   min_zoom: Zoom = 0,  // the zoom of the largest ones, where 0 is the whole map
+  limit: Count?,       // the most tiles to list
 } where min_zoom <= max_zoom, "--min-zoom is above --max-zoom"
 
 Options is cli.Cli { file as "FILE" }
 
 type Zoom = Int where 0 <= it <= max_level
+type Count = Int where it >= 0
 
 // The ways that a run can fail. Each one holds the message for the user.
-type Failure = bad_input(Text) | write_failed(Text)
+type Failure = over_limit(Text) | bad_input(Text) | write_failed(Text)
 
 fn read_request(file: cli.FileOrDash?) -> Request {
   bytes = io.reader_or_stdin(file?.path()).read_all() catch e { fail Failure.bad_input("{e}") }
 
   // Only a comment can have other bytes than ASCII, so its encoding doesn't matter.
-  request.parse(bytes.utf8_lossy()) catch bad { fail Failure.bad_input(describe(bad)) }
+  request.parse(bytes.utf8_lossy()) catch bad { fail Failure.bad_input(describe_mistake(bad)) }
 }
 
-fn describe(bad: BadInput) -> Text {
+fn describe_mistake(bad: BadInput) -> Text {
   place = if bad.word.is_empty() { "" } else { "line {bad.line}, at \"{bad.word}\": " }
   "{place}{bad.problem.message}"
+}
+
+fn describe_shortfall(over: OverLimit, map: Tile) -> Text {
+  zoom = map.level - over.level
+  advice = if zoom == 0 { "" } else { ". Raise --limit, or lower --min-zoom" }
+  "the limit can't be met: the shapes need {over.needed.with_noun("tile", "tiles")} even at zoom {zoom}{advice}"
 }
 
 fn allowed_levels(options: Options, map: Tile) -> Levels {
@@ -57,7 +65,12 @@ fn print_plan(plan: Plan, map: Tile) {
 
 fn run(options: Options) {
   Request { map, shapes } = read_request(options.file)
-  print_plan(planner.plan(shapes, map, allowed_levels(options, map)), map)
+  levels = allowed_levels(options, map)
+  plan = planner.plan(shapes, map, levels, options.limit) catch over {
+    fail Failure.over_limit(describe_shortfall(over, map))
+  }
+
+  print_plan(plan, map)
 }
 
 // Prints the message on standard error, with any control characters escaped, and returns the code.
@@ -69,6 +82,7 @@ fn main() -> u8 {
   options = cli.read<Options>("tilecover") catch e { return cli.report(e) }
   run(options) catch failure {
     return match failure {
+      :over_limit(message) => report_error(1, message)
       :bad_input(message) => report_error(2, message)
       :write_failed(message) => report_error(3, message)
     }

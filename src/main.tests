@@ -36,6 +36,34 @@ test "the zoom levels are mixed, within those allowed" with scenarios {
   })
 }
 
+test "a limit is met by the merges that waste least" with scenarios {
+  with_tool(() => {
+    // Merging the two tiles at the top left adds 8, and the three at the bottom right 4.
+    input = "map 8 route 0 0,0 4,4 polygon 4,4 8,4 4,8"
+    expect run_command("--max-zoom 2 --limit 5", input: input)
+      == listing("2/0/0 2/1/1 2/2/2 2/3/2 2/2/3", 20)
+    expect run_command("--max-zoom 2 --limit 4", input: input) == listing("2/0/0 2/1/1 1/1/1", 24)
+    expect run_command("--max-zoom 2 --limit 2", input: input) == listing("1/0/0 1/1/1", 32)
+    expect run_command("--max-zoom 2 --limit 1", input: input) == listing("0/0/0", 64)
+
+    // Two merges tie here, and the earlier one is made.
+    expect run_command("triangle --max-zoom 2 --limit 6")
+      == listing("1/0/0 1/1/0 2/0/2 2/1/2 2/0/3", 44)
+    expect run_command("--max-zoom 2 --limit 0", input: "map 8") == listing("", 0)
+  })
+}
+
+test "a limit that can't be met exits with 1, and prints no list" with scenarios {
+  with_tool(() => {
+    expect run_command("triangle --min-zoom 1 --max-zoom 3 --limit 2") == refusal(
+      1,
+      "the limit can't be met: the shapes need 3 tiles even at zoom 1. Raise --limit, or lower --min-zoom",
+    )
+    expect run_command("triangle --max-zoom 3 --limit 0")
+      == refusal(1, "the limit can't be met: the shapes need 1 tile even at zoom 0")
+  })
+}
+
 test "touching a corner or a side adds no tile" with scenarios {
   with_tool(() => {
     expect run_command("--max-zoom 3", input: "map 8 polygon 2,2 4,2 4,4 2,4")

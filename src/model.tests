@@ -161,7 +161,8 @@ fn World.best_merge(self, listed: [Square]) -> (Square, Int)? {
     .min_by(((_, waste)) => waste)
 }
 
-pub fn World.plan(self) -> List<Square> {
+// The list is longer than the limit if that can't be met.
+pub fn World.plan(self, limit: Int?) -> List<Square> {
   hairline_cells = @hairline_cells()
   var listed = List<Square>()
   for column in 0..1 << @max_zoom {
@@ -172,7 +173,8 @@ pub fn World.plan(self) -> List<Square> {
   }
 
   listed.sort_by(square => square.path())
-  while @best_merge(listed) is some((parent, waste)) and waste == 0 {
+  while @best_merge(listed) is some((parent, waste))
+      and (waste == 0 or listed.size > (limit else listed.size)) {
     listed = listed.map(square => if parent.holds(square) { parent } else { square })
     listed.dedup()
   }

@@ -36,8 +36,8 @@ fn points_of(spots: [Spot], magnify: Int) -> List<Point> {
   spots.map(spot => Point { x: spot.x << magnify, y: spot.y << magnify })
 }
 
-// Runs the real planner on the world, magnified 2^magnify times.
-fn real_plan(world: World, magnify: Int = 0) -> List<Square> {
+// Runs the real planner on the world, magnified 2^magnify times. It's none if over the limit.
+fn real_plan(world: World, limit: Int?, magnify: Int = 0) -> List<Square>? {
   shapes = world.figures.map(figure => match figure {
     :polygon(ring) => Shape.polygon(points_of(ring, magnify))
     :route(width, path) => Shape.route(width << magnify, points_of(path, magnify))
@@ -45,21 +45,43 @@ fn real_plan(world: World, magnify: Int = 0) -> List<Square> {
 
   map = Tile.whole_map(world.depth + magnify)
   levels = Levels { finest: map.level - world.max_zoom, coarsest: map.level - world.min_zoom }
-  plan(shapes, map, levels).tiles.map(tile => Square {
+  found = plan(shapes, map, levels, limit) catch _ { return none }
+  found.tiles.map(tile => Square {
     zoom: map.level - tile.level,
     column: tile.left / tile.side(),
     row: tile.top / tile.side(),
   })
 }
 
-test "the list is the plain planner's" (seed: u64) {
-  world = random_world(seed)
-  expect real_plan(world) == world.plan()
+// Any limit up to the size of the exact cover, or one more.
+fn random_limit(world: World, seed: u64) -> Int {
+  var rng = random.new(seed)
+  rng.below(world.plan(none).size + 2)
 }
 
-test "the same shapes magnified to the largest map need the same tiles" (seed: u64) {
+test "without a limit, the list is the plain planner's" (seed: u64) {
   world = random_world(seed)
-  expect real_plan(world, magnify: tile.max_level - world.depth) == real_plan(world)
+  expect real_plan(world, none) == world.plan(none)
+}
+
+test "with a limit, the list is the plain planner's" (seed: u64, limit_seed: u64) {
+  world = random_world(seed)
+  limit = random_limit(world, limit_seed)
+  expected = world.plan(limit)
+  expect real_plan(world, limit) == if expected.size <= limit { expected } else { none }
+}
+
+test "a limit is refused just if the largest tiles allowed are too many" (seed: u64) {
+  world = random_world(seed)
+  fewest = Set.of(world.plan(none).map(square => square.ancestor(world.min_zoom))).size
+  expect real_plan(world, fewest) is not none
+  expect fewest == 0 or real_plan(world, fewest - 1) is none
+}
+
+test "the same shapes magnified to the largest map need the same tiles" (seed: u64, limit: u8?) {
+  world = random_world(seed)
+  most = limit.map(count => Int(count))
+  expect real_plan(world, most, magnify: tile.max_level - world.depth) == real_plan(world, most)
 }
 
 // Whether a point, given in quarters of a unit, is on or in a shape.
@@ -79,9 +101,9 @@ fn is_within(point: Spot, a: Spot, b: Spot, width: Int) -> Bool {
   over <= 4 * width * width * under
 }
 
-test "every requested point lies in a listed tile, even on a border" (seed: u64) {
+test "every requested point lies in a listed tile, even on a border" (seed: u64, limit_seed: u64?) {
   world = random_world(seed)
-  listed = real_plan(world)
+  listed = real_plan(world, limit_seed.map(drawn => random_limit(world, drawn))) else return
   for x in 0..=4 << world.depth {
     for y in 0..=4 << world.depth {
       is_covered = listed.any(square => {

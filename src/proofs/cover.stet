@@ -40,3 +40,29 @@ pub proof fn has_allowed_sizes(cover: Cover, tile: Tile, levels: Levels) {
   require is_sound(cover, tile, levels)
   claim every each in listed(cover, tile) { levels.finest <= each.level <= levels.coarsest }
 }
+
+// The least waste is a quarter's, or else that of merging the whole tile.
+proof fn finds_least_waste(cover: Cover, tile: Tile, levels: Levels) {
+  require is_sound(cover, tile, levels), not wastes(cover, tile, levels).is_empty()
+  claim cover is :split(split)
+    and ((any at in 0..4 { split.quarters[at].least_waste() == cover.least_waste() })
+      or (tile.level <= levels.coarsest
+        and listed(cover, tile).size >= 2
+        and cover.least_waste() == tile.area() - area_of(listed(cover, tile))))
+}
+
+proof fn replaces_quarter(before: [Cover; 4], after: [Cover; 4], changed: Int, tile: Tile) {
+  require tile.level > 0, 0 <= changed < 4
+  require every at in 0..4 { at == changed or after[at] == before[at] }
+
+  spec was = listed(before[changed], tile.quarter(changed))
+  spec now = listed(after[changed], tile.quarter(changed))
+  claim listed_in(after, tile).size - listed_in(before, tile).size == now.size - was.size
+  claim area_of(listed_in(after, tile)) - area_of(listed_in(before, tile))
+    == area_of(now) - area_of(was)
+  claim every piece: Tile {
+    if covers(listed_in(before, tile), piece) {
+      covers(listed_in(after, tile), piece) or (covers(was, piece) and not covers(now, piece))
+    }
+  }
+}
