@@ -64,6 +64,18 @@ test "a limit that can't be met exits with 1, and prints no list" with scenarios
   })
 }
 
+test "a small limit is met or refused at once, however fine the zoom" with scenarios {
+  with_tool(() => {
+    huge = "map 1073741824 polygon 0,0 1073741824,0 0,1073741824"
+    expect run_command("--max-zoom 30 --limit 3", input: huge)
+      == listing("1/0/0 1/1/0 1/0/1", 3 << 58)
+    expect run_command("--min-zoom 30 --max-zoom 30 --limit 9", input: huge) == refusal(
+      1,
+      "the limit can't be met: the shapes need 10 tiles even at zoom 2. Raise --limit, or lower --min-zoom",
+    )
+  })
+}
+
 test "touching a corner or a side adds no tile" with scenarios {
   with_tool(() => {
     expect run_command("--max-zoom 3", input: "map 8 polygon 2,2 4,2 4,4 2,4")

@@ -1,6 +1,6 @@
 // Chooses the tiles for a set of shapes.
 import ./cover { Cover }
-import ./tile { Level, Levels, Tile }
+import ./tile { Level, Levels, Tile, area_at }
 import ./view { Shape, View }
 
 pub data Plan { tiles: List<Tile>, area: Int }
@@ -25,8 +25,12 @@ pub fn plan(shapes: [Shape], map: Tile, levels: Levels, limit: Int?) -> Plan {
   // The area is that of the tiles.
   claim if succeeds { result.area == cover.area_of(result.tiles) }
 
-  var found = survey(View.new(shapes, map), levels)
-  if limit is some(most) { merge_to_limit(edit found, map, levels, most) }
+  view = View.new(shapes, map)
+  found = match limit {
+    some(most) => cover_within_limit(view, levels, most)
+    none => survey(view, levels, detail: levels.finest)
+  }
+
   var tiles = List<Tile>()
   found.add_tiles_to(edit tiles, map)
   proof cover.never_overlaps(found, map)
@@ -34,7 +38,41 @@ pub fn plan(shapes: [Shape], map: Tile, levels: Levels, limit: Int?) -> Plan {
   Plan { tiles, area: found.totals(map).area }
 }
 
-fn merge_to_limit(edit found: Cover, map: Tile, levels: Levels, limit: Int) {
+// Each survey looks this many levels deeper than the last, and so costs about four times as much.
+const detail_step = 2
+
+// Gives what merging the exact cover would, but seldom has to find that, which may be huge.
+//
+// A rough survey has already made the merges inside each tile of its detail, and those all waste
+// less than such a tile's area. So if the limit forces a merge that wastes that much, they would
+// all have come first anyway.
+fn cover_within_limit(view: View, levels: Levels, limit: Int) -> Cover {
+  proved require levels.coarsest <= view.tile.level
+  claim if succeeds { cover.is_sound(result, view.tile, levels) }
+  claim if succeeds { cover.listed(result, view.tile).size <= limit }
+
+  refuse_hopeless_limit(view, levels, limit)
+  var detail = levels.coarsest
+  loop {
+    var found = survey(view, levels, detail)
+    greatest_waste = merge_to_limit(edit found, view.tile, levels, limit)
+    if detail == levels.finest or greatest_waste >= area_at(detail) { return found }
+    detail = max(detail - detail_step, levels.finest)
+  }
+}
+
+// Even the coarsest allowed tiles may be too many to count. So this counts larger ones first, from
+// the whole map down, and no count gets past four times the limit.
+fn refuse_hopeless_limit(view: View, levels: Levels, limit: Int) {
+  for level in reverse levels.coarsest + 1..view.tile.level + 1 {
+    one_size = Levels { finest: level, coarsest: level }
+    needed = survey(view, one_size, detail: level).totals(view.tile).count
+    if needed > limit { fail OverLimit { needed, level } }
+  }
+}
+
+// Returns the most that any one of its merges wasted.
+fn merge_to_limit(edit found: Cover, map: Tile, levels: Levels, limit: Int) -> Int {
   proved require cover.is_sound(found, map, levels)
   claim cover.is_sound(found, map, levels)
   claim succeeds == (cover.listed(found, map).size <= limit)
@@ -50,31 +88,34 @@ fn merge_to_limit(edit found: Cover, map: Tile, levels: Levels, limit: Int) {
     }
   }
 
+  var greatest_waste = 0
   loop {
     totals = found.totals(map)
-    if totals.count <= limit { return }
-    if totals.least_waste is none {
-      fail OverLimit { needed: totals.count, level: levels.coarsest }
-    }
-
+    if totals.count <= limit { return greatest_waste }
+    waste = totals.least_waste else fail OverLimit { needed: totals.count, level: levels.coarsest }
+    greatest_waste = max(greatest_waste, waste)
     found = replace(edit found, :empty).merge_cheapest(map, levels)
   }
 }
 
-// Finds the ground of the finest tiles that the shapes enter, in as few tiles as are allowed.
-fn survey(view: View, levels: Levels) -> Cover {
-  proved require view.tile.level >= levels.finest
+// Finds the ground of the finest tiles that the shapes enter, in as few tiles as are allowed. But
+// all that's in one tile of the level `detail` is replaced by the smallest tile that contains it.
+fn survey(view: View, levels: Levels, detail: Level) -> Cover {
+  proved require view.tile.level >= levels.finest and detail <= levels.coarsest
   claim cover.is_sound(result, view.tile, levels)
 
   level = view.tile.level
   if view.is_empty() { return :empty }
   if level == levels.finest or (level <= levels.coarsest and view.is_filled()) { return :whole }
 
+  parts = [view.quarter(0), view.quarter(1), view.quarter(2), view.quarter(3)]
+  if level <= detail and parts.count(part => not part.is_empty()) >= 2 { return :whole }
+
   quarters = [
-    survey(view.quarter(0), levels),
-    survey(view.quarter(1), levels),
-    survey(view.quarter(2), levels),
-    survey(view.quarter(3), levels),
+    survey(parts[0], levels, detail),
+    survey(parts[1], levels, detail),
+    survey(parts[2], levels, detail),
+    survey(parts[3], levels, detail),
   ]
 
   Cover.join(quarters, view.tile, levels)

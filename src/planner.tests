@@ -4,9 +4,9 @@ import ./tile { Point }
 
 // A few shapes on a small map. Their points are often on a coarser grid, so that they run along
 // borders and through corners.
-fn random_world(seed: u64) -> World {
+fn random_world(seed: u64, max_depth: Int = 4) -> World {
   var rng = random.new(seed)
-  depth = 1 + rng.below(4)
+  depth = 1 + rng.below(max_depth)
   side = 1 << depth
   var figures = List<Figure>()
   for _ in 0..1 + rng.below(3) {
@@ -36,16 +36,21 @@ fn points_of(spots: [Spot], magnify: Int) -> List<Point> {
   spots.map(spot => Point { x: spot.x << magnify, y: spot.y << magnify })
 }
 
-// Runs the real planner on the world, magnified 2^magnify times. It's none if over the limit.
-fn real_plan(world: World, limit: Int?, magnify: Int = 0) -> List<Square>? {
-  shapes = world.figures.map(figure => match figure {
+fn shapes_of(world: World, magnify: Int = 0) -> List<Shape> {
+  world.figures.map(figure => match figure {
     :polygon(ring) => Shape.polygon(points_of(ring, magnify))
     :route(width, path) => Shape.route(width << magnify, points_of(path, magnify))
   })
+}
 
+fn levels_of(world: World, map: Tile) -> Levels {
+  Levels { finest: map.level - world.max_zoom, coarsest: map.level - world.min_zoom }
+}
+
+// Runs the real planner on the world, magnified 2^magnify times. It's none if over the limit.
+fn real_plan(world: World, limit: Int?, magnify: Int = 0) -> List<Square>? {
   map = Tile.whole_map(world.depth + magnify)
-  levels = Levels { finest: map.level - world.max_zoom, coarsest: map.level - world.min_zoom }
-  found = plan(shapes, map, levels, limit) catch _ { return none }
+  found = plan(shapes_of(world, magnify), map, levels_of(world, map), limit) catch _ { return none }
   found.tiles.map(tile => Square {
     zoom: map.level - tile.level,
     column: tile.left / tile.side(),
@@ -82,6 +87,21 @@ test "the same shapes magnified to the largest map need the same tiles" (seed: u
   world = random_world(seed)
   most = limit.map(count => Int(count))
   expect real_plan(world, most, magnify: tile.max_level - world.depth) == real_plan(world, most)
+}
+
+// These maps are too large for the plain planner, and deep enough for several rough surveys.
+test "rough surveys end with the same tiles as merging the exact cover" (seed: u64) {
+  world = random_world(seed, max_depth: 8)
+  map = Tile.whole_map(world.depth)
+  levels = levels_of(world, map)
+  view = View.new(shapes_of(world), map)
+  var exact = survey(view, levels, detail: levels.finest)
+  var limit = exact.totals(map).count
+  while limit > 0 {
+    _ = merge_to_limit(edit exact, map, levels, limit) catch _ { return }
+    expect cover_within_limit(view, levels, limit) == exact
+    limit = limit * 2 / 3
+  }
 }
 
 // Whether a point, given in quarters of a unit, is on or in a shape.
