@@ -1,6 +1,6 @@
 // Chooses the tiles for a set of shapes.
 import ./cover { Cover }
-import ./tile { Level, Levels, Tile, area_at }
+import ./tile { Level, Levels, Quarter, Tile, area_at }
 import ./view { Shape, View }
 
 pub data Plan { tiles: List<Tile>, area: Int }
@@ -8,8 +8,35 @@ pub data Plan { tiles: List<Tile>, area: Int }
 // The limit is below the number of tiles that the shapes need at this level, or any finer one.
 pub data OverLimit { needed: Int, level: Level }
 
+// Whether the piece is in a finest tile where the shapes are still in view, as they are in each
+// larger tile on the way down to it.
+pub spec fn is_needed(piece: Tile, view: View, levels: Levels) -> Bool {
+  decreases view.tile.level
+
+  if view.is_empty() or not view.tile.contains(piece) { return false }
+  view.tile.level <= levels.finest or any at in 0..4 {
+    known_quarter(view, at) is some(part) and is_needed(piece, part, levels)
+  }
+}
+
+// A recursive spec can only call code that may not return if its result is optional.
+fn known_quarter(view: View, quarter: Quarter) -> View? {
+  require view.tile.level > 0
+
+  view.quarter(quarter)
+}
+
+pub spec fn misses_nothing(tiles: [Tile], view: View, levels: Levels) -> Bool {
+  every piece: Tile {
+    if is_needed(piece, view, levels) { cover.covers(tiles, piece) }
+  }
+}
+
 pub fn plan(shapes: [Shape], map: Tile, levels: Levels, limit: Int?) -> Plan {
   require levels.coarsest <= map.level
+
+  // Whatever the tests against the shapes find is in a listed tile. Those tests aren't proved.
+  claim if succeeds { misses_nothing(result.tiles, View.new(shapes, map), levels) }
 
   // The list never exceeds the limit, and without one there's always a list.
   claim if limit is some(most) { fails or result.tiles.size <= most } else { succeeds }
@@ -49,6 +76,10 @@ const detail_step = 2
 fn cover_within_limit(view: View, levels: Levels, limit: Int) -> Cover {
   proved require levels.coarsest <= view.tile.level
   claim if succeeds { cover.is_sound(result, view.tile, levels) }
+  claim if succeeds {
+    misses_nothing(cover.listed(result, view.tile), view, levels)
+  }
+
   claim if succeeds { cover.listed(result, view.tile).size <= limit }
 
   refuse_hopeless_limit(view, levels, limit)
@@ -103,6 +134,7 @@ fn merge_to_limit(edit found: Cover, map: Tile, levels: Levels, limit: Int) -> I
 fn survey(view: View, levels: Levels, detail: Level) -> Cover {
   proved require view.tile.level >= levels.finest and detail <= levels.coarsest
   claim cover.is_sound(result, view.tile, levels)
+  claim misses_nothing(cover.listed(result, view.tile), view, levels)
 
   level = view.tile.level
   if view.is_empty() { return :empty }
