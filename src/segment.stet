@@ -4,6 +4,8 @@
 // a corner or a side doesn't need the tile: the points it touches lie in a neighbor too.
 import ./tile { Point, Tile, max_side }
 
+part proofs/segment
+
 // A corridor of the greatest width covers the largest map from any point on it.
 pub type Width = Int where 0 <= it <= 4 * max_side
 
