@@ -1,0 +1,34 @@
+#!/bin/sh
+# Runs the built program, $PROGRAM, on the largest map, with long outlines and long lists.
+set -eu
+
+expect_total() {
+  [ "$(tail -n 1 out)" = "$1" ] || { echo "expected '$1', but got '$(tail -n 1 out)'"; exit 1; }
+}
+
+# Half the map, cut along a diagonal. Each zoom z from 1 to 18 has 2^(z-1) tiles that are filled,
+# and 2^18 more are on the diagonal. Together they have the area of 2^18 * (2^18 + 1) / 2 of those.
+echo 'map 1073741824 polygon 0,0 1073741824,0 0,1073741824' > half
+"$PROGRAM" half --max-zoom 18 > out
+expect_total 'total: tiles 524287, area 576462951326679040'
+
+# The same half, with 262,145 points along its diagonal.
+awk 'BEGIN {
+  print "map 1073741824 polygon 0,0"
+  for (x = 0; x <= 1073741824; x += 4096) printf "%d,%d\n", x, 1073741824 - x
+}' > detailed
+"$PROGRAM" detailed --max-zoom 18 > same
+cmp out same
+
+# Each merge on the diagonal turns three tiles into one. 2^17 - 1 is the exact cover at zoom 16.
+"$PROGRAM" detailed --max-zoom 30 --limit 131071 > out
+"$PROGRAM" half --max-zoom 16 > same
+cmp out same
+
+# A straight route of 131,072 legs, whose corridor is exactly two rows of tiles at zoom 12.
+awk 'BEGIN {
+  print "map 1073741824 route 524288"
+  for (x = 0; x <= 1073741824; x += 8192) printf "%d,536870912\n", x
+}' > route
+"$PROGRAM" route --max-zoom 16 > out
+expect_total 'total: tiles 8192, area 562949953421312'
