@@ -21,6 +21,8 @@ pub proof fn never_overlaps(cover: Cover, tile: Tile) {
     b = listed(split.quarters[1], tile.quarter(1))
     c = listed(split.quarters[2], tile.quarter(2))
     d = listed(split.quarters[3], tile.quarter(3))
+
+    // Each quarter's tiles are apart from those of the quarters before it.
     joins_apart(a, b)
     joins_apart(a + b, c)
     joins_apart(a + b + c, d)

@@ -25,6 +25,8 @@ pub proof fn enters_if_inside(segment: Segment, tile: Tile, at: Fraction) {
   Segment { from, to } = segment
   overlaps(from.x, to.x, at, tile.left, tile.right())
   overlaps(from.y, to.y, at, tile.top, tile.bottom())
+
+  // Two opposite corners lie to either side of the point, and so of the line.
   if from != to {
     (dx, dy) = (to.x - from.x, to.y - from.y)
     (x1, x2) = if dy > 0 { (tile.left, tile.right()) } else { (tile.right(), tile.left) }
@@ -68,7 +70,6 @@ pub proof fn inside_if_enters(segment: Segment, tile: Tile) {
   middle_is_in_both(x, y)
   is_between_during(from.x, to.x, tile.left, tile.right(), at, y.length)
   is_between_during(from.y, to.y, tile.top, tile.bottom(), at, x.length)
-  prove is_inside_at(segment, tile, at)
 }
 
 // A coordinate is in its range from `enter / length` of the way along until `leave / length`.
@@ -113,15 +114,6 @@ proof fn passages_overlap(segment: Segment, tile: Tile) {
   claim overlap(x, y)
 
   Segment { from, to } = segment
-  prove from == to
-    or splits_corners(
-      to.x - from.x,
-      to.y - from.y,
-      tile.left - from.x,
-      tile.right() - from.x,
-      tile.top - from.y,
-      tile.bottom() - from.y,
-    )
   corners_give_overlap(from.x, to.x, from.y, to.y, tile.left, tile.right(), tile.top, tile.bottom())
 }
 
