@@ -58,8 +58,8 @@ one unit inside the largest map, that's 15 s at zoom 24, and twice as long for e
 - No two listed tiles share any ground, so none contains another.
 - The list never exceeds the limit, each tile has an allowed zoom, and the area is the tiles' sum.
 - All the ground that's found by testing tiles against the shapes is in a listed tile.
-- One edge or center line counts as entering a tile just if a point of it is strictly inside, and
-  so never for touching a corner.
+- The test of one straight line against a tile passes just if a point of the line is strictly
+  inside, and so never for touching a corner.
 - Each merge adds the least ground of any that's possible then, and merging only gives up when no
   merge is left.
 
