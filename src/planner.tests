@@ -89,9 +89,7 @@ test "the same shapes magnified to the largest map need the same tiles" (seed: u
   expect real_plan(world, most, magnify: tile.max_level - world.depth) == real_plan(world, most)
 }
 
-// These maps are too large for the plain planner, and deep enough for several rough surveys.
-test "rough surveys end with the same tiles as merging the exact cover" (seed: u64) {
-  world = random_world(seed, max_depth: 8)
+fn expect_same_as_merging_exact_cover(world: World, next_limit: fn(Int) -> Int) {
   map = Tile.whole_map(world.depth)
   levels = levels_of(world, map)
   view = View.new(shapes_of(world), map)
@@ -100,8 +98,24 @@ test "rough surveys end with the same tiles as merging the exact cover" (seed: u
   while limit > 0 {
     _ = merge_to_limit(edit exact, map, levels, limit) catch _ { return }
     expect cover_within_limit(view, levels, limit) == exact
-    limit = limit * 2 / 3
+    limit = next_limit(limit)
   }
+}
+
+// These maps are too large for the plain planner, and deep enough for several rough surveys.
+test "rough surveys end with the same tiles as merging the exact cover" (seed: u64) {
+  expect_same_as_merging_exact_cover(random_world(seed, max_depth: 8), limit => limit * 2 / 3)
+}
+
+// Merging two specks can waste nearly all of a tile, which is the most that a rough survey hides.
+test "rough surveys end with the same tiles for scattered specks too" (seed: u64) {
+  var rng = random.new(seed), figures = List<Figure>()
+  for _ in 0..2 + rng.below(30) {
+    figures.push(:route(1, [Spot { x: rng.below(65), y: rng.below(65) }]))
+  }
+
+  world = World { depth: 6, figures, min_zoom: rng.below(2), max_zoom: 6 }
+  expect_same_as_merging_exact_cover(world, limit => limit - 1)
 }
 
 // Whether a point, given in quarters of a unit, is on or in a shape.
