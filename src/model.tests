@@ -1,5 +1,5 @@
 // A slow, plain planner, written from the rules. It calls nothing of the real one, and finds its
-// answers in other ways: by clipping, by casting rays, and by trying every tile.
+// answers in other ways: by clipping, by casting rays, and by trying every tile nearby.
 
 pub data Spot { x: Int, y: Int }
 pub type Figure = polygon(List<Spot>) | route(Int, List<Spot>)
@@ -35,14 +35,16 @@ fn crosses(a: Spot, b: Spot, box: Rectangle) -> Bool {
   enter.is_below(leave)
 }
 
-// The square of the distance from p to the closest point between a and b.
-pub fn gap_squared(p: Spot, a: Spot, b: Spot) -> (Int, Int) {
-  (dx, dy) = (b.x - a.x, b.y - a.y)
+// The square of the distance from p to the closest point between a and b, as a fraction.
+pub fn gap_squared(p: Spot, a: Spot, b: Spot) -> (i128, i128) {
+  (dx, dy) = (i128(b.x - a.x), i128(b.y - a.y))
+  (x, y) = (i128(p.x - a.x), i128(p.y - a.y))
   whole = max(dx * dx + dy * dy, 1)
-  part = ((p.x - a.x) * dx + (p.y - a.y) * dy).clamp(0, whole)
-  x = (a.x - p.x) * whole + dx * part
-  y = (a.y - p.y) * whole + dy * part
-  (x * x + y * y, whole * whole)
+  along = x * dx + y * dy
+  part = min(max(along, 0), whole)
+
+  // By the law of cosines, in the triangle of a, p and that closest point.
+  ((x * x + y * y) * whole - 2 * part * along + part * part, whole)
 }
 
 fn comes_near(a: Spot, b: Spot, width: Int, box: Rectangle) -> Bool {
@@ -54,7 +56,7 @@ fn comes_near(a: Spot, b: Spot, width: Int, box: Rectangle) -> Bool {
   ]
   for (c, d) in sides(ring) {
     gaps = [gap_squared(a, c, d), gap_squared(b, c, d), gap_squared(c, a, b)]
-    if gaps.any(((over, under)) => 4 * over < width * width * under) { return true }
+    if gaps.any(((over, under)) => 4 * over < under * width * width) { return true }
   }
 
   false
@@ -74,10 +76,8 @@ pub fn winds_around(ring: [Spot], scale: Int, p: Spot) -> Bool {
   for (a, b) in sides(ring) {
     (upper, lower, turn) = if a.y < b.y { (a, b, 1) } else { (b, a, -1) }
     if not (upper.y * scale <= p.y < lower.y * scale) { continue }
-    height = lower.y - upper.y
-    if upper.x * scale * height + (lower.x - upper.x) * (p.y - upper.y * scale) > p.x * height {
-      turns += turn
-    }
+    (run, height) = (i128(lower.x - upper.x), i128(lower.y - upper.y))
+    if height * upper.x * scale + run * (p.y - upper.y * scale) > height * p.x { turns += turn }
   }
 
   turns != 0
@@ -85,6 +85,7 @@ pub fn winds_around(ring: [Spot], scale: Int, p: Spot) -> Bool {
 
 pub fn World.side_of(self, square: Square) -> Int { 1 << (@depth - square.zoom) }
 
+// Whether a shape has a point strictly inside the square.
 fn World.needs(self, square: Square) -> Bool {
   side = @side_of(square)
   low = Spot { x: square.column * side, y: square.row * side }
@@ -98,9 +99,12 @@ fn World.needs(self, square: Square) -> Bool {
   })
 }
 
-// The unit squares that are chosen for lines that have no width and run between two of them.
-fn World.hairline_cells(self) -> List<Square> {
-  var cells = List<Square>()
+// A unit has this many hairs. No slope on the largest map is as little as a hair in half a unit.
+const hairs = 1 << 32
+
+// Whether the square is chosen for a line that has no width and runs along one of its sides.
+fn World.has_hairline(self, square: Square) -> Bool {
+  side = @side_of(square)
   last = (1 << @depth) - 1
   for figure in @figures {
     (ring, lines) = match figure {
@@ -109,24 +113,30 @@ fn World.hairline_cells(self) -> List<Square> {
     }
 
     for (a, b) in lines.filter(((a, b)) => a.x == b.x or a.y == b.y) {
-      for step in 0..(a.x - b.x).abs() + (a.y - b.y).abs() {
-        (x, y) = if a.y == b.y { (min(a.x, b.x) + step, a.y) } else { (a.x, min(a.y, b.y) + step) }
+      // Nothing changes along the line but at its ends, at a vertex or at the square's border.
+      (start, end) = if a.y == b.y { (a.x, b.x) } else { (a.y, b.y) }
+      stops = [start, end, square.column * side, square.row * side]
+        + ring.flat_map(spot => [spot.x, spot.y])
+      for stop in stops.filter(stop => min(start, end) <= stop < max(start, end)) {
+        (x, y) = if a.y == b.y { (stop, a.y) } else { (a.x, stop) }
+        cell = Square { zoom: @depth, column: min(x, last), row: min(y, last) }
 
         // Ground just above the line, or just left of it, already has it as its border.
         before = if a.y == b.y {
-          Spot { x: 128 * x + 64, y: 128 * y - 1 }
+          Spot { x: hairs * x + hairs / 2, y: hairs * y - 1 }
         } else {
-          Spot { x: 128 * x - 1, y: 128 * y + 64 }
+          Spot { x: hairs * x - 1, y: hairs * y + hairs / 2 }
         }
 
-        if winds_around(ring, 128, before) { continue }
-        cells.push(Square { zoom: @depth, column: min(x, last), row: min(y, last) })
+        if square.holds(cell) and not winds_around(ring, hairs, before) { return true }
       }
     }
   }
 
-  cells
+  false
 }
+
+pub fn World.wants(self, square: Square) -> Bool { @needs(square) or @has_hairline(square) }
 
 pub fn Square.ancestor(self, zoom: Int) -> Square {
   Square { zoom, column: @column >> (@zoom - zoom), row: @row >> (@zoom - zoom) }
@@ -161,14 +171,34 @@ fn World.best_merge(self, listed: [Square]) -> (Square, Int)? {
     .min_by(((_, waste)) => waste)
 }
 
+// The first and last of the finest columns or rows that the figures could reach, with one to spare.
+fn World.span(self, coordinate: fn(Spot) -> Int) -> (Int, Int) {
+  var low = 1 << @depth, high = 0
+  for figure in @figures {
+    (reach, spots) = match figure {
+      :polygon(ring) => (1, ring)
+      :route(width, path) => (width / 2 + 1, path)
+    }
+
+    for spot in spots {
+      low = min(low, coordinate(spot) - reach)
+      high = max(high, coordinate(spot) + reach)
+    }
+  }
+
+  side = 1 << (@depth - @max_zoom)
+  (max(low, 0) / side, min(high / side, (1 << @max_zoom) - 1))
+}
+
 // The list is longer than the limit if that can't be met.
 pub fn World.plan(self, limit: Int?) -> List<Square> {
-  hairline_cells = @hairline_cells()
   var listed = List<Square>()
-  for column in 0..1 << @max_zoom {
-    for row in 0..1 << @max_zoom {
+  (first_column, last_column) = @span(spot => spot.x)
+  (first_row, last_row) = @span(spot => spot.y)
+  for column in first_column..=last_column {
+    for row in first_row..=last_row {
       square = Square { zoom: @max_zoom, column, row }
-      if @needs(square) or hairline_cells.any(cell => square.holds(cell)) { listed.push(square) }
+      if @wants(square) { listed.push(square) }
     }
   }
 

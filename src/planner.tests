@@ -51,11 +51,11 @@ fn levels_of(world: World, map: Tile) -> Levels {
 fn real_plan(world: World, limit: Int?, magnify: Int = 0) -> List<Square>? {
   map = Tile.whole_map(world.depth + magnify)
   found = plan(shapes_of(world, magnify), map, levels_of(world, map), limit) catch _ { return none }
-  found.tiles.map(tile => Square {
-    zoom: map.level - tile.level,
-    column: tile.left / tile.side(),
-    row: tile.top / tile.side(),
-  })
+  found.tiles.map(tile => square_of(tile, map.level))
+}
+
+fn square_of(tile: Tile, depth: Int) -> Square {
+  Square { zoom: depth - tile.level, column: tile.left / tile.side(), row: tile.top / tile.side() }
 }
 
 // Any limit up to the size of the exact cover, or one more.
@@ -69,11 +69,14 @@ test "without a limit, the list is the plain planner's" (seed: u64) {
   expect real_plan(world, none) == world.plan(none)
 }
 
-test "with a limit, the list is the plain planner's" (seed: u64, limit_seed: u64) {
-  world = random_world(seed)
-  limit = random_limit(world, limit_seed)
+fn expect_plain_list(world: World, limit: Int) {
   expected = world.plan(limit)
   expect real_plan(world, limit) == if expected.size <= limit { expected } else { none }
+}
+
+test "with a limit, the list is the plain planner's" (seed: u64, limit_seed: u64) {
+  world = random_world(seed)
+  expect_plain_list(world, random_limit(world, limit_seed))
 }
 
 test "a limit is refused just if the largest tiles allowed are too many" (seed: u64) {
@@ -87,6 +90,89 @@ test "the same shapes magnified to the largest map need the same tiles" (seed: u
   world = random_world(seed)
   most = limit.map(count => Int(count))
   expect real_plan(world, most, magnify: tile.max_level - world.depth) == real_plan(world, most)
+}
+
+// Puts the figures on the largest map, with each coordinate and width changed as given. Equal
+// coordinates stay equal, so that level lines, upright ones and spikes are still common.
+fn on_largest_map(world: World, place: fn(Spot) -> Spot, widen: fn(Int) -> Int) -> World {
+  figures = world.figures.map(figure => match figure {
+    :polygon(ring) => Figure.polygon(ring.map(spot => place(spot)))
+    :route(width, path) => {
+      Figure.route(if width == 0 { 0 } else { widen(width) }, path.map(spot => place(spot)))
+    }
+  })
+
+  World { ..world, depth: tile.max_level, figures }
+}
+
+// Shapes as large as the largest map. Each grid line of a small world is kept on a border, moved a
+// unit or two off it, or moved to anywhere nearby.
+fn vast_world(seed: u64) -> World {
+  var rng = random.new(~seed)
+  small = random_world(seed, max_depth: 3)
+  unit = tile.max_side >> small.depth
+  lines = List.filled_by(2 * 9, at => {
+    slack = [0, 2, unit / 2 - 1][rng.below(3)]
+    (at % 9 * unit - slack + rng.below(2 * slack + 1)).clamp(0, tile.max_side)
+  })
+
+  extra = [-1, 0, 1, rng.below(unit)][rng.below(4)]
+  on_largest_map(
+    small,
+    spot => Spot { x: lines[spot.x], y: lines[9 + spot.y] },
+    width => width * unit + extra,
+  )
+}
+
+// Shapes a few units across, anywhere on the largest map: often at its edges, or astride a border
+// between large tiles.
+fn remote_world(seed: u64) -> World {
+  var rng = random.new(~seed)
+  small = random_world(seed, max_depth: 3)
+  side = 1 << small.depth
+  corner = List.filled_by(2, _ => {
+    step = 1 << rng.below(tile.max_level + 1)
+    (rng.below(tile.max_side / step + 1) * step - rng.below(side)).clamp(0, tile.max_side - side)
+  })
+
+  moved = on_largest_map(
+    small,
+    spot => Spot { x: corner[0] + spot.x, y: corner[1] + spot.y },
+    width => width,
+  )
+
+  max_zoom = tile.max_level - small.depth + small.max_zoom
+  World { ..moved, max_zoom, min_zoom: max_zoom - [0, 2, 5, max_zoom][rng.below(4)] }
+}
+
+// A plain `stet test` may give a test as few as four inputs, so each input is a batch of worlds.
+fn batch(seed: u64, size: Int) -> List<u64> { List.filled_by(size, at => seed +% u64(at)) }
+
+test "on the largest map, shapes with any coordinates get the plain planner's list" (first: u64) {
+  is_vast = each(true, false)
+  for seed in batch(first, 10) {
+    world = if is_vast { vast_world(seed) } else { remote_world(seed) }
+    expect real_plan(world, none) == world.plan(none)
+    expect_plain_list(world, random_limit(world, seed))
+  }
+}
+
+// No planner could list these shapes at zoom 30, so this follows their borders down to one unit.
+test "tiles along vast shapes' borders are seen as the plain planner sees them" (first: u64) {
+  for seed in batch(first, 10) {
+    var rng = random.new(seed)
+    world = vast_world(seed)
+    var view = View.new(shapes_of(world), Tile.whole_map(world.depth))
+    while view.tile.level > 0 {
+      parts = [0, 1, 2, 3].map(at => view.quarter(at))
+      for part in parts {
+        expect part.is_empty() != world.wants(square_of(part.tile, world.depth))
+      }
+
+      borders = parts.filter(part => not part.is_empty() and not part.is_filled())
+      view = rng.choice(borders) else break
+    }
+  }
 }
 
 fn expect_same_as_merging_exact_cover(world: World, next_limit: fn(Int) -> Int) {
@@ -132,7 +218,7 @@ fn is_requested(world: World, point: Spot) -> Bool {
 fn is_within(point: Spot, a: Spot, b: Spot, width: Int) -> Bool {
   (over, under) =
     model.gap_squared(point, Spot { x: 4 * a.x, y: 4 * a.y }, Spot { x: 4 * b.x, y: 4 * b.y })
-  over <= 4 * width * width * under
+  over <= under * 4 * width * width
 }
 
 test "every requested point lies in a listed tile, even on a border" (seed: u64, limit_seed: u64?) {
