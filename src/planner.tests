@@ -58,6 +58,9 @@ fn square_of(tile: Tile, depth: Int) -> Square {
   Square { zoom: depth - tile.level, column: tile.left / tile.side(), row: tile.top / tile.side() }
 }
 
+// A plain `stet test` may give a test as few as four inputs, so each input is a batch of worlds.
+fn batch(seed: u64, size: Int) -> List<u64> { List.filled_by(size, at => seed +% u64(at)) }
+
 // Any limit up to the size of the exact cover, or one more.
 fn random_limit(world: World, seed: u64) -> Int {
   var rng = random.new(seed)
@@ -145,9 +148,6 @@ fn remote_world(seed: u64) -> World {
   World { ..moved, max_zoom, min_zoom: max_zoom - [0, 2, 5, max_zoom][rng.below(4)] }
 }
 
-// A plain `stet test` may give a test as few as four inputs, so each input is a batch of worlds.
-fn batch(seed: u64, size: Int) -> List<u64> { List.filled_by(size, at => seed +% u64(at)) }
-
 test "on the largest map, shapes with any coordinates get the plain planner's list" (first: u64) {
   is_vast = each(true, false)
   for seed in batch(first, 10) {
@@ -194,14 +194,39 @@ test "rough surveys end with the same tiles as merging the exact cover" (seed: u
 }
 
 // Merging two specks can waste nearly all of a tile, which is the most that a rough survey hides.
-test "rough surveys end with the same tiles for scattered specks too" (seed: u64) {
+fn scattered_specks(seed: u64, most: Int) -> World {
   var rng = random.new(seed), figures = List<Figure>()
-  for _ in 0..2 + rng.below(30) {
+  for _ in 0..2 + rng.below(most) {
     figures.push(:route(1, [Spot { x: rng.below(65), y: rng.below(65) }]))
   }
 
-  world = World { depth: 6, figures, min_zoom: rng.below(2), max_zoom: 6 }
+  World { depth: 6, figures, min_zoom: rng.below(2), max_zoom: 6 }
+}
+
+test "rough surveys end with the same tiles for scattered specks too" (seed: u64) {
+  expect_same_as_merging_exact_cover(scattered_specks(seed, 30), limit => limit - 1)
+}
+
+// This has no generated input, so even a plain `stet test` runs all of it.
+test "rough surveys end with the same tiles in a hundred fixed worlds, at every limit" {
+  seed = u64(each(0..50))
+  world = each(scattered_specks(seed, 12), random_world(seed, max_depth: 5))
   expect_same_as_merging_exact_cover(world, limit => limit - 1)
+}
+
+fn rectangle(left: Int, top: Int, width: Int, height: Int) -> Figure {
+  corners = [(0, 0), (width, 0), (width, height), (0, height)]
+  :polygon(corners.map(((x, y)) => Spot { x: left + x, y: top + y }))
+}
+
+// A large tile that's nearly full is cheap to merge. A rough survey of 4 by 4 tiles has to notice
+// when that's cheaper than a merge that it has made, which random shapes seldom ask of it.
+test "a large tile that's nearly full is merged before two specks just if that wastes less" {
+  three_quarters = [rectangle(0, 0, 8, 4), rectangle(0, 4, 4, 4)]
+  patch = rectangle(4, 4, each(1..=4), each(1..=4))
+  specks = [rectangle(8, 8, each(1..=2), each(1..=2)), rectangle(11, 11, 1, 1)]
+  world = World { depth: 4, figures: three_quarters + [patch] + specks, min_zoom: 0, max_zoom: 4 }
+  for limit in 1..=world.plan(none).size { expect_plain_list(world, limit) }
 }
 
 // Whether a point, given in quarters of a unit, is on or in a shape.
