@@ -2,9 +2,11 @@
 //
 // Every test is about the tile's inside, without its border. That's why a shape that only touches
 // a corner or a side doesn't need the tile: the points it touches lie in a neighbor too.
+import ./lengths { is_short }
+import ./position { Position }
 import ./tile { Point, Tile, max_side }
 
-part proofs/segment
+part proofs/segment, proofs/corridor
 
 // A corridor of the greatest width covers the largest map from any point on it.
 pub type Width = Int where 0 <= it <= 4 * max_side
@@ -16,6 +18,16 @@ pub data Segment { from: Point, to: Point }
 // its size is the point's distance from the line times the segment's length.
 pub fn Segment.offset(self, point: Point) -> Int {
   (@to.x - @from.x) * (point.y - @from.y) - (@to.y - @from.y) * (point.x - @from.x)
+}
+
+pub spec fn Segment.point_at(self, at: Fraction) -> Position {
+  require at.whole > 0
+
+  Position {
+    x: @from.x * at.whole + (@to.x - @from.x) * at.part,
+    y: @from.y * at.whole + (@to.y - @from.y) * at.part,
+    scale: at.whole,
+  }
 }
 
 // Whether some point of the segment is strictly inside the tile.
@@ -31,6 +43,15 @@ pub fn Segment.enters(self, tile: Tile) -> Bool {
 // The ground within half a width of a segment, so its ends are round. With no width, it's just the
 // segment.
 pub data Corridor { center: Segment, width: Width }
+
+// What a corridor means. It uses none of the code's tests.
+pub spec fn Corridor.holds(self, position: Position) -> Bool {
+  any at: Fraction { @holds_at(position, at) }
+}
+
+pub spec fn Corridor.holds_at(self, position: Position, at: Fraction) -> Bool {
+  at.whole > 0 and 0 <= at.part <= at.whole and position.is_within(@center.point_at(at), @width)
+}
 
 // Whether some point of the corridor is strictly inside the tile.
 pub fn Corridor.enters(self, tile: Tile) -> Bool {
