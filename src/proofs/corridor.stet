@@ -1,4 +1,4 @@
-// `Corridor.enters` is true just if the corridor holds a point that's strictly inside the tile.
+// `Corridor.enters` is true if the corridor holds a point that's strictly inside the tile.
 part of segment
 
 // A position, and the point of a segment that's `along / scale` of the way along it. With one scale

@@ -1,0 +1,223 @@
+// `Corridor.enters` and `Corridor.fills` are only true of tiles that the corridor really reaches.
+part of segment
+
+pub spec fn Corridor.reaches_into(self, tile: Tile) -> Bool {
+  any p: Position { p.is_strictly_in(tile) and @holds(p) }
+}
+
+// A corridor that only touches a tile's corner or side doesn't enter it.
+pub proof fn reaches_if_enters(corridor: Corridor, tile: Tile) {
+  require corridor.enters(tile)
+  claim corridor.reaches_into(tile)
+
+  Segment { from, to } = corridor.center
+  if corridor.center.enters(tile) {
+    inside_if_enters(corridor.center, tile)
+    prove every at: Fraction {
+      if is_inside_at(corridor.center, tile, at) { corridor.reaches_into(tile) }
+    } by {
+      holds_center(corridor, at)
+      prove corridor.center.point_at(at).is_strictly_in(tile)
+    }
+  } else if corridor.starts_near(tile) {
+    reaches_if_close(corridor, tile, pair_at_end(corridor, closest_point(tile, from), 0))
+  } else if corridor.reversed().starts_near(tile) {
+    reaches_if_close(corridor, tile, pair_at_end(corridor, closest_point(tile, to), 1))
+  } else {
+    prove every corner in tile.corners() {
+      if corridor.surrounds(corner) { corridor.reaches_into(tile) }
+    } by {
+      close_if_surrounded(corridor, corner)
+      pair = closest_pair(corridor.center, corner)
+      prove Position.of(corner).is_in(tile)
+      prove pair.position().is_in(tile)
+      reaches_if_close(corridor, tile, pair)
+    }
+  }
+}
+
+pub proof fn holds_center(corridor: Corridor, at: Fraction) {
+  require at.whole > 0, 0 <= at.part <= at.whole
+  claim corridor.holds(corridor.center.point_at(at))
+
+  prove corridor.holds_at(corridor.center.point_at(at), at)
+}
+
+// A point, with the segment's start if `along` is 0, or its end if that's 1.
+spec fn pair_at_end(corridor: Corridor, point: Point, along: Int) -> Pair {
+  claim if along == 0 and is_near(corridor.center.from, point, corridor.width) {
+    result.is_close(corridor)
+  }
+
+  claim if along == 1 and is_near(corridor.center.to, point, corridor.width) {
+    result.is_close(corridor)
+  }
+
+  Pair { x: point.x, y: point.y, along, scale: 1 }
+}
+
+// A point, with the closest one of the segment. The scale doesn't depend on the point.
+spec fn closest_pair(line: Segment, point: Point) -> Pair {
+  scale = max(line.length_squared(), 1)
+  along = min(max(line.ahead(Position.of(point)), 0), scale)
+  Pair { x: scale * point.x, y: scale * point.y, along, scale }
+}
+
+proof fn close_if_surrounded(corridor: Corridor, point: Point) {
+  require corridor.surrounds(point)
+  claim closest_pair(corridor.center, point).is_close(corridor)
+
+  line = corridor.center
+  pair = closest_pair(line, point)
+  ahead = line.ahead(Position.of(point))
+  bound = corridor.width * corridor.width
+  if ahead <= 0 {
+    prove is_short(point.x - line.from.x, point.y - line.from.y, 1, bound)
+    lengths.short_if_scaled(point.x - line.from.x, point.y - line.from.y, 1, bound, pair.scale)
+  } else if ahead >= line.length_squared() {
+    prove line.length_squared() > 0
+    prove is_short(point.x - line.to.x, point.y - line.to.y, 1, bound)
+    lengths.short_if_scaled(point.x - line.to.x, point.y - line.to.y, 1, bound, pair.scale)
+  } else {
+    prove is_short(line.offset(point), 0, 1, bound * line.length_squared())
+    lengths.short_if_scaled(line.offset(point), 0, 1, bound * line.length_squared(), pair.scale)
+    prove line.across(pair.position()) == pair.scale * line.offset(point)
+    prove line.ahead(pair.position()) == pair.scale * ahead
+    close_if_beside(corridor, pair)
+  }
+}
+
+// `p` is the pair's position, with a scale that's `factor` times smaller.
+proof fn holds_if_close(corridor: Corridor, pair: Pair, p: Position, factor: Int) {
+  require pair.is_close(corridor)
+  require pair.x == factor * p.x, pair.y == factor * p.y, pair.scale == factor * p.scale
+  claim corridor.holds(p)
+
+  at = Fraction { part: pair.along, whole: pair.scale }
+  q = corridor.center.point_at(at)
+  (x, y) = (pair.gap_x(corridor.center), pair.gap_y(corridor.center))
+  lengths.short_if_scaled(x, y, pair.scale, corridor.width * corridor.width, p.scale)
+  prove p.x * q.scale - q.x * p.scale == p.scale * x
+  prove p.y * q.scale - q.y * p.scale == p.scale * y
+  within_if_short(p, q, corridor.width)
+  prove corridor.holds_at(p, at)
+}
+
+proof fn within_if_short(p: Position, q: Position, width: Int) {
+  require is_short(
+    p.x * q.scale - q.x * p.scale,
+    p.y * q.scale - q.y * p.scale,
+    p.scale * q.scale,
+    width * width,
+  )
+  claim p.is_within(q, width)
+}
+
+// A point on the tile's border can be moved a little toward its center, and still be close.
+proof fn reaches_if_close(corridor: Corridor, tile: Tile, pair: Pair) {
+  require pair.is_close(corridor), pair.position().is_in(tile)
+  claim corridor.reaches_into(tile)
+
+  line = corridor.center
+  center = Position.center_of(tile)
+  pull = Pair { x: center.x, y: center.y, along: 0, scale: 2 }
+  weight =
+    lengths.outweighing(pair.gap_x(line), pair.gap_y(line), pull.gap_x(line), pull.gap_y(line))
+  lengths.short_if_nudged(
+    pair.gap_x(line),
+    pair.gap_y(line),
+    pair.scale,
+    corridor.width * corridor.width,
+    pull.gap_x(line),
+    pull.gap_y(line),
+    weight,
+  )
+  moved = blend(weight, pair, 1, pull)
+  blend_is_linear(line, weight, pair, 1, pull)
+  scaling_keeps_order(tile.left * pair.scale, pair.x, weight)
+  scaling_keeps_order(tile.right() * pair.scale, pair.x, weight)
+  scaling_keeps_order(tile.top * pair.scale, pair.y, weight)
+  scaling_keeps_order(tile.bottom() * pair.scale, pair.y, weight)
+  prove moved.position().is_strictly_in(tile)
+  holds_if_close(corridor, moved, moved.position(), 1)
+}
+
+spec fn blend(m: Int, a: Pair, n: Int, b: Pair) -> Pair {
+  Pair {
+    x: m * a.x + n * b.x,
+    y: m * a.y + n * b.y,
+    along: m * a.along + n * b.along,
+    scale: m * a.scale + n * b.scale,
+  }
+}
+
+proof fn blend_is_linear(line: Segment, m: Int, a: Pair, n: Int, b: Pair) {
+  require a.is_valid(), b.is_valid(), m > 0, n > 0
+  claim blend(m, a, n, b).is_valid()
+  claim blend(m, a, n, b).gap_x(line) == m * a.gap_x(line) + n * b.gap_x(line)
+  claim blend(m, a, n, b).gap_y(line) == m * a.gap_y(line) + n * b.gap_y(line)
+}
+
+// A corridor is convex.
+proof fn blend_is_close(corridor: Corridor, m: Int, a: Pair, n: Int, b: Pair) {
+  require a.is_close(corridor), b.is_close(corridor), m > 0, n > 0
+  claim blend(m, a, n, b).is_close(corridor)
+
+  line = corridor.center
+  blend_is_linear(line, m, a, n, b)
+  lengths.short_if_mixed(
+    m,
+    a.gap_x(line),
+    a.gap_y(line),
+    a.scale,
+    n,
+    b.gap_x(line),
+    b.gap_y(line),
+    b.scale,
+    corridor.width * corridor.width,
+  )
+}
+
+// Each point inside a tile is a blend of its corners.
+pub proof fn holds_if_fills(corridor: Corridor, tile: Tile, p: Position) {
+  require corridor.fills(tile), p.is_strictly_in(tile)
+  claim corridor.holds(p)
+
+  corners = tile.corners()
+  prove every corner in corners { closest_pair(corridor.center, corner).is_close(corridor) } by {
+    close_if_surrounded(corridor, corner)
+  }
+
+  (a, b) = (closest_pair(corridor.center, corners[0]), closest_pair(corridor.center, corners[1]))
+  (c, d) = (closest_pair(corridor.center, corners[2]), closest_pair(corridor.center, corners[3]))
+  holds_between_corners(corridor, tile.left, tile.top, tile.side(), a, b, c, d, a.scale, p)
+}
+
+proof fn holds_between_corners(
+  corridor: Corridor,
+  left: Int,
+  top: Int,
+  side: Int,
+  a: Pair,
+  b: Pair,
+  c: Pair,
+  d: Pair,
+  scale: Int,
+  p: Position,
+) {
+  require a.is_close(corridor), b.is_close(corridor), c.is_close(corridor), d.is_close(corridor)
+  require a.scale == scale, b.scale == scale, c.scale == scale, d.scale == scale
+  require a.x == scale * left, b.x == scale * (left + side), c.x == a.x, d.x == b.x
+  require a.y == scale * top, c.y == scale * (top + side), b.y == a.y, d.y == c.y
+  require left * p.scale < p.x < (left + side) * p.scale,
+    top * p.scale < p.y < (top + side) * p.scale
+  claim corridor.holds(p)
+
+  (to_right, to_left) = ((left + side) * p.scale - p.x, p.x - left * p.scale)
+  (to_bottom, to_top) = ((top + side) * p.scale - p.y, p.y - top * p.scale)
+  (upper, lower) = (blend(to_right, a, to_left, b), blend(to_right, c, to_left, d))
+  blend_is_close(corridor, to_right, a, to_left, b)
+  blend_is_close(corridor, to_right, c, to_left, d)
+  blend_is_close(corridor, to_bottom, upper, to_top, lower)
+  holds_if_close(corridor, blend(to_bottom, upper, to_top, lower), p, scale * side * side * p.scale)
+}
