@@ -3,44 +3,115 @@
 //
 // A corner's *probe* is a point a hair to the right of it, and a far finer hair below. It's never
 // on an edge, so there are no ties to break, and a top left corner's probe is strictly in its tile.
-import ./segment { Segment }
+import ./position { Position }
+import ./segment { Corridor, Segment }
 import ./tile { Point, Tile }
+
+part proofs/outline
+
+// What a polygon means: its outline, and all that the outline winds around.
+pub spec fn holds(ring: [Segment], p: Position) -> Bool {
+  winding_around(ring, p) != 0 or any edge in ring { Corridor { center: edge, width: 0 }.holds(p) }
+}
+
+// Counts the edges that cross a ray to the right of the position: 1 going down, and -1 going up.
+pub spec fn winding_around(ring: [Segment], p: Position) -> Int { ring.sum(edge => turn(edge, p)) }
+
+pub spec fn turn(edge: Segment, p: Position) -> Int {
+  if edge.from.y * p.scale <= p.y < edge.to.y * p.scale and edge.across(p) > 0 { return 1 }
+  if edge.to.y * p.scale <= p.y < edge.from.y * p.scale and edge.across(p) < 0 { return -1 }
+  0
+}
+
+pub spec fn is_closed(ring: [Segment]) -> Bool {
+  (every at in 1..ring.size { ring[at - 1].to == ring[at].from })
+    and (ring.is_empty() or ring[ring.size - 1].to == ring[0].from)
+}
+
+// What testing the whole polygon against a tile would say, with no narrowing.
+pub spec fn meets(ring: [Segment], tile: Tile) -> Bool {
+  winding_around(ring, Position.of(tile.top_left())) != 0 or any edge in ring { edge.enters(tile) }
+}
 
 pub type Outline {
   edges: List<Segment>,
   winding: Int,  // How often the polygon goes around the top left probe. Outside it, that's 0.
+  pub readonly ring: ProofOnly<List<Segment>>,  // all of the polygon's edges
+  pub readonly tile: ProofOnly<Tile>,
 }
+  // However often it's narrowed, it has what looking at the whole polygon would give.
+  claim is_closed(@ring)
+  claim @edges == @ring.filter(edge => edge.enters(@tile))
+  claim @winding == winding_around(@ring, Position.of(@tile.top_left()))
 
 // The sides of a polygon, including the one from its last point back to its first.
 pub fn edges_of(points: [Point]) -> List<Segment> {
+  claim is_closed(result)
+
   List.filled_by(points.size, at => Segment {
     from: points[at],
     to: points[(at + 1) % points.size],
   })
 }
 
-// The whole map's view. The edges have to be all of a polygon's, and on the map.
+// The whole map's view.
 pub fn Outline.new(edges: [Segment], map: Tile) -> Outline {
+  proved require is_closed(edges)
+  proved require every edge in edges { edge.from.x <= map.right() and edge.to.x <= map.right() }
+  claim result.ring == edges and result.tile == map
+
   off_the_map = Point { x: map.right(), y: map.top }
+  proof winds_from_outside(edges, off_the_map, map.top_left())
   Outline {
     edges: edges.filter(edge => edge.enters(map)),
     winding: edges.sum(edge => crossing(edge, off_the_map, map.top_left())),
+    ring: proof_only(edges),
+    tile: proof_only(map),
   }
 }
 
 // Narrows a tile's view to a part of that tile.
 pub fn Outline.narrow(self, tile: Tile, part: Tile) -> Outline {
+  proved require tile == @tile and tile.contains(part)
+  claim result.ring == @ring and result.tile == part
+
   // The path from one probe to the other stays inside the tile, so no other edge can cross it.
   bend = Point { x: part.left, y: tile.top }
   crossings = @edges.sum(
     edge => crossing(edge, tile.top_left(), bend) + crossing(edge, bend, part.top_left())
   )
 
-  Outline { edges: @edges.filter(edge => edge.enters(part)), winding: @winding + crossings }
+  proof winds_along_path(@ring, tile, bend, part)
+  proof keeps_entering_edges(@ring, tile, part)
+  Outline {
+    edges: @edges.filter(edge => edge.enters(part)),
+    winding: @winding + crossings,
+    ring: @ring,
+    tile: proof_only(part),
+  }
 }
 
-pub fn Outline.misses_tile(self) -> Bool { @edges.is_empty() and @winding == 0 }
-pub fn Outline.fills_tile(self) -> Bool { @edges.is_empty() and @winding != 0 }
+pub fn Outline.misses_tile(self) -> Bool {
+  claim result == not meets(@ring, @tile)
+
+  @edges.is_empty() and @winding == 0
+}
+
+pub fn Outline.fills_tile(self) -> Bool {
+  claim if result {
+    every p: Position {
+      if p.is_strictly_in(@tile) { holds(@ring, p) }
+    }
+  } by {
+    prove every p: Position {
+      if result and p.is_strictly_in(@tile) { holds(@ring, p) }
+    } by {
+      winds_alike_inside(@ring, @tile, p)
+    }
+  }
+
+  @edges.is_empty() and @winding != 0
+}
 
 // What an edge adds to the winding on the way between two probes in the same row or column.
 fn crossing(edge: Segment, start: Point, end: Point) -> Int {

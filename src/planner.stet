@@ -1,7 +1,8 @@
 // Chooses the tiles for a set of shapes.
 import ./cover { Cover }
+import ./ground { Ground, Shape }
 import ./tile { Level, Levels, Quarter, Tile, area_at }
-import ./view { Shape, View }
+import ./view { View }
 
 pub data Plan { tiles: List<Tile>, area: Int }
 
@@ -34,6 +35,7 @@ pub spec fn misses_nothing(tiles: [Tile], view: View, levels: Levels) -> Bool {
 
 pub fn plan(shapes: [Shape], map: Tile, levels: Levels, limit: Int?) -> Plan {
   require levels.coarsest <= map.level
+  proved require Ground { shapes, map }.is_valid()
 
   // Whatever the tests against the shapes find is in a listed tile. Those tests aren't proved.
   claim if succeeds { misses_nothing(result.tiles, View.new(shapes, map), levels) }

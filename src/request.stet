@@ -4,9 +4,9 @@
 //     polygon 100,100 900,150 500,800
 //     route 20 0,0 500,500
 //       1024,600
+import ./ground { Ground, Shape }
 import ./segment { Width }
 import ./tile { Coordinate, Point, Tile, max_level, max_side, side_at }
-import ./view { Shape }
 
 pub data Request { map: Tile, shapes: List<Shape> }
 
@@ -34,6 +34,8 @@ fn Word.refused(self, problem: Problem) -> BadInput {
 fn Word.starts_shape(self) -> Bool { @text == "polygon" or @text == "route" }
 
 pub fn parse(text: Str) -> Request {
+  claim if succeeds { Ground { shapes: result.shapes, map: result.map }.is_valid() }
+
   words = words_of(text)
   first = words.first() else fail BadInput { line: 1, word: "", problem: :no_map }
   if first.text != "map" or words.size < 2 { fail first.refused(:no_map) }
@@ -67,6 +69,8 @@ fn parse_map(side: Word) -> Tile {
 }
 
 fn parse_shape(keyword: Word, words: [Word], map: Tile) -> Shape {
+  claim if succeeds { result.is_valid(map) }
+
   if not keyword.starts_shape() { fail keyword.refused(:not_a_shape) }
   if keyword.text == "polygon" {
     points = words.map(word => parse_point(word, map))

@@ -1,15 +1,16 @@
 // What one tile sees of all the shapes. Shapes and pieces that miss the tile are left out.
+import ./ground { Ground, Shape }
 import ./hairlines
 import ./outline { Outline }
 import ./segment { Corridor, Segment, Width }
 import ./tile { Point, Quarter, Tile }
 
-pub type Shape = polygon(points: List<Point>) | route(width: Width, points: List<Point>)
-
 pub type View { pub readonly tile: Tile, outlines: List<Outline>, corridors: List<Corridor> }
+  claim every outline in @outlines { outline.tile == @tile }
 
-// The whole map's view. The shapes' points have to be on the map.
+// The whole map's view.
 pub fn View.new(shapes: [Shape], map: Tile) -> View {
+  proved require Ground { shapes, map }.is_valid()
   claim result.tile == map
 
   var outlines = List<Outline>(), corridors = List<Corridor>()

@@ -162,3 +162,16 @@ proof fn is_between_during(start: Int, end: Int, low: Int, high: Int, at: Fracti
 
   claim is_between(start, end, at, low, high)
 }
+
+pub proof fn enters_larger(segment: Segment, part: Tile, tile: Tile) {
+  require segment.enters(part), tile.contains(part)
+  claim segment.enters(tile)
+
+  inside_if_enters(segment, part)
+  prove every at: Fraction {
+    if is_inside_at(segment, part, at) { segment.enters(tile) }
+  } by {
+    position.is_strictly_in_larger(segment.point_at(at), part, tile)
+    enters_if_inside(segment, tile, at)
+  }
+}
