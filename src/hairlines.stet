@@ -3,6 +3,43 @@
 import ./segment { Segment }
 import ./tile { Coordinate, Point, Tile }
 
+part proofs/hairlines
+
+// One unit of a grid line, from x, y to the right if it's level, and otherwise downward.
+pub spec data Step { x: Int, y: Int, is_level: Bool }
+
+// 1 if the line runs along the step, -1 if it does so backward, and otherwise 0.
+pub spec fn Step.heading(self, line: Segment) -> Int {
+  Segment { from, to } = line
+  if @is_level {
+    if from.y == @y == to.y { Int(from.x <= @x) - Int(to.x <= @x) } else { 0 }
+  } else {
+    if from.x == @x == to.x { Int(from.y <= @y) - Int(to.y <= @y) } else { 0 }
+  }
+}
+
+pub spec fn Step.is_on_any(self, lines: [Segment]) -> Bool {
+  any line in lines { @heading(line) != 0 }
+}
+
+// Whether an outline runs along the step, and as often one way as the other.
+pub spec fn Step.is_spike_of(self, ring: [Segment]) -> Bool {
+  forward = ring.count(edge => @heading(edge) > 0)
+  forward > 0 and forward == ring.count(edge => @heading(edge) < 0)
+}
+
+// Whether the tile has the unit square that's chosen for the step: the one below or to the right of
+// it, or at the map's far edge the only one.
+pub spec fn Step.belongs_to(self, tile: Tile, map: Tile) -> Bool {
+  x = if @x == map.side() and not @is_level { @x - 1 } else { @x }
+  y = if @y == map.side() and @is_level { @y - 1 } else { @y }
+  tile.left <= x < tile.right() and tile.top <= y < tile.bottom()
+}
+
+pub spec fn is_on_grid_line(line: Segment) -> Bool {
+  (line.from.x == line.to.x) != (line.from.y == line.to.y)
+}
+
 // Moves one end of a level or upright line a unit down or to the right, or the other way at the
 // map's far edge. It then enters just the unit squares along that side of where it was.
 pub fn tilt(line: Segment, map: Tile) -> Segment {
@@ -23,7 +60,20 @@ fn beside(coordinate: Coordinate, map: Tile) -> Coordinate {
 // The level and upright stretches that a polygon's outline runs along as often one way as the
 // other. Only there can it have ground on neither side.
 pub fn spikes(edges: [Segment]) -> List<Segment> {
-  level_spikes(edges) + level_spikes(edges.map(mirror)).map(mirror)
+  claim every spike in result { is_on_grid_line(spike) }
+  claim every step: Step { step.is_on_any(result) == step.is_spike_of(edges) }
+
+  (level, mirrored) = (level_spikes(edges), level_spikes(edges.map(mirror)))
+  prove every step: Step {
+    step.is_on_any(level + mirrored.map(mirror)) == step.is_spike_of(edges)
+  } by {
+    mirrors_steps(edges, step)
+    mirrors_steps(mirrored, step)
+    prove step.is_on_any(level) == (step.is_level and step.is_spike_of(edges))
+    prove step.mirrored().is_on_any(mirrored) == (not step.is_level and step.is_spike_of(edges))
+  }
+
+  level + mirrored.map(mirror)
 }
 
 fn mirror(edge: Segment) -> Segment {
@@ -36,10 +86,16 @@ fn mirror(edge: Segment) -> Segment {
 // An end of a level edge, and how it changes the count of edges that run right and left.
 data End { point: Point, rightward: Int = 0, leftward: Int = 0 }
 
-fn level_spikes(edges: [Segment]) -> List<Segment> {
+// The ends of the level edges, row by row and from left to right.
+fn sorted_ends(edges: [Segment]) -> List<End> {
+  claim are_sorted(result) and are_ends_of(result, edges)
+
   var ends = List<End>()
-  for edge in edges.filter(edge => edge.from.y == edge.to.y) {
+  for at, edge in edges {
+    invariant are_ends_of(ends, edges[..at])
+
     Segment { from, to } = edge
+    if from.y != to.y { continue }
     if from.x < to.x {
       ends.extend([End { point: from, rightward: 1 }, End { point: to, rightward: -1 }])
     } else {
@@ -47,10 +103,28 @@ fn level_spikes(edges: [Segment]) -> List<Segment> {
     }
   }
 
-  // Both counts are back at 0 by the end of each row.
+  spec unsorted = ends
   ends.sort_by(end => (end.point.y, end.point.x))
+  proof ignores_order(unsorted, ends, edges)
+  ends
+}
+
+fn level_spikes(edges: [Segment]) -> List<Segment> {
+  claim every spike in result { spike.from.y == spike.to.y and spike.from.x < spike.to.x }
+  claim every step: Step {
+    step.is_on_any(result) == (step.is_level and step.is_spike_of(edges))
+  }
+
+  // Both counts are back at 0 by the end of each row.
+  ends = sorted_ends(edges)
   var found = List<Segment>(), rightward = 0, leftward = 0
   for at, end in ends {
+    invariant rightward == ends[..at].sum(each => each.rightward)
+    invariant leftward == ends[..at].sum(each => each.leftward)
+    invariant every spike in found { spike.from.y == spike.to.y and spike.from.x < spike.to.x }
+    invariant has_spikes_before(found, ends, at, edges)
+
+    proof sweeps_past_end(found, ends, at, edges)
     if rightward > 0 and rightward == leftward and ends[at - 1].point != end.point {
       found.push(Segment { from: ends[at - 1].point, to: end.point })
     }
@@ -59,5 +133,6 @@ fn level_spikes(edges: [Segment]) -> List<Segment> {
     leftward += end.leftward
   }
 
+  proof sweeps_all(found, ends, edges)
   found
 }

@@ -1,0 +1,174 @@
+// The sweep finds just the spikes, and a tilted line enters just the tiles that are chosen for it.
+part of hairlines
+
+pub spec fn has_step_for(line: Segment, tile: Tile, map: Tile) -> Bool {
+  any step: Step { step.heading(line) != 0 and step.belongs_to(tile, map) }
+}
+
+pub proof fn tilt_enters_chosen_tiles(line: Segment, tile: Tile, map: Tile) {
+  require is_on_grid_line(line), tile.right() <= map.side(), tile.bottom() <= map.side()
+  require line.from.x <= map.side(), line.from.y <= map.side()
+  claim tilt(line, map).enters(tile) == has_step_for(line, tile, map)
+
+  Segment { from, to } = line
+  tilted = tilt(line, map)
+  first = if from.y == to.y {
+    Step { x: max(min(from.x, to.x), tile.left), y: from.y, is_level: true }
+  } else {
+    Step { x: from.x, y: max(min(from.y, to.y), tile.top), is_level: false }
+  }
+
+  is_chosen = first.heading(line) != 0 and first.belongs_to(tile, map)
+  prove is_chosen == has_step_for(line, tile, map)
+  if is_chosen {
+    prove tilted.offset(segment.extreme_corner(tilted, tile, true)) < 0
+    prove tilted.offset(segment.extreme_corner(tilted, tile, false)) > 0
+    prove tilted.enters(tile)
+  } else {
+    prove not tilted.enters(tile)
+  }
+}
+
+spec fn Step.mirrored(self) -> Step { Step { x: @y, y: @x, is_level: not @is_level } }
+
+proof fn mirrors_steps(lines: [Segment], step: Step) {
+  claim step.is_on_any(lines.map(mirror)) == step.mirrored().is_on_any(lines)
+  claim step.mirrored().is_spike_of(lines.map(mirror)) == step.is_spike_of(lines)
+
+  prove every line in lines { step.heading(mirror(line)) == step.mirrored().heading(line) }
+  prove every line in lines { step.mirrored().heading(mirror(line)) == step.heading(line) }
+}
+
+// Whether the sweep gets to the point before it goes along the step.
+spec fn comes_before(point: Point, step: Step) -> Bool {
+  point.y < step.y or (point.y == step.y and point.x <= step.x)
+}
+
+spec fn are_sorted(ends: [End]) -> Bool {
+  every j in 0..ends.size {
+    every i in 0..j {
+      ends[i].point.y < ends[j].point.y
+        or (ends[i].point.y == ends[j].point.y and ends[i].point.x <= ends[j].point.x)
+    }
+  }
+}
+
+spec fn rightward_at(ends: [End], step: Step) -> Int {
+  ends.sum(end => if comes_before(end.point, step) { end.rightward } else { 0 })
+}
+
+spec fn leftward_at(ends: [End], step: Step) -> Int {
+  ends.sum(end => if comes_before(end.point, step) { end.leftward } else { 0 })
+}
+
+// The ends before each level step add up to the edges that run along it.
+spec fn are_ends_of(ends: [End], edges: [Segment]) -> Bool {
+  every step: Step {
+    if step.is_level {
+      rightward_at(ends, step) == edges.count(edge => step.heading(edge) > 0)
+        and leftward_at(ends, step) == edges.count(edge => step.heading(edge) < 0)
+    }
+  }
+}
+
+proof fn ignores_order(before: [End], after: [End], edges: [Segment]) {
+  require are_ends_of(before, edges), is_permutation(after, before)
+  claim are_ends_of(after, edges)
+
+  prove every step: Step {
+    rightward_at(after, step) == rightward_at(before, step)
+      and leftward_at(after, step) == leftward_at(before, step)
+  } by {
+    permutation_sum(after, before, end => if comes_before(end.point, step) {
+      end.rightward
+    } else {
+      0
+    })
+
+    permutation_sum(after, before, end => if comes_before(end.point, step) {
+      end.leftward
+    } else {
+      0
+    })
+  }
+}
+
+// Between two neighboring ends, the running counts are those of the edges.
+proof fn counts_between_ends(ends: [End], at: Int, edges: [Segment], step: Step) {
+  require are_sorted(ends), are_ends_of(ends, edges), 0 <= at <= ends.size, step.is_level
+  require at == 0 or comes_before(ends[at - 1].point, step)
+  require at == ends.size or not comes_before(ends[at].point, step)
+  claim ends[..at].sum(end => end.rightward) == edges.count(edge => step.heading(edge) > 0)
+  claim ends[..at].sum(end => end.leftward) == edges.count(edge => step.heading(edge) < 0)
+
+  prove every end in ends[..at] { comes_before(end.point, step) }
+  prove every end in ends[at..] { not comes_before(end.point, step) }
+  prove rightward_at(ends[..at], step) == ends[..at].sum(end => end.rightward)
+  prove leftward_at(ends[..at], step) == ends[..at].sum(end => end.leftward)
+  prove rightward_at(ends[at..], step) == 0 and leftward_at(ends[at..], step) == 0
+  prove ends == ends[..at] + ends[at..]
+}
+
+// Whether `found` has just the level spikes up to the last end that has been swept.
+spec fn has_spikes_before(found: [Segment], ends: [End], swept: Int, edges: [Segment]) -> Bool {
+  every step: Step {
+    step.is_on_any(found)
+      == (step.is_level
+        and step.is_spike_of(edges)
+        and 0 < swept <= ends.size
+        and not comes_before(ends[swept - 1].point, step))
+  }
+}
+
+proof fn sweeps_past_end(found: [Segment], ends: [End], at: Int, edges: [Segment]) {
+  require are_sorted(ends), are_ends_of(ends, edges), 0 <= at < ends.size
+  require has_spikes_before(found, ends, at, edges)
+
+  spec rightward = ends[..at].sum(end => end.rightward)
+  spec leftward = ends[..at].sum(end => end.leftward)
+  spec gap = Segment { from: ends[max(at - 1, 0)].point, to: ends[at].point }
+  spec is_spike = rightward > 0 and rightward == leftward and gap.from != gap.to
+  claim if is_spike { gap.from.y == gap.to.y and gap.from.x < gap.to.x }
+  claim has_spikes_before(if is_spike { found + [gap] } else { found }, ends, at + 1, edges)
+
+  if gap.from.y != gap.to.y {
+    past_row = Step { x: tile.max_side, y: gap.from.y, is_level: true }
+    counts_between_ends(ends, at, edges, past_row)
+    prove every edge in edges { past_row.heading(edge) == 0 }
+    prove rightward == 0
+  }
+
+  prove every step: Step {
+    if step.is_level
+        and (at == 0 or comes_before(gap.from, step))
+        and not comes_before(gap.to, step) {
+      step.is_spike_of(edges) == is_spike
+    }
+  } by {
+    counts_between_ends(ends, at, edges, step)
+  }
+
+  prove every step: Step {
+    step.is_on_any(found + [gap]) == (step.is_on_any(found) or step.heading(gap) != 0)
+  }
+}
+
+proof fn sweeps_all(found: [Segment], ends: [End], edges: [Segment]) {
+  require are_sorted(ends),
+    are_ends_of(ends, edges),
+    has_spikes_before(found, ends, ends.size, edges)
+  claim every step: Step {
+    step.is_on_any(found) == (step.is_level and step.is_spike_of(edges))
+  }
+
+  past_map = Step { x: tile.max_side, y: tile.max_side, is_level: true }
+  counts_between_ends(ends, ends.size, edges, past_map)
+  prove every edge in edges { past_map.heading(edge) == 0 }
+  prove every step: Step {
+    if step.is_level and (ends.is_empty() or comes_before(ends[ends.size - 1].point, step)) {
+      not step.is_spike_of(edges)
+    }
+  } by {
+    counts_between_ends(ends, ends.size, edges, step)
+  }
+}
