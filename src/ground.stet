@@ -1,6 +1,13 @@
-// The shapes, and what they ask for.
-import ./segment { Width }
+// The shapes, and what they ask for. The planner's claims rest on the spec functions here, which
+// call none of the code that tests a shape against a tile.
+import ./hairlines { Step }
+import ./lengths
+import ./outline
+import ./position { Position }
+import ./segment { Corridor, Fraction, Segment, Width }
 import ./tile { Point, Tile }
+
+part proofs/ground
 
 pub type Shape = polygon(points: List<Point>) | route(width: Width, points: List<Point>)
 
@@ -27,4 +34,51 @@ pub spec fn are_on(points: [Point], map: Tile) -> Bool {
 
 pub spec fn are_spread(points: [Point]) -> Bool {
   any point in points { point != points[0] }
+}
+
+// Whether the position is a requested point.
+pub spec fn Ground.holds(self, p: Position) -> Bool {
+  p.is_in(@map) and any shape in @shapes { shape.holds(p) }
+}
+
+pub spec fn Shape.holds(self, p: Position) -> Bool {
+  match self {
+    :polygon(points) => outline.holds(sides(points), p)
+    :route(width, points) => any leg in legs(points) { Corridor { center: leg, width }.holds(p) }
+  }
+}
+
+pub spec fn sides(points: [Point]) -> [Segment] {
+  claim result.size == points.size and outline.is_closed(result)
+
+  range_list(0, points.size).map(at => Segment {
+    from: points[at],
+    to: points[if at + 1 < points.size { at + 1 } else { 0 }],
+  })
+}
+
+// A route with one point has one leg, which goes nowhere.
+pub spec fn legs(points: [Point]) -> [Segment] {
+  if points.size <= 1 { sides(points) } else { sides(points)[..points.size - 1] }
+}
+
+// Whether a tile has to be fetched, as itself or in part or in a larger one.
+pub spec fn Ground.needs(self, tile: Tile) -> Bool {
+  opaque
+
+  any shape in @shapes { shape.needs(tile, @map) }
+}
+
+// A shape needs a tile if it has a point strictly inside, or a line with no width that's given to
+// it.
+pub spec fn Shape.needs(self, tile: Tile, map: Tile) -> Bool {
+  (any p: Position { p.is_strictly_in(tile) and @holds(p) })
+    or any step: Step { @has_hairline(step) and step.belongs_to(tile, map) }
+}
+
+pub spec fn Shape.has_hairline(self, step: Step) -> Bool {
+  match self {
+    :polygon(points) => step.is_spike_of(sides(points))
+    :route(width, points) => width == 0 and step.is_on_any(legs(points))
+  }
 }

@@ -120,3 +120,8 @@ pub proof fn short_across(dx: Int, dy: Int, x: Int, y: Int, along: Int, scale: I
   is_square(dx * x + dy * y - length * along)
   scaling_keeps_order(4 * (p * p + q * q), bound * scale * scale, length)
 }
+
+pub proof fn has_sign(a: Int, b: Int) {
+  claim (a * b > 0) == ((a > 0 and b > 0) or (a < 0 and b < 0))
+  claim (a * b == 0) == (a == 0 or b == 0)
+}

@@ -3,6 +3,7 @@
 //
 // A corner's *probe* is a point a hair to the right of it, and a far finer hair below. It's never
 // on an edge, so there are no ties to break, and a top left corner's probe is strictly in its tile.
+import ./lengths { has_sign }
 import ./position { Position }
 import ./segment { Corridor, Segment }
 import ./tile { Point, Tile }

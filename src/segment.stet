@@ -6,7 +6,7 @@ import ./lengths { is_short }
 import ./position { Position }
 import ./tile { Point, Tile, max_side }
 
-part proofs/segment, proofs/corridor, proofs/corridor_only
+part proofs/segment, proofs/corridor, proofs/corridor_only, proofs/square
 
 // A corridor of the greatest width covers the largest map from any point on it.
 pub type Width = Int where 0 <= it <= 4 * max_side

@@ -30,6 +30,13 @@ pub type Quarter = Int where 0 <= it < 4
 
 pub fn Tile.whole_map(level: Level) -> Tile { Tile { left: 0, top: 0, level } }
 
+// The tile of one unit that has this top left corner.
+pub spec fn Tile.unit(left: Int, top: Int) -> Tile {
+  require 0 <= left < max_side, 0 <= top < max_side
+
+  Tile { left, top, level: 0 }
+}
+
 pub fn Tile.side(self) -> Coordinate { side_at(@level) }
 pub fn Tile.area(self) -> Int { area_at(@level) }
 pub fn Tile.right(self) -> Coordinate { @left + @side() }

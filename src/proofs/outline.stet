@@ -43,11 +43,6 @@ pub proof fn crosses_a_ray(edge: Segment, p: Position) {
   scaling_keeps_order(edge.from.y, edge.to.y, p.scale)
 }
 
-proof fn has_sign(a: Int, b: Int) {
-  claim (a * b > 0) == ((a > 0 and b > 0) or (a < 0 and b < 0))
-  claim (a * b == 0) == (a == 0 or b == 0)
-}
-
 // A closed ring leaves the quadrant as often as it enters it, so both rays give the same winding.
 pub proof fn rays_agree(ring: [Segment], p: Position) {
   require is_closed(ring)
@@ -204,8 +199,8 @@ proof fn keeps_entering_edges(ring: [Segment], tile: Tile, part: Tile) {
 }
 
 // If no edge enters a tile, the ring winds as often around all of its inside as around its probe.
-proof fn winds_alike_inside(ring: [Segment], tile: Tile, p: Position) {
-  require is_closed(ring), p.is_strictly_in(tile), every edge in ring { not edge.enters(tile) }
+pub proof fn winds_alike_inside(ring: [Segment], tile: Tile, p: Position) {
+  require is_closed(ring), has_probe_in(p, tile), every edge in ring { not edge.enters(tile) }
   claim winding_around(ring, p) == winding_around(ring, Position.of(tile.top_left()))
 
   start = Position.of(tile.top_left())

@@ -1,0 +1,340 @@
+// Each requested point is in a unit square that's needed, even if it's on a border or a corner.
+part of ground
+
+spec fn Shape.needs_a_square_at(self, p: Position, map: Tile) -> Bool {
+  any square: Tile {
+    square.level == 0 and map.contains(square) and p.is_in(square) and @needs(square, map)
+  }
+}
+
+pub proof fn needs_a_square(ground: Ground, p: Position) {
+  require ground.is_valid(), ground.holds(p)
+  claim any square: Tile {
+    square.level == 0 and ground.map.contains(square) and p.is_in(square) and ground.needs(square)
+  }
+
+  if ground.shapes.first_where(shape => shape.holds(p)) is some(shape) {
+    match shape {
+      :polygon(points) => polygon_needs_a_square(points, p, ground.map)
+      :route(width, points) => route_needs_a_square(width, points, p, ground.map)
+    }
+
+    prove shape.needs_a_square_at(p, ground.map)
+  }
+}
+
+// Whatever a line that goes nowhere passes, one of its neighbors does too.
+proof fn is_on_a_real_line(points: [Point], line: Segment, p: Position) {
+  require are_spread(points), sides(points).has(line), line.from == line.to, line.passes(p)
+  claim any leg in legs(points) { leg.from != leg.to and leg.passes(p) }
+
+  prove points.has(line.from)
+
+  has_a_real_leg(points, line.from, points.size)
+  prove every at in 1..points.size {
+    if points[at - 1] != points[at] and (points[at - 1] == line.from or points[at] == line.from) {
+      any leg in legs(points) { leg.from != leg.to and leg.passes(p) }
+    }
+  } by {
+    segment.passes_its_ends(legs(points)[at - 1], line.from, p)
+  }
+}
+
+proof fn has_a_real_leg(points: [Point], point: Point, count: Int) {
+  require 0 <= count <= points.size
+  claim (every at in 0..count { (points[at] == point) == (points[0] == point) })
+    or any at in 1..count { (points[at - 1] == point) != (points[at] == point) }
+  decreases count
+
+  if count > 0 { has_a_real_leg(points, point, count - 1) }
+}
+
+// The two unit squares on either side of a step. At the map's edge they're the same one.
+spec fn square_after(step: Step, map: Tile) -> Tile {
+  require is_on_map(step, map)
+
+  Tile.unit(min(step.x, map.side() - 1), min(step.y, map.side() - 1))
+}
+
+spec fn square_before(step: Step, map: Tile) -> Tile {
+  require is_on_map(step, map)
+
+  if step.is_level {
+    Tile.unit(step.x, max(step.y - 1, 0))
+  } else {
+    Tile.unit(max(step.x - 1, 0), step.y)
+  }
+}
+
+spec fn is_on_map(step: Step, map: Tile) -> Bool {
+  map.left == 0
+    and map.top == 0
+    and 0 <= step.x <= map.side() - Int(step.is_level)
+    and 0 <= step.y <= map.side() - Int(not step.is_level)
+}
+
+// A step of a level or upright line that has the position.
+spec fn step_at(line: Segment, p: Position, map: Tile) -> Step {
+  require map.left == 0,
+    map.top == 0,
+    line.is_on(map),
+    hairlines.is_on_grid_line(line),
+    line.passes(p)
+  claim result.heading(line) != 0 and is_on_map(result, map)
+  claim p.is_in(square_before(result, map)) and p.is_in(square_after(result, map))
+
+  if line.from.y == line.to.y {
+    Step {
+      x: unit_at(p.x, p.scale, min(line.from.x, line.to.x), max(line.from.x, line.to.x)),
+      y: line.from.y,
+      is_level: true,
+    }
+  } else {
+    Step {
+      x: line.from.x,
+      y: unit_at(p.y, p.scale, min(line.from.y, line.to.y), max(line.from.y, line.to.y)),
+      is_level: false,
+    }
+  }
+}
+
+spec fn unit_at(value: Int, scale: Int, low: Int, high: Int) -> Int {
+  require scale > 0, 0 <= low < high, low * scale <= value <= high * scale
+  claim low <= result < high and result * scale <= value <= (result + 1) * scale
+
+  min(value / scale, high - 1)
+}
+
+proof fn hairline_needs_a_square(shape: Shape, step: Step, p: Position, map: Tile) {
+  require shape.has_hairline(step), is_on_map(step, map), p.is_in(square_after(step, map))
+  claim shape.needs_a_square_at(p, map)
+
+  prove step.belongs_to(square_after(step, map), map)
+  prove shape.needs(square_after(step, map), map)
+}
+
+proof fn corridor_needs_a_square(shape: Shape, corridor: Corridor, p: Position, map: Tile) {
+  require corridor.enters_a_square_at(p, map),
+    every q: Position { not corridor.holds(q) or shape.holds(q) }
+  claim shape.needs_a_square_at(p, map)
+
+  prove every square: Tile {
+    if corridor.enters(square) { shape.needs(square, map) }
+  } by {
+    segment.reaches_if_enters(corridor, square)
+  }
+}
+
+proof fn route_needs_a_square(width: Width, points: List<Point>, p: Position, map: Tile) {
+  spec route = Shape.route(width, points)
+
+  require map.left == 0, map.top == 0, route.is_valid(map), p.is_in(map), route.holds(p)
+
+  claim route.needs_a_square_at(p, map)
+
+  prove every leg in legs(points) { leg.is_on(map) }
+  if legs(points).first_where(leg => Corridor { center: leg, width }.holds(p)) is some(found) {
+    if width > 0 {
+      segment.wide_corridor_enters_a_square(Corridor { center: found, width }, p, map)
+      corridor_needs_a_square(route, Corridor { center: found, width }, p, map)
+    } else {
+      segment.passes_if_holds(found, p)
+      if found.from == found.to { is_on_a_real_line(points, found, p) }
+      prove every leg in legs(points) {
+        if leg.from != leg.to and leg.passes(p) { route.needs_a_square_at(p, map) }
+      } by {
+        if hairlines.is_on_grid_line(leg) {
+          hairline_needs_a_square(route, step_at(leg, p, map), p, map)
+        } else {
+          segment.slanted_line_enters_a_square(leg, p, map)
+          corridor_needs_a_square(route, Corridor { center: leg, width }, p, map)
+        }
+      }
+    }
+  }
+}
+
+proof fn polygon_needs_a_square(points: List<Point>, p: Position, map: Tile) {
+  spec polygon = Shape.polygon(points)
+
+  require map.left == 0, map.top == 0, polygon.is_valid(map), p.is_in(map), polygon.holds(p)
+
+  claim polygon.needs_a_square_at(p, map)
+
+  ring = sides(points)
+  prove every edge in ring { edge.is_on(map) }
+  if ring.first_where(edge => Corridor { center: edge, width: 0 }.holds(p)) is some(found) {
+    segment.passes_if_holds(found, p)
+    if found.from == found.to { is_on_a_real_line(points, found, p) }
+    prove any edge in ring { edge.from != edge.to and edge.passes(p) }
+    prove every edge in ring {
+      if edge.from != edge.to and edge.passes(p) { polygon.needs_a_square_at(p, map) }
+    } by {
+      if hairlines.is_on_grid_line(edge) {
+        step = step_at(edge, p, map)
+        if step.is_spike_of(ring) {
+          hairline_needs_a_square(polygon, step, p, map)
+        } else {
+          has_ground_beside(ring, step, map)
+          square = if outline.meets(ring, square_after(step, map)) {
+            square_after(step, map)
+          } else {
+            square_before(step, map)
+          }
+
+          met_square_is_needed(points, square, p, map)
+        }
+      } else {
+        segment.slanted_line_enters_a_square(edge, p, map)
+        corridor_needs_a_square(polygon, Corridor { center: edge, width: 0 }, p, map)
+      }
+    }
+  } else {
+    winds_only_on_map(ring, p, map)
+    square = segment.square_toward(p, Position { x: map.side(), y: map.side(), scale: 1 }, map)
+    prove outline.has_probe_in(p, square)
+    if every edge in ring { not edge.enters(square) } {
+      outline.winds_alike_inside(ring, square, p)
+    }
+
+    met_square_is_needed(points, square, p, map)
+  }
+}
+
+proof fn met_square_is_needed(points: List<Point>, square: Tile, p: Position, map: Tile) {
+  require square.level == 0,
+    map.contains(square),
+    p.is_in(square),
+    outline.meets(sides(points), square)
+  claim Shape.polygon(points).needs_a_square_at(p, map)
+
+  outline.meets_just_if_reaches(sides(points), square)
+  prove Shape.polygon(points).needs(square, map)
+}
+
+proof fn winds_only_on_map(ring: [Segment], p: Position, map: Tile) {
+  require map.left == 0,
+    map.top == 0,
+    outline.is_closed(ring),
+    every edge in ring { edge.is_on(map) }
+  claim outline.has_probe_in(p, map) or outline.winding_around(ring, p) == 0
+
+  if p.y < 0 or p.y >= map.side() * p.scale {
+    prove every edge in ring { outline.turn(edge, p) == 0 }
+  } else if p.x < 0 or p.x >= map.side() * p.scale {
+    prove every edge in ring { outline.turn_below(edge, p) == 0 }
+    outline.rays_agree(ring, p)
+  }
+}
+
+// Where an outline runs more often one way than the other, the winding differs on its two sides.
+proof fn has_ground_beside(ring: [Segment], step: Step, map: Tile) {
+  require is_on_map(step, map), outline.is_closed(ring), every edge in ring { edge.is_on(map) }
+  require step.is_on_any(ring), not step.is_spike_of(ring)
+  claim outline.meets(ring, square_before(step, map))
+    or outline.meets(ring, square_after(step, map))
+
+  after = Position { x: step.x, y: step.y, scale: 1 }
+  before = Position { x: step.x - Int(not step.is_level), y: step.y - Int(step.is_level), scale: 1 }
+  if every edge in ring {
+    not edge.enters(square_before(step, map)) and not edge.enters(square_after(step, map))
+  } {
+    if step.is_level {
+      prove every edge in ring {
+        outline.turn_below(edge, after) - outline.turn_below(edge, before) == step.heading(edge)
+      } by {
+        crosses_level_step(edge, step, map, before, after)
+      }
+
+      outline.rays_agree(ring, before)
+      outline.rays_agree(ring, after)
+      sums_differ(
+        ring,
+        step,
+        edge => outline.turn_below(edge, after),
+        edge => outline.turn_below(edge, before),
+      )
+    } else {
+      prove every edge in ring {
+        outline.turn(edge, before) - outline.turn(edge, after) == step.heading(edge)
+      } by {
+        crosses_upright_step(edge, step, map, before, after)
+      }
+
+      sums_differ(ring, step, edge => outline.turn(edge, before), edge => outline.turn(edge, after))
+    }
+
+    prove outline.winding_around(ring, before) != outline.winding_around(ring, after)
+    winds_only_on_map(ring, before, map)
+    winds_only_on_map(ring, after, map)
+    prove not outline.has_probe_in(before, map)
+      or before == Position.of(square_before(step, map).top_left())
+    prove not outline.has_probe_in(after, map)
+      or after == Position.of(square_after(step, map).top_left())
+  }
+}
+
+proof fn sums_differ(ring: [Segment], step: Step, f: fn(Segment) -> Int, g: fn(Segment) -> Int) {
+  require every edge in ring { f(edge) - g(edge) == step.heading(edge) }
+  claim ring.sum(f) - ring.sum(g)
+    == ring.count(edge => step.heading(edge) > 0) - ring.count(edge => step.heading(edge) < 0)
+  decreases ring.size
+
+  if not ring.is_empty() { sums_differ(ring[..ring.size - 1], step, f, g) }
+}
+
+proof fn crosses_level_step(
+  edge: Segment,
+  step: Step,
+  map: Tile,
+  before: Position,
+  after: Position,
+) {
+  require step.is_level,
+    is_on_map(step, map),
+    edge.is_on(map),
+    not edge.enters(square_before(step, map))
+  require before == Position { x: step.x, y: step.y - 1, scale: 1 },
+    after == Position { x: step.x, y: step.y, scale: 1 }
+  claim outline.turn_below(edge, after) - outline.turn_below(edge, before) == step.heading(edge)
+
+  outline.crosses_a_ray(edge, before)
+  outline.crosses_a_ray(edge, after)
+}
+
+proof fn crosses_upright_step(
+  edge: Segment,
+  step: Step,
+  map: Tile,
+  before: Position,
+  after: Position,
+) {
+  require not step.is_level, is_on_map(step, map), edge.is_on(map)
+  require not edge.enters(square_before(step, map)), not edge.enters(square_after(step, map))
+  require before == Position { x: step.x - 1, y: step.y, scale: 1 },
+    after == Position { x: step.x, y: step.y, scale: 1 }
+  claim outline.turn(edge, before) - outline.turn(edge, after) == step.heading(edge)
+
+  outline.crosses_a_ray(edge, before)
+  outline.crosses_a_ray(edge, after)
+  if edge.from.x != edge.to.x and outline.turn(edge, before) != outline.turn(edge, after) {
+    // It crosses the row between the probes, and goes on into the square on one side or the other.
+    (dx, dy, offset) = (edge.to.x - edge.from.x, edge.to.y - edge.from.y, edge.across(after))
+    prove edge.across(before) == offset + dy
+    is_after = offset == 0 and (dx > 0) == (dy > 0)
+    left = if is_after { step.x } else { step.x - 1 }
+    prove min(edge.from.y, edge.to.y) <= step.y < max(edge.from.y, edge.to.y)
+    prove edge.from.x != step.x or offset == dx * (step.y - edge.from.y)
+    prove edge.to.x != step.x or offset == dx * (step.y - edge.to.y)
+    lengths.has_sign(dx, step.y - edge.from.y)
+    lengths.has_sign(dx, step.y - edge.to.y)
+    prove min(edge.from.x, edge.to.x) <= left < max(edge.from.x, edge.to.x)
+    square = Tile.unit(left, step.y)
+    corner = edge.offset(square.top_left())
+    prove corner == if is_after { offset } else { offset + dy }
+    prove edge.offset(square.corners()[1]) == corner - dy
+    prove edge.offset(square.corners()[2]) == corner + dx
+    prove edge.offset(square.corners()[3]) == corner + dx - dy
+    prove edge.enters(square)
+  }
+}
