@@ -69,6 +69,12 @@ pub spec fn Ground.needs(self, tile: Tile) -> Bool {
   any shape in @shapes { shape.needs(tile, @map) }
 }
 
+pub spec fn Ground.needs_all_of(self, tile: Tile) -> Bool {
+  every part: Tile {
+    if tile.contains(part) { @needs(part) }
+  }
+}
+
 // A shape needs a tile if it has a point strictly inside, or a line with no width that's given to
 // it.
 pub spec fn Shape.needs(self, tile: Tile, map: Tile) -> Bool {

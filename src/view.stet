@@ -1,34 +1,82 @@
 // What one tile sees of all the shapes. Shapes and pieces that miss the tile are left out.
 import ./ground { Ground, Shape }
-import ./hairlines
+import ./hairlines { Step }
 import ./outline { Outline }
+import ./position { Position }
 import ./segment { Corridor, Segment, Width }
 import ./tile { Point, Quarter, Tile }
 
-pub type View { pub readonly tile: Tile, outlines: List<Outline>, corridors: List<Corridor> }
-  claim every outline in @outlines { outline.tile == @tile }
+part proofs/view
+
+pub type View {
+  pub readonly tile: Tile,
+  outlines: List<Outline>,
+  corridors: List<Corridor>,
+  pub readonly ground: ProofOnly<Ground>,
+}
+  claim @ground.is_valid() and @ground.map.contains(@tile)
+
+  // All that it keeps reaches into the tile.
+  claim every each in @outlines { each.tile == @tile and outline.meets(each.ring, @tile) }
+  claim every corridor in @corridors { corridor.enters(@tile) }
+
+  // Nothing that it has left out is needed anywhere in the tile, and it has nothing extra.
+  claim shows(@outlines, @corridors, @ground, @tile)
 
 // The whole map's view.
 pub fn View.new(shapes: [Shape], map: Tile) -> View {
   proved require Ground { shapes, map }.is_valid()
-  claim result.tile == map
+  claim result.tile == map and result.ground == Ground { shapes, map }
 
   var outlines = List<Outline>(), corridors = List<Corridor>()
-  for shape in shapes {
+  for at, shape in shapes {
+    invariant every each in outlines { each.tile == map }
+    invariant shows(outlines, corridors, Ground { shapes: shapes[..at], map }, map)
+
+    spec (old_outlines, old_corridors) = (outlines, corridors)
     match shape {
       :polygon(points) => {
         edges = outline.edges_of(points)
         outlines.push(Outline.new(edges, map))
-        corridors.append(hairlines.spikes(edges).map(spike => corridor_along(spike, 0, map)))
+        spikes = hairlines.spikes(edges)
+        corridors.append(spikes.map(spike => corridor_along(spike, 0, map)))
+        proof shows_polygon(
+          points,
+          spikes,
+          outlines[outlines.size - 1],
+          corridors[old_corridors.size..],
+          map,
+        )
       }
-      :route(width, points) =>
+      :route(width, points) => {
         corridors.append(legs_of(points).map(leg => corridor_along(leg, width, map)))
+        proof shows_route(width, points, corridors[old_corridors.size..], map)
+      }
     }
+
+    proof shows_one_more(
+      old_outlines,
+      old_corridors,
+      outlines,
+      corridors,
+      Ground { shapes, map },
+      at,
+    )
   }
 
+  spec (all_outlines, all_corridors) = (outlines, corridors)
   outlines.retain(polygon => not polygon.misses_tile())
   corridors.retain(corridor => corridor.enters(map))
-  View { tile: map, outlines, corridors }
+  proof shows_part(
+    all_outlines,
+    all_corridors,
+    outlines,
+    corridors,
+    Ground { shapes, map },
+    map,
+    map,
+  )
+  View { tile: map, outlines, corridors, ground: proof_only(Ground { shapes, map }) }
 }
 
 fn corridor_along(line: Segment, width: Width, map: Tile) -> Corridor {
@@ -37,29 +85,43 @@ fn corridor_along(line: Segment, width: Width, map: Tile) -> Corridor {
 
 // A route with one point has one leg, which goes nowhere.
 fn legs_of(points: [Point]) -> List<Segment> {
+  claim result == ground.legs(points)
+
   if points is [only] { return [Segment { from: only, to: only }] }
   List.filled_by(points.size - 1, at => Segment { from: points[at], to: points[at + 1] })
 }
 
 pub fn View.quarter(self, quarter: Quarter) -> View {
   require @tile.level > 0
-  claim result.tile == @tile.quarter(quarter)
+  claim result.tile == @tile.quarter(quarter) and result.ground == @ground
 
   part = @tile.quarter(quarter)
   var outlines = List<Outline>()
-  for outline in @outlines {
-    narrowed = outline.narrow(@tile, part)
+  for at, whole in @outlines {
+    invariant every each in outlines { each.tile == part and outline.meets(each.ring, part) }
+    invariant keeps_rings(@outlines[..at], outlines, part)
+
+    narrowed = whole.narrow(@tile, part)
     if not narrowed.misses_tile() { outlines.push(narrowed) }
   }
 
-  View { tile: part, outlines, corridors: @corridors.filter(corridor => corridor.enters(part)) }
+  corridors = @corridors.filter(corridor => corridor.enters(part))
+  proof shows_part(@outlines, @corridors, outlines, corridors, @ground, @tile, part)
+  View { tile: part, outlines, corridors, ground: @ground }
 }
 
 // Whether nothing strictly inside the tile was requested.
-pub fn View.is_empty(self) -> Bool { @outlines.is_empty() and @corridors.is_empty() }
+pub fn View.is_empty(self) -> Bool {
+  claim result == not @ground.needs(@tile)
+
+  @outlines.is_empty() and @corridors.is_empty()
+}
 
 // Whether one shape has all of the tile. Several that only fill it together don't count.
 pub fn View.is_filled(self) -> Bool {
+  claim if result { @ground.needs_all_of(@tile) }
+
+  proof needs_all_if_filled(self)
   @outlines.any(outline => outline.fills_tile())
     or @corridors.any(corridor => corridor.fills(@tile))
 }

@@ -221,3 +221,17 @@ proof fn holds_between_corners(
   blend_is_close(corridor, to_bottom, upper, to_top, lower)
   holds_if_close(corridor, blend(to_bottom, upper, to_top, lower), p, scale * side * side * p.scale)
 }
+
+pub proof fn enters_just_if_reaches(corridor: Corridor, tile: Tile) {
+  claim corridor.enters(tile) == corridor.reaches_into(tile)
+  claim corridor.width > 0 or corridor.enters(tile) == corridor.center.enters(tile)
+
+  if corridor.enters(tile) { reaches_if_enters(corridor, tile) }
+  prove every p: Position {
+    if p.is_strictly_in(tile) and corridor.holds(p) {
+      corridor.enters(tile) and (corridor.width > 0 or corridor.center.enters(tile))
+    }
+  } by {
+    enters_if_holds(corridor, tile, p)
+  }
+}
