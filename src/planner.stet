@@ -1,35 +1,23 @@
 // Chooses the tiles for a set of shapes.
 import ./cover { Cover }
 import ./ground { Ground, Shape }
-import ./tile { Level, Levels, Quarter, Tile, area_at }
+import ./position { Position }
+import ./tile { Level, Levels, Tile, area_at }
 import ./view { View }
+
+part proofs/planner
 
 pub data Plan { tiles: List<Tile>, area: Int }
 
 // The limit is below the number of tiles that the shapes need at this level, or any finer one.
 pub data OverLimit { needed: Int, level: Level }
 
-// Whether the piece is in a finest tile where the shapes are still in view, as they are in each
-// larger tile on the way down to it.
-pub spec fn is_needed(piece: Tile, view: View, levels: Levels) -> Bool {
-  decreases view.tile.level
-
-  if view.is_empty() or not view.tile.contains(piece) { return false }
-  view.tile.level <= levels.finest or any at in 0..4 {
-    known_quarter(view, at) is some(part) and is_needed(piece, part, levels)
-  }
-}
-
-// A recursive spec can only call code that may not return if its result is optional.
-fn known_quarter(view: View, quarter: Quarter) -> View? {
-  require view.tile.level > 0
-
-  view.quarter(quarter)
-}
-
-pub spec fn misses_nothing(tiles: [Tile], view: View, levels: Levels) -> Bool {
-  every piece: Tile {
-    if is_needed(piece, view, levels) { cover.covers(tiles, piece) }
+// Whether the tiles cover each unit square of `area` that's needed.
+pub spec fn misses_nothing(tiles: [Tile], requested: Ground, area: Tile) -> Bool {
+  every square: Tile {
+    if square.level == 0 and area.contains(square) and requested.needs(square) {
+      cover.covers(tiles, square)
+    }
   }
 }
 
@@ -37,8 +25,19 @@ pub fn plan(shapes: [Shape], map: Tile, levels: Levels, limit: Int?) -> Plan {
   require levels.coarsest <= map.level
   proved require Ground { shapes, map }.is_valid()
 
-  // Whatever the tests against the shapes find is in a listed tile. Those tests aren't proved.
-  claim if succeeds { misses_nothing(result.tiles, View.new(shapes, map), levels) }
+  spec requested = Ground { shapes, map }
+
+  // Every requested point lies in a listed tile, whether or not its coordinates are whole.
+  claim if succeeds {
+    every point: Position {
+      if requested.holds(point) {
+        any tile in result.tiles { point.is_in(tile) }
+      }
+    }
+  }
+
+  // A line with no width along a border gets the side that's chosen for it.
+  claim if succeeds { misses_nothing(result.tiles, requested, map) }
 
   // The list never exceeds the limit, and without one there's always a list.
   claim if limit is some(most) { fails or result.tiles.size <= most } else { succeeds }
@@ -64,6 +63,7 @@ pub fn plan(shapes: [Shape], map: Tile, levels: Levels, limit: Int?) -> Plan {
   found.add_tiles_to(edit tiles, map)
   proof cover.never_overlaps(found, map)
   proof cover.has_allowed_sizes(found, map, levels)
+  proof covers_each_point(tiles, requested)
   Plan { tiles, area: found.totals(map).area }
 }
 
@@ -79,7 +79,7 @@ fn cover_within_limit(view: View, levels: Levels, limit: Int) -> Cover {
   proved require levels.coarsest <= view.tile.level
   claim if succeeds { cover.is_sound(result, view.tile, levels) }
   claim if succeeds {
-    misses_nothing(cover.listed(result, view.tile), view, levels)
+    misses_nothing(cover.listed(result, view.tile), view.ground, view.tile)
   }
 
   claim if succeeds { cover.listed(result, view.tile).size <= limit }
@@ -136,9 +136,10 @@ fn merge_to_limit(edit found: Cover, map: Tile, levels: Levels, limit: Int) -> I
 fn survey(view: View, levels: Levels, detail: Level) -> Cover {
   proved require view.tile.level >= levels.finest and detail <= levels.coarsest
   claim cover.is_sound(result, view.tile, levels)
-  claim misses_nothing(cover.listed(result, view.tile), view, levels)
+  claim misses_nothing(cover.listed(result, view.tile), view.ground, view.tile)
 
   level = view.tile.level
+  proof ground.needs_just_if_a_square_is(view.ground, view.tile)
   if view.is_empty() { return :empty }
   if level == levels.finest or (level <= levels.coarsest and view.is_filled()) { return :whole }
 

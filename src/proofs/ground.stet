@@ -338,3 +338,61 @@ proof fn crosses_upright_step(
     prove edge.enters(square)
   }
 }
+
+pub proof fn needs_larger(ground: Ground, part: Tile, tile: Tile) {
+  require ground.needs(part), tile.contains(part)
+  claim ground.needs(tile)
+
+  prove every p: Position {
+    if p.is_strictly_in(part) { p.is_strictly_in(tile) }
+  } by {
+    position.is_strictly_in_larger(p, part, tile)
+  }
+
+  prove every shape in ground.shapes {
+    if shape.needs(part, ground.map) { shape.needs(tile, ground.map) }
+  }
+}
+
+pub spec fn Ground.needs_a_square_of(self, tile: Tile) -> Bool {
+  any square: Tile {
+    square.level == 0 and tile.contains(square) and @needs(square)
+  }
+}
+
+// So looking closer never finds more or less.
+pub proof fn needs_just_if_a_square_is(ground: Ground, tile: Tile) {
+  require ground.is_valid(), ground.map.contains(tile)
+  claim ground.needs(tile) == ground.needs_a_square_of(tile)
+
+  prove every square: Tile {
+    if tile.contains(square) and ground.needs(square) { ground.needs(tile) }
+  } by {
+    needs_larger(ground, square, tile)
+  }
+
+  if ground.shapes.first_where(shape => shape.needs(tile, ground.map)) is some(shape) {
+    prove every p: Position {
+      if p.is_strictly_in(tile) and shape.holds(p) { ground.needs_a_square_of(tile) }
+    } by {
+      position.is_in_larger(p, tile, ground.map)
+      needs_a_square(ground, p)
+      prove every square: Tile {
+        if square.level == 0 and p.is_in(square) { tile.contains(square) }
+      }
+    }
+
+    prove every step: Step {
+      if shape.has_hairline(step) and step.belongs_to(tile, ground.map) {
+        ground.needs_a_square_of(tile)
+      }
+    } by {
+      square = Tile.unit(min(step.x, tile.right() - 1), min(step.y, tile.bottom() - 1))
+      prove step.belongs_to(square, ground.map)
+      prove shape.needs(square, ground.map)
+      prove ground.needs(square)
+    }
+
+    prove ground.needs_a_square_of(tile)
+  }
+}
