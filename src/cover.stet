@@ -45,6 +45,13 @@ pub spec fn covers(tiles: [Tile], piece: Tile) -> Bool {
   any tile in tiles { tile.contains(piece) }
 }
 
+// Whether each of the tiles contains one of the earlier ones.
+pub spec fn grew_from(tiles: [Tile], earlier: [Tile]) -> Bool {
+  every tile in tiles {
+    any each in earlier { tile.contains(each) }
+  }
+}
+
 pub spec fn are_apart(tiles: [Tile]) -> Bool {
   every j in 0..tiles.size {
     every i in 0..j { tiles[i].is_apart_from(tiles[j]) }
@@ -110,6 +117,8 @@ pub fn Cover.join(take quarters: [Cover; 4], tile: Tile, levels: Levels) -> Cove
     if covers(listed_in(quarters, tile), piece) { covers(listed(result, tile), piece) }
   }
 
+  claim listed(result, tile) == listed_in(quarters, tile)
+    or (result is :whole and quarters.all(quarter => quarter is :whole))
   claim listed(result, tile).size <= listed_in(quarters, tile).size
   claim area_of(listed(result, tile)) == area_of(listed_in(quarters, tile))
 
@@ -151,6 +160,9 @@ pub fn Cover.merge_cheapest(take self, tile: Tile, levels: Levels) -> Cover {
   claim every piece: Tile {
     if covers(listed(self, tile), piece) { covers(listed(result, tile), piece) }
   }
+
+  // No tile is added where there was none.
+  claim grew_from(listed(result, tile), listed(self, tile))
 
   // No other merge would have added less ground.
   claim is_least(

@@ -41,6 +41,10 @@ pub spec fn Ground.holds(self, p: Position) -> Bool {
   p.is_in(@map) and any shape in @shapes { shape.holds(p) }
 }
 
+pub spec fn Ground.touches_more_than_a_corner(self, tile: Tile) -> Bool {
+  any p: Position { @holds(p) and p.is_in(tile) and not p.is_corner_of(tile) }
+}
+
 pub spec fn Shape.holds(self, p: Position) -> Bool {
   match self {
     :polygon(points) => outline.holds(sides(points), p)

@@ -21,6 +21,18 @@ pub spec fn misses_nothing(tiles: [Tile], requested: Ground, area: Tile) -> Bool
   }
 }
 
+pub spec fn are_all_needed(tiles: [Tile], requested: Ground) -> Bool {
+  every tile in tiles { requested.needs(tile) }
+}
+
+// Whether each of the finest tiles that this one divides into is needed.
+pub spec fn has_no_spare_ground(tile: Tile, requested: Ground, finest: Level) -> Bool {
+  decreases tile.level
+
+  if tile.level <= finest { return requested.needs(tile) }
+  every at in 0..4 { has_no_spare_ground(tile.quarter(at), requested, finest) }
+}
+
 pub fn plan(shapes: [Shape], map: Tile, levels: Levels, limit: Int?) -> Plan {
   require levels.coarsest <= map.level
   proved require Ground { shapes, map }.is_valid()
@@ -38,6 +50,17 @@ pub fn plan(shapes: [Shape], map: Tile, levels: Levels, limit: Int?) -> Plan {
 
   // A line with no width along a border gets the side that's chosen for it.
   claim if succeeds { misses_nothing(result.tiles, requested, map) }
+
+  // Each listed tile is needed, so no tile is listed for touching a shape at a corner.
+  claim if succeeds { are_all_needed(result.tiles, requested) }
+  claim if succeeds {
+    every tile in result.tiles { requested.touches_more_than_a_corner(tile) }
+  }
+
+  // With no limit, a larger tile is only listed if all of the finest ones in it are needed.
+  claim if succeeds and limit is none {
+    every tile in result.tiles { has_no_spare_ground(tile, requested, levels.finest) }
+  }
 
   // The list never exceeds the limit, and without one there's always a list.
   claim if limit is some(most) { fails or result.tiles.size <= most } else { succeeds }
@@ -64,6 +87,7 @@ pub fn plan(shapes: [Shape], map: Tile, levels: Levels, limit: Int?) -> Plan {
   proof cover.never_overlaps(found, map)
   proof cover.has_allowed_sizes(found, map, levels)
   proof covers_each_point(tiles, requested)
+  proof touches_more_than_corners(found, requested)
   Plan { tiles, area: found.totals(map).area }
 }
 
@@ -82,13 +106,20 @@ fn cover_within_limit(view: View, levels: Levels, limit: Int) -> Cover {
     misses_nothing(cover.listed(result, view.tile), view.ground, view.tile)
   }
 
+  claim if succeeds { are_all_needed(cover.listed(result, view.tile), view.ground) }
   claim if succeeds { cover.listed(result, view.tile).size <= limit }
 
   refuse_hopeless_limit(view, levels, limit)
   var detail = levels.coarsest
   loop {
     var found = survey(view, levels, detail)
+    spec surveyed = found
     greatest_waste = merge_to_limit(edit found, view.tile, levels, limit)
+    proof stays_needed(
+      cover.listed(surveyed, view.tile),
+      cover.listed(found, view.tile),
+      view.ground,
+    )
     if detail == levels.finest or greatest_waste >= area_at(detail) { return found }
     detail = max(detail - detail_step, levels.finest)
   }
@@ -121,6 +152,8 @@ fn merge_to_limit(edit found: Cover, map: Tile, levels: Levels, limit: Int) -> I
     }
   }
 
+  claim cover.grew_from(cover.listed(found, map), cover.listed(old found, map))
+
   var greatest_waste = 0
   loop {
     totals = found.totals(map)
@@ -137,10 +170,17 @@ fn survey(view: View, levels: Levels, detail: Level) -> Cover {
   proved require view.tile.level >= levels.finest and detail <= levels.coarsest
   claim cover.is_sound(result, view.tile, levels)
   claim misses_nothing(cover.listed(result, view.tile), view.ground, view.tile)
+  claim are_all_needed(cover.listed(result, view.tile), view.ground)
+  claim if detail == levels.finest {
+    every tile in cover.listed(result, view.tile) {
+      has_no_spare_ground(tile, view.ground, levels.finest)
+    }
+  }
 
   level = view.tile.level
   proof ground.needs_just_if_a_square_is(view.ground, view.tile)
   if view.is_empty() { return :empty }
+  proof is_full_if_all_needed(view.tile, view.ground, levels.finest)
   if level == levels.finest or (level <= levels.coarsest and view.is_filled()) { return :whole }
 
   parts = [view.quarter(0), view.quarter(1), view.quarter(2), view.quarter(3)]

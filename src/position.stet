@@ -21,6 +21,11 @@ pub spec fn Position.is_strictly_in(self, tile: Tile) -> Bool {
     and tile.top * @scale < @y < tile.bottom() * @scale
 }
 
+pub spec fn Position.is_corner_of(self, tile: Tile) -> Bool {
+  (@x == tile.left * @scale or @x == tile.right() * @scale)
+    and (@y == tile.top * @scale or @y == tile.bottom() * @scale)
+}
+
 // Whether it's at most half a width from the other.
 pub spec fn Position.is_within(self, other: Position, width: Int) -> Bool {
   (x, y) = (@x * other.scale - other.x * @scale, @y * other.scale - other.y * @scale)

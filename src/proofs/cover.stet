@@ -1,7 +1,7 @@
 // Facts about the tiles that a cover stands for.
 part of cover
 
-proof fn stays_inside(cover: Cover, tile: Tile) {
+pub proof fn stays_inside(cover: Cover, tile: Tile) {
   claim every each in listed(cover, tile) { tile.contains(each) }
 }
 
@@ -62,6 +62,7 @@ proof fn replaces_quarter(before: [Cover; 4], after: [Cover; 4], changed: Int, t
   claim listed_in(after, tile).size - listed_in(before, tile).size == now.size - was.size
   claim area_of(listed_in(after, tile)) - area_of(listed_in(before, tile))
     == area_of(now) - area_of(was)
+  claim if grew_from(now, was) { grew_from(listed_in(after, tile), listed_in(before, tile)) }
   claim every piece: Tile {
     if covers(listed_in(before, tile), piece) {
       covers(listed_in(after, tile), piece) or (covers(was, piece) and not covers(now, piece))

@@ -396,3 +396,63 @@ pub proof fn needs_just_if_a_square_is(ground: Ground, tile: Tile) {
     prove ground.needs_a_square_of(tile)
   }
 }
+
+// A tile that's chosen for a line with no width has the middle of one of its steps.
+pub proof fn needs_more_than_a_corner(ground: Ground, tile: Tile) {
+  require ground.is_valid(), ground.map.contains(tile), ground.needs(tile)
+  claim ground.touches_more_than_a_corner(tile)
+
+  if ground.shapes.first_where(shape => shape.needs(tile, ground.map)) is some(shape) {
+    prove every p: Position {
+      if p.is_strictly_in(tile) and shape.holds(p) { ground.touches_more_than_a_corner(tile) }
+    } by {
+      position.is_in_larger(p, tile, ground.map)
+    }
+
+    prove every step: Step {
+      if shape.has_hairline(step) and step.belongs_to(tile, ground.map) {
+        ground.touches_more_than_a_corner(tile)
+      }
+    } by {
+      lines = match shape {
+        :polygon(points) => sides(points)
+        :route(_, points) => legs(points)
+      }
+
+      prove step.is_on_any(lines)
+      if lines.first_where(line => step.heading(line) != 0) is some(line) {
+        holds_middle(line, step)
+      }
+
+      prove shape.holds(middle_of(step))
+      prove middle_of(step).is_in(tile) and not middle_of(step).is_corner_of(tile)
+      prove ground.holds(middle_of(step))
+    }
+  }
+}
+
+spec fn middle_of(step: Step) -> Position {
+  Position { x: 2 * step.x + Int(step.is_level), y: 2 * step.y + Int(not step.is_level), scale: 2 }
+}
+
+proof fn holds_middle(line: Segment, step: Step) {
+  require step.heading(line) != 0
+  claim Corridor { center: line, width: 0 }.holds(middle_of(step))
+
+  p = middle_of(step)
+  (start, end, middle) = if step.is_level {
+    (line.from.x, line.to.x, p.x)
+  } else {
+    (line.from.y, line.to.y, p.y)
+  }
+
+  at = if start < end {
+    Fraction { part: middle - 2 * start, whole: 2 * (end - start) }
+  } else {
+    Fraction { part: 2 * start - middle, whole: 2 * (start - end) }
+  }
+
+  q = line.point_at(at)
+  prove p.x * q.scale - q.x * p.scale == 0 and p.y * q.scale - q.y * p.scale == 0
+  prove Corridor { center: line, width: 0 }.holds_at(p, at)
+}
