@@ -9,7 +9,7 @@ pub type Cover =
   | whole  // The tile itself is listed.
   | split(Split)
 
-pub type Split { quarters: [Cover; 4], totals: Totals }
+pub type Split { pub readonly quarters: [Cover; 4], totals: Totals }
 
 // A merge replaces two or more tiles by one of an allowed size that contains them. Its waste is the
 // ground that it adds. `least_waste` is none if there's no merge left to make.

@@ -33,6 +33,19 @@ pub spec fn has_no_spare_ground(tile: Tile, requested: Ground, finest: Level) ->
   every at in 0..4 { has_no_spare_ground(tile.quarter(at), requested, finest) }
 }
 
+// Whether some tiles, however they were chosen, would do as a list if there were no limit.
+pub spec fn is_acceptable(tiles: [Tile], requested: Ground, levels: Levels) -> Bool {
+  misses_nothing(tiles, requested, requested.map) and every tile in tiles {
+    tile.is_on_grid() and levels.finest <= tile.level <= levels.coarsest
+  }
+}
+
+pub spec fn takes_at_least(count: Int, requested: Ground, levels: Levels) -> Bool {
+  every tiles: List<Tile> {
+    if is_acceptable(tiles, requested, levels) { tiles.size >= count }
+  }
+}
+
 pub fn plan(shapes: [Shape], map: Tile, levels: Levels, limit: Int?) -> Plan {
   require levels.coarsest <= map.level
   proved require Ground { shapes, map }.is_valid()
@@ -48,8 +61,9 @@ pub fn plan(shapes: [Shape], map: Tile, levels: Levels, limit: Int?) -> Plan {
     }
   }
 
-  // A line with no width along a border gets the side that's chosen for it.
-  claim if succeeds { misses_nothing(result.tiles, requested, map) }
+  // The tiles are the map's own, with allowed sizes, and a line with no width along a border gets
+  // the side that's chosen for it.
+  claim if succeeds { is_acceptable(result.tiles, requested, levels) }
 
   // Each listed tile is needed, so no tile is listed for touching a shape at a corner.
   claim if succeeds { are_all_needed(result.tiles, requested) }
@@ -64,6 +78,11 @@ pub fn plan(shapes: [Shape], map: Tile, levels: Levels, limit: Int?) -> Plan {
 
   // The list never exceeds the limit, and without one there's always a list.
   claim if limit is some(most) { fails or result.tiles.size <= most } else { succeeds }
+
+  // A limit is only refused if no list at all could meet it, and the count that's reported is true.
+  claim if fails OverLimit { needed, .. } {
+    limit is some(most) and needed > most and takes_at_least(needed, requested, levels)
+  }
 
   // No two tiles share any ground, so none contains another.
   claim if succeeds { cover.are_apart(result.tiles) }
@@ -86,6 +105,7 @@ pub fn plan(shapes: [Shape], map: Tile, levels: Levels, limit: Int?) -> Plan {
   found.add_tiles_to(edit tiles, map)
   proof cover.never_overlaps(found, map)
   proof cover.has_allowed_sizes(found, map, levels)
+  proof cover.stays_on_grid(found, map)
   proof covers_each_point(tiles, requested)
   proof touches_more_than_corners(found, requested)
   Plan { tiles, area: found.totals(map).area }
@@ -100,7 +120,11 @@ const detail_step = 2
 // less than such a tile's area. So if the limit forces a merge that wastes that much, they would
 // all have come first anyway.
 fn cover_within_limit(view: View, levels: Levels, limit: Int) -> Cover {
-  proved require levels.coarsest <= view.tile.level
+  proved require levels.coarsest <= view.tile.level and view.tile == view.ground.map
+  claim if fails OverLimit { needed, .. } {
+    needed > limit and takes_at_least(needed, view.ground, levels)
+  }
+
   claim if succeeds { cover.is_sound(result, view.tile, levels) }
   claim if succeeds {
     misses_nothing(cover.listed(result, view.tile), view.ground, view.tile)
@@ -114,6 +138,7 @@ fn cover_within_limit(view: View, levels: Levels, limit: Int) -> Cover {
   loop {
     var found = survey(view, levels, detail)
     spec surveyed = found
+    proof merges_to_fewest(surveyed, view.ground, levels)
     greatest_waste = merge_to_limit(edit found, view.tile, levels, limit)
     proof stays_needed(
       cover.listed(surveyed, view.tile),
@@ -128,9 +153,17 @@ fn cover_within_limit(view: View, levels: Levels, limit: Int) -> Cover {
 // Even the coarsest allowed tiles may be too many to count. So this counts larger ones first, from
 // the whole map down, and no count gets past four times the limit.
 fn refuse_hopeless_limit(view: View, levels: Levels, limit: Int) {
+  proved require view.tile == view.ground.map
+  claim if fails OverLimit { needed, .. } {
+    needed > limit and takes_at_least(needed, view.ground, levels)
+  }
+
   for level in reverse levels.coarsest + 1..view.tile.level + 1 {
     one_size = Levels { finest: level, coarsest: level }
-    needed = survey(view, one_size, detail: level).totals(view.tile).count
+    found = survey(view, one_size, detail: level)
+    needed = found.totals(view.tile).count
+    proof cover.has_no_merges(found, view.tile, one_size)
+    proof has_fewest_tiles(found, view.ground, one_size, levels)
     if needed > limit { fail OverLimit { needed, level } }
   }
 }
@@ -143,6 +176,7 @@ fn merge_to_limit(edit found: Cover, map: Tile, levels: Levels, limit: Int) -> I
 
   // It only gives up when nothing more can be merged, and leaves alone a list that fits.
   claim if fails { cover.wastes(found, map, levels).is_empty() }
+  claim if fails OverLimit { needed, .. } { needed == cover.listed(found, map).size }
   claim if cover.listed(old found, map).size <= limit { found == old found }
 
   // Whatever was covered still is.

@@ -77,6 +77,24 @@ pub spec fn Tile.is_apart_from(self, other: Tile) -> Bool {
     or other.bottom() <= @top
 }
 
+// Whether it's one of the tiles that a map divides into, so that its name says just where it is.
+pub spec fn Tile.is_on_grid(self) -> Bool {
+  opaque
+
+  (@left >> @level) << @level == @left and (@top >> @level) << @level == @top
+}
+
+pub proof fn quarters_are_on_grid(tile: Tile, at: Quarter) {
+  require tile.is_on_grid(), tile.level > 0
+  claim tile.quarter(at).is_on_grid()
+}
+
+// Two of a map's tiles only overlap if one contains the other.
+pub proof fn nests(small: Tile, large: Tile) {
+  require small.is_on_grid(), large.is_on_grid(), small.level <= large.level
+  claim large.contains(small) or large.is_apart_from(small)
+}
+
 // The usual name, zoom/column/row.
 pub fn Tile.name(self, map: Tile) -> Text {
   "{map.level - @level}/{@left >> @level}/{@top >> @level}"

@@ -69,3 +69,24 @@ proof fn replaces_quarter(before: [Cover; 4], after: [Cover; 4], changed: Int, t
     }
   }
 }
+
+pub proof fn stays_on_grid(cover: Cover, whole: Tile) {
+  require whole.is_on_grid()
+  claim every each in listed(cover, whole) { each.is_on_grid() }
+  decreases whole.level
+
+  if cover is :split(split) and whole.level > 0 {
+    prove every at in 0..4 {
+      every each in listed(split.quarters[at], whole.quarter(at)) { each.is_on_grid() }
+    } by {
+      tile.quarters_are_on_grid(whole, at)
+      stays_on_grid(split.quarters[at], whole.quarter(at))
+    }
+  }
+}
+
+// If only one size of tile is allowed, there's nothing to merge.
+pub proof fn has_no_merges(cover: Cover, tile: Tile, levels: Levels) {
+  require is_sound(cover, tile, levels), levels.finest == levels.coarsest
+  claim wastes(cover, tile, levels).is_empty()
+}
