@@ -1,5 +1,6 @@
 // A set of tiles, kept as a tree. A Cover doesn't know where it is, so each call is told the tile
 // that it stands for. That shape is why no tile in it can contain another.
+import ./greedy
 import ./tile { Levels, Tile }
 
 part proofs/cover
@@ -30,6 +31,32 @@ pub spec fn listed(cover: Cover, tile: Tile) -> [Tile] {
     }
     :split(_) => []
   }
+}
+
+// The same tree with its totals left at 0, as claims build one.
+pub spec fn bare(cover: Cover) -> Cover {
+  claim is_bare(result)
+
+  :split(split) = cover else return cover
+  split_of([
+    bare(split.quarters[0]),
+    bare(split.quarters[1]),
+    bare(split.quarters[2]),
+    bare(split.quarters[3]),
+  ])
+}
+
+pub spec fn is_bare(cover: Cover) -> Bool {
+  :split(split) = cover else return true
+  cover == split_of(split.quarters) and every at in 0..4 { is_bare(split.quarters[at]) }
+}
+
+pub spec fn split_of(quarters: [Cover; 4]) -> Cover {
+  :split(Split { quarters, totals: Totals { count: 0, area: 0 } })
+}
+
+pub spec fn all_bare(quarters: [Cover; 4]) -> [Cover; 4] {
+  [bare(quarters[0]), bare(quarters[1]), bare(quarters[2]), bare(quarters[3])]
 }
 
 // The tiles that the covers of a tile's four quarters stand for.
@@ -111,6 +138,7 @@ pub fn Cover.join(take quarters: [Cover; 4], tile: Tile, levels: Levels) -> Cove
   proved require tile.level > levels.finest
   proved require every at in 0..4 { is_sound(quarters[at], tile.quarter(at), levels) }
   claim is_sound(result, tile, levels)
+  claim bare(result) == greedy.joined(all_bare(quarters), tile, levels)
 
   // It covers the same ground as the quarters did.
   claim every piece: Tile {

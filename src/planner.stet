@@ -1,5 +1,6 @@
 // Chooses the tiles for a set of shapes.
 import ./cover { Cover }
+import ./greedy
 import ./ground { Ground, Shape }
 import ./position { Position }
 import ./tile { Level, Levels, Tile, area_at }
@@ -76,6 +77,11 @@ pub fn plan(shapes: [Shape], map: Tile, levels: Levels, limit: Int?) -> Plan {
     every tile in result.tiles { has_no_spare_ground(tile, requested, levels.finest) }
   }
 
+  // With no limit, the list is the exact cover.
+  claim if succeeds and limit is none {
+    result.tiles == cover.listed(greedy.exact(requested, map, levels), map)
+  }
+
   // The list never exceeds the limit, and without one there's always a list.
   claim if limit is some(most) { fails or result.tiles.size <= most } else { succeeds }
 
@@ -105,6 +111,7 @@ pub fn plan(shapes: [Shape], map: Tile, levels: Levels, limit: Int?) -> Plan {
   found.add_tiles_to(edit tiles, map)
   proof cover.never_overlaps(found, map)
   proof cover.has_allowed_sizes(found, map, levels)
+  proof cover.ignores_totals(found, map, levels)
   proof cover.stays_on_grid(found, map)
   proof covers_each_point(tiles, requested)
   proof touches_more_than_corners(found, requested)
@@ -211,11 +218,23 @@ fn survey(view: View, levels: Levels, detail: Level) -> Cover {
     }
   }
 
+  claim if detail == levels.finest {
+    cover.bare(result) == greedy.exact(view.ground, view.tile, levels)
+  }
+
   level = view.tile.level
   proof ground.needs_just_if_a_square_is(view.ground, view.tile)
-  if view.is_empty() { return :empty }
-  proof is_full_if_all_needed(view.tile, view.ground, levels.finest)
-  if level == levels.finest or (level <= levels.coarsest and view.is_filled()) { return :whole }
+  if view.is_empty() {
+    proof greedy.exact_is_empty(view.ground, view.tile, levels)
+    return :empty
+  }
+
+  if level == levels.finest { return :whole }
+  if level <= levels.coarsest and view.is_filled() {
+    proof is_full_if_all_needed(view.tile, view.ground, levels.finest)
+    proof greedy.exact_is_whole(view.ground, view.tile, levels)
+    return :whole
+  }
 
   parts = [view.quarter(0), view.quarter(1), view.quarter(2), view.quarter(3)]
   if level <= detail and parts.count(part => not part.is_empty()) >= 2 { return :whole }

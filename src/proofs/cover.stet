@@ -90,3 +90,16 @@ pub proof fn has_no_merges(cover: Cover, tile: Tile, levels: Levels) {
   require is_sound(cover, tile, levels), levels.finest == levels.coarsest
   claim wastes(cover, tile, levels).is_empty()
 }
+
+pub proof fn ignores_totals(cover: Cover, tile: Tile, levels: Levels) {
+  claim listed(bare(cover), tile) == listed(cover, tile)
+  claim wastes(bare(cover), tile, levels) == wastes(cover, tile, levels)
+  decreases tile.level
+
+  if cover is :split(split) and tile.level > 0 {
+    ignores_totals(split.quarters[0], tile.quarter(0), levels)
+    ignores_totals(split.quarters[1], tile.quarter(1), levels)
+    ignores_totals(split.quarters[2], tile.quarter(2), levels)
+    ignores_totals(split.quarters[3], tile.quarter(3), levels)
+  }
+}
