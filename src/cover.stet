@@ -1,7 +1,7 @@
 // A set of tiles, kept as a tree. A Cover doesn't know where it is, so each call is told the tile
 // that it stands for. That shape is why no tile in it can contain another.
 import ./greedy
-import ./tile { Levels, Tile }
+import ./tile { Levels, Quarter, Tile }
 
 part proofs/cover
 
@@ -60,7 +60,7 @@ pub spec fn all_bare(quarters: [Cover; 4]) -> [Cover; 4] {
 }
 
 // The tiles that the covers of a tile's four quarters stand for.
-spec fn listed_in(quarters: [Cover; 4], tile: Tile) -> [Tile] {
+pub spec fn listed_in(quarters: [Cover; 4], tile: Tile) -> [Tile] {
   if tile.level == 0 { return [] }
   listed(quarters[0], tile.quarter(0))
     + listed(quarters[1], tile.quarter(1))
@@ -198,6 +198,12 @@ pub fn Cover.merge_cheapest(take self, tile: Tile, levels: Levels) -> Cover {
     wastes(self, tile, levels),
   )
 
+  // It's the merge that the rule names.
+  claim @totals(tile).least_waste is some(least)
+    and bare(result) == greedy.after_merge(bare(self), tile, levels, least)
+
+  spec original = self
+  proof picks_first_quarter(self, tile, levels)
   proof stays_inside(self, tile)
   proof finds_least_waste(self, tile, levels)
   :split(split) = take self else panic("only a split tile has anything to merge")
@@ -207,6 +213,7 @@ pub fn Cover.merge_cheapest(take self, tile: Tile, levels: Levels) -> Cover {
   spec before = quarters
   quarters[at] = replace(edit quarters[at], :empty).merge_cheapest(tile.quarter(at), levels)
   proof replaces_quarter(before, quarters, at, tile)
+  proof merges_in_quarter(original, quarters, at, tile, levels)
   Cover.join(quarters, tile, levels)
 }
 

@@ -195,12 +195,19 @@ fn merge_to_limit(edit found: Cover, map: Tile, levels: Levels, limit: Int) -> I
 
   claim cover.grew_from(cover.listed(found, map), cover.listed(old found, map))
 
+  claim cover.bare(found) == greedy.merged(cover.bare(old found), map, levels, limit)
+
   var greatest_waste = 0
   loop {
+    invariant greedy.merged(cover.bare(found), map, levels, limit)
+      == greedy.merged(cover.bare(old found), map, levels, limit)
+
+    proof cover.ignores_totals(found, map, levels)
     totals = found.totals(map)
     if totals.count <= limit { return greatest_waste }
     waste = totals.least_waste else fail OverLimit { needed: totals.count, level: levels.coarsest }
     greatest_waste = max(greatest_waste, waste)
+    proof greedy.merges_once(cover.bare(found), map, levels, limit, waste)
     found = replace(edit found, :empty).merge_cheapest(map, levels)
   }
 }

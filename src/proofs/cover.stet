@@ -53,7 +53,7 @@ proof fn finds_least_waste(cover: Cover, tile: Tile, levels: Levels) {
         and cover.least_waste() == tile.area() - area_of(listed(cover, tile))))
 }
 
-proof fn replaces_quarter(before: [Cover; 4], after: [Cover; 4], changed: Int, tile: Tile) {
+pub proof fn replaces_quarter(before: [Cover; 4], after: [Cover; 4], changed: Int, tile: Tile) {
   require tile.level > 0, 0 <= changed < 4
   require every at in 0..4 { at == changed or after[at] == before[at] }
 
@@ -101,5 +101,50 @@ pub proof fn ignores_totals(cover: Cover, tile: Tile, levels: Levels) {
     ignores_totals(split.quarters[1], tile.quarter(1), levels)
     ignores_totals(split.quarters[2], tile.quarter(2), levels)
     ignores_totals(split.quarters[3], tile.quarter(3), levels)
+  }
+}
+
+// The stored least wastes lead to the same quarter as looking through all the merges would.
+proof fn picks_first_quarter(cover: Cover, tile: Tile, levels: Levels) {
+  require is_sound(cover, tile, levels), not wastes(cover, tile, levels).is_empty()
+  claim cover is :split(split)
+    and cover.least_waste() is some(least)
+    and greedy.first_with_waste(all_bare(split.quarters), tile, levels, least)
+      == split.quarters.find_where(quarter => quarter.least_waste() == least)
+
+  if cover is :split(split) and cover.least_waste() is some(least) {
+    prove every at in 0..4 {
+      wastes(bare(split.quarters[at]), tile.quarter(at), levels).has(least)
+        == (split.quarters[at].least_waste() == least)
+    } by {
+      ignores_totals(split.quarters[at], tile.quarter(at), levels)
+    }
+  }
+}
+
+proof fn merges_in_quarter(
+  cover: Cover,
+  after: [Cover; 4],
+  changed: Quarter,
+  tile: Tile,
+  levels: Levels,
+) {
+  require tile.level > 0
+  require cover is :split(split)
+    and cover.least_waste() is some(least)
+    and greedy.first_with_waste(all_bare(split.quarters), tile, levels, least) == changed
+    and bare(after[changed])
+      == greedy.after_merge(bare(split.quarters[changed]), tile.quarter(changed), levels, least)
+    and every at in 0..4 { at == changed or after[at] == split.quarters[at] }
+  claim cover.least_waste() is some(least)
+    and greedy.after_merge(bare(cover), tile, levels, least)
+      == greedy.joined(all_bare(after), tile, levels)
+
+  if cover is :split(split) and cover.least_waste() is some(least) {
+    prove bare(cover) == split_of(all_bare(split.quarters))
+    prove greedy.with_quarter(all_bare(split.quarters), changed, bare(after[changed]))
+        == all_bare(after) by {
+      cases changed
+    }
   }
 }

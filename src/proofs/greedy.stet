@@ -28,3 +28,20 @@ pub proof fn exact_is_whole(requested: Ground, tile: Tile, levels: Levels) {
     }
   }
 }
+
+proof fn joins_for_free(quarters: [Cover; 4], tile: Tile, levels: Levels) {
+  spec (before, after) = (listed_in(quarters, tile), listed(joined(quarters, tile, levels), tile))
+
+  require tile.level > 0
+
+  claim area_of(after) == area_of(before) and after.size <= before.size
+  claim after.is_empty() == before.is_empty()
+}
+
+pub proof fn merges_once(cover: Cover, tile: Tile, levels: Levels, limit: Int, least: Int) {
+  require listed(cover, tile).size > limit, is_least(least, wastes(cover, tile, levels))
+  claim merged(cover, tile, levels, limit)
+    == merged(after_merge(cover, tile, levels, least), tile, levels, limit)
+
+  prove least_of(wastes(cover, tile, levels)) == least
+}
