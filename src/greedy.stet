@@ -4,9 +4,9 @@ import ./cover {
   Cover, area_of, is_bare, is_least, listed, listed_in, replaces_quarter, split_of, wastes,
 }
 import ./ground { Ground }
-import ./tile { Levels, Quarter, Tile }
+import ./tile { Level, Levels, Quarter, Tile, area_at }
 
-part proofs/greedy
+part proofs/greedy, proofs/rough
 
 pub spec fn exact(requested: Ground, tile: Tile, levels: Levels) -> Cover {
   claim is_bare(result)

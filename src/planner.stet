@@ -77,9 +77,13 @@ pub fn plan(shapes: [Shape], map: Tile, levels: Levels, limit: Int?) -> Plan {
     every tile in result.tiles { has_no_spare_ground(tile, requested, levels.finest) }
   }
 
-  // With no limit, the list is the exact cover.
-  claim if succeeds and limit is none {
-    result.tiles == cover.listed(greedy.exact(requested, map, levels), map)
+  // The list is the exact cover, after the merges that the limit forces, least waste first.
+  spec exact = greedy.exact(requested, map, levels)
+  claim if succeeds {
+    result.tiles == cover.listed(
+      if limit is some(most) { greedy.merged(exact, map, levels, most) } else { exact },
+      map,
+    )
   }
 
   // The list never exceeds the limit, and without one there's always a list.
@@ -139,6 +143,10 @@ fn cover_within_limit(view: View, levels: Levels, limit: Int) -> Cover {
 
   claim if succeeds { are_all_needed(cover.listed(result, view.tile), view.ground) }
   claim if succeeds { cover.listed(result, view.tile).size <= limit }
+  claim if succeeds {
+    cover.bare(result)
+      == greedy.merged(greedy.exact(view.ground, view.tile, levels), view.tile, levels, limit)
+  }
 
   refuse_hopeless_limit(view, levels, limit)
   var detail = levels.coarsest
@@ -151,6 +159,14 @@ fn cover_within_limit(view: View, levels: Levels, limit: Int) -> Cover {
       cover.listed(surveyed, view.tile),
       cover.listed(found, view.tile),
       view.ground,
+    )
+    proof greedy.rough_ends_alike(
+      cover.bare(surveyed),
+      view.ground,
+      view.tile,
+      levels,
+      limit,
+      detail,
     )
     if detail == levels.finest or greatest_waste >= area_at(detail) { return found }
     detail = max(detail - detail_step, levels.finest)
@@ -196,16 +212,40 @@ fn merge_to_limit(edit found: Cover, map: Tile, levels: Levels, limit: Int) -> I
   claim cover.grew_from(cover.listed(found, map), cover.listed(old found, map))
 
   claim cover.bare(found) == greedy.merged(cover.bare(old found), map, levels, limit)
+  claim if succeeds {
+    every bound: Int {
+      if 0 < bound <= result {
+        greedy.forces_waste(cover.bare(old found), map, levels, limit, bound)
+      }
+    }
+  }
 
   var greatest_waste = 0
   loop {
     invariant greedy.merged(cover.bare(found), map, levels, limit)
       == greedy.merged(cover.bare(old found), map, levels, limit)
+    invariant greedy.is_on_the_way(
+      cover.bare(old found),
+      cover.bare(found),
+      map,
+      levels,
+      limit,
+      greatest_waste,
+    )
 
     proof cover.ignores_totals(found, map, levels)
     totals = found.totals(map)
     if totals.count <= limit { return greatest_waste }
     waste = totals.least_waste else fail OverLimit { needed: totals.count, level: levels.coarsest }
+    proof greedy.stays_on_the_way(
+      cover.bare(old found),
+      cover.bare(found),
+      map,
+      levels,
+      limit,
+      greatest_waste,
+      waste,
+    )
     greatest_waste = max(greatest_waste, waste)
     proof greedy.merges_once(cover.bare(found), map, levels, limit, waste)
     found = replace(edit found, :empty).merge_cheapest(map, levels)
@@ -229,6 +269,8 @@ fn survey(view: View, levels: Levels, detail: Level) -> Cover {
     cover.bare(result) == greedy.exact(view.ground, view.tile, levels)
   }
 
+  claim greedy.is_rough(cover.bare(result), view.ground, view.tile, levels, detail)
+
   level = view.tile.level
   proof ground.needs_just_if_a_square_is(view.ground, view.tile)
   if view.is_empty() {
@@ -244,7 +286,10 @@ fn survey(view: View, levels: Levels, detail: Level) -> Cover {
   }
 
   parts = [view.quarter(0), view.quarter(1), view.quarter(2), view.quarter(3)]
-  if level <= detail and parts.count(part => not part.is_empty()) >= 2 { return :whole }
+  if level <= detail and parts.count(part => not part.is_empty()) >= 2 {
+    proof greedy.whole_is_rough(view.ground, view.tile, levels, detail)
+    return :whole
+  }
 
   quarters = [
     survey(parts[0], levels, detail),
@@ -253,5 +298,6 @@ fn survey(view: View, levels: Levels, detail: Level) -> Cover {
     survey(parts[3], levels, detail),
   ]
 
+  proof greedy.joins_rough(cover.all_bare(quarters), view.ground, view.tile, levels, detail)
   Cover.join(quarters, view.tile, levels)
 }
