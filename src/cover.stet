@@ -153,6 +153,15 @@ pub fn Cover.join(take quarters: [Cover; 4], tile: Tile, levels: Levels) -> Cove
   if quarters.all(quarter => quarter is :empty) { return :empty }
   if quarters.all(quarter => quarter is :whole) and tile.level <= levels.coarsest { return :whole }
 
+  prove every at in 0..4 {
+    0
+      <= quarters[at].totals(tile.quarter(at)).count
+      <= quarters[at].totals(tile.quarter(at)).area
+      <= tile.quarter(at).area()
+  } by {
+    limits_wastes(quarters[at], tile.quarter(at), levels)
+  }
+
   totals = add_up(quarters, tile, levels)
   :split(Split { quarters, totals })
 }
@@ -230,6 +239,7 @@ pub fn Cover.totals(self, tile: Tile) -> Totals {
 }
 
 pub fn Cover.add_tiles_to(self, edit tiles: List<Tile>, tile: Tile) {
+  proved require any levels: Levels { is_sound(self, tile, levels) }
   claim tiles == old tiles + listed(self, tile)
 
   match self {

@@ -1,7 +1,8 @@
 // What the planner has to end with: start from every finest tile that's needed, and make the merge
 // that wastes least until the list fits. It's far too slow to run, and only claims use it.
 import ./cover {
-  Cover, area_of, is_bare, is_least, listed, listed_in, replaces_quarter, split_of, wastes,
+  Cover, area_of, is_bare, is_least, limits_wastes, listed, listed_in, replaces_quarter, split_of,
+  wastes,
 }
 import ./ground { Ground }
 import ./tile { Level, Levels, Quarter, Tile, area_at }

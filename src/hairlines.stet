@@ -84,7 +84,8 @@ fn mirror(edge: Segment) -> Segment {
 }
 
 // An end of a level edge, and how it changes the count of edges that run right and left.
-data End { point: Point, rightward: Int = 0, leftward: Int = 0 }
+data End { point: Point, rightward: Change = 0, leftward: Change = 0 }
+type Change = Int where -1 <= it <= 1
 
 // The ends of the level edges, row by row and from left to right.
 fn sorted_ends(edges: [Segment]) -> List<End> {
@@ -121,6 +122,7 @@ fn level_spikes(edges: [Segment]) -> List<Segment> {
   for at, end in ends {
     invariant rightward == ends[..at].sum(each => each.rightward)
     invariant leftward == ends[..at].sum(each => each.leftward)
+    invariant -at <= rightward <= at and -at <= leftward <= at
     invariant every spike in found { spike.from.y == spike.to.y and spike.from.x < spike.to.x }
     invariant has_spikes_before(found, ends, at, edges)
 

@@ -41,7 +41,7 @@ pub type Outline {
   pub readonly tile: ProofOnly<Tile>,
 }
   // However often it's narrowed, it has what looking at the whole polygon would give.
-  claim is_closed(@ring)
+  claim is_closed(@ring) and @ring.size <= 1 << 56
   claim @edges == @ring.filter(edge => edge.enters(@tile))
   claim @winding == winding_around(@ring, Position.of(@tile.top_left()))
 
@@ -84,6 +84,7 @@ pub fn Outline.narrow(self, tile: Tile, part: Tile) -> Outline {
 
   proof winds_along_path(@ring, tile, bend, part)
   proof keeps_entering_edges(@ring, tile, part)
+  proof sum_bounds(@ring, edge => turn(edge, Position.of(part.top_left())), -1, 1)
   Outline {
     edges: @edges.filter(edge => edge.enters(part)),
     winding: @winding + crossings,

@@ -105,6 +105,10 @@ pub fn plan(shapes: [Shape], map: Tile, levels: Levels, limit: Int?) -> Plan {
   // The area is that of the tiles.
   claim if succeeds { result.area == cover.area_of(result.tiles) }
 
+  // It always gets as far as a list or a refusal, given the memory.
+  claim terminates
+  claim never panics except ["deep recursion"]
+
   view = View.new(shapes, map)
   found = match limit {
     some(most) => cover_within_limit(view, levels, most)
@@ -151,6 +155,8 @@ fn cover_within_limit(view: View, levels: Levels, limit: Int) -> Cover {
   refuse_hopeless_limit(view, levels, limit)
   var detail = levels.coarsest
   loop {
+    decreases detail
+
     var found = survey(view, levels, detail)
     spec surveyed = found
     proof merges_to_fewest(surveyed, view.ground, levels)
@@ -232,6 +238,7 @@ fn merge_to_limit(edit found: Cover, map: Tile, levels: Levels, limit: Int) -> I
       limit,
       greatest_waste,
     )
+    decreases cover.listed(found, map).size
 
     proof cover.ignores_totals(found, map, levels)
     totals = found.totals(map)
@@ -270,6 +277,7 @@ fn survey(view: View, levels: Levels, detail: Level) -> Cover {
   }
 
   claim greedy.is_rough(cover.bare(result), view.ground, view.tile, levels, detail)
+  decreases view.tile.level
 
   level = view.tile.level
   proof ground.needs_just_if_a_square_is(view.ground, view.tile)

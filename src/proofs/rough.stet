@@ -48,23 +48,6 @@ proof fn settles_joined(quarters: [Cover; 4], tile: Tile, levels: Levels, bound:
     }
 }
 
-// No merge wastes more than all the ground that's left out.
-proof fn limits_wastes(cover: Cover, tile: Tile, levels: Levels) {
-  spec tiles = listed(cover, tile)
-  claim tiles.size <= area_of(tiles) <= tile.area()
-  claim every waste in wastes(cover, tile, levels) { waste <= tile.area() - area_of(tiles) }
-
-  decreases tile.level
-
-  if cover is :split(split) and tile.level > 0 {
-    prove every at in 0..4 { 4 * tile.quarter(at).area() == tile.area() }
-    limits_wastes(split.quarters[0], tile.quarter(0), levels)
-    limits_wastes(split.quarters[1], tile.quarter(1), levels)
-    limits_wastes(split.quarters[2], tile.quarter(2), levels)
-    limits_wastes(split.quarters[3], tile.quarter(3), levels)
-  }
-}
-
 proof fn settling_shortens(cover: Cover, tile: Tile, levels: Levels, bound: Int) {
   spec size = listed(settled(cover, tile, levels, bound), tile).size
   claim size <= listed(cover, tile).size and (size == 0) == listed(cover, tile).is_empty()
