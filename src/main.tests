@@ -1,5 +1,7 @@
 // These tests run the real main on a simulated machine.
 import server/scenarios { CommandResult, run_command, start_command }
+import ./model { World }
+import ./worlds
 
 const triangle = "map 8\npolygon 0,0 8,0 0,8\n"
 
@@ -100,6 +102,42 @@ test "a line with no width along a border gets the tiles on one side" with scena
     ring = "map 8 polygon 0,0 6,0 6,6 0,6 0,2 2,2 2,4 4,4 4,2 0,2"
     expect run_command("--max-zoom 2", input: ring)
       == listing("2/0/0 2/1/0 2/0/1 2/2/0 2/2/1 2/0/2 2/1/2 2/2/2", 32)
+  })
+}
+
+fn input_for(world: World) -> Text {
+  var input = "map {1 << world.depth}"
+  for figure in world.figures {
+    (start, spots) = match figure {
+      :polygon(ring) => ("polygon", ring)
+      :route(width, path) => ("route {width}", path)
+    }
+
+    input.add("\n{start}")
+    for spot in spots { input.add(" {spot.x},{spot.y}") }
+  }
+
+  input
+}
+
+// The proofs start from parsed shapes and end with tiles, so this covers the text on either side.
+test "from text to text, the command agrees with the plain planner" (seed: u64) with scenarios {
+  with_tool(() => {
+    for world in [worlds.random_world(seed), worlds.vast_world(seed), worlds.remote_world(seed)] {
+      zooms = "--min-zoom {world.min_zoom} --max-zoom {world.max_zoom}"
+      for limit in [none, some(worlds.random_limit(world, seed))] {
+        options = if limit is some(most) { "{zooms} --limit {most}" } else { zooms }
+        outcome = run_command(options, input: input_for(world))
+        squares = world.plan(limit)
+        if limit is some(most) and squares.size > most {
+          expect outcome.exit_code == 1 and outcome.stdout == ""
+          expect outcome.stderr.starts_with("tilecover: the limit can't be met")
+        } else {
+          names = squares.map(square => "{square.zoom}/{square.column}/{square.row}")
+          expect outcome == listing(names.join(" "), world.area_of(squares))
+        }
+      }
+    }
   })
 }
 

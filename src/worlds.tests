@@ -1,0 +1,93 @@
+// Random worlds for the tests.
+import random
+import ./model { Figure, Spot, World }
+import ./tile
+
+// A few shapes on a small map. Their points are often on a coarser grid, so that they run along
+// borders and through corners.
+pub fn random_world(seed: u64, max_depth: Int = 4) -> World {
+  var rng = random.new(seed)
+  depth = 1 + rng.below(max_depth)
+  side = 1 << depth
+  var figures = List<Figure>()
+  for _ in 0..1 + rng.below(3) {
+    is_polygon = rng.below(2) == 0
+    step = 1 << rng.below(depth)
+    var spots = List<Spot>()
+    for _ in 0..rng.below(4) + if is_polygon { 3 } else { 1 } {
+      spots.push(Spot {
+        x: rng.below(side / step + 1) * step,
+        y: rng.below(side / step + 1) * step,
+      })
+    }
+
+    // The parser refuses a single point with no width.
+    is_one_point = spots.all(spot => spot == spots[0])
+    width = if rng.below(3) == 0 { 0 } else { 1 + rng.below(side / 2 + 1) }
+    if is_one_point and (is_polygon or width == 0) { continue }
+    figures.push(if is_polygon { :polygon(spots) } else { :route(width, spots) })
+  }
+
+  max_zoom = if rng.below(2) == 0 { depth } else { rng.below(depth + 1) }
+  min_zoom = if rng.below(2) == 0 { 0 } else { rng.below(max_zoom + 1) }
+  World { depth, figures, min_zoom, max_zoom }
+}
+
+// Puts the figures on the largest map, with each coordinate and width changed as given. Equal
+// coordinates stay equal, so that level lines, upright ones and spikes are still common.
+fn on_largest_map(world: World, place: fn(Spot) -> Spot, widen: fn(Int) -> Int) -> World {
+  figures = world.figures.map(figure => match figure {
+    :polygon(ring) => Figure.polygon(ring.map(spot => place(spot)))
+    :route(width, path) => {
+      Figure.route(if width == 0 { 0 } else { widen(width) }, path.map(spot => place(spot)))
+    }
+  })
+
+  World { ..world, depth: tile.max_level, figures }
+}
+
+// Shapes as large as the largest map. Each grid line of a small world is kept on a border, moved a
+// unit or two off it, or moved to anywhere nearby.
+pub fn vast_world(seed: u64) -> World {
+  var rng = random.new(~seed)
+  small = random_world(seed, max_depth: 3)
+  unit = tile.max_side >> small.depth
+  lines = List.filled_by(2 * 9, at => {
+    slack = [0, 2, unit / 2 - 1][rng.below(3)]
+    (at % 9 * unit - slack + rng.below(2 * slack + 1)).clamp(0, tile.max_side)
+  })
+
+  extra = [-1, 0, 1, rng.below(unit)][rng.below(4)]
+  on_largest_map(
+    small,
+    spot => Spot { x: lines[spot.x], y: lines[9 + spot.y] },
+    width => width * unit + extra,
+  )
+}
+
+// Shapes a few units across, anywhere on the largest map: often at its edges, or astride a border
+// between large tiles.
+pub fn remote_world(seed: u64) -> World {
+  var rng = random.new(~seed)
+  small = random_world(seed, max_depth: 3)
+  side = 1 << small.depth
+  corner = List.filled_by(2, _ => {
+    step = 1 << rng.below(tile.max_level + 1)
+    (rng.below(tile.max_side / step + 1) * step - rng.below(side)).clamp(0, tile.max_side - side)
+  })
+
+  moved = on_largest_map(
+    small,
+    spot => Spot { x: corner[0] + spot.x, y: corner[1] + spot.y },
+    width => width,
+  )
+
+  max_zoom = tile.max_level - small.depth + small.max_zoom
+  World { ..moved, max_zoom, min_zoom: max_zoom - [0, 2, 5, max_zoom][rng.below(4)] }
+}
+
+// Any limit up to the size of the exact cover, or one more.
+pub fn random_limit(world: World, seed: u64) -> Int {
+  var rng = random.new(seed)
+  rng.below(world.plan(none).size + 2)
+}
