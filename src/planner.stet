@@ -1,5 +1,5 @@
 // Chooses the tiles for a set of shapes.
-import ./cover { Cover }
+import ./cover { Cover, bare, listed }
 import ./greedy
 import ./ground { Ground, Shape }
 import ./position { Position }
@@ -80,7 +80,7 @@ pub fn plan(shapes: [Shape], map: Tile, levels: Levels, limit: Int?) -> Plan {
   // The list is the exact cover, after the merges that the limit forces, least waste first.
   spec exact = greedy.exact(requested, map, levels)
   claim if succeeds {
-    result.tiles == cover.listed(
+    result.tiles == listed(
       if limit is some(most) { greedy.merged(exact, map, levels, most) } else { exact },
       map,
     )
@@ -89,7 +89,7 @@ pub fn plan(shapes: [Shape], map: Tile, levels: Levels, limit: Int?) -> Plan {
   // The list never exceeds the limit, and without one there's always a list.
   claim if limit is some(most) { fails or result.tiles.size <= most } else { succeeds }
 
-  // A limit is only refused if no list at all could meet it, and the count that's reported is true.
+  // A limit is only refused if no list at all could meet it. None is shorter than `needed`.
   claim if fails OverLimit { needed, .. } {
     limit is some(most) and needed > most and takes_at_least(needed, requested, levels)
   }
@@ -136,20 +136,19 @@ const detail_step = 2
 // all have come first anyway.
 fn cover_within_limit(view: View, levels: Levels, limit: Int) -> Cover {
   proved require levels.coarsest <= view.tile.level and view.tile == view.ground.map
+
+  spec map = view.tile
+  spec requested = view.ground
   claim if fails OverLimit { needed, .. } {
-    needed > limit and takes_at_least(needed, view.ground, levels)
+    needed > limit and takes_at_least(needed, requested, levels)
   }
 
-  claim if succeeds { cover.is_sound(result, view.tile, levels) }
+  claim if succeeds { cover.is_sound(result, map, levels) }
+  claim if succeeds { misses_nothing(listed(result, map), requested, map) }
+  claim if succeeds { are_all_needed(listed(result, map), requested) }
+  claim if succeeds { listed(result, map).size <= limit }
   claim if succeeds {
-    misses_nothing(cover.listed(result, view.tile), view.ground, view.tile)
-  }
-
-  claim if succeeds { are_all_needed(cover.listed(result, view.tile), view.ground) }
-  claim if succeeds { cover.listed(result, view.tile).size <= limit }
-  claim if succeeds {
-    cover.bare(result)
-      == greedy.merged(greedy.exact(view.ground, view.tile, levels), view.tile, levels, limit)
+    bare(result) == greedy.merged(greedy.exact(requested, map, levels), map, levels, limit)
   }
 
   refuse_hopeless_limit(view, levels, limit)
@@ -159,21 +158,10 @@ fn cover_within_limit(view: View, levels: Levels, limit: Int) -> Cover {
 
     var found = survey(view, levels, detail)
     spec surveyed = found
-    proof merges_to_fewest(surveyed, view.ground, levels)
+    proof merges_to_fewest(surveyed, requested, levels)
     greatest_waste = merge_to_limit(edit found, view.tile, levels, limit)
-    proof stays_needed(
-      cover.listed(surveyed, view.tile),
-      cover.listed(found, view.tile),
-      view.ground,
-    )
-    proof greedy.rough_ends_alike(
-      cover.bare(surveyed),
-      view.ground,
-      view.tile,
-      levels,
-      limit,
-      detail,
-    )
+    proof stays_needed(listed(surveyed, map), listed(found, map), requested)
+    proof greedy.rough_ends_alike(bare(surveyed), requested, map, levels, limit, detail)
     if detail == levels.finest or greatest_waste >= area_at(detail) { return found }
     detail = max(detail - detail_step, levels.finest)
   }
@@ -201,60 +189,43 @@ fn refuse_hopeless_limit(view: View, levels: Levels, limit: Int) {
 fn merge_to_limit(edit found: Cover, map: Tile, levels: Levels, limit: Int) -> Int {
   proved require cover.is_sound(found, map, levels)
   claim cover.is_sound(found, map, levels)
-  claim succeeds == (cover.listed(found, map).size <= limit)
+  claim succeeds == (listed(found, map).size <= limit)
 
   // It only gives up when nothing more can be merged, and leaves alone a list that fits.
   claim if fails { cover.wastes(found, map, levels).is_empty() }
-  claim if fails OverLimit { needed, .. } { needed == cover.listed(found, map).size }
-  claim if cover.listed(old found, map).size <= limit { found == old found }
+  claim if fails OverLimit { needed, .. } { needed == listed(found, map).size }
+  claim if listed(old found, map).size <= limit { found == old found }
 
   // Whatever was covered still is.
   claim every piece: Tile {
-    if cover.covers(cover.listed(old found, map), piece) {
-      cover.covers(cover.listed(found, map), piece)
-    }
+    if cover.covers(listed(old found, map), piece) { cover.covers(listed(found, map), piece) }
   }
 
-  claim cover.grew_from(cover.listed(found, map), cover.listed(old found, map))
+  claim cover.grew_from(listed(found, map), listed(old found, map))
 
-  claim cover.bare(found) == greedy.merged(cover.bare(old found), map, levels, limit)
+  // It follows the rule, and can't return a waste that the limit didn't force.
+  spec start = bare(old found)
+  claim bare(found) == greedy.merged(start, map, levels, limit)
   claim if succeeds {
     every bound: Int {
-      if 0 < bound <= result {
-        greedy.forces_waste(cover.bare(old found), map, levels, limit, bound)
-      }
+      if 0 < bound <= result { greedy.forces_waste(start, map, levels, limit, bound) }
     }
   }
 
   var greatest_waste = 0
   loop {
-    invariant greedy.merged(cover.bare(found), map, levels, limit)
-      == greedy.merged(cover.bare(old found), map, levels, limit)
-    invariant greedy.is_on_the_way(
-      cover.bare(old found),
-      cover.bare(found),
-      map,
-      levels,
-      limit,
-      greatest_waste,
-    )
-    decreases cover.listed(found, map).size
+    invariant greedy.merged(bare(found), map, levels, limit)
+      == greedy.merged(start, map, levels, limit)
+    invariant greedy.is_on_the_way(start, bare(found), map, levels, limit, greatest_waste)
+    decreases listed(found, map).size
 
     proof cover.ignores_totals(found, map, levels)
     totals = found.totals(map)
     if totals.count <= limit { return greatest_waste }
     waste = totals.least_waste else fail OverLimit { needed: totals.count, level: levels.coarsest }
-    proof greedy.stays_on_the_way(
-      cover.bare(old found),
-      cover.bare(found),
-      map,
-      levels,
-      limit,
-      greatest_waste,
-      waste,
-    )
+    proof greedy.merges_once(bare(found), map, levels, limit, waste)
+    proof greedy.stays_on_the_way(start, bare(found), map, levels, limit, greatest_waste, waste)
     greatest_waste = max(greatest_waste, waste)
-    proof greedy.merges_once(cover.bare(found), map, levels, limit, waste)
     found = replace(edit found, :empty).merge_cheapest(map, levels)
   }
 }
@@ -264,19 +235,17 @@ fn merge_to_limit(edit found: Cover, map: Tile, levels: Levels, limit: Int) -> I
 fn survey(view: View, levels: Levels, detail: Level) -> Cover {
   proved require view.tile.level >= levels.finest and detail <= levels.coarsest
   claim cover.is_sound(result, view.tile, levels)
-  claim misses_nothing(cover.listed(result, view.tile), view.ground, view.tile)
-  claim are_all_needed(cover.listed(result, view.tile), view.ground)
+  claim misses_nothing(listed(result, view.tile), view.ground, view.tile)
+  claim are_all_needed(listed(result, view.tile), view.ground)
   claim if detail == levels.finest {
-    every tile in cover.listed(result, view.tile) {
+    every tile in listed(result, view.tile) {
       has_no_spare_ground(tile, view.ground, levels.finest)
     }
   }
 
-  claim if detail == levels.finest {
-    cover.bare(result) == greedy.exact(view.ground, view.tile, levels)
-  }
+  claim if detail == levels.finest { bare(result) == greedy.exact(view.ground, view.tile, levels) }
 
-  claim greedy.is_rough(cover.bare(result), view.ground, view.tile, levels, detail)
+  claim greedy.is_rough(bare(result), view.ground, view.tile, levels, detail)
   decreases view.tile.level
 
   level = view.tile.level

@@ -20,6 +20,14 @@ pub fn Segment.offset(self, point: Point) -> Int {
   (@to.x - @from.x) * (point.y - @from.y) - (@to.y - @from.y) * (point.x - @from.x)
 }
 
+// `offset` for any position, times its scale.
+pub spec fn Segment.across(self, p: Position) -> Int {
+  (@to.x - @from.x) * (p.y - @from.y * p.scale) - (@to.y - @from.y) * (p.x - @from.x * p.scale)
+}
+
+// How far along a segment a point is.
+pub spec data Fraction { part: Int, whole: Int }
+
 pub spec fn Segment.point_at(self, at: Fraction) -> Position {
   require at.whole > 0
 

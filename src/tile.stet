@@ -37,6 +37,12 @@ pub spec fn Tile.unit(left: Int, top: Int) -> Tile {
   Tile { left, top, level: 0 }
 }
 
+// The claims about tiles use these measures too, so this says what they have to be.
+pub proof fn is_a_square(tile: Tile) {
+  claim tile.side() == 1 << tile.level and tile.area() == tile.side() * tile.side()
+  claim tile.right() - tile.left == tile.side() and tile.bottom() - tile.top == tile.side()
+}
+
 pub fn Tile.side(self) -> Coordinate { side_at(@level) }
 pub fn Tile.area(self) -> Int { area_at(@level) }
 pub fn Tile.right(self) -> Coordinate { @left + @side() }

@@ -36,13 +36,9 @@ spec fn Segment.length_squared(self) -> Int {
   (@to.x - @from.x) * (@to.x - @from.x) + (@to.y - @from.y) * (@to.y - @from.y)
 }
 
-// How far a position is along the line, and to its side, times its scale and the line's length.
+// How far a position is along the line, times its scale and the line's length.
 spec fn Segment.ahead(self, p: Position) -> Int {
   (@to.x - @from.x) * (p.x - @from.x * p.scale) + (@to.y - @from.y) * (p.y - @from.y * p.scale)
-}
-
-pub spec fn Segment.across(self, p: Position) -> Int {
-  (@to.x - @from.x) * (p.y - @from.y * p.scale) - (@to.y - @from.y) * (p.x - @from.x * p.scale)
 }
 
 spec fn Corridor.reversed(self) -> Corridor {

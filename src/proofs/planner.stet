@@ -18,8 +18,8 @@ proof fn covers_each_point(tiles: [Tile], requested: Ground) {
 }
 
 proof fn touches_more_than_corners(found: Cover, requested: Ground) {
-  require requested.is_valid(), are_all_needed(cover.listed(found, requested.map), requested)
-  claim every tile in cover.listed(found, requested.map) {
+  require requested.is_valid(), are_all_needed(listed(found, requested.map), requested)
+  claim every tile in listed(found, requested.map) {
     requested.touches_more_than_a_corner(tile)
   } by {
     cover.stays_inside(found, requested.map)
@@ -56,16 +56,16 @@ proof fn merges_to_fewest(surveyed: Cover, requested: Ground, levels: Levels) {
   spec map = requested.map
 
   require requested.is_valid(), levels.coarsest <= map.level
-  require are_all_needed(cover.listed(surveyed, map), requested)
+  require are_all_needed(listed(surveyed, map), requested)
 
   claim every found: Cover {
     if cover.is_sound(found, map, levels)
         and cover.wastes(found, map, levels).is_empty()
-        and cover.grew_from(cover.listed(found, map), cover.listed(surveyed, map)) {
-      takes_at_least(cover.listed(found, map).size, requested, levels)
+        and cover.grew_from(listed(found, map), listed(surveyed, map)) {
+      takes_at_least(listed(found, map).size, requested, levels)
     }
   } by {
-    stays_needed(cover.listed(surveyed, map), cover.listed(found, map), requested)
+    stays_needed(listed(surveyed, map), listed(found, map), requested)
     has_fewest_tiles(found, requested, levels, levels)
   }
 }
@@ -76,12 +76,12 @@ proof fn has_fewest_tiles(found: Cover, requested: Ground, merged: Levels, level
 
   require requested.is_valid(), levels.coarsest <= merged.coarsest <= map.level
   require cover.is_sound(found, map, merged), cover.wastes(found, map, merged).is_empty()
-  require are_all_needed(cover.listed(found, map), requested)
+  require are_all_needed(listed(found, map), requested)
 
-  claim takes_at_least(cover.listed(found, map).size, requested, levels)
+  claim takes_at_least(listed(found, map).size, requested, levels)
 
   prove every other: List<Tile> {
-    if is_acceptable(other, requested, levels) { other.size >= cover.listed(found, map).size }
+    if is_acceptable(other, requested, levels) { other.size >= listed(found, map).size }
   } by {
     has_fewest_within(found, map, requested, merged, levels, other)
   }
@@ -99,13 +99,13 @@ proof fn has_fewest_within(
   require requested.is_valid(), requested.map.contains(area), area.is_on_grid()
   require levels.coarsest <= merged.coarsest <= area.level, is_acceptable(other, requested, levels)
   require cover.is_sound(found, area, merged), cover.wastes(found, area, merged).is_empty()
-  require are_all_needed(cover.listed(found, area), requested)
-  claim cover.listed(found, area).size <= other.count(each => area.contains(each))
+  require are_all_needed(listed(found, area), requested)
+  claim listed(found, area).size <= other.count(each => area.contains(each))
   decreases area.level
 
   if found is :split(split) and area.level > merged.coarsest {
     prove every at in 0..4 {
-      cover.listed(split.quarters[at], area.quarter(at)).size
+      listed(split.quarters[at], area.quarter(at)).size
         <= other.count(each => area.quarter(at).contains(each))
     } by {
       tile.quarters_are_on_grid(area, at)
@@ -113,8 +113,8 @@ proof fn has_fewest_within(
     }
 
     counts_by_quarters(other, area)
-  } else if cover.listed(found, area).first() is some(only) {
-    prove cover.listed(found, area).size == 1
+  } else if listed(found, area).first() is some(only) {
+    prove listed(found, area).size == 1
     cover.stays_inside(found, area)
     ground.needs_larger(requested, only, area)
     ground.needs_just_if_a_square_is(requested, area)

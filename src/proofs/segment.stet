@@ -1,9 +1,6 @@
 // `Segment.enters` is true just if some point of the segment is strictly inside the tile.
 part of segment
 
-// How far along a segment a point is.
-pub spec data Fraction { part: Int, whole: Int }
-
 pub spec fn is_inside_at(segment: Segment, tile: Tile, at: Fraction) -> Bool {
   at.whole > 0
     and 0 <= at.part <= at.whole
