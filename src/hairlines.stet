@@ -69,8 +69,6 @@ pub fn spikes(edges: [Segment]) -> List<Segment> {
   } by {
     mirrors_steps(edges, step)
     mirrors_steps(mirrored, step)
-    prove step.is_on_any(level) == (step.is_level and step.is_spike_of(edges))
-    prove step.mirrored().is_on_any(mirrored) == (not step.is_level and step.is_spike_of(edges))
   }
 
   level + mirrored.map(mirror)
@@ -122,8 +120,8 @@ fn level_spikes(edges: [Segment]) -> List<Segment> {
   for at, end in ends {
     invariant rightward == ends[..at].sum(each => each.rightward)
     invariant leftward == ends[..at].sum(each => each.leftward)
-    invariant -at <= rightward <= at and -at <= leftward <= at
-    invariant every spike in found { spike.from.y == spike.to.y and spike.from.x < spike.to.x }
+
+    // What's found so far is just the spikes up to the previous end.
     invariant has_spikes_before(found, ends, at, edges)
 
     proof sweeps_past_end(found, ends, at, edges)

@@ -9,8 +9,6 @@ pub spec fn is_short(x: Int, y: Int, scale: Int, bound: Int) -> Bool {
 pub proof fn short_if_scaled(x: Int, y: Int, scale: Int, bound: Int, factor: Int) {
   require factor > 0, scale > 0
   claim is_short(factor * x, factor * y, factor * scale, bound) == is_short(x, y, scale, bound)
-
-  scaling_keeps_order(4 * (x * x + y * y), bound * scale * scale, factor * factor)
 }
 
 pub proof fn zero_is_short(x: Int, scale: Int, other_scale: Int, bound: Int) {
@@ -33,8 +31,6 @@ pub proof fn short_if_mixed(
   require is_short(a, b, s, bound), is_short(c, d, t, bound), m >= 0, n >= 0, m + n > 0
   claim is_short(m * a + n * c, m * b + n * d, m * s + n * t, bound)
 
-  if m > 0 { short_if_scaled(a, b, s, bound, m) }
-  if n > 0 { short_if_scaled(c, d, t, bound, n) }
   if m > 0 and n > 0 {
     short_if_added(m * a, m * b, m * s, n * c, n * d, n * t, bound)
   }
@@ -45,7 +41,6 @@ proof fn short_if_added(a: Int, b: Int, s: Int, c: Int, d: Int, t: Int, bound: I
   claim is_short(a + c, b + d, s + t, bound)
 
   scaling_keeps_order(4 * (a * a + b * b), bound * s * s, t * t)
-  scaling_keeps_order(4 * (c * c + d * d), bound * t * t, s * s)
   is_square(a * t - c * s)
   is_square(b * t - d * s)
   scaling_keeps_order(4 * (a * c + b * d), bound * s * t, s * t)
@@ -84,18 +79,6 @@ pub proof fn short_if_closer(x: Int, y: Int, p: Int, q: Int, scale: Int, bound: 
   require falls_short(x, p), falls_short(y, q), scale > 0, bound > 0
   require 4 * (p * p + q * q) <= bound * scale * scale
   claim is_short(x, y, scale, bound)
-
-  square_grows(x, p)
-  square_grows(y, q)
-}
-
-// Splits a vector into its parts along and across dx, dy, after a step of `along` times that.
-pub proof fn splits_length(dx: Int, dy: Int, x: Int, y: Int, along: Int) {
-  spec length = dx * dx + dy * dy
-  spec ahead = dx * x + dy * y - length * along
-  spec across = dx * y - dy * x
-  claim length * ((x - dx * along) * (x - dx * along) + (y - dy * along) * (y - dy * along))
-    == ahead * ahead + across * across
 }
 
 // A point that's behind the start of a line is closest to that start.
@@ -115,10 +98,7 @@ pub proof fn short_across(dx: Int, dy: Int, x: Int, y: Int, along: Int, scale: I
   claim if is_near_point { is_near_line }
   claim if is_near_line and dx * x + dy * y == length * along { is_near_point }
 
-  (p, q) = (x - dx * along, y - dy * along)
-  splits_length(dx, dy, x, y, along)
   is_square(dx * x + dy * y - length * along)
-  scaling_keeps_order(4 * (p * p + q * q), bound * scale * scale, length)
 }
 
 pub proof fn has_sign(a: Int, b: Int) {

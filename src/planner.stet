@@ -160,7 +160,6 @@ fn cover_within_limit(view: View, levels: Levels, limit: Int) -> Cover {
     spec surveyed = found
     proof merges_to_fewest(surveyed, requested, levels)
     greatest_waste = merge_to_limit(edit found, view.tile, levels, limit)
-    proof stays_needed(listed(surveyed, map), listed(found, map), requested)
     proof greedy.rough_ends_alike(bare(surveyed), requested, map, levels, limit, detail)
     if detail == levels.finest or greatest_waste >= area_at(detail) { return found }
     detail = max(detail - detail_step, levels.finest)
@@ -216,6 +215,8 @@ fn merge_to_limit(edit found: Cover, map: Tile, levels: Levels, limit: Int) -> I
   loop {
     invariant greedy.merged(bare(found), map, levels, limit)
       == greedy.merged(start, map, levels, limit)
+
+    // Merges that waste less than some bound are all made before any that wastes more.
     invariant greedy.is_on_the_way(start, bare(found), map, levels, limit, greatest_waste)
     decreases listed(found, map).size
 

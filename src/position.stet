@@ -32,13 +32,3 @@ pub spec fn Position.is_within(self, other: Position, width: Int) -> Bool {
   scale = @scale * other.scale
   4 * (x * x + y * y) <= width * width * scale * scale
 }
-
-pub proof fn is_in_larger(p: Position, part: Tile, tile: Tile) {
-  require p.is_in(part), tile.contains(part)
-  claim p.is_in(tile)
-}
-
-pub proof fn is_strictly_in_larger(p: Position, part: Tile, tile: Tile) {
-  require p.is_strictly_in(part), tile.contains(part)
-  claim p.is_strictly_in(tile)
-}

@@ -97,10 +97,7 @@ pub fn View.quarter(self, quarter: Quarter) -> View {
 
   part = @tile.quarter(quarter)
   var outlines = List<Outline>()
-  for at, whole in @outlines {
-    invariant every each in outlines { each.tile == part and outline.meets(each.ring, part) }
-    invariant keeps_rings(@outlines[..at], outlines, part)
-
+  for whole in @outlines {
     narrowed = whole.narrow(@tile, part)
     if not narrowed.misses_tile() { outlines.push(narrowed) }
   }

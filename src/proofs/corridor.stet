@@ -87,11 +87,8 @@ proof fn start_is_near(corridor: Corridor, tile: Tile, p: Position) {
   claim corridor.starts_near(tile)
 
   closest = closest_point(tile, from)
-  (x, y) = (closest.x - from.x, closest.y - from.y)
   clamp_is_closest(from.x, tile.left, tile.right(), closest.x, p.x, p.scale)
   clamp_is_closest(from.y, tile.top, tile.bottom(), closest.y, p.y, p.scale)
-  lengths.short_if_scaled(x, y, 1, corridor.width * corridor.width, p.scale)
-  prove is_short(x, y, 1, corridor.width * corridor.width)
 }
 
 proof fn clamp_is_closest(start: Int, low: Int, high: Int, closest: Int, other: Int, scale: Int) {
@@ -154,7 +151,6 @@ proof fn seen_from_the_end(corridor: Corridor, p: Position) {
   claim corridor.reversed().is_beside(p) == corridor.is_beside(p)
 
   prove corridor.reversed().center.across(p) == -corridor.center.across(p)
-  prove corridor.reversed().center.length_squared() == corridor.center.length_squared()
 }
 
 // Whether the position is in the corridor's straight part.
@@ -173,6 +169,8 @@ proof fn stays_between_ends(corridor: Corridor, tile: Tile, p: Position, q: Posi
   seen_from_the_end(corridor, p)
   seen_from_the_end(corridor, q)
   if corridor.center.ahead(q) <= 0 { passes_start(corridor, tile, p, q) }
+
+  // The end is the start of the same corridor, drawn the other way.
   if corridor.reversed().center.ahead(q) <= 0 { passes_start(corridor.reversed(), tile, p, q) }
 }
 
@@ -224,8 +222,6 @@ proof fn diagonal_is_inside(tile: Tile, m: Int, a: Point, n: Int, b: Point) {
 
   scaling_keeps_order(tile.left, tile.right(), m)
   scaling_keeps_order(tile.left, tile.right(), n)
-  scaling_keeps_order(tile.top, tile.bottom(), m)
-  scaling_keeps_order(tile.top, tile.bottom(), n)
 }
 
 proof fn line_is_beside(corridor: Corridor, p: Position, q: Position) {
@@ -253,11 +249,9 @@ proof fn enters_between_ends(corridor: Corridor, tile: Tile, p: Position) {
     corner_is_beside(corridor, p, corner)
     stays_between_ends(corridor, tile, p, Position.of(corner))
     if not corridor.ends_near(tile) { surrounds_between_ends(corridor, corner) }
-    prove tile.corners().has(corner)
   } else {
     (m, n) = (line.offset(high), -line.offset(low))
     crossing = mix(m, Position.of(low), n, Position.of(high))
-    mix_is_linear(line, m, Position.of(low), n, Position.of(high))
     prove line.across(crossing) == 0
     diagonal_is_inside(tile, m, low, n, high)
     line_is_beside(corridor, p, crossing)
@@ -275,8 +269,6 @@ proof fn center_enters(line: Segment, tile: Tile, p: Position) {
   length = line.length_squared()
   at = Fraction { part: line.ahead(p), whole: length * p.scale }
   prove length > 0
-  multiply_both_sides(line.across(p), 0, line.to.x - line.from.x)
-  multiply_both_sides(line.across(p), 0, line.to.y - line.from.y)
   prove line.point_at(at).x == length * p.x and line.point_at(at).y == length * p.y
   enters_if_inside(line, tile, at)
 }
@@ -312,7 +304,6 @@ proof fn enters_if_close(corridor: Corridor, tile: Tile, pair: Pair) {
     )
     start_is_near(corridor.reversed(), tile, p)
   } else {
-    prove corridor.center.length_squared() > 0
     close_if_beside(corridor, pair)
     enters_between_ends(corridor, tile, p)
   }
@@ -339,10 +330,8 @@ pub proof fn enters_if_leaning(corridor: Corridor, tile: Tile, p: Position, at: 
   x = min(max(q.x * p.scale, tile.left * scale), tile.right() * scale)
   y = min(max(q.y * p.scale, tile.top * scale), tile.bottom() * scale)
   clamp_is_closer(p.x, p.scale, q.x, q.scale, tile.left, tile.right(), x)
-  clamp_is_closer(p.y, p.scale, q.y, q.scale, tile.top, tile.bottom(), y)
+  clamp_is_closer(p.y, p.scale, q.y, q.scale, tile.top, tile.bottom(), y)  // And so it is for y.
   pair = Pair { x, y, along: at.part * p.scale, scale }
-  prove pair.gap_x(corridor.center) == x - q.x * p.scale
-  prove pair.gap_y(corridor.center) == y - q.y * p.scale
   lengths.short_if_closer(
     x - q.x * p.scale,
     y - q.y * p.scale,
@@ -363,11 +352,6 @@ proof fn clamp_is_closer(p: Int, s: Int, q: Int, t: Int, low: Int, high: Int, cl
   require clamped == min(max(q * s, low * s * t), high * s * t)
   claim lengths.falls_short(clamped - q * s, p * t - q * s)
   claim low * s * t <= clamped <= high * s * t
-
-  scaling_keeps_order(low * s, p, t)
-  scaling_keeps_order(high * s, p, t)
-  scaling_keeps_order(low * t, q, s)
-  scaling_keeps_order(high * t, q, s)
 }
 
 // With no width, a corridor holds just the points of its segment.
@@ -384,9 +368,6 @@ pub proof fn is_on_center(corridor: Corridor, p: Position, at: Fraction) {
 pub proof fn compare_alike(p: Int, s: Int, q: Int, t: Int, n: Int) {
   require s > 0, t > 0, p * t == q * s
   claim (p < n * s) == (q < n * t) and (p > n * s) == (q > n * t)
-
-  scaling_keeps_order(n * s, p, t)
-  scaling_keeps_order(n * t, q, s)
 }
 
 // No tile that a corridor reaches into is missed.

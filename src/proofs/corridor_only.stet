@@ -39,8 +39,6 @@ pub proof fn reaches_if_enters(corridor: Corridor, tile: Tile) {
 pub proof fn holds_center(corridor: Corridor, at: Fraction) {
   require at.whole > 0, 0 <= at.part <= at.whole
   claim corridor.holds(corridor.center.point_at(at))
-
-  prove corridor.holds_at(corridor.center.point_at(at), at)
 }
 
 // A point, with the segment's start if `along` is 0, or its end if that's 1.
@@ -75,11 +73,9 @@ proof fn close_if_surrounded(corridor: Corridor, point: Point) {
     prove is_short(point.x - line.from.x, point.y - line.from.y, 1, bound)
     lengths.short_if_scaled(point.x - line.from.x, point.y - line.from.y, 1, bound, pair.scale)
   } else if ahead >= line.length_squared() {
-    prove line.length_squared() > 0
-    prove is_short(point.x - line.to.x, point.y - line.to.y, 1, bound)
+    // The round end is like the round start.
     lengths.short_if_scaled(point.x - line.to.x, point.y - line.to.y, 1, bound, pair.scale)
   } else {
-    prove is_short(line.offset(point), 0, 1, bound * line.length_squared())
     lengths.short_if_scaled(line.offset(point), 0, 1, bound * line.length_squared(), pair.scale)
     prove line.across(pair.position()) == pair.scale * line.offset(point)
     prove line.ahead(pair.position()) == pair.scale * ahead
@@ -97,10 +93,7 @@ proof fn holds_if_close(corridor: Corridor, pair: Pair, p: Position, factor: Int
   q = corridor.center.point_at(at)
   (x, y) = (pair.gap_x(corridor.center), pair.gap_y(corridor.center))
   lengths.short_if_scaled(x, y, pair.scale, corridor.width * corridor.width, p.scale)
-  prove p.x * q.scale - q.x * p.scale == p.scale * x
-  prove p.y * q.scale - q.y * p.scale == p.scale * y
   within_if_short(p, q, corridor.width)
-  prove corridor.holds_at(p, at)
 }
 
 proof fn within_if_short(p: Position, q: Position, width: Int) {
@@ -164,7 +157,6 @@ proof fn blend_is_close(corridor: Corridor, m: Int, a: Pair, n: Int, b: Pair) {
   claim blend(m, a, n, b).is_close(corridor)
 
   line = corridor.center
-  blend_is_linear(line, m, a, n, b)
   lengths.short_if_mixed(
     m,
     a.gap_x(line),
@@ -216,8 +208,10 @@ proof fn holds_between_corners(
   (to_right, to_left) = ((left + side) * p.scale - p.x, p.x - left * p.scale)
   (to_bottom, to_top) = ((top + side) * p.scale - p.y, p.y - top * p.scale)
   (upper, lower) = (blend(to_right, a, to_left, b), blend(to_right, c, to_left, d))
-  blend_is_close(corridor, to_right, a, to_left, b)
-  blend_is_close(corridor, to_right, c, to_left, d)
+
+  // The corridor has the points above and below p on the tile's border, and so what's between them.
+  blend_is_close(corridor, to_right, a, to_left, b)  // above
+  blend_is_close(corridor, to_right, c, to_left, d)  // below
   blend_is_close(corridor, to_bottom, upper, to_top, lower)
   holds_if_close(corridor, blend(to_bottom, upper, to_top, lower), p, scale * side * side * p.scale)
 }

@@ -24,7 +24,7 @@ pub proof fn never_overlaps(cover: Cover, tile: Tile) {
 
     // Each quarter's tiles are apart from those of the quarters before it.
     joins_apart(a, b)
-    joins_apart(a + b, c)
+    joins_apart(a + b, c)  // The prover can do without this one, but it's part of the argument.
     joins_apart(a + b + c, d)
   }
 }
@@ -142,10 +142,6 @@ proof fn merges_in_quarter(
 
   if cover is :split(split) and cover.least_waste() is some(least) {
     prove bare(cover) == split_of(all_bare(split.quarters))
-    prove greedy.with_quarter(all_bare(split.quarters), changed, bare(after[changed]))
-        == all_bare(after) by {
-      cases changed
-    }
   }
 }
 
@@ -158,7 +154,6 @@ pub proof fn limits_wastes(cover: Cover, tile: Tile, levels: Levels) {
   decreases tile.level
 
   if cover is :split(split) and tile.level > 0 {
-    prove every at in 0..4 { 4 * tile.quarter(at).area() == tile.area() }
     limits_wastes(split.quarters[0], tile.quarter(0), levels)
     limits_wastes(split.quarters[1], tile.quarter(1), levels)
     limits_wastes(split.quarters[2], tile.quarter(2), levels)

@@ -8,10 +8,6 @@ pub proof fn exact_is_empty(requested: Ground, tile: Tile, levels: Levels) {
 
   if tile.level > levels.finest {
     prove every at in 0..4 { exact(requested, tile.quarter(at), levels) is :empty } by {
-      if requested.needs(tile.quarter(at)) {
-        ground.needs_larger(requested, tile.quarter(at), tile)
-      }
-
       exact_is_empty(requested, tile.quarter(at), levels)
     }
   }

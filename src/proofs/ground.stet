@@ -18,8 +18,6 @@ pub proof fn needs_a_square(ground: Ground, p: Position) {
       :polygon(points) => polygon_needs_a_square(points, p, ground.map)
       :route(width, points) => route_needs_a_square(width, points, p, ground.map)
     }
-
-    prove shape.needs_a_square_at(p, ground.map)
   }
 }
 
@@ -28,9 +26,7 @@ proof fn is_on_a_real_line(points: [Point], line: Segment, p: Position) {
   require are_spread(points), sides(points).has(line), line.from == line.to, line.passes(p)
   claim any leg in legs(points) { leg.from != leg.to and leg.passes(p) }
 
-  prove points.has(line.from)
-
-  has_a_real_leg(points, line.from, points.size)
+  // Somewhere the points move to or from this one, since they aren't all the same.
   prove every at in 1..points.size {
     if points[at - 1] != points[at] and (points[at - 1] == line.from or points[at] == line.from) {
       any leg in legs(points) { leg.from != leg.to and leg.passes(p) }
@@ -38,15 +34,6 @@ proof fn is_on_a_real_line(points: [Point], line: Segment, p: Position) {
   } by {
     segment.passes_its_ends(legs(points)[at - 1], line.from, p)
   }
-}
-
-proof fn has_a_real_leg(points: [Point], point: Point, count: Int) {
-  require 0 <= count <= points.size
-  claim (every at in 0..count { (points[at] == point) == (points[0] == point) })
-    or any at in 1..count { (points[at - 1] == point) != (points[at] == point) }
-  decreases count
-
-  if count > 0 { has_a_real_leg(points, point, count - 1) }
 }
 
 // The two unit squares on either side of a step. At the map's edge they're the same one.
@@ -108,9 +95,6 @@ spec fn unit_at(value: Int, scale: Int, low: Int, high: Int) -> Int {
 proof fn hairline_needs_a_square(shape: Shape, step: Step, p: Position, map: Tile) {
   require shape.has_hairline(step), is_on_map(step, map), p.is_in(square_after(step, map))
   claim shape.needs_a_square_at(p, map)
-
-  prove step.belongs_to(square_after(step, map), map)
-  prove shape.needs(square_after(step, map), map)
 }
 
 proof fn corridor_needs_a_square(shape: Shape, corridor: Corridor, p: Position, map: Tile) {
@@ -166,7 +150,6 @@ proof fn polygon_needs_a_square(points: List<Point>, p: Position, map: Tile) {
   if ring.first_where(edge => Corridor { center: edge, width: 0 }.holds(p)) is some(found) {
     segment.passes_if_holds(found, p)
     if found.from == found.to { is_on_a_real_line(points, found, p) }
-    prove any edge in ring { edge.from != edge.to and edge.passes(p) }
     prove every edge in ring {
       if edge.from != edge.to and edge.passes(p) { polygon.needs_a_square_at(p, map) }
     } by {
@@ -192,7 +175,6 @@ proof fn polygon_needs_a_square(points: List<Point>, p: Position, map: Tile) {
   } else {
     winds_only_on_map(ring, p, map)
     square = segment.square_toward(p, Position { x: map.side(), y: map.side(), scale: 1 }, map)
-    prove outline.has_probe_in(p, square)
     if every edge in ring { not edge.enters(square) } {
       outline.winds_alike_inside(ring, square, p)
     }
@@ -209,7 +191,6 @@ proof fn met_square_is_needed(points: List<Point>, square: Tile, p: Position, ma
   claim Shape.polygon(points).needs_a_square_at(p, map)
 
   outline.meets_just_if_reaches(sides(points), square)
-  prove Shape.polygon(points).needs(square, map)
 }
 
 proof fn winds_only_on_map(ring: [Segment], p: Position, map: Tile) {
@@ -246,6 +227,7 @@ proof fn has_ground_beside(ring: [Segment], step: Step, map: Tile) {
         crosses_level_step(edge, step, map, before, after)
       }
 
+      // The ray that crosses a level step goes down, but it counts the same as the usual one.
       outline.rays_agree(ring, before)
       outline.rays_agree(ring, after)
       sums_differ(
@@ -267,10 +249,6 @@ proof fn has_ground_beside(ring: [Segment], step: Step, map: Tile) {
     prove outline.winding_around(ring, before) != outline.winding_around(ring, after)
     winds_only_on_map(ring, before, map)
     winds_only_on_map(ring, after, map)
-    prove not outline.has_probe_in(before, map)
-      or before == Position.of(square_before(step, map).top_left())
-    prove not outline.has_probe_in(after, map)
-      or after == Position.of(square_after(step, map).top_left())
   }
 }
 
@@ -333,8 +311,6 @@ proof fn crosses_upright_step(
     corner = edge.offset(square.top_left())
     prove corner == if is_after { offset } else { offset + dy }
     prove edge.offset(square.corners()[1]) == corner - dy
-    prove edge.offset(square.corners()[2]) == corner + dx
-    prove edge.offset(square.corners()[3]) == corner + dx - dy
     prove edge.enters(square)
   }
 }
@@ -342,16 +318,6 @@ proof fn crosses_upright_step(
 pub proof fn needs_larger(ground: Ground, part: Tile, tile: Tile) {
   require ground.needs(part), tile.contains(part)
   claim ground.needs(tile)
-
-  prove every p: Position {
-    if p.is_strictly_in(part) { p.is_strictly_in(tile) }
-  } by {
-    position.is_strictly_in_larger(p, part, tile)
-  }
-
-  prove every shape in ground.shapes {
-    if shape.needs(part, ground.map) { shape.needs(tile, ground.map) }
-  }
 }
 
 pub spec fn Ground.needs_a_square_of(self, tile: Tile) -> Bool {
@@ -365,17 +331,10 @@ pub proof fn needs_just_if_a_square_is(ground: Ground, tile: Tile) {
   require ground.is_valid(), ground.map.contains(tile)
   claim ground.needs(tile) == ground.needs_a_square_of(tile)
 
-  prove every square: Tile {
-    if tile.contains(square) and ground.needs(square) { ground.needs(tile) }
-  } by {
-    needs_larger(ground, square, tile)
-  }
-
   if ground.shapes.first_where(shape => shape.needs(tile, ground.map)) is some(shape) {
     prove every p: Position {
       if p.is_strictly_in(tile) and shape.holds(p) { ground.needs_a_square_of(tile) }
     } by {
-      position.is_in_larger(p, tile, ground.map)
       needs_a_square(ground, p)
       prove every square: Tile {
         if square.level == 0 and p.is_in(square) { tile.contains(square) }
@@ -388,12 +347,8 @@ pub proof fn needs_just_if_a_square_is(ground: Ground, tile: Tile) {
       }
     } by {
       square = Tile.unit(min(step.x, tile.right() - 1), min(step.y, tile.bottom() - 1))
-      prove step.belongs_to(square, ground.map)
       prove shape.needs(square, ground.map)
-      prove ground.needs(square)
     }
-
-    prove ground.needs_a_square_of(tile)
   }
 }
 
@@ -405,8 +360,6 @@ pub proof fn needs_more_than_a_corner(ground: Ground, tile: Tile) {
   if ground.shapes.first_where(shape => shape.needs(tile, ground.map)) is some(shape) {
     prove every p: Position {
       if p.is_strictly_in(tile) and shape.holds(p) { ground.touches_more_than_a_corner(tile) }
-    } by {
-      position.is_in_larger(p, tile, ground.map)
     }
 
     prove every step: Step {
@@ -419,7 +372,6 @@ pub proof fn needs_more_than_a_corner(ground: Ground, tile: Tile) {
         :route(_, points) => legs(points)
       }
 
-      prove step.is_on_any(lines)
       if lines.first_where(line => step.heading(line) != 0) is some(line) {
         holds_middle(line, step)
       }
@@ -454,5 +406,4 @@ proof fn holds_middle(line: Segment, step: Step) {
 
   q = line.point_at(at)
   prove p.x * q.scale - q.x * p.scale == 0 and p.y * q.scale - q.y * p.scale == 0
-  prove Corridor { center: line, width: 0 }.holds_at(p, at)
 }

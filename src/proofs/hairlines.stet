@@ -23,9 +23,6 @@ pub proof fn tilt_enters_chosen_tiles(line: Segment, tile: Tile, map: Tile) {
   if is_chosen {
     prove tilted.offset(segment.extreme_corner(tilted, tile, true)) < 0
     prove tilted.offset(segment.extreme_corner(tilted, tile, false)) > 0
-    prove tilted.enters(tile)
-  } else {
-    prove not tilted.enters(tile)
   }
 }
 
@@ -36,7 +33,6 @@ proof fn mirrors_steps(lines: [Segment], step: Step) {
   claim step.mirrored().is_spike_of(lines.map(mirror)) == step.is_spike_of(lines)
 
   prove every line in lines { step.heading(mirror(line)) == step.mirrored().heading(line) }
-  prove every line in lines { step.mirrored().heading(mirror(line)) == step.heading(line) }
 }
 
 // Whether the sweep gets to the point before it goes along the step.
@@ -74,23 +70,6 @@ spec fn are_ends_of(ends: [End], edges: [Segment]) -> Bool {
 proof fn ignores_order(before: [End], after: [End], edges: [Segment]) {
   require are_ends_of(before, edges), is_permutation(after, before)
   claim are_ends_of(after, edges)
-
-  prove every step: Step {
-    rightward_at(after, step) == rightward_at(before, step)
-      and leftward_at(after, step) == leftward_at(before, step)
-  } by {
-    permutation_sum(after, before, end => if comes_before(end.point, step) {
-      end.rightward
-    } else {
-      0
-    })
-
-    permutation_sum(after, before, end => if comes_before(end.point, step) {
-      end.leftward
-    } else {
-      0
-    })
-  }
 }
 
 // Between two neighboring ends, the running counts are those of the edges.
@@ -101,12 +80,8 @@ proof fn counts_between_ends(ends: [End], at: Int, edges: [Segment], step: Step)
   claim ends[..at].sum(end => end.rightward) == edges.count(edge => step.heading(edge) > 0)
   claim ends[..at].sum(end => end.leftward) == edges.count(edge => step.heading(edge) < 0)
 
-  prove every end in ends[..at] { comes_before(end.point, step) }
-  prove every end in ends[at..] { not comes_before(end.point, step) }
   prove rightward_at(ends[..at], step) == ends[..at].sum(end => end.rightward)
   prove leftward_at(ends[..at], step) == ends[..at].sum(end => end.leftward)
-  prove rightward_at(ends[at..], step) == 0 and leftward_at(ends[at..], step) == 0
-  prove ends == ends[..at] + ends[at..]
 }
 
 // Whether `found` has just the level spikes up to the last end that has been swept.
@@ -163,12 +138,4 @@ proof fn sweeps_all(found: [Segment], ends: [End], edges: [Segment]) {
 
   past_map = Step { x: tile.max_side, y: tile.max_side, is_level: true }
   counts_between_ends(ends, ends.size, edges, past_map)
-  prove every edge in edges { past_map.heading(edge) == 0 }
-  prove every step: Step {
-    if step.is_level and (ends.is_empty() or comes_before(ends[ends.size - 1].point, step)) {
-      not step.is_spike_of(edges)
-    }
-  } by {
-    counts_between_ends(ends, ends.size, edges, step)
-  }
 }

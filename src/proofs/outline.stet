@@ -36,11 +36,9 @@ pub proof fn crosses_a_ray(edge: Segment, p: Position) {
   (a, b) = (edge.from.x * p.scale - p.x, edge.from.y * p.scale - p.y)
   (c, d) = (edge.to.x * p.scale - p.x, edge.to.y * p.scale - p.y)
   prove edge.across(p) * p.scale == a * d - b * c
-  has_sign(edge.across(p), p.scale)
   has_sign(a, d)
   has_sign(b, c)
   scaling_keeps_order(edge.from.x, edge.to.x, p.scale)
-  scaling_keeps_order(edge.from.y, edge.to.y, p.scale)
 }
 
 // A closed ring leaves the quadrant as often as it enters it, so both rays give the same winding.
@@ -114,30 +112,11 @@ proof fn stays_clear(edge: Segment, tile: Tile, p: Position, q: Position) {
   crosses_a_ray(edge, q)
 }
 
-proof fn crossing_is_change(edge: Segment, start: Point, end: Point) {
-  spec (p, q) = (Position.of(start), Position.of(end))
-  claim if start.y == end.y { crossing(edge, start, end) == turn(edge, q) - turn(edge, p) }
-  claim if start.x == end.x {
-    crossing(edge, start, end) == turn_below(edge, q) - turn_below(edge, p)
-  }
-
-  prove side_of_probe(edge, start) == side(edge, p) and side_of_probe(edge, end) == side(edge, q)
-  crosses_a_ray(edge, p)
-  crosses_a_ray(edge, q)
-}
-
 proof fn winds_from_outside(ring: [Segment], outside: Point, corner: Point) {
   require outside.y == corner.y,
     every edge in ring { edge.from.x <= outside.x and edge.to.x <= outside.x }
   claim ring.sum(edge => crossing(edge, outside, corner))
     == winding_around(ring, Position.of(corner))
-
-  prove every edge in ring {
-    crossing(edge, outside, corner) == turn(edge, Position.of(corner))
-  } by {
-    crossing_is_change(edge, outside, corner)
-    crosses_a_ray(edge, Position.of(outside))
-  }
 }
 
 proof fn winds_along_path(ring: [Segment], tile: Tile, bend: Point, part: Tile) {
@@ -155,8 +134,6 @@ proof fn winds_along_path(ring: [Segment], tile: Tile, bend: Point, part: Tile) 
     (if edge.enters(tile) { crossing(edge, start, bend) + crossing(edge, bend, end) } else { 0 })
       == turn(edge, q) - turn(edge, p) + turn_below(edge, r) - turn_below(edge, q)
   } by {
-    crossing_is_change(edge, start, bend)
-    crossing_is_change(edge, bend, end)
     if not edge.enters(tile) {
       stays_clear(edge, tile, p, q)
       stays_clear(edge, tile, q, r)
@@ -183,7 +160,7 @@ proof fn winds_along_path(ring: [Segment], tile: Tile, bend: Point, part: Tile) 
     edge => crossing(edge, start, bend) + crossing(edge, bend, end),
   )
   rays_agree(ring, q)
-  rays_agree(ring, r)
+  rays_agree(ring, r)  // The way down is counted by downward rays, at both its ends.
 }
 
 proof fn keeps_entering_edges(ring: [Segment], tile: Tile, part: Tile) {
@@ -205,12 +182,10 @@ pub proof fn winds_alike_inside(ring: [Segment], tile: Tile, p: Position) {
 
   start = Position.of(tile.top_left())
   bend = Position { x: p.x, y: tile.top * p.scale, scale: p.scale }
-  prove has_probe_in(bend, tile)
   prove every edge in ring {
     turn(edge, start) == turn(edge, bend) and turn_below(edge, bend) == turn_below(edge, p)
   } by {
     scaling_keeps_order(edge.from.y, tile.top, p.scale)
-    scaling_keeps_order(edge.to.y, tile.top, p.scale)
     stays_clear(edge, tile, start, bend)
     stays_clear(edge, tile, bend, p)
   }
@@ -230,7 +205,6 @@ pub proof fn meets_just_if_reaches(ring: [Segment], tile: Tile) {
 
   if ring.first_where(edge => edge.enters(tile)) is some(edge) {
     segment.reaches_if_enters(Corridor { center: edge, width: 0 }, tile)
-    prove reaches_into(ring, tile)
   } else {
     prove every p: Position {
       if p.is_strictly_in(tile) { holds(ring, p) == meets(ring, tile) }

@@ -9,11 +9,6 @@ proof fn covers_each_point(tiles: [Tile], requested: Ground) {
     }
   } by {
     ground.needs_a_square(requested, point)
-    prove every square: Tile {
-      every tile in tiles {
-        if point.is_in(square) and tile.contains(square) { point.is_in(tile) }
-      }
-    }
   }
 }
 
@@ -24,19 +19,6 @@ proof fn touches_more_than_corners(found: Cover, requested: Ground) {
   } by {
     cover.stays_inside(found, requested.map)
     ground.needs_more_than_a_corner(requested, tile)
-  }
-}
-
-proof fn stays_needed(earlier: [Tile], tiles: [Tile], requested: Ground) {
-  require are_all_needed(earlier, requested), cover.grew_from(tiles, earlier)
-  claim are_all_needed(tiles, requested)
-
-  prove every tile in tiles {
-    every each in earlier {
-      if tile.contains(each) { requested.needs(tile) }
-    }
-  } by {
-    ground.needs_larger(requested, each, tile)
   }
 }
 
@@ -65,7 +47,6 @@ proof fn merges_to_fewest(surveyed: Cover, requested: Ground, levels: Levels) {
       takes_at_least(listed(found, map).size, requested, levels)
     }
   } by {
-    stays_needed(listed(surveyed, map), listed(found, map), requested)
     has_fewest_tiles(found, requested, levels, levels)
   }
 }
@@ -114,11 +95,9 @@ proof fn has_fewest_within(
 
     counts_by_quarters(other, area)
   } else if listed(found, area).first() is some(only) {
-    prove listed(found, area).size == 1
     cover.stays_inside(found, area)
     ground.needs_larger(requested, only, area)
     ground.needs_just_if_a_square_is(requested, area)
-    prove any each in other { not area.is_apart_from(each) }
     prove every each in other { area.contains(each) or area.is_apart_from(each) } by {
       tile.nests(each, area)
     }

@@ -72,7 +72,6 @@ proof fn is_already_settled(cover: Cover, tile: Tile, levels: Levels, bound: Int
     is_already_settled(split.quarters[1], tile.quarter(1), levels, bound)
     is_already_settled(split.quarters[2], tile.quarter(2), levels, bound)
     is_already_settled(split.quarters[3], tile.quarter(3), levels, bound)
-    prove all_settled(split.quarters, tile, levels, bound) == split.quarters
   }
 }
 
@@ -148,7 +147,6 @@ pub proof fn passes_through_settled(
 
   if least_of(wastes(cover, tile, levels)) is some(least) and least < bound {
     settling_shortens(cover, tile, levels, bound)
-    merges_once(cover, tile, levels, limit, least)
     settles_alike_after_merge(cover, tile, levels, least, bound)
     passes_through_settled(after_merge(cover, tile, levels, least), tile, levels, limit, bound)
   } else {
@@ -239,14 +237,12 @@ pub proof fn joins_rough(
   claim is_rough(joined(quarters, tile, levels), requested, tile, levels, detail)
 
   exactly = exact_quarters(requested, tile, levels)
+
+  // Each tile settles as its quarters do, and those settle alike.
   settles_joined(quarters, tile, levels, area_at(detail))
   settles_joined(exactly, tile, levels, area_at(detail))
   prove all_settled(quarters, tile, levels, area_at(detail))
     == all_settled(exactly, tile, levels, area_at(detail))
-  prove every at in 0..4 { (quarters[at] is :empty) == (exactly[at] is :empty) } by {
-    prove is_rough(quarters[at], requested, tile.quarter(at), levels, detail)
-    cases at
-  }
 }
 
 spec fn exact_quarters(requested: Ground, tile: Tile, levels: Levels) -> [Cover; 4] {
@@ -272,7 +268,6 @@ proof fn exact_has_tiles(requested: Ground, tile: Tile, levels: Levels) {
         not listed(exact(requested, tile.quarter(at), levels), tile.quarter(at)).is_empty()
       }
     } by {
-      ground.needs_just_if_a_square_is(requested, tile.quarter(at))
       exact_has_tiles(requested, tile.quarter(at), levels)
     }
 
@@ -280,7 +275,6 @@ proof fn exact_has_tiles(requested: Ground, tile: Tile, levels: Levels) {
       or requested.needs_a_square_of(tile.quarter(1))
       or requested.needs_a_square_of(tile.quarter(2))
       or requested.needs_a_square_of(tile.quarter(3))
-    joins_for_free(exact_quarters(requested, tile, levels), tile, levels)
   }
 }
 
@@ -329,6 +323,7 @@ pub proof fn rough_ends_alike(
   }
 
   if forces_waste(cover, tile, levels, limit, area_at(detail)) {
+    // Both pass through the same cover, and go on alike from there.
     passes_through_settled(cover, tile, levels, limit, area_at(detail))
     passes_through_settled(exact(requested, tile, levels), tile, levels, limit, area_at(detail))
   }

@@ -49,9 +49,6 @@ proof fn has_side(dx: Int, dy: Int, x: Int, y: Int, at: Fraction) {
   require if dx > 0 { down > 0 } else { dx == 0 or down < 0 }
 
   claim dx * y - dy * x > 0
-
-  prove dx * down - dy * right > 0
-  prove (dx * y - dy * x) * at.whole == dx * down - dy * right
 }
 
 // A segment that only touches a tile's corner or side doesn't enter it.
@@ -168,7 +165,6 @@ pub proof fn enters_larger(segment: Segment, part: Tile, tile: Tile) {
   prove every at: Fraction {
     if is_inside_at(segment, part, at) { segment.enters(tile) }
   } by {
-    position.is_strictly_in_larger(segment.point_at(at), part, tile)
     enters_if_inside(segment, tile, at)
   }
 }

@@ -47,9 +47,6 @@ pub proof fn wide_corridor_enters_a_square(corridor: Corridor, p: Position, map:
     if corridor.holds_at(p, at) { corridor.enters_a_square_at(p, map) }
   } by {
     target = corridor.center.point_at(at)
-    is_between_ends(corridor.center.from.x, corridor.center.to.x, at)
-    is_between_ends(corridor.center.from.y, corridor.center.to.y, at)
-    prove target.is_in(map)
     enters_if_leaning(corridor, square_toward(p, target, map), p, at)
   }
 }
@@ -86,10 +83,8 @@ pub proof fn passes_if_holds(line: Segment, p: Position) {
     compare_alike(p.x, p.scale, q.x, q.scale, max(line.from.x, line.to.x))
     compare_alike(p.y, p.scale, q.y, q.scale, min(line.from.y, line.to.y))
     compare_alike(p.y, p.scale, q.y, q.scale, max(line.from.y, line.to.y))
-    multiply_both_sides(p.x * at.whole, q.x * p.scale, line.to.y - line.from.y)
     multiply_both_sides(p.y * at.whole, q.y * p.scale, line.to.x - line.from.x)
     prove line.across(p) * at.whole == 0
-    lengths.has_sign(line.across(p), at.whole)
   }
 }
 
@@ -108,12 +103,6 @@ pub proof fn slanted_line_enters_a_square(line: Segment, p: Position, map: Tile)
   prove onward.passes(p) and p.x != onward.to.x * p.scale
   square = square_toward(p, Position.of(onward.to), map)
   splits_square(onward, p, square)
-  prove every corner in square.corners() {
-    line.offset(corner) == if is_at_end { -onward.offset(corner) } else { onward.offset(corner) }
-  }
-
-  prove line.enters(square)
-  prove Corridor { center: line, width: 0 }.enters(square)
 }
 
 proof fn splits_square(line: Segment, p: Position, square: Tile) {
@@ -123,9 +112,6 @@ proof fn splits_square(line: Segment, p: Position, square: Tile) {
 
   (dx, dy) = (line.to.x - line.from.x, line.to.y - line.from.y)
   prove dx * (p.y - line.to.y * p.scale) == dy * (p.x - line.to.x * p.scale)
-  lengths.has_sign(dx, p.y - line.to.y * p.scale)
-  lengths.has_sign(dy, p.x - line.to.x * p.scale)
-  prove p.y != line.to.y * p.scale
   heads_into(line.from.x, line.to.x, p.x, p.scale, square.left, square.right())
   heads_into(line.from.y, line.to.y, p.y, p.scale, square.top, square.bottom())
   (low, high) = (extreme_corner(line, square, true), extreme_corner(line, square, false))
@@ -157,6 +143,4 @@ proof fn offset_from(line: Segment, p: Position, corner: Point) {
 
   prove line.offset(corner) * p.scale == dx * y - dy * x
   lengths.has_sign(line.offset(corner), p.scale)
-  lengths.has_sign(dx, y)
-  lengths.has_sign(dy, x)
 }

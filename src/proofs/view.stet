@@ -85,7 +85,6 @@ proof fn shows_polygon(
 
   claim shows_shape([whole], corridors, Shape.polygon(points), map)
 
-  prove every edge in ring { edge.is_on(map) }
   prove every spike in spikes { spike.is_on(map) } by {
     is_level = spike.from.y == spike.to.y
     last = Step {
@@ -94,8 +93,6 @@ proof fn shows_polygon(
       is_level,
     }
 
-    prove last.heading(spike) != 0
-    prove last.is_on_any(spikes)
     prove any edge in ring { last.heading(edge) > 0 }
   }
 
@@ -111,8 +108,6 @@ proof fn shows_polygon(
       follows_line(spike, 0, part, map)
     }
 
-    prove (any corridor in corridors { corridor.enters(part) })
-      == any spike in spikes { hairlines.has_step_for(spike, part, map) }
     prove (any spike in spikes { hairlines.has_step_for(spike, part, map) })
       == any step: Step { step.is_on_any(spikes) and step.belongs_to(part, map) }
   }
@@ -140,17 +135,6 @@ proof fn shows_one_more(
   )
 
   claim shows(outlines, corridors, Ground { shapes: shapes[..at + 1], map }, map)
-
-  prove every part: Tile {
-    sees(outlines, corridors, part)
-      == (sees(old_outlines, old_corridors, part)
-        or sees(outlines[old_outlines.size..], corridors[old_corridors.size..], part))
-  }
-
-  prove every part: Tile {
-    Ground { shapes: shapes[..at + 1], map }.needs(part)
-      == (Ground { shapes: shapes[..at], map }.needs(part) or shapes[at].needs(part, map))
-  }
 }
 
 // Whether `kept` has those of the polygons that meet the tile, and no new ones.
@@ -187,14 +171,11 @@ proof fn shows_part(
   } by {
     prove every p: Position {
       if p.is_strictly_in(part) { p.is_strictly_in(tile) }
-    } by {
-      position.is_strictly_in_larger(p, part, tile)
     }
 
     prove every each in outlines {
       if outline.meets(each.ring, part) { outline.meets(each.ring, tile) }
     } by {
-      outline.meets_just_if_reaches(each.ring, part)
       outline.meets_just_if_reaches(each.ring, tile)
     }
 
@@ -219,7 +200,6 @@ proof fn needs_all_if_filled(view: View) {
     prove center.is_strictly_in(part) and center.is_strictly_in(view.tile)
     if view.outlines.first_where(each => each.fills_tile()) is some(each) {
       outline.meets_just_if_reaches(each.ring, part)
-      prove outline.holds(each.ring, center)
     } else if view.corridors.first_where(corridor => corridor.fills(view.tile)) is some(corridor) {
       segment.holds_if_fills(corridor, view.tile, center)
       segment.enters_if_holds(corridor, part, center)
