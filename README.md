@@ -55,18 +55,38 @@ large tiles, or on those of other shapes, it has to follow them down to `--max-z
 one unit inside the largest map, that's 15 s at zoom 24, and twice as long for each zoom after.
 
 ## What's proved
+These hold for all shapes that the parser accepts, on every map. They're the claims on `plan`, in
+src/planner.stet. A tile is *needed* if a shape has a point strictly inside it, or if it's the side
+that's chosen for a line with no width along a border (see NOTES.md).
+
+- Every requested point lies in a listed tile, even one with fractional coordinates, or on a border.
 - No two listed tiles share any ground, so none contains another.
 - The list never exceeds the limit, each tile has an allowed zoom, and the area is the tiles' sum.
-- All the ground that's found by testing tiles against the shapes is in a listed tile.
-- The test of one straight line against a tile passes just if a point of the line is strictly
-  inside, and so never for touching a corner.
-- Each merge adds the least ground of any that's possible then, and merging only gives up when no
-  merge is left.
+- A limit is only refused if no list of allowed tiles could cover all that's needed within it. Every
+  such list has at least as many tiles as the refusal says.
+- Each listed tile is needed, and has a requested point that isn't one of its corners.
+- With no limit, a listed tile is needed throughout: so is each tile of `--max-zoom` inside it.
+- With a limit, the list is just what you'd get by starting from the one with no limit, and making
+  the merge that adds the least ground until it fits. Looking less deep never changes it.
+- Planning ends with a list or a refusal, and no number in it overflows.
+
+Where the proofs stop:
+- They begin with the parsed shapes and end with the tiles and their area.
+- They take the meaning of a polygon, a route and a needed tile from the definitions in
+  src/ground.stet, and that of merging from src/greedy.stet. The comparison with a plain planner,
+  which shares no code with those, is what checks that they say the right thing.
+- They set no bound on time, memory or stack, so a limit that can be met may still take too long
+  (see Speed). Nor is the area the least that the limit allows: least waste first doesn't give that.
 
 ## What's only tested
-These are compared with a plain planner on random shapes, or checked on examples.
-- The rest of finding the tiles: a polygon's inside, a corridor's width, and lines along borders.
-  So "every requested point is covered" and "a corner adds no tile" are, as a whole, only tested.
-- That a limit is refused only if it can't be met, and that no ground is added unless it forces that.
-- That looking no deeper than the limit needs gives the same list.
-- Reading the input, and printing the tiles' names.
+- That the shapes are the ones in the input. It's proved only that the parser lets through none
+  that's off the map, or that's a single point with no width.
+- Passing the options to the planner, printing the tiles' names and the total, and the messages and
+  exit codes.
+
+These are checked on examples, and by comparing the whole command with the plain planner on random
+shapes. Those include vast and tiny ones on the largest map, with coordinates anywhere.
+
+## What's checked as it runs
+That the input is well formed, that `--min-zoom` isn't above `--max-zoom`, and that the map can be
+divided that finely. Otherwise it exits with 2.
