@@ -46,3 +46,7 @@ test "damaged input is read or refused, and never panics" (position: u8, new_byt
   if new_byte is some(byte) { input[index] = byte } else { input.truncate(index) }
   _ = refusal(input.utf8_lossy())
 }
+
+test "a comment ends at a carriage return" {
+  expect parse("map 8\r# a park\rpolygon 0,0 8,0 0,8\r").shapes.size == 1
+}
