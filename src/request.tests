@@ -50,3 +50,25 @@ test "damaged input is read or refused, and never panics" (position: u8, new_byt
 test "a comment ends at a carriage return" {
   expect parse("map 8\r# a park\rpolygon 0,0 8,0 0,8\r").shapes.size == 1
 }
+
+table LineBreak | text: Str {
+  lf            | "\n"
+  cr_lf         | "\r\n"
+  cr            | "\r"
+}
+
+data Line { has_comment: Bool, ending: LineBreak }
+
+test "comments and the kind of line break change no shape, and no line's number" (
+  lines: List<Line>,
+) {
+  var input = "map 8 ", expected = List<Shape>()
+  for at, line in lines {
+    comment = if line.has_comment { "# route 9 0,0" } else { "" }
+    input.add("route {at + 1} 1,2{comment}{line.ending.text}")
+    expected.push(:route(at + 1, [Point { x: 1, y: 2 }]))
+  }
+
+  expect parse(input).shapes == expected
+  expect refusal("{input}route") == (lines.size + 1, "route", :bad_width)
+}
