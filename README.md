@@ -31,7 +31,7 @@ For example:
 
 ## Input
 It reads FILE, or standard input if there's none or it's `-`. Spaces and line breaks separate words,
-and `#` starts a comment. All numbers are whole.
+and `#` starts a comment. A line ends with LF, CR LF or CR. All numbers are whole.
 
 - `map SIDE` comes first. The side is a power of two, up to 2^30. Points run from `0,0` at the top
   left to `SIDE,SIDE`, and have to be on the map.

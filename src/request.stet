@@ -53,12 +53,15 @@ pub fn parse(text: Str) -> Request {
 
 fn words_of(input: Str) -> List<Word> {
   var words = List<Word>()
-  for index, line in input.trim_prefix("\u{feff}").lines() {
+  for index, line in lines_of(input) {
     for text in line.cut('#').0.words() { words.push(Word { text, line: index + 1 }) }
   }
 
   words
 }
+
+// A line ends with LF, CR LF or CR. A byte order mark at the start is dropped.
+fn lines_of(input: Str) -> List<Str> { input.lines().flat_map(line => line.split('\r').list()) }
 
 fn parse_map(side: Word) -> Tile {
   for level in 0..=max_level {
