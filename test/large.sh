@@ -32,3 +32,9 @@ awk 'BEGIN {
 }' > route
 "$PROGRAM" route --max-zoom 16 > out
 expect_total 'total: tiles 8192, area 562949953421312'
+
+# The same legs in a corridor that's half the map wide, with no large tiles allowed. Most of its
+# tiles are filled by thousands of legs. This takes a few seconds, unless each tile tests them all.
+sed '1s/524288/536870912/' route > wide
+timeout 60 "$PROGRAM" wide --min-zoom 10 --max-zoom 10 > out
+expect_total 'total: tiles 524288, area 576460752303423488'
