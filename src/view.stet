@@ -23,6 +23,13 @@ pub type View {
   // Nothing that it has left out is needed anywhere in the tile, and it has nothing extra.
   claim shows(@outlines, @corridors, @ground, @tile)
 
+  // Ground that one piece fills costs the same to divide, however many others overlap it.
+  claim if has_filler(@outlines, @corridors, @tile) { @outlines.size + @corridors.size == 1 }
+
+spec fn has_filler(outlines: [Outline], corridors: [Corridor], tile: Tile) -> Bool {
+  (any each in outlines { each.fills_tile() }) or any corridor in corridors { corridor.fills(tile) }
+}
+
 // The whole map's view.
 pub fn View.new(shapes: [Shape], map: Tile) -> View {
   proved require Ground { shapes, map }.is_valid()
