@@ -14,17 +14,20 @@ pub type View {
   corridors: List<Corridor>,
   pub readonly ground: ProofOnly<Ground>,
 }
-  claim @ground.is_valid() and @ground.map.contains(@tile)
-
-  // All that it keeps reaches into the tile.
-  claim every each in @outlines { each.tile == @tile and outline.meets(each.ring, @tile) }
-  claim every corridor in @corridors { corridor.enters(@tile) }
-
-  // Nothing that it has left out is needed anywhere in the tile, and it has nothing extra.
-  claim shows(@outlines, @corridors, @ground, @tile)
+  claim is_view(@outlines, @corridors, @ground, @tile)
 
   // Ground that one piece fills costs the same to divide, however many others overlap it.
   claim if has_filler(@outlines, @corridors, @tile) { @outlines.size + @corridors.size == 1 }
+
+// All that it keeps reaches into the tile. Nothing that it has left out is needed anywhere in the
+// tile, and it has nothing extra.
+spec fn is_view(outlines: [Outline], corridors: [Corridor], requested: Ground, tile: Tile) -> Bool {
+  requested.is_valid()
+    and requested.map.contains(tile)
+    and (every each in outlines { each.tile == tile and outline.meets(each.ring, tile) })
+    and (every corridor in corridors { corridor.enters(tile) })
+    and shows(outlines, corridors, requested, tile)
+}
 
 spec fn has_filler(outlines: [Outline], corridors: [Corridor], tile: Tile) -> Bool {
   (any each in outlines { each.fills_tile() }) or any corridor in corridors { corridor.fills(tile) }
@@ -83,7 +86,33 @@ pub fn View.new(shapes: [Shape], map: Tile) -> View {
     map,
     map,
   )
-  View { tile: map, outlines, corridors, ground: proof_only(Ground { shapes, map }) }
+  View.of(map, outlines, corridors, proof_only(Ground { shapes, map }))
+}
+
+// If one piece fills the tile, the others can add nothing to it, and are dropped.
+fn View.of(
+  tile: Tile,
+  take outlines: List<Outline>,
+  take corridors: List<Corridor>,
+  ground: ProofOnly<Ground>,
+) -> View {
+  proved require is_view(outlines, corridors, ground, tile)
+  claim result.tile == tile and result.ground == ground
+
+  if outlines.size + corridors.size <= 1 { return View { tile, outlines, corridors, ground } }
+
+  proof sees_all_if_filled(outlines, corridors, tile)
+  if outlines.first_where(each => each.fills_tile()) is some(filler) {
+    proof sees_all_if_filled([filler], [], tile)
+    return View { tile, outlines: [filler], corridors: [], ground }
+  }
+
+  if corridors.first_where(corridor => corridor.fills(tile)) is some(filler) {
+    proof sees_all_if_filled([], [filler], tile)
+    return View { tile, outlines: [], corridors: [filler], ground }
+  }
+
+  View { tile, outlines, corridors, ground }
 }
 
 fn corridor_along(line: Segment, width: Width, map: Tile) -> Corridor {
@@ -111,7 +140,7 @@ pub fn View.quarter(self, quarter: Quarter) -> View {
 
   corridors = @corridors.filter(corridor => corridor.enters(part))
   proof shows_part(@outlines, @corridors, outlines, corridors, @ground, @tile, part)
-  View { tile: part, outlines, corridors, ground: @ground }
+  View.of(part, outlines, corridors, @ground)
 }
 
 // Whether nothing strictly inside the tile was requested.
@@ -125,7 +154,7 @@ pub fn View.is_empty(self) -> Bool {
 pub fn View.is_filled(self) -> Bool {
   claim if result { @ground.needs_all_of(@tile) }
 
-  proof needs_all_if_filled(self)
+  proof sees_all_if_filled(@outlines, @corridors, @tile)
   @outlines.any(outline => outline.fills_tile())
     or @corridors.any(corridor => corridor.fills(@tile))
 }

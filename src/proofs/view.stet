@@ -188,20 +188,19 @@ proof fn shows_part(
   }
 }
 
-proof fn needs_all_if_filled(view: View) {
-  spec is_filled = (any each in view.outlines { each.fills_tile() })
-    or any corridor in view.corridors { corridor.fills(view.tile) }
-  claim if is_filled { view.ground.needs_all_of(view.tile) }
-
-  prove every part: Tile {
-    if is_filled and view.tile.contains(part) { sees(view.outlines, view.corridors, part) }
+proof fn sees_all_if_filled(outlines: [Outline], corridors: [Corridor], tile: Tile) {
+  require every each in outlines { each.tile == tile }
+  claim every part: Tile {
+    if has_filler(outlines, corridors, tile) and tile.contains(part) {
+      sees(outlines, corridors, part)
+    }
   } by {
     center = Position.center_of(part)
-    prove center.is_strictly_in(part) and center.is_strictly_in(view.tile)
-    if view.outlines.first_where(each => each.fills_tile()) is some(each) {
+    prove center.is_strictly_in(part) and center.is_strictly_in(tile)
+    if outlines.first_where(each => each.fills_tile()) is some(each) {
       outline.meets_just_if_reaches(each.ring, part)
-    } else if view.corridors.first_where(corridor => corridor.fills(view.tile)) is some(corridor) {
-      segment.holds_if_fills(corridor, view.tile, center)
+    } else if corridors.first_where(corridor => corridor.fills(tile)) is some(corridor) {
+      segment.holds_if_fills(corridor, tile, center)
       segment.enters_if_holds(corridor, part, center)
     }
   }
