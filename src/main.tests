@@ -105,6 +105,20 @@ test "a line with no width along a border gets the tiles on one side" with scena
   })
 }
 
+test "a limit is met if the tiles on a line's other side would meet it" with scenarios {
+  with_tool(() => {
+    // A path along the edge of a park, one around a corner, and a spike around the same corner.
+    for shapes in [
+      "polygon 0,0 4,0 4,4 0,4 route 0 0,4 4,4",
+      "route 0 4,0 4,4 0,4",
+      "polygon 4,0 4,4 0,4 4,4",
+    ] {
+      expect run_command("--min-zoom 1 --max-zoom 3 --limit 1", input: "map 8 {shapes}")
+        == listing("1/0/0", 16)
+    }
+  })
+}
+
 fn input_for(world: World) -> Text {
   var input = "map {1 << world.depth}"
   for figure in world.figures {
