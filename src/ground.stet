@@ -5,7 +5,7 @@ import ./lengths
 import ./outline
 import ./position { Position }
 import ./segment { Corridor, Fraction, Segment, Width }
-import ./tile { Point, Tile }
+import ./tile { Level, Point, Tile }
 
 part proofs/ground
 
@@ -39,6 +39,27 @@ pub spec fn are_spread(points: [Point]) -> Bool {
 // Whether the position is a requested point.
 pub spec fn Ground.holds(self, p: Position) -> Bool {
   p.is_in(@map) and any shape in @shapes { shape.holds(p) }
+}
+
+pub spec fn Ground.is_covered_by(self, tiles: [Tile]) -> Bool {
+  every p: Position {
+    if @holds(p) {
+      any tile in tiles { p.is_in(tile) }
+    }
+  }
+}
+
+pub spec fn are_map_tiles(tiles: [Tile], map: Tile, largest: Level) -> Bool {
+  every tile in tiles {
+    tile.is_on_grid() and map.contains(tile) and tile.level <= largest
+  }
+}
+
+// Whether it takes this many of the map's tiles, up to this size, to hold every requested point.
+pub spec fn Ground.takes_at_least(self, count: Int, largest: Level) -> Bool {
+  every tiles: List<Tile> {
+    if are_map_tiles(tiles, @map, largest) and @is_covered_by(tiles) { tiles.size >= count }
+  }
 }
 
 pub spec fn Ground.touches_more_than_a_corner(self, tile: Tile) -> Bool {

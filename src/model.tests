@@ -190,18 +190,76 @@ fn World.span(self, coordinate: fn(Spot) -> Int) -> (Int, Int) {
   (max(low, 0) / side, min(high / side, (1 << @max_zoom) - 1))
 }
 
-// The list is longer than the limit if that can't be met.
-pub fn World.plan(self, limit: Int?) -> List<Square> {
-  var listed = List<Square>()
+// The finest squares that the figures could reach.
+fn World.nearby(self) -> List<Square> {
+  var squares = List<Square>()
   (first_column, last_column) = @span(spot => spot.x)
   (first_row, last_row) = @span(spot => spot.y)
   for column in first_column..=last_column {
-    for row in first_row..=last_row {
-      square = Square { zoom: @max_zoom, column, row }
-      if @wants(square) { listed.push(square) }
+    for row in first_row..=last_row { squares.push(Square { zoom: @max_zoom, column, row }) }
+  }
+
+  squares
+}
+
+// The fewest squares of `min_zoom` that hold every requested point. It prefers neither side of a
+// border, and doesn't ask whether a line there has ground beside it.
+pub fn World.fewest(self) -> Int {
+  coarse = World { ..self, max_zoom: @min_zoom }
+  lines = @figures.flat_map(figure => match figure {
+    :polygon(ring) => sides(ring)
+    :route(_, path) => legs(path)
+  })
+
+  var pairs = List<(Square, Square)>()
+  for square in coarse.nearby() {
+    if @needs(square) { pairs.push((square, square)) }
+    for (a, b) in lines {
+      if @across(square, a, b) is some(other) { pairs.push_unique((square, other)) }
     }
   }
 
+  fewest_with_one_of_each(pairs)
+}
+
+// If the line runs along a side of the square, the square across it, or itself at the map's edge.
+fn World.across(self, square: Square, a: Spot, b: Spot) -> Square? {
+  side = @side_of(square)
+  last = (1 << square.zoom) - 1
+  (left, top) = (square.column * side, square.row * side)
+  if a.y == b.y and max(min(a.x, b.x), left) < min(max(a.x, b.x), left + side) {
+    if a.y == top { return Square { ..square, row: max(square.row - 1, 0) } }
+    if a.y == top + side { return Square { ..square, row: min(square.row + 1, last) } }
+  }
+
+  if a.x == b.x and max(min(a.y, b.y), top) < min(max(a.y, b.y), top + side) {
+    if a.x == left {
+      return Square { ..square, column: max(square.column - 1, 0) }
+    }
+
+    if a.x == left + side {
+      return Square { ..square, column: min(square.column + 1, last) }
+    }
+  }
+
+  none
+}
+
+// Tries both squares of a pair, unless one is plainly as good: the other has no other partner.
+fn fewest_with_one_of_each(pairs: [(Square, Square)]) -> Int {
+  (first, second) = pairs.first() else return 0
+  plain = pairs.first_where(((a, b)) => a == b or pairs.all(((c, d)) => c != b or d == a))
+  options: List<Square> = if plain is some((a, _)) { [a] } else { [first, second] }
+  counts = options.map(taken => {
+    1 + fewest_with_one_of_each(pairs.filter(((a, b)) => a != taken and b != taken))
+  })
+
+  counts.min() else panic("there's always an option")
+}
+
+// The list is longer than the limit if that can't be met.
+pub fn World.plan(self, limit: Int?) -> List<Square> {
+  var listed = @nearby().filter(square => @wants(square))
   listed.sort_by(square => square.path())
   while @best_merge(listed) is some((parent, waste))
       and (waste == 0 or listed.size > (limit else listed.size)) {

@@ -94,6 +94,12 @@ pub fn plan(shapes: [Shape], map: Tile, levels: Levels, limit: Int?) -> Plan {
     limit is some(most) and needed > most and takes_at_least(needed, requested, levels)
   }
 
+  // That goes for any list that has every requested point, whichever side of a border it takes,
+  // and at the level that the refusal names.
+  claim if fails OverLimit { needed, level } {
+    levels.coarsest <= level <= map.level and requested.takes_at_least(needed, level)
+  }
+
   // No two tiles share any ground, so none contains another.
   claim if succeeds { cover.are_apart(result.tiles) }
 

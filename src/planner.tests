@@ -1,7 +1,7 @@
 import random
 import ./model { Figure, Spot, Square, World }
 import ./tile { Point }
-import ./worlds { random_limit, random_world, remote_world, vast_world }
+import ./worlds { random_limit, random_world, remote_world, tangled_world, vast_world }
 
 fn points_of(spots: [Spot], magnify: Int) -> List<Point> {
   spots.map(spot => Point { x: spot.x << magnify, y: spot.y << magnify })
@@ -47,9 +47,9 @@ test "with a limit, the list is the plain planner's" (seed: u64, limit_seed: u64
   expect_plain_list(world, random_limit(world, limit_seed))
 }
 
-test "a limit is refused just if the largest tiles allowed are too many" (seed: u64) {
-  world = random_world(seed)
-  fewest = Set.of(world.plan(none).map(square => square.ancestor(world.min_zoom))).size
+test "a limit is refused just if no allowed tiles could hold every point within it" (seed: u64) {
+  world = each(random_world(seed), tangled_world(seed), vast_world(seed), remote_world(seed))
+  fewest = world.fewest()
   expect real_plan(world, fewest) is not none
   expect fewest == 0 or real_plan(world, fewest - 1) is none
 }

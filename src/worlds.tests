@@ -33,6 +33,38 @@ pub fn random_world(seed: u64, max_depth: Int = 4) -> World {
   World { depth, figures, min_zoom, max_zoom }
 }
 
+// Lines with no width that wander along the borders of the largest tiles allowed, among a few
+// specks. The side that's best for one of them depends on the others.
+pub fn tangled_world(seed: u64) -> World {
+  var rng = random.new(seed), figures = List<Figure>()
+  min_zoom = 1 + rng.below(3)
+  depth = min_zoom + rng.below(3)
+  tile_side = 1 << (depth - min_zoom)
+  for _ in 0..1 + rng.below(2 << min_zoom) {
+    step = if rng.below(4) == 0 { 1 } else { tile_side }
+    stops = List.filled_by(3 + rng.below(4), _ => rng.below((1 << depth) / step + 1) * step)
+
+    // Each point moves on from the last, in x or in y by turns.
+    is_mirrored = rng.below(2) == 0
+    path = List.filled_by(stops.size - 1, at => {
+      if (at % 2 == 0) == is_mirrored {
+        Spot { x: stops[at], y: stops[at + 1] }
+      } else {
+        Spot { x: stops[at + 1], y: stops[at] }
+      }
+    })
+
+    if path.all(spot => spot == path[0]) { continue }
+    figures.push(match rng.below(6) {
+      0 => Figure.route(1, [path[0]])
+      1 | 2 => Figure.polygon(path + path.reversed())
+      else => Figure.route(0, path)
+    })
+  }
+
+  World { depth, figures, min_zoom, max_zoom: min_zoom + rng.below(depth - min_zoom + 1) }
+}
+
 // Puts the figures on the largest map, with each coordinate and width changed as given. Equal
 // coordinates stay equal, so that level lines, upright ones and spikes are still common.
 fn on_largest_map(world: World, place: fn(Spot) -> Spot, widen: fn(Int) -> Int) -> World {
