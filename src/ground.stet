@@ -5,17 +5,29 @@ import ./lengths
 import ./outline
 import ./position { Position }
 import ./segment { Corridor, Fraction, Segment, Width }
+import ./strip { Strip, are_following }
 import ./tile { Level, Point, Tile }
 
 part proofs/ground
 
 pub type Shape = polygon(points: List<Point>) | route(width: Width, points: List<Point>)
 
-// All that's requested on a map.
-pub spec data Ground { shapes: List<Shape>, map: Tile }
+// All that's requested on a map, and the side that's chosen for each line with no width.
+pub spec data Ground { shapes: List<Shape>, map: Tile, strips: List<Strip> = [] }
 
-pub spec fn Ground.is_valid(self) -> Bool {
-  @map.left == 0 and @map.top == 0 and every shape in @shapes { shape.is_valid(@map) }
+pub spec fn Ground.is_valid(self) -> Bool { are_valid(@shapes, @map) and @has_right_strips() }
+
+pub spec fn are_valid(shapes: [Shape], map: Tile) -> Bool {
+  map.left == 0 and map.top == 0 and every shape in shapes { shape.is_valid(map) }
+}
+
+// The strips follow all the lines that have no width, and nothing else.
+pub spec fn Ground.has_right_strips(self) -> Bool {
+  opaque
+
+  (every strip in @strips { strip.is_on(@map) }) and every step: Step {
+    are_following(@strips, step) == any shape in @shapes { shape.has_hairline(step) }
+  }
 }
 
 // A shape has to be on the map, and be more than a single point.
@@ -87,11 +99,23 @@ pub spec fn legs(points: [Point]) -> [Segment] {
   if points.size <= 1 { sides(points) } else { sides(points)[..points.size - 1] }
 }
 
+pub fn legs_of(points: [Point]) -> List<Segment> {
+  claim result == legs(points)
+
+  if points is [only] { return [Segment { from: only, to: only }] }
+  List.filled_by(points.size - 1, at => Segment { from: points[at], to: points[at + 1] })
+}
+
 // Whether a tile has to be fetched, as itself or in part or in a larger one.
 pub spec fn Ground.needs(self, tile: Tile) -> Bool {
   opaque
 
-  any shape in @shapes { shape.needs(tile, @map) }
+  @enters(tile) or any strip in @strips { strip.has_square_in(tile) }
+}
+
+// Whether a shape has a point strictly inside the tile.
+pub spec fn Ground.enters(self, tile: Tile) -> Bool {
+  any shape in @shapes { shape.enters(tile) }
 }
 
 pub spec fn Ground.needs_all_of(self, tile: Tile) -> Bool {
@@ -100,11 +124,8 @@ pub spec fn Ground.needs_all_of(self, tile: Tile) -> Bool {
   }
 }
 
-// A shape needs a tile if it has a point strictly inside, or a line with no width that's given to
-// it.
-pub spec fn Shape.needs(self, tile: Tile, map: Tile) -> Bool {
-  (any p: Position { p.is_strictly_in(tile) and @holds(p) })
-    or any step: Step { @has_hairline(step) and step.belongs_to(tile, map) }
+pub spec fn Shape.enters(self, tile: Tile) -> Bool {
+  any p: Position { p.is_strictly_in(tile) and @holds(p) }
 }
 
 pub spec fn Shape.has_hairline(self, step: Step) -> Bool {

@@ -1,7 +1,6 @@
-// A line with no width that runs along a border between tiles enters neither, but one of them has
-// to be listed. This module turns such lines into ones that enter the tile that's chosen.
+// Finds a polygon's spikes: the level and upright lines in its outline that have no width.
 import ./segment { Segment }
-import ./tile { Coordinate, Point, Tile }
+import ./tile { Point, Tile }
 
 part proofs/hairlines
 
@@ -28,33 +27,16 @@ pub spec fn Step.is_spike_of(self, ring: [Segment]) -> Bool {
   forward > 0 and forward == ring.count(edge => @heading(edge) < 0)
 }
 
-// Whether the tile has the unit square that's chosen for the step: the one below or to the right of
-// it, or at the map's far edge the only one.
-pub spec fn Step.belongs_to(self, tile: Tile, map: Tile) -> Bool {
-  x = if @x == map.side() and not @is_level { @x - 1 } else { @x }
-  y = if @y == map.side() and @is_level { @y - 1 } else { @y }
+// Whether the tile has the unit square below or to the right of the step, or if it's turned, the
+// one on its other side.
+pub spec fn Step.belongs_to(self, tile: Tile, is_turned: Bool) -> Bool {
+  x = if is_turned and not @is_level { @x - 1 } else { @x }
+  y = if is_turned and @is_level { @y - 1 } else { @y }
   tile.left <= x < tile.right() and tile.top <= y < tile.bottom()
 }
 
-pub spec fn is_on_grid_line(line: Segment) -> Bool {
+pub fn is_on_grid_line(line: Segment) -> Bool {
   (line.from.x == line.to.x) != (line.from.y == line.to.y)
-}
-
-// Moves one end of a level or upright line a unit down or to the right, or the other way at the
-// map's far edge. It then enters just the unit squares along that side of where it was.
-pub fn tilt(line: Segment, map: Tile) -> Segment {
-  Segment { from, to } = line
-  if from.y == to.y and from.x != to.x {
-    Segment { from, to: Point { x: to.x, y: beside(to.y, map) } }
-  } else if from.x == to.x and from.y != to.y {
-    Segment { from, to: Point { x: beside(to.x, map), y: to.y } }
-  } else {
-    line
-  }
-}
-
-fn beside(coordinate: Coordinate, map: Tile) -> Coordinate {
-  if coordinate < map.side() { coordinate + 1 } else { coordinate - 1 }
 }
 
 // The level and upright stretches that a polygon's outline runs along as often one way as the

@@ -3,12 +3,14 @@ import ./cover { Cover, bare, listed }
 import ./greedy
 import ./ground { Ground, Shape }
 import ./position { Position }
+import ./strip { Strip }
 import ./tile { Level, Levels, Tile, area_at }
 import ./view { View }
 
 part proofs/planner
 
-pub data Plan { tiles: List<Tile>, area: Int }
+// `strips` are the sides that were chosen for the lines with no width.
+pub data Plan { tiles: List<Tile>, area: Int, strips: List<Strip> }
 
 // The limit is below the number of tiles that the shapes need at this level, or any finer one.
 pub data OverLimit { needed: Int, level: Level }
@@ -47,57 +49,54 @@ pub spec fn takes_at_least(count: Int, requested: Ground, levels: Levels) -> Boo
   }
 }
 
-pub fn plan(shapes: [Shape], map: Tile, levels: Levels, limit: Int?) -> Plan {
-  require levels.coarsest <= map.level
-  proved require Ground { shapes, map }.is_valid()
+pub spec fn follows_rules(tiles: [Tile], requested: Ground, levels: Levels, limit: Int?) -> Bool {
+  map = requested.map
+  exact = greedy.exact(requested, map, levels)
 
-  spec requested = Ground { shapes, map }
+  // The tiles are the map's own, with allowed sizes. They miss nothing, and each one is needed.
+  requested.is_valid()
+    and is_acceptable(tiles, requested, levels)
+    and are_all_needed(tiles, requested)
+    and match limit {
+      // The list is the exact cover, after the merges that the limit forces, least waste first.
+      some(most) => tiles == listed(greedy.merged(exact, map, levels, most), map)
 
-  // Every requested point lies in a listed tile, whether or not its coordinates are whole.
-  claim if succeeds {
-    every point: Position {
-      if requested.holds(point) {
-        any tile in result.tiles { point.is_in(tile) }
+      // With no limit, a larger tile is only listed if all of the finest ones in it are needed.
+      none => {
+        tiles == listed(exact, map)
+          and every tile in tiles { has_no_spare_ground(tile, requested, levels.finest) }
       }
     }
-  }
+}
 
-  // The tiles are the map's own, with allowed sizes, and a line with no width along a border gets
-  // the side that's chosen for it.
-  claim if succeeds { is_acceptable(result.tiles, requested, levels) }
+pub fn plan(shapes: [Shape], map: Tile, levels: Levels, limit: Int?) -> Plan {
+  require levels.coarsest <= map.level
+  proved require ground.are_valid(shapes, map)
 
-  // Each listed tile is needed, so no tile is listed for touching a shape at a corner.
-  claim if succeeds { are_all_needed(result.tiles, requested) }
+  // Every requested point lies in a listed tile, whether or not its coordinates are whole.
+  claim if succeeds { Ground { shapes, map }.is_covered_by(result.tiles) }
+
+  // No tile is listed for touching a shape at a corner.
   claim if succeeds {
-    every tile in result.tiles { requested.touches_more_than_a_corner(tile) }
+    every tile in result.tiles { Ground { shapes, map }.touches_more_than_a_corner(tile) }
   }
 
-  // With no limit, a larger tile is only listed if all of the finest ones in it are needed.
-  claim if succeeds and limit is none {
-    every tile in result.tiles { has_no_spare_ground(tile, requested, levels.finest) }
-  }
-
-  // The list is the exact cover, after the merges that the limit forces, least waste first.
-  spec exact = greedy.exact(requested, map, levels)
+  // The list is the one that the rules give, for the sides that were chosen.
   claim if succeeds {
-    result.tiles == listed(
-      if limit is some(most) { greedy.merged(exact, map, levels, most) } else { exact },
-      map,
-    )
+    follows_rules(result.tiles, Ground { shapes, map, strips: result.strips }, levels, limit)
   }
+
+  // Those are the usual ones.
+  claim if succeeds { strip.are_usual(result.strips, map) }
 
   // The list never exceeds the limit, and without one there's always a list.
   claim if limit is some(most) { fails or result.tiles.size <= most } else { succeeds }
 
-  // A limit is only refused if no list at all could meet it. None is shorter than `needed`.
-  claim if fails OverLimit { needed, .. } {
-    limit is some(most) and needed > most and takes_at_least(needed, requested, levels)
-  }
-
-  // That goes for any list that has every requested point, whichever side of a border it takes,
-  // and at the level that the refusal names.
+  // A limit is only refused if no list that has every requested point could meet it, whichever
+  // side of a border it takes. At the level that's named, none is shorter than `needed`.
+  claim if fails OverLimit { needed, .. } { limit is some(most) and needed > most }
   claim if fails OverLimit { needed, level } {
-    levels.coarsest <= level <= map.level and requested.takes_at_least(needed, level)
+    levels.coarsest <= level <= map.level and Ground { shapes, map }.takes_at_least(needed, level)
   }
 
   // No two tiles share any ground, so none contains another.
@@ -115,7 +114,9 @@ pub fn plan(shapes: [Shape], map: Tile, levels: Levels, limit: Int?) -> Plan {
   claim terminates
   claim never panics except ["deep recursion"]
 
-  view = View.new(shapes, map)
+  strips = strip.usual_strips(shapes, map)
+  view = View.new(shapes, map, strips)
+  spec requested = view.ground
   found = match limit {
     some(most) => cover_within_limit(view, levels, most)
     none => survey(view, levels, detail: levels.finest)
@@ -129,7 +130,7 @@ pub fn plan(shapes: [Shape], map: Tile, levels: Levels, limit: Int?) -> Plan {
   proof cover.stays_on_grid(found, map)
   proof covers_each_point(tiles, requested)
   proof touches_more_than_corners(found, requested)
-  Plan { tiles, area: found.totals(map).area }
+  Plan { tiles, area: found.totals(map).area, strips }
 }
 
 // Each survey looks this many levels deeper than the last, and so costs about four times as much.

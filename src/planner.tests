@@ -14,6 +14,11 @@ fn shapes_of(world: World, magnify: Int = 0) -> List<Shape> {
   })
 }
 
+fn view_of(world: World) -> View {
+  (shapes, map) = (shapes_of(world), Tile.whole_map(world.depth))
+  View.new(shapes, map, strip.usual_strips(shapes, map))
+}
+
 fn levels_of(world: World, map: Tile) -> Levels {
   Levels { finest: map.level - world.max_zoom, coarsest: map.level - world.min_zoom }
 }
@@ -74,7 +79,7 @@ test "tiles along vast shapes' borders are seen as the plain planner sees them" 
   for seed in batch(first, 10) {
     var rng = random.new(seed)
     world = vast_world(seed)
-    var view = View.new(shapes_of(world), Tile.whole_map(world.depth))
+    var view = view_of(world)
     while view.tile.level > 0 {
       parts = [0, 1, 2, 3].map(at => view.quarter(at))
       for part in parts {
@@ -90,7 +95,7 @@ test "tiles along vast shapes' borders are seen as the plain planner sees them" 
 fn expect_same_as_merging_exact_cover(world: World, next_limit: fn(Int) -> Int) {
   map = Tile.whole_map(world.depth)
   levels = levels_of(world, map)
-  view = View.new(shapes_of(world), map)
+  view = view_of(world)
   var exact = survey(view, levels, detail: levels.finest)
   var limit = exact.totals(map).count
   while limit > 0 {

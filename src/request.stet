@@ -4,7 +4,7 @@
 //     polygon 100,100 900,150 500,800
 //     route 20 0,0 500,500
 //       1024,600
-import ./ground { Ground, Shape }
+import ./ground { Shape }
 import ./segment { Width }
 import ./tile { Coordinate, Point, Tile, max_level, max_side, side_at }
 
@@ -34,7 +34,7 @@ fn Word.refused(self, problem: Problem) -> BadInput {
 fn Word.starts_shape(self) -> Bool { @text == "polygon" or @text == "route" }
 
 pub fn parse(text: Str) -> Request {
-  claim if succeeds { Ground { shapes: result.shapes, map: result.map }.is_valid() }
+  claim if succeeds { ground.are_valid(result.shapes, result.map) }
 
   words = words_of(text)
   first = words.first() else fail BadInput { line: 1, word: "", problem: :no_map }

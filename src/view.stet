@@ -1,9 +1,9 @@
 // What one tile sees of all the shapes. Shapes and pieces that miss the tile are left out.
 import ./ground { Ground, Shape }
-import ./hairlines { Step }
 import ./outline { Outline }
 import ./position { Position }
 import ./segment { Corridor, Segment, Width }
+import ./strip { Strip }
 import ./tile { Point, Quarter, Tile }
 
 part proofs/view
@@ -12,21 +12,35 @@ pub type View {
   pub readonly tile: Tile,
   outlines: List<Outline>,
   corridors: List<Corridor>,
+  strips: List<Strip>,
   pub readonly ground: ProofOnly<Ground>,
 }
   claim is_view(@outlines, @corridors, @ground, @tile)
 
-  // Ground that one piece fills costs the same to divide, however many others overlap it.
-  claim if has_filler(@outlines, @corridors, @tile) { @outlines.size + @corridors.size == 1 }
+  claim has_strips(@strips, @ground, @tile) and every strip in @strips { strip.overlaps(@tile) }
 
-// All that it keeps reaches into the tile. Nothing that it has left out is needed anywhere in the
+  // Ground that one piece fills costs the same to divide, however many others overlap it.
+  claim if has_filler(@outlines, @corridors, @tile) {
+    @outlines.size + @corridors.size + @strips.size == 1
+  }
+
+// All that it keeps reaches into the tile. Nothing that it has left out enters any part of the
 // tile, and it has nothing extra.
 spec fn is_view(outlines: [Outline], corridors: [Corridor], requested: Ground, tile: Tile) -> Bool {
   requested.is_valid()
     and requested.map.contains(tile)
     and (every each in outlines { each.tile == tile and outline.meets(each.ring, tile) })
     and (every corridor in corridors { corridor.enters(tile) })
-    and shows(outlines, corridors, requested, tile)
+    and shows(outlines, corridors, requested.shapes, tile)
+}
+
+// Whether these strips stand for all of them, in each part of the tile that no shape enters.
+spec fn has_strips(strips: [Strip], requested: Ground, tile: Tile) -> Bool {
+  every part: Tile {
+    if tile.contains(part) and not requested.enters(part) {
+      (any strip in strips { strip.overlaps(part) }) == requested.needs(part)
+    }
+  }
 }
 
 spec fn has_filler(outlines: [Outline], corridors: [Corridor], tile: Tile) -> Bool {
@@ -34,59 +48,35 @@ spec fn has_filler(outlines: [Outline], corridors: [Corridor], tile: Tile) -> Bo
 }
 
 // The whole map's view.
-pub fn View.new(shapes: [Shape], map: Tile) -> View {
-  proved require Ground { shapes, map }.is_valid()
-  claim result.tile == map and result.ground == Ground { shapes, map }
+pub fn View.new(shapes: [Shape], map: Tile, strips: [Strip]) -> View {
+  proved require Ground { shapes, map, strips }.is_valid()
+  claim result.tile == map and result.ground == Ground { shapes, map, strips }
 
   var outlines = List<Outline>(), corridors = List<Corridor>()
   for at, shape in shapes {
     invariant every each in outlines { each.tile == map }
-    invariant shows(outlines, corridors, Ground { shapes: shapes[..at], map }, map)
+    invariant shows(outlines, corridors, shapes[..at], map)
 
     spec (old_outlines, old_corridors) = (outlines, corridors)
     match shape {
       :polygon(points) => {
-        edges = outline.edges_of(points)
-        outlines.push(Outline.new(edges, map))
-        spikes = hairlines.spikes(edges)
-        corridors.append(spikes.map(spike => corridor_along(spike, 0, map)))
-        proof shows_polygon(
-          points,
-          spikes,
-          outlines[outlines.size - 1],
-          corridors[old_corridors.size..],
-          map,
-        )
+        outlines.push(Outline.new(outline.edges_of(points), map))
+        proof shows_polygon(points, outlines[outlines.size - 1], map)
       }
       :route(width, points) => {
-        corridors.append(legs_of(points).map(leg => corridor_along(leg, width, map)))
+        corridors.append(ground.legs_of(points).map(center => Corridor { center, width }))
         proof shows_route(width, points, corridors[old_corridors.size..], map)
       }
     }
 
-    proof shows_one_more(
-      old_outlines,
-      old_corridors,
-      outlines,
-      corridors,
-      Ground { shapes, map },
-      at,
-    )
+    proof shows_one_more(old_outlines, old_corridors, outlines, corridors, shapes, at, map)
   }
 
   spec (all_outlines, all_corridors) = (outlines, corridors)
   outlines.retain(polygon => not polygon.misses_tile())
   corridors.retain(corridor => corridor.enters(map))
-  proof shows_part(
-    all_outlines,
-    all_corridors,
-    outlines,
-    corridors,
-    Ground { shapes, map },
-    map,
-    map,
-  )
-  View.of(map, outlines, corridors, proof_only(Ground { shapes, map }))
+  proof shows_part(all_outlines, all_corridors, outlines, corridors, shapes, map, map)
+  View.of(map, outlines, corridors, strips, proof_only(Ground { shapes, map, strips }))
 }
 
 // If one piece fills the tile, the others can add nothing to it, and are dropped.
@@ -94,37 +84,29 @@ fn View.of(
   tile: Tile,
   take outlines: List<Outline>,
   take corridors: List<Corridor>,
+  nearby: [Strip],
   ground: ProofOnly<Ground>,
 ) -> View {
-  proved require is_view(outlines, corridors, ground, tile)
+  proved require is_view(outlines, corridors, ground, tile) and has_strips(nearby, ground, tile)
   claim result.tile == tile and result.ground == ground
 
-  if outlines.size + corridors.size <= 1 { return View { tile, outlines, corridors, ground } }
+  strips = nearby.filter(strip => strip.overlaps(tile))
+  if outlines.size + corridors.size + strips.size <= 1 {
+    return View { tile, outlines, corridors, strips, ground }
+  }
 
   proof sees_all_if_filled(outlines, corridors, tile)
   if outlines.first_where(each => each.fills_tile()) is some(filler) {
     proof sees_all_if_filled([filler], [], tile)
-    return View { tile, outlines: [filler], corridors: [], ground }
+    return View { tile, outlines: [filler], corridors: [], strips: [], ground }
   }
 
   if corridors.first_where(corridor => corridor.fills(tile)) is some(filler) {
     proof sees_all_if_filled([], [filler], tile)
-    return View { tile, outlines: [], corridors: [filler], ground }
+    return View { tile, outlines: [], corridors: [filler], strips: [], ground }
   }
 
-  View { tile, outlines, corridors, ground }
-}
-
-fn corridor_along(line: Segment, width: Width, map: Tile) -> Corridor {
-  Corridor { center: if width == 0 { hairlines.tilt(line, map) } else { line }, width }
-}
-
-// A route with one point has one leg, which goes nowhere.
-fn legs_of(points: [Point]) -> List<Segment> {
-  claim result == ground.legs(points)
-
-  if points is [only] { return [Segment { from: only, to: only }] }
-  List.filled_by(points.size - 1, at => Segment { from: points[at], to: points[at + 1] })
+  View { tile, outlines, corridors, strips, ground }
 }
 
 pub fn View.quarter(self, quarter: Quarter) -> View {
@@ -139,15 +121,22 @@ pub fn View.quarter(self, quarter: Quarter) -> View {
   }
 
   corridors = @corridors.filter(corridor => corridor.enters(part))
-  proof shows_part(@outlines, @corridors, outlines, corridors, @ground, @tile, part)
-  View.of(part, outlines, corridors, @ground)
+  proof shows_part(@outlines, @corridors, outlines, corridors, @ground.shapes, @tile, part)
+  View.of(part, outlines, corridors, @strips, @ground)
 }
 
-// Whether nothing strictly inside the tile was requested.
+// Whether a shape has a point strictly inside the tile.
+pub fn View.is_entered(self) -> Bool {
+  claim result == @ground.enters(@tile)
+
+  not (@outlines.is_empty() and @corridors.is_empty())
+}
+
+// Whether none of the tile has to be fetched.
 pub fn View.is_empty(self) -> Bool {
   claim result == not @ground.needs(@tile)
 
-  @outlines.is_empty() and @corridors.is_empty()
+  not @is_entered() and @strips.is_empty()
 }
 
 // Whether one shape has all of the tile. Several that only fill it together don't count.

@@ -1,23 +1,50 @@
 // Each requested point is in a unit square that's needed, even if it's on a border or a corner.
 part of ground
 
+// Either the shape enters a square that has the position, or it's on a line with no width.
 spec fn Shape.needs_a_square_at(self, p: Position, map: Tile) -> Bool {
-  any square: Tile {
-    square.level == 0 and map.contains(square) and p.is_in(square) and @needs(square, map)
-  }
+  (any square: Tile {
+    square.level == 0 and map.contains(square) and p.is_in(square) and @enters(square)
+  }) or any step: Step { @has_hairline(step) and is_on_step(p, step, map) }
+}
+
+spec fn is_on_step(p: Position, step: Step, map: Tile) -> Bool {
+  is_on_map(step, map) and p.is_in(square_before(step, map)) and p.is_in(square_after(step, map))
 }
 
 pub proof fn needs_a_square(ground: Ground, p: Position) {
   require ground.is_valid(), ground.holds(p)
-  claim any square: Tile {
-    square.level == 0 and ground.map.contains(square) and p.is_in(square) and ground.needs(square)
-  }
+  claim ground.needs_a_square_at(p)
 
   if ground.shapes.first_where(shape => shape.holds(p)) is some(shape) {
     match shape {
       :polygon(points) => polygon_needs_a_square(points, p, ground.map)
       :route(width, points) => route_needs_a_square(width, points, p, ground.map)
     }
+
+    prove every step: Step {
+      if shape.has_hairline(step) and is_on_step(p, step, ground.map) {
+        ground.needs_a_square_at(p)
+      }
+    } by {
+      prove are_following(ground.strips, step)
+      if ground.strips.first_where(strip => strip.follows(step)) is some(strip) {
+        square = if strip.is_turned {
+          square_before(step, ground.map)
+        } else {
+          square_after(step, ground.map)
+        }
+
+        prove step.belongs_to(square, strip.is_turned)
+        prove ground.needs(square)
+      }
+    }
+  }
+}
+
+pub spec fn Ground.needs_a_square_at(self, p: Position) -> Bool {
+  any square: Tile {
+    square.level == 0 and @map.contains(square) and p.is_in(square) and @needs(square)
   }
 }
 
@@ -93,7 +120,7 @@ spec fn unit_at(value: Int, scale: Int, low: Int, high: Int) -> Int {
 }
 
 proof fn hairline_needs_a_square(shape: Shape, step: Step, p: Position, map: Tile) {
-  require shape.has_hairline(step), is_on_map(step, map), p.is_in(square_after(step, map))
+  require shape.has_hairline(step), is_on_step(p, step, map)
   claim shape.needs_a_square_at(p, map)
 }
 
@@ -103,7 +130,7 @@ proof fn corridor_needs_a_square(shape: Shape, corridor: Corridor, p: Position, 
   claim shape.needs_a_square_at(p, map)
 
   prove every square: Tile {
-    if corridor.enters(square) { shape.needs(square, map) }
+    if corridor.enters(square) { shape.enters(square) }
   } by {
     segment.reaches_if_enters(corridor, square)
   }
@@ -331,7 +358,7 @@ pub proof fn needs_just_if_a_square_is(ground: Ground, tile: Tile) {
   require ground.is_valid(), ground.map.contains(tile)
   claim ground.needs(tile) == ground.needs_a_square_of(tile)
 
-  if ground.shapes.first_where(shape => shape.needs(tile, ground.map)) is some(shape) {
+  if ground.shapes.first_where(shape => shape.enters(tile)) is some(shape) {
     prove every p: Position {
       if p.is_strictly_in(tile) and shape.holds(p) { ground.needs_a_square_of(tile) }
     } by {
@@ -340,14 +367,18 @@ pub proof fn needs_just_if_a_square_is(ground: Ground, tile: Tile) {
         if square.level == 0 and p.is_in(square) { tile.contains(square) }
       }
     }
-
+  } else if ground.strips.first_where(strip => strip.has_square_in(tile)) is some(strip) {
     prove every step: Step {
-      if shape.has_hairline(step) and step.belongs_to(tile, ground.map) {
+      if strip.follows(step) and step.belongs_to(tile, strip.is_turned) {
         ground.needs_a_square_of(tile)
       }
     } by {
-      square = Tile.unit(min(step.x, tile.right() - 1), min(step.y, tile.bottom() - 1))
-      prove shape.needs(square, ground.map)
+      square = Tile.unit(
+        step.x - Int(strip.is_turned and not step.is_level),
+        step.y - Int(strip.is_turned and step.is_level),
+      )
+
+      prove strip.has_square_in(square)
     }
   }
 }
@@ -357,33 +388,41 @@ pub proof fn needs_more_than_a_corner(ground: Ground, tile: Tile) {
   require ground.is_valid(), ground.map.contains(tile), ground.needs(tile)
   claim ground.touches_more_than_a_corner(tile)
 
-  if ground.shapes.first_where(shape => shape.needs(tile, ground.map)) is some(shape) {
+  if ground.shapes.first_where(shape => shape.enters(tile)) is some(shape) {
     prove every p: Position {
       if p.is_strictly_in(tile) and shape.holds(p) { ground.touches_more_than_a_corner(tile) }
     }
-
+  } else if ground.strips.first_where(strip => strip.has_square_in(tile)) is some(strip) {
     prove every step: Step {
-      if shape.has_hairline(step) and step.belongs_to(tile, ground.map) {
+      if strip.follows(step) and step.belongs_to(tile, strip.is_turned) {
         ground.touches_more_than_a_corner(tile)
       }
     } by {
-      lines = match shape {
-        :polygon(points) => sides(points)
-        :route(_, points) => legs(points)
-      }
-
-      if lines.first_where(line => step.heading(line) != 0) is some(line) {
-        holds_middle(line, step)
-      }
-
-      prove shape.holds(middle_of(step))
+      holds_middle_of_step(ground, step)
       prove middle_of(step).is_in(tile) and not middle_of(step).is_corner_of(tile)
-      prove ground.holds(middle_of(step))
     }
   }
 }
 
-spec fn middle_of(step: Step) -> Position {
+pub proof fn holds_middle_of_step(ground: Ground, step: Step) {
+  require ground.is_valid(), are_following(ground.strips, step)
+  claim ground.holds(middle_of(step))
+
+  prove middle_of(step).is_in(ground.map)
+
+  if ground.shapes.first_where(shape => shape.has_hairline(step)) is some(shape) {
+    lines = match shape {
+      :polygon(points) => sides(points)
+      :route(_, points) => legs(points)
+    }
+
+    if lines.first_where(line => step.heading(line) != 0) is some(line) { holds_middle(line, step) }
+
+    prove shape.holds(middle_of(step))
+  }
+}
+
+pub spec fn middle_of(step: Step) -> Position {
   Position { x: 2 * step.x + Int(step.is_level), y: 2 * step.y + Int(not step.is_level), scale: 2 }
 }
 

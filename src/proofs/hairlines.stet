@@ -1,30 +1,5 @@
-// The sweep finds just the spikes, and a tilted line enters just the tiles that are chosen for it.
+// The sweep finds just the spikes.
 part of hairlines
-
-pub spec fn has_step_for(line: Segment, tile: Tile, map: Tile) -> Bool {
-  any step: Step { step.heading(line) != 0 and step.belongs_to(tile, map) }
-}
-
-pub proof fn tilt_enters_chosen_tiles(line: Segment, tile: Tile, map: Tile) {
-  require is_on_grid_line(line), tile.right() <= map.side(), tile.bottom() <= map.side()
-  require line.from.x <= map.side(), line.from.y <= map.side()
-  claim tilt(line, map).enters(tile) == has_step_for(line, tile, map)
-
-  Segment { from, to } = line
-  tilted = tilt(line, map)
-  first = if from.y == to.y {
-    Step { x: max(min(from.x, to.x), tile.left), y: from.y, is_level: true }
-  } else {
-    Step { x: from.x, y: max(min(from.y, to.y), tile.top), is_level: false }
-  }
-
-  is_chosen = first.heading(line) != 0 and first.belongs_to(tile, map)
-  prove is_chosen == has_step_for(line, tile, map)
-  if is_chosen {
-    prove tilted.offset(segment.extreme_corner(tilted, tile, true)) < 0
-    prove tilted.offset(segment.extreme_corner(tilted, tile, false)) > 0
-  }
-}
 
 spec fn Step.mirrored(self) -> Step { Step { x: @y, y: @x, is_level: not @is_level } }
 

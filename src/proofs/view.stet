@@ -1,4 +1,4 @@
-// What a view keeps reaches into just those parts of its tile that the shapes need.
+// What a view keeps reaches into just those parts of its tile that the shapes enter.
 part of view
 
 spec fn sees(outlines: [Outline], corridors: [Corridor], part: Tile) -> Bool {
@@ -6,110 +6,49 @@ spec fn sees(outlines: [Outline], corridors: [Corridor], part: Tile) -> Bool {
     or any corridor in corridors { corridor.enters(part) }
 }
 
-spec fn shows(outlines: [Outline], corridors: [Corridor], requested: Ground, tile: Tile) -> Bool {
+spec fn shows(outlines: [Outline], corridors: [Corridor], shapes: [Shape], tile: Tile) -> Bool {
   every part: Tile {
-    if tile.contains(part) { sees(outlines, corridors, part) == requested.needs(part) }
+    if tile.contains(part) {
+      sees(outlines, corridors, part) == any shape in shapes { shape.enters(part) }
+    }
   }
 }
 
 spec fn shows_shape(outlines: [Outline], corridors: [Corridor], shape: Shape, map: Tile) -> Bool {
   every part: Tile {
-    if map.contains(part) { sees(outlines, corridors, part) == shape.needs(part, map) }
-  }
-}
-
-proof fn follows_line(line: Segment, width: Width, part: Tile, map: Tile) {
-  require map.left == 0, map.top == 0, map.contains(part), line.is_on(map)
-  claim corridor_along(line, width, map).enters(part)
-    == (Corridor { center: line, width }.reaches_into(part)
-      or (width == 0 and hairlines.has_step_for(line, part, map)))
-  claim width > 0
-    or not hairlines.is_on_grid_line(line)
-    or corridor_along(line, width, map).enters(part) == hairlines.has_step_for(line, part, map)
-
-  segment.enters_just_if_reaches(Corridor { center: line, width }, part)
-  segment.enters_just_if_reaches(corridor_along(line, width, map), part)
-  if width == 0 and hairlines.is_on_grid_line(line) {
-    hairlines.tilt_enters_chosen_tiles(line, part, map)
-    if line.enters(part) {
-      step = Step {
-        x: max(min(line.from.x, line.to.x), part.left),
-        y: max(min(line.from.y, line.to.y), part.top),
-        is_level: line.from.y == line.to.y,
-      }
-
-      prove step.heading(line) != 0 and step.belongs_to(part, map)
-    }
+    if map.contains(part) { sees(outlines, corridors, part) == shape.enters(part) }
   }
 }
 
 proof fn shows_route(width: Width, points: List<Point>, corridors: [Corridor], map: Tile) {
   spec legs = ground.legs(points)
 
-  require map.left == 0, map.top == 0, ground.are_on(points, map)
-  require corridors == legs.map(leg => corridor_along(leg, width, map))
+  require corridors == legs.map(center => Corridor { center, width })
 
   claim shows_shape([], corridors, Shape.route(width, points), map)
 
   prove every part: Tile {
-    if map.contains(part) {
-      sees([], corridors, part) == Shape.route(width, points).needs(part, map)
-    }
+    sees([], corridors, part) == Shape.route(width, points).enters(part)
   } by {
-    prove every leg in legs {
-      corridor_along(leg, width, map).enters(part)
-        == (Corridor { center: leg, width }.reaches_into(part)
-          or (width == 0 and hairlines.has_step_for(leg, part, map)))
+    prove every center in legs {
+      Corridor { center, width }.enters(part) == Corridor { center, width }.reaches_into(part)
     } by {
-      follows_line(leg, width, part, map)
+      segment.enters_just_if_reaches(Corridor { center, width }, part)
     }
 
     prove sees([], corridors, part)
-      == any leg in legs { corridor_along(leg, width, map).enters(part) }
+      == any center in legs { Corridor { center, width }.enters(part) }
   }
 }
 
-proof fn shows_polygon(
-  points: List<Point>,
-  spikes: [Segment],
-  whole: Outline,
-  corridors: [Corridor],
-  map: Tile,
-) {
-  spec ring = ground.sides(points)
-
-  require map.left == 0, map.top == 0, ground.are_on(points, map), whole.ring == ring
-  require every spike in spikes { hairlines.is_on_grid_line(spike) }
-  require every step: Step { step.is_on_any(spikes) == step.is_spike_of(ring) }
-  require corridors == spikes.map(spike => corridor_along(spike, 0, map))
-
-  claim shows_shape([whole], corridors, Shape.polygon(points), map)
-
-  prove every spike in spikes { spike.is_on(map) } by {
-    is_level = spike.from.y == spike.to.y
-    last = Step {
-      x: max(spike.from.x, spike.to.x) - Int(is_level),
-      y: max(spike.from.y, spike.to.y) - Int(not is_level),
-      is_level,
-    }
-
-    prove any edge in ring { last.heading(edge) > 0 }
-  }
+proof fn shows_polygon(points: List<Point>, whole: Outline, map: Tile) {
+  require whole.ring == ground.sides(points)
+  claim shows_shape([whole], [], Shape.polygon(points), map)
 
   prove every part: Tile {
-    if map.contains(part) {
-      sees([whole], corridors, part) == Shape.polygon(points).needs(part, map)
-    }
+    sees([whole], [], part) == Shape.polygon(points).enters(part)
   } by {
-    outline.meets_just_if_reaches(ring, part)
-    prove every spike in spikes {
-      corridor_along(spike, 0, map).enters(part) == hairlines.has_step_for(spike, part, map)
-    } by {
-      follows_line(spike, 0, part, map)
-    }
-
-    prove (any spike in spikes { hairlines.has_step_for(spike, part, map) })
-      == any step: Step { step.is_on_any(spikes) and step.belongs_to(part, map) }
+    outline.meets_just_if_reaches(whole.ring, part)
   }
 }
 
@@ -118,15 +57,14 @@ proof fn shows_one_more(
   old_corridors: [Corridor],
   outlines: [Outline],
   corridors: [Corridor],
-  requested: Ground,
+  shapes: [Shape],
   at: Int,
+  map: Tile,
 ) {
-  spec (shapes, map) = (requested.shapes, requested.map)
-
   require 0 <= at < shapes.size,
     old_outlines.is_prefix_of(outlines),
     old_corridors.is_prefix_of(corridors)
-  require shows(old_outlines, old_corridors, Ground { shapes: shapes[..at], map }, map)
+  require shows(old_outlines, old_corridors, shapes[..at], map)
   require shows_shape(
     outlines[old_outlines.size..],
     corridors[old_corridors.size..],
@@ -134,7 +72,7 @@ proof fn shows_one_more(
     map,
   )
 
-  claim shows(outlines, corridors, Ground { shapes: shapes[..at + 1], map }, map)
+  claim shows(outlines, corridors, shapes[..at + 1], map)
 }
 
 // Whether `kept` has those of the polygons that meet the tile, and no new ones.
@@ -155,14 +93,14 @@ proof fn shows_part(
   corridors: [Corridor],
   kept_outlines: [Outline],
   kept_corridors: [Corridor],
-  requested: Ground,
+  shapes: [Shape],
   whole: Tile,
   tile: Tile,
 ) {
-  require shows(outlines, corridors, requested, whole), whole.contains(tile)
+  require shows(outlines, corridors, shapes, whole), whole.contains(tile)
   require keeps_rings(outlines, kept_outlines, tile)
   require kept_corridors == corridors.filter(corridor => corridor.enters(tile))
-  claim shows(kept_outlines, kept_corridors, requested, tile)
+  claim shows(kept_outlines, kept_corridors, shapes, tile)
 
   prove every part: Tile {
     if tile.contains(part) {
