@@ -1,6 +1,6 @@
 // These tests run the real main on a simulated machine.
 import server/scenarios { CommandResult, run_command, start_command }
-import ./model { World }
+import ./model { Square, World }
 import ./worlds
 
 const triangle = "map 8\npolygon 0,0 8,0 0,8\n"
@@ -134,6 +134,13 @@ fn input_for(world: World) -> Text {
   input
 }
 
+fn squares_in(output: Str) -> List<Square> {
+  output.lines().filter_map(line => {
+    [zoom, column, row] = line.split('/').filter_map(part => part.to_int()) else return none
+    Square { zoom, column, row }
+  })
+}
+
 // The proofs start from parsed shapes and end with tiles, so this covers the text on either side.
 test "from text to text, the command agrees with the plain planner" (seed: u64) with scenarios {
   with_tool(() => {
@@ -142,13 +149,12 @@ test "from text to text, the command agrees with the plain planner" (seed: u64) 
       for limit in [none, some(worlds.random_limit(world, seed))] {
         options = if limit is some(most) { "{zooms} --limit {most}" } else { zooms }
         outcome = run_command(options, input: input_for(world))
-        squares = world.plan(limit)
-        if limit is some(most) and squares.size > most {
-          expect outcome.exit_code == 1 and outcome.stdout == ""
-          expect outcome.stderr.starts_with("tilecover: the limit can't be met")
-        } else {
+        if world.answer(limit, squares_in(outcome.stdout)) is some(squares) {
           names = squares.map(square => "{square.zoom}/{square.column}/{square.row}")
           expect outcome == listing(names.join(" "), world.area_of(squares))
+        } else {
+          expect outcome.exit_code == 1 and outcome.stdout == ""
+          expect outcome.stderr.starts_with("tilecover: the limit can't be met")
         }
       }
     }

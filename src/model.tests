@@ -6,7 +6,13 @@ pub type Figure = polygon(List<Spot>) | route(Int, List<Spot>)
 pub data Square { zoom: Int, column: Int, row: Int }
 
 // A map of 2^depth units a side, with what's requested on it.
-pub data World { depth: Int, figures: List<Figure>, min_zoom: Int, max_zoom: Int }
+pub data World {
+  depth: Int,
+  figures: List<Figure>,
+  min_zoom: Int,
+  max_zoom: Int,
+  only: Set<Square>? = none,  // if given, the squares of `min_zoom` that lines have to keep to
+}
 
 data Fraction { over: Int, under: Int } where under > 0
 data Rectangle { low: Spot, high: Spot }
@@ -119,7 +125,10 @@ fn World.has_hairline(self, square: Square) -> Bool {
         + ring.flat_map(spot => [spot.x, spot.y])
       for stop in stops.filter(stop => min(start, end) <= stop < max(start, end)) {
         (x, y) = if a.y == b.y { (stop, a.y) } else { (a.x, stop) }
-        cell = Square { zoom: @depth, column: min(x, last), row: min(y, last) }
+        var cell = Square { zoom: @depth, column: min(x, last), row: min(y, last) }
+        if @only is some(only) and not only.has(cell.ancestor(@min_zoom)) {
+          if a.y == b.y { cell.row = y - 1 } else { cell.column = x - 1 }
+        }
 
         // Ground just above the line, or just left of it, already has it as its border.
         before = if a.y == b.y {
@@ -257,7 +266,22 @@ fn fewest_with_one_of_each(pairs: [(Square, Square)]) -> Int {
   counts.min() else panic("there's always an option")
 }
 
-// The list is longer than the limit if that can't be met.
+// The right answer, or none for a refusal. If it takes other sides than the usual ones to meet the
+// limit, several choices may be as good. It then follows `proposed`, if that's one of the best.
+pub fn World.answer(self, limit: Int?, proposed: [Square]) -> List<Square>? {
+  usual = @plan(limit)
+  most = limit else return usual
+  if usual.size <= most { return usual }
+  if @fewest() > most { return none }
+
+  only = Set.of(proposed.map(square => square.ancestor(@min_zoom)))
+  expect only.size == @fewest()
+  turned = World { ..self, only }.plan(most)
+  expect turned.size <= most
+  turned
+}
+
+// The list is longer than the limit if that can't be met with these sides.
 pub fn World.plan(self, limit: Int?) -> List<Square> {
   var listed = @nearby().filter(square => @wants(square))
   listed.sort_by(square => square.path())

@@ -63,7 +63,7 @@ fn is_dark(tile: Tile) -> Bool {
 
 // Sends a flow from a source to each dark tile, along the pairs, and from each light tile to a
 // sink. Returns the tiles where the least cut is, and whether each pair has some of the flow.
-fn match_up(pairs: [Pair]) -> (List<Tile>, List<Bool>) {
+pub fn match_up(pairs: [Pair]) -> (List<Tile>, List<Bool>) {
   claim result.1.size == pairs.size
 
   tiles = Set.of(pairs.flat_map(pair => [pair.first, pair.second]))
@@ -84,6 +84,6 @@ fn match_up(pairs: [Pair]) -> (List<Tile>, List<Bool>) {
   (cut, flow.edge_flows[..pairs.size].map(amount => amount > 0))
 }
 
-fn node_of(tile: Tile, tiles: Set<Tile>) -> Int {
+pub fn node_of(tile: Tile, tiles: Set<Tile>) -> Int {
   tiles.position(tile) else panic("each pair's tiles are numbered")
 }

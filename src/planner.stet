@@ -1,7 +1,10 @@
 // Chooses the tiles for a set of shapes.
+import graph
 import ./cover { Cover, bare, listed }
+import ./fewest
 import ./greedy
 import ./ground { Ground, Shape }
+import ./pairs
 import ./position { Position }
 import ./strip { Strip }
 import ./tile { Level, Levels, Tile, area_at }
@@ -86,8 +89,16 @@ pub fn plan(shapes: [Shape], map: Tile, levels: Levels, limit: Int?) -> Plan {
     follows_rules(result.tiles, Ground { shapes, map, strips: result.strips }, levels, limit)
   }
 
-  // Those are the usual ones.
-  claim if succeeds { strip.are_usual(result.strips, map) }
+  // Those are the usual ones, unless no list could meet the limit with them.
+  claim if succeeds {
+    strip.are_usual(result.strips, map)
+      or (limit is some(most)
+        and takes_at_least(
+          most + 1,
+          Ground { shapes, map, strips: strip.usual_strips(shapes, map) },
+          levels,
+        ))
+  }
 
   // The list never exceeds the limit, and without one there's always a list.
   claim if limit is some(most) { fails or result.tiles.size <= most } else { succeeds }
@@ -110,18 +121,33 @@ pub fn plan(shapes: [Shape], map: Tile, levels: Levels, limit: Int?) -> Plan {
   // The area is that of the tiles.
   claim if succeeds { result.area == cover.area_of(result.tiles) }
 
-  // It always gets as far as a list or a refusal, given the memory.
+  // It always gets as far as a list or a refusal, given the memory. But the search for other sides
+  // for lines with no width is only checked as it runs.
   claim terminates
-  claim never panics except ["deep recursion"]
+  claim never panics except [
+    "deep recursion",
+    chose_too_many,
+    pairs.match_up,
+    pairs.node_of,
+    graph.ResidualNetwork.of,
+    graph.ResidualNetwork.levels,
+    graph.ResidualNetwork.push,
+    graph.ResidualNetwork.push_flow,
+    graph.Network.edge_of_arc,
+  ]
 
-  strips = strip.usual_strips(shapes, map)
-  view = View.new(shapes, map, strips)
-  spec requested = view.ground
+  var strips = strip.usual_strips(shapes, map)
+  var view = View.new(shapes, map, strips)
   found = match limit {
-    some(most) => cover_within_limit(view, levels, most)
+    some(most) => cover_within_limit(view, levels, most) catch over {
+      strips = sides_within_limit(view, strips, over.level, levels.coarsest, most)
+      view = View.new(shapes, map, strips)
+      cover_within_limit(view, levels, most) catch _ { chose_too_many() }
+    }
     none => survey(view, levels, detail: levels.finest)
   }
 
+  spec requested = view.ground
   var tiles = List<Tile>()
   found.add_tiles_to(edit tiles, map)
   proof cover.never_overlaps(found, map)
@@ -131,6 +157,40 @@ pub fn plan(shapes: [Shape], map: Tile, levels: Levels, limit: Int?) -> Plan {
   proof covers_each_point(tiles, requested)
   proof touches_more_than_corners(found, requested)
   Plan { tiles, area: found.totals(map).area, strips }
+}
+
+// Chooses the sides that need the fewest tiles of the level `coarsest`. It counts larger tiles
+// first, from the level where the usual sides needed too many, so no count gets far past the limit.
+fn sides_within_limit(
+  view: View,
+  usual: [Strip],
+  from: Level,
+  coarsest: Level,
+  limit: Int,
+) -> List<Strip> {
+  proved require view.tile == view.ground.map and usual == view.ground.strips
+  proved require coarsest <= from <= view.tile.level
+
+  spec asked = Ground { shapes: view.ground.shapes, map: view.tile }
+  claim if succeeds { Ground { ..asked, strips: result }.is_valid() }
+  claim if fails OverLimit { needed, level } {
+    needed > limit and coarsest <= level <= from and asked.takes_at_least(needed, level)
+  }
+
+  var level = from
+  loop {
+    invariant coarsest <= level <= from
+    decreases level
+
+    best = fewest.at_level(view, usual, level)
+    if best.count > limit { fail OverLimit { needed: best.count, level } }
+    if level == coarsest { return best.strips }
+    level -= 1
+  }
+}
+
+fn chose_too_many() -> never {
+  panic("the chosen sides need no more tiles than were counted")
 }
 
 // Each survey looks this many levels deeper than the last, and so costs about four times as much.
@@ -149,6 +209,8 @@ fn cover_within_limit(view: View, levels: Levels, limit: Int) -> Cover {
   claim if fails OverLimit { needed, .. } {
     needed > limit and takes_at_least(needed, requested, levels)
   }
+
+  claim if fails OverLimit { level, .. } { levels.coarsest <= level <= map.level }
 
   claim if succeeds { cover.is_sound(result, map, levels) }
   claim if succeeds { misses_nothing(listed(result, map), requested, map) }
@@ -181,6 +243,8 @@ fn refuse_hopeless_limit(view: View, levels: Levels, limit: Int) {
     needed > limit and takes_at_least(needed, view.ground, levels)
   }
 
+  claim if fails OverLimit { level, .. } { levels.coarsest <= level <= view.tile.level }
+
   for level in reverse levels.coarsest + 1..view.tile.level + 1 {
     one_size = Levels { finest: level, coarsest: level }
     found = survey(view, one_size, detail: level)
@@ -199,7 +263,10 @@ fn merge_to_limit(edit found: Cover, map: Tile, levels: Levels, limit: Int) -> I
 
   // It only gives up when nothing more can be merged, and leaves alone a list that fits.
   claim if fails { cover.wastes(found, map, levels).is_empty() }
-  claim if fails OverLimit { needed, .. } { needed == listed(found, map).size }
+  claim if fails OverLimit { needed, level } {
+    needed == listed(found, map).size and level == levels.coarsest
+  }
+
   claim if listed(old found, map).size <= limit { found == old found }
 
   // Whatever was covered still is.

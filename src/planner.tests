@@ -43,8 +43,8 @@ test "without a limit, the list is the plain planner's" (seed: u64) {
 }
 
 fn expect_plain_list(world: World, limit: Int) {
-  expected = world.plan(limit)
-  expect real_plan(world, limit) == if expected.size <= limit { expected } else { none }
+  listed = real_plan(world, limit)
+  expect listed == world.answer(limit, listed else [])
 }
 
 test "with a limit, the list is the plain planner's" (seed: u64, limit_seed: u64) {
@@ -57,6 +57,14 @@ test "a limit is refused just if no allowed tiles could hold every point within 
   fewest = world.fewest()
   expect real_plan(world, fewest) is not none
   expect fewest == 0 or real_plan(world, fewest - 1) is none
+}
+
+test "lines that have to change sides get the plain planner's list, at every such limit" (
+  seed: u64,
+) {
+  world = tangled_world(seed)
+  usual = Set.of(world.plan(none).map(square => square.ancestor(world.min_zoom))).size
+  for limit in world.fewest()..=usual { expect_plain_list(world, limit) }
 }
 
 test "the same shapes magnified to the largest map need the same tiles" (seed: u64, limit: u8?) {

@@ -30,6 +30,15 @@ pub type Quarter = Int where 0 <= it < 4
 
 pub fn Tile.whole_map(level: Level) -> Tile { Tile { left: 0, top: 0, level } }
 
+// The tile of this level that has the unit square with this top left corner.
+pub fn Tile.around(x: Coordinate, y: Coordinate, level: Level) -> Tile {
+  require x < max_side, y < max_side
+  claim result.is_on_grid() and result.level == level
+  claim result.left <= x < result.right() and result.top <= y < result.bottom()
+
+  Tile { left: (x >> level) << level, top: (y >> level) << level, level }
+}
+
 // The tile of one unit that has this top left corner.
 pub spec fn Tile.unit(left: Int, top: Int) -> Tile {
   require 0 <= left < max_side, 0 <= top < max_side

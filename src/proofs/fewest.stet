@@ -1,0 +1,114 @@
+// Each pair has a requested point that no other tile has. So a list needs a tile of its own for
+// each pair, if the pairs have no tile in common.
+part of fewest
+
+spec fn is_wanted(pair: Pair, requested: Ground, level: Level) -> Bool {
+  opaque
+
+  pair.first.is_on_grid()
+    and pair.second.is_on_grid()
+    and pair.first.level == level
+    and pair.second.level == level
+    and any p: Position { requested.holds(p) and is_only_in(p, pair, requested.map) }
+}
+
+spec fn is_only_in(p: Position, pair: Pair, map: Tile) -> Bool {
+  every other: Tile {
+    if map.contains(other) and p.is_in(other) {
+      not other.is_apart_from(pair.first) or not other.is_apart_from(pair.second)
+    }
+  }
+}
+
+proof fn entered_is_wanted(entered: Tile, requested: Ground) {
+  spec pair = Pair { first: entered, second: entered }
+
+  require entered.is_on_grid(), requested.map.contains(entered), requested.enters(entered)
+
+  claim is_wanted(pair, requested, entered.level)
+
+  prove every p: Position {
+    if p.is_strictly_in(entered) {
+      p.is_in(requested.map) and is_only_in(p, pair, requested.map)
+    }
+  }
+}
+
+proof fn are_all_wanted(pieces: [Strip], requested: Ground, level: Level) {
+  require requested.is_valid(), every piece in pieces { piece.is_on(requested.map) }
+  require every step: Step {
+    are_following(pieces, step) == are_following(requested.strips, step)
+  }
+
+  claim every piece in pieces {
+    is_wanted(tiles_beside(piece, requested.map, level), requested, level)
+  } by {
+    step = piece.step_at(piece.start)
+    prove piece.follows(step)
+    ground.holds_middle_of_step(requested, step)
+    prove is_only_in(
+      ground.middle_of(step),
+      tiles_beside(piece, requested.map, level),
+      requested.map,
+    )
+  }
+}
+
+proof fn follow_alike(pieces: [Strip], turned: [Strip]) {
+  require pieces.size == turned.size
+  require every at in 0..pieces.size {
+    turned[at] == Strip { ..pieces[at], is_turned: turned[at].is_turned }
+  }
+
+  claim every step: Step { are_following(turned, step) == are_following(pieces, step) }
+}
+
+proof fn takes_one_for_each(separate: [Pair], requested: Ground, level: Level) {
+  spec asked = Ground { shapes: requested.shapes, map: requested.map }
+
+  require pairs.are_separate(separate), every pair in separate { is_wanted(pair, requested, level) }
+
+  claim asked.takes_at_least(separate.size, level)
+
+  prove every tiles: List<Tile> {
+    if ground.are_map_tiles(tiles, asked.map, level) and asked.is_covered_by(tiles) {
+      tiles.size >= separate.size
+    }
+  } by {
+    larger = tiles.map(each => Tile.around(each.left, each.top, level))
+    prove every pair in separate { larger.has(pair.first) or larger.has(pair.second) } by {
+      has_one_of(pair, tiles, larger, requested, level)
+    }
+
+    pigeonhole(
+      separate,
+      pair => if larger.has(pair.first) { pair.first } else { pair.second },
+      larger,
+    )
+  }
+}
+
+proof fn has_one_of(pair: Pair, tiles: [Tile], larger: [Tile], requested: Ground, level: Level) {
+  spec asked = Ground { shapes: requested.shapes, map: requested.map }
+
+  require is_wanted(pair, requested, level)
+  require ground.are_map_tiles(tiles, asked.map, level), asked.is_covered_by(tiles)
+  require larger == tiles.map(each => Tile.around(each.left, each.top, level))
+
+  claim larger.has(pair.first) or larger.has(pair.second)
+
+  prove every p: Position {
+    if requested.holds(p) and is_only_in(p, pair, requested.map) {
+      larger.has(pair.first) or larger.has(pair.second)
+    }
+  } by {
+    prove asked.holds(p)
+    if tiles.find_where(each => p.is_in(each)) is some(at) {
+      tile.nests(tiles[at], pair.first)
+      tile.nests(tiles[at], pair.second)
+      tile.nests(larger[at], pair.first)
+      tile.nests(larger[at], pair.second)
+      prove pair.has(larger[at])
+    }
+  }
+}
