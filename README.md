@@ -46,13 +46,15 @@ tile is at least one unit wide. The last line has the count, and the area in squ
 includes its border, so one that a shape only touches isn't needed. NOTES.md has the finer points.
 
 It exits with 1 if the limit can't be met, 2 for wrong input or options, and 3 if output was lost.
+If the reader of its output goes away, as with `| head`, it ends quietly with 141.
 
 ## Speed
 Time and memory grow with the length of the outlines, measured in tiles of `--max-zoom`: 3 million
-tiles take about a second and 220 MB. With a limit, it usually looks no deeper than that limit
-needs, so 1,000 tiles at zoom 30 take 0.03 s. But if the outlines all run just beside the borders of
-large tiles, or on those of other shapes, it has to follow them down to `--max-zoom`. For a square
-one unit inside the largest map, that's 15 s at zoom 24, and twice as long for each zoom after.
+tiles take about a second and 220 MB. A `--min-zoom` that splits filled ground adds those tiles.
+With a limit, it usually looks no deeper than that limit needs, so 1,000 tiles at zoom 30 take
+0.03 s. But if the outlines all run just beside the borders of large tiles, or on those of other
+shapes, it has to follow them down to `--max-zoom`. For a square one unit inside the largest map,
+that's about 20 s at zoom 24, and twice as long for each zoom after, even with `--limit 1`.
 
 ## What's proved
 These hold for all shapes that the parser accepts, on every map. They're the claims on `plan`, in
@@ -62,25 +64,30 @@ that's chosen for a line with no width along a border (see NOTES.md).
 - Every requested point lies in a listed tile, even one with fractional coordinates, or on a border.
 - No two listed tiles share any ground, so none contains another.
 - The list never exceeds the limit, each tile has an allowed zoom, and the area is the tiles' sum.
-- A limit is only refused if no list of allowed tiles could cover all that's needed within it. Every
-  such list has at least as many tiles as the refusal says.
+- A limit is only refused if no list of allowed tiles could hold every requested point within it,
+  whichever side of a border it took. Every such list has at least as many tiles as the refusal
+  says, even with tiles as large as those of the zoom that it names.
+- Lines with no width get their usual sides, unless no list could meet the limit with those.
 - Each listed tile is needed, and has a requested point that isn't one of its corners.
 - With no limit, a listed tile is needed throughout: so is each tile of `--max-zoom` inside it.
 - With a limit, the list is just what you'd get by starting from the one with no limit, and making
   the merge that adds the least ground until it fits. Looking less deep never changes it.
-- Planning ends with a list or a refusal, and no number in it overflows.
+- Planning always ends. It does so with a list or a refusal, and no number overflows, except that
+  the search for other sides isn't proved free of panics (see below).
 
 Where the proofs stop:
 - They begin with the parsed shapes and end with the tiles and their area.
 - They take the meaning of a polygon, a route and a needed tile from the definitions in
-  src/ground.stet, and that of merging from src/greedy.stet. The comparison with a plain planner,
-  which shares no code with those, is what checks that they say the right thing.
+  src/ground.stet and the spec functions that it calls, and that of merging from src/greedy.stet.
+  The comparison with a plain planner, which shares no code with those, is what checks that they
+  say the right thing.
 - They set no bound on time, memory or stack, so a limit that can be met may still take too long
   (see Speed). Nor is the area the least that the limit allows: least waste first doesn't give that.
 
 ## What's only tested
 - That the shapes are the ones in the input. It's proved only that the parser lets through none
   that's off the map, or that's a single point with no width.
+- That when lines change sides, the sides need the fewest tiles, and no line gets both.
 - Passing the options to the planner, printing the tiles' names and the total, and the messages and
   exit codes.
 
@@ -90,3 +97,6 @@ shapes. Those include vast and tiny ones on the largest map, with coordinates an
 ## What's checked as it runs
 That the input is well formed, that `--min-zoom` isn't above `--max-zoom`, and that the map can be
 divided that finely. Otherwise it exits with 2.
+
+When the usual sides can't meet a limit, a library's maximum flow looks for others. That those do
+meet it is checked on every such call. If they didn't, it would panic and print no list.
