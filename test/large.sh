@@ -38,3 +38,14 @@ expect_total 'total: tiles 8192, area 562949953421312'
 sed '1s/524288/536870912/' route > wide
 timeout 60 "$PROGRAM" wide --min-zoom 10 --max-zoom 10 > out
 expect_total 'total: tiles 524288, area 576460752303423488'
+
+# Lines with no width along all the inner borders of zoom 8. The usual sides need every tile but
+# one, and the best need half of them, like the dark squares of a chessboard.
+awk 'BEGIN {
+  print "map 1073741824"
+  for (at = 4194304; at < 1073741824; at += 4194304)
+    printf "route 0 0,%d 1073741824,%d route 0 %d,0 %d,1073741824\n", at, at, at, at
+}' > grid
+"$PROGRAM" grid --min-zoom 8 --max-zoom 30 --limit 32768 > out
+expect_total 'total: tiles 32768, area 576460752303423488'
+"$PROGRAM" grid --min-zoom 8 --max-zoom 30 --limit 32767 2>&1 | grep -q 'need 32,768 tiles'
