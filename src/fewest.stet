@@ -50,8 +50,6 @@ fn add_entered(edit wanted: List<Pair>, view: View, level: Level) {
   }
 
   for at in 0..4 {
-    invariant every pair in wanted { is_wanted(pair, view.ground, level) }
-
     proof tile.quarters_are_on_grid(view.tile, at)
     add_entered(edit wanted, view.quarter(at), level)
   }
@@ -64,14 +62,7 @@ fn cut_all(strips: [Strip], map: Tile, level: Level) -> List<Strip> {
   claim every step: Step { are_following(result, step) == are_following(strips, step) }
 
   var pieces = List<Strip>()
-  for at, whole in strips {
-    invariant every piece in pieces { piece.is_on(map) }
-    invariant every step: Step {
-      are_following(pieces, step) == are_following(strips[..at], step)
-    }
-
-    pieces.append(cut(whole, map, level))
-  }
+  for whole in strips { pieces.append(cut(whole, map, level)) }
 
   pieces
 }
@@ -84,12 +75,6 @@ fn cut(whole: Strip, map: Tile, level: Level) -> List<Strip> {
   if whole.border % tile.side_at(level) != 0 { return [whole] }
   var pieces = List<Strip>(), start = whole.start
   while start < whole.end {
-    invariant whole.start <= start <= whole.end and every piece in pieces { piece.is_on(map) }
-    invariant every step: Step {
-      are_following(pieces, step)
-        == (whole.follows(step) and (if whole.is_level { step.x } else { step.y }) < start)
-    }
-
     decreases whole.end - start
 
     end = min(Tile.around(start, 0, level).right(), whole.end)

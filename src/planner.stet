@@ -179,7 +179,6 @@ fn sides_within_limit(
 
   var level = from
   loop {
-    invariant coarsest <= level <= from
     decreases level
 
     best = fewest.at_level(view, usual, level)

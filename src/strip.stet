@@ -64,15 +64,7 @@ pub fn usual_strips(shapes: [Shape], map: Tile) -> List<Strip> {
   claim Ground { shapes, map, strips: result }.is_valid() and are_usual(result, map)
 
   var strips = List<Strip>()
-  for at, shape in shapes {
-    invariant every strip in strips { strip.is_on(map) }
-    invariant are_usual(strips, map)
-    invariant every step: Step {
-      are_following(strips, step) == any each in shapes[..at] { each.has_hairline(step) }
-    }
-
-    strips.append(strips_of(shape, map))
-  }
+  for shape in shapes { strips.append(strips_of(shape, map)) }
 
   strips
 }

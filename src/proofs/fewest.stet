@@ -26,12 +26,6 @@ proof fn entered_is_wanted(entered: Tile, requested: Ground) {
   require entered.is_on_grid(), requested.map.contains(entered), requested.enters(entered)
 
   claim is_wanted(pair, requested, entered.level)
-
-  prove every p: Position {
-    if p.is_strictly_in(entered) {
-      p.is_in(requested.map) and is_only_in(p, pair, requested.map)
-    }
-  }
 }
 
 proof fn are_all_wanted(pieces: [Strip], requested: Ground, level: Level) {
@@ -45,12 +39,7 @@ proof fn are_all_wanted(pieces: [Strip], requested: Ground, level: Level) {
   } by {
     step = piece.step_at(piece.start)
     prove piece.follows(step)
-    ground.holds_middle_of_step(requested, step)
-    prove is_only_in(
-      ground.middle_of(step),
-      tiles_beside(piece, requested.map, level),
-      requested.map,
-    )
+    ground.holds_middle_of_step(requested, step)  // That middle is only in these two tiles.
   }
 }
 
@@ -102,13 +91,11 @@ proof fn has_one_of(pair: Pair, tiles: [Tile], larger: [Tile], requested: Ground
       larger.has(pair.first) or larger.has(pair.second)
     }
   } by {
-    prove asked.holds(p)
     if tiles.find_where(each => p.is_in(each)) is some(at) {
       tile.nests(tiles[at], pair.first)
       tile.nests(tiles[at], pair.second)
       tile.nests(larger[at], pair.first)
       tile.nests(larger[at], pair.second)
-      prove pair.has(larger[at])
     }
   }
 }

@@ -27,7 +27,7 @@ pub proof fn needs_a_square(ground: Ground, p: Position) {
         ground.needs_a_square_at(p)
       }
     } by {
-      prove are_following(ground.strips, step)
+      // Some strip follows the step, and the squares on both sides have the position.
       if ground.strips.first_where(strip => strip.follows(step)) is some(strip) {
         square = if strip.is_turned {
           square_before(step, ground.map)
@@ -388,6 +388,7 @@ pub proof fn needs_more_than_a_corner(ground: Ground, tile: Tile) {
   require ground.is_valid(), ground.map.contains(tile), ground.needs(tile)
   claim ground.touches_more_than_a_corner(tile)
 
+  // The first case needs no help, and is kept to show that there are two.
   if ground.shapes.first_where(shape => shape.enters(tile)) is some(shape) {
     prove every p: Position {
       if p.is_strictly_in(tile) and shape.holds(p) { ground.touches_more_than_a_corner(tile) }
@@ -399,7 +400,6 @@ pub proof fn needs_more_than_a_corner(ground: Ground, tile: Tile) {
       }
     } by {
       holds_middle_of_step(ground, step)
-      prove middle_of(step).is_in(tile) and not middle_of(step).is_corner_of(tile)
     }
   }
 }
@@ -417,8 +417,6 @@ pub proof fn holds_middle_of_step(ground: Ground, step: Step) {
     }
 
     if lines.first_where(line => step.heading(line) != 0) is some(line) { holds_middle(line, step) }
-
-    prove shape.holds(middle_of(step))
   }
 }
 

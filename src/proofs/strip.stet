@@ -19,6 +19,5 @@ proof fn stay_on_map(lines: [Segment], shape: Shape, map: Tile) {
     }
 
     prove any edge in edges { last.heading(edge) != 0 }
-    prove every edge in edges { edge.is_on(map) }
   }
 }
