@@ -1,37 +1,45 @@
 # Notes
 
 ## Open questions about the spec
-- **Which tile holds a line that has no width and runs along a border?** A route of width 0, or a
-  spike in a polygon's outline, lies in the tiles on both sides, and either would do. The usual one
-  has the larger x or y, or at the map's far edge is the only one. It's taken even if the other is
-  listed anyway, unless the limit couldn't be met that way. So `map 8 polygon 0,0 4,0 4,4 0,4
-  route 0 0,4 4,4` gets two tiles at zoom 1, and with `--limit 1` the whole map, though 1/0/0 would
-  do. Always taking the best sides would fetch less, but means following each line to `--max-zoom`.
-- **Must even the tiniest merges be made in order?** They are, so a small limit can take very long
-  if the outlines hug large tiles' borders (README.md, Speed). Making them in any order would bound
-  the time, but the list would sometimes differ from least waste first.
-- **What about a shape that's just one point?** On a tile's corner it would have to add a tile by
-  touching only that corner, so two of the spec's rules clash. It's refused, even where it's
-  inside a tile and could be given that one. A route with one point and a width of at least 1 is a
-  disc, and is fine.
-- **What does a merge waste?** Here it's the ground that the merge adds to the list, however many
-  tiles it saves. Taking the least first, as the spec says, doesn't always end in the least area
-  that the limit allows.
+None.
 
 ## Rules that must always hold
-1. Every point that I asked for lies in a listed tile.
-2. I never fetch the same ground twice: no listed tile contains another.
-3. The list is never longer than my limit, and has only the zoom levels that I allowed.
-4. If my limit can't be met I'm told so, and get no list. If it can be met, I get a list.
+1. Every point that I asked for lies in a listed tile, or in a held tile that I'm not told to drop.
+2. No listed tile contains another.
+3. The list is never longer than my limit, and has only the zoom levels that I allowed. Held tiles
+   don't count toward the limit, and may have any zoom.
+4. If no allowed list could meet my limit, even with the help of the held tiles, I'm told so, and
+   get no list. If it can be met, I get a list.
 5. A tile that a shape only touches at a corner is never added for it.
 6. Once each line with no width has its side, extra ground is only fetched to meet my limit, and
    the merge that wastes least comes first.
-7. The total area is that of the listed tiles.
+7. The total area is that of the listed tiles, and `again` is that of the dropped ones.
+8. Each listed tile brings a requested point that I don't hold. So if I add the output to what I
+   hold and run again, nothing is listed.
+9. I'm never told to drop ground that the list doesn't bring back.
+10. Planning never crashes.
 
 ## Other rules
-- Four tiles that fill their parent are listed as the parent, if its zoom is allowed, limit or not.
+- A route of width 0, or a spike in a polygon's outline, that runs along a border gets the tiles on
+  one side. The usual side has the larger x or y, or at the map's far edge is the only one. It's
+  taken even if the other side is listed anyway, unless the limit can't be met that way. So `map 8
+  polygon 0,0 4,0 4,4 0,4 route 0 0,4 4,4` gets two tiles at zoom 1, and with `--limit 1` the whole
+  map.
 - If the usual sides can't meet the limit, lines with no width take the sides that need the fewest
   tiles of `--min-zoom`.
-- A refusal may name a zoom below `--min-zoom`, if the limit is already too low there.
+- The stretch of such a line that runs along a held tile needs nothing, on either side.
+- A tile of `--max-zoom` that's partly held is needed just if a requested point that isn't held is
+  left for it.
+- A shape that's a single point with no width is refused, even inside a tile. A route with one
+  point and a width of at least 1 is a disc, and is fine.
+- A merge's waste is the ground that it adds to the list, held or not, however many tiles it saves.
+- Even the tiniest merges are made in order, however long that takes.
 - Of two merges that waste the same, the one whose tiles come first in the list is made first.
-- Tiles are listed quarter by quarter: top left, top right, bottom left, bottom right.
+- Four tiles that fill their parent are listed as the parent, if its zoom is allowed, limit or not.
+- A refusal counts only the tiles that are missing. It may name a zoom below `--min-zoom`, if the
+  limit is already too low there.
+- Tiles are listed quarter by quarter: top left, top right, bottom left, bottom right. So are the
+  dropped ones.
+- A held tile that's inside another held tile gets no `drop` line. Four that fill their parent get
+  one each.
+- The numbers in a held tile's name are digits alone, with no sign.
