@@ -72,8 +72,7 @@ that's chosen for a line with no width along a border (see NOTES.md).
 - With no limit, a listed tile is needed throughout: so is each tile of `--max-zoom` inside it.
 - With a limit, the list is just what you'd get by starting from the one with no limit, and making
   the merge that adds the least ground until it fits. Looking less deep never changes it.
-- Planning always ends. It does so with a list or a refusal, and no number overflows, except that
-  the search for other sides isn't proved free of panics (see below).
+- Planning always ends, with a list or a refusal. It never crashes, and no number overflows.
 
 Where the proofs stop:
 - They begin with the parsed shapes and end with the tiles and their area.
@@ -97,6 +96,3 @@ shapes. Those include vast and tiny ones on the largest map, with coordinates an
 ## What's checked as it runs
 That the input is well formed, that `--min-zoom` isn't above `--max-zoom`, and that the map can be
 divided that finely. Otherwise it exits with 2.
-
-When the usual sides can't meet a limit, a library's maximum flow looks for others. That those do
-meet it is checked on every such call. If they didn't, it would panic and print no list.

@@ -3,24 +3,30 @@
 import ./ground { Ground }
 import ./hairlines { Step }
 import ./pairs { Pair }
+import ./planner
 import ./position { Position }
 import ./strip { Strip, are_following }
-import ./tile { Coordinate, Level, Tile }
+import ./tile { Coordinate, Level, Levels, Tile }
 import ./view { View }
 
 part proofs/fewest
 
-pub data Fewest { count: Int, strips: List<Strip> }
+pub data Fewest { tiles: List<Tile>, strips: List<Strip> }
 
-// It's proved that no list is shorter than `count`. That these strips need no more is left to the
-// caller to check.
+// Whether the tiles are of this level, and have all that's needed if the lines take these sides.
+pub spec fn Fewest.is_enough_for(self, asked: Ground, level: Level) -> Bool {
+  requested = Ground { ..asked, strips: @strips }
+  requested.is_valid()
+    and planner.is_acceptable(@tiles, requested, Levels { finest: level, coarsest: level })
+}
+
 pub fn at_level(view: View, strips: [Strip], level: Level) -> Fewest {
   proved require view.tile == view.ground.map and level <= view.tile.level
   proved require strips == view.ground.strips
 
   spec requested = view.ground
-  claim Ground { shapes: requested.shapes, map: requested.map }.takes_at_least(result.count, level)
-  claim Ground { ..requested, strips: result.strips }.is_valid()
+  spec asked = Ground { ..requested, strips: [] }
+  claim result.is_enough_for(asked, level) and asked.takes_at_least(result.tiles.size, level)
 
   map = view.tile
   pieces = cut_all(strips, map, level)
@@ -30,9 +36,16 @@ pub fn at_level(view: View, strips: [Strip], level: Level) -> Fewest {
 
   choice = pairs.choose(wanted)
   proof takes_one_for_each(choice.separate, requested, level)
-  turned = pieces.map(piece => toward(choice.taken, piece, map, level))
+  taken = Set.of(choice.taken)
+  turned = pieces.map(piece => toward(taken, piece, map, level))
   proof follow_alike(pieces, turned)
-  Fewest { count: choice.separate.size, strips: turned }
+  spec chosen = Ground { ..requested, strips: turned }
+  prove chosen.is_valid()
+  prove every each in choice.taken { each.is_on_grid() and each.level == level }
+  prove has_entered(choice.taken, chosen, level)
+  prove every piece in turned { is_served(piece, choice.taken, level) }
+  proof miss_nothing(choice.taken, chosen, level)
+  Fewest { tiles: choice.taken, strips: turned }
 }
 
 // Adds each tile of this level that has a requested point strictly inside, as a pair with itself.
@@ -40,6 +53,16 @@ fn add_entered(edit wanted: List<Pair>, view: View, level: Level) {
   proved require view.tile.is_on_grid() and level <= view.tile.level
   proved require every pair in wanted { is_wanted(pair, view.ground, level) }
   claim every pair in wanted { is_wanted(pair, view.ground, level) }
+  claim every pair in old wanted { wanted.has(pair) }
+  claim every part: Tile {
+    if part.is_on_grid()
+        and part.level == level
+        and view.tile.contains(part)
+        and view.ground.enters(part) {
+      wanted.has(Pair { first: part, second: part })
+    }
+  }
+
   decreases view.tile.level
 
   if not view.is_entered() { return }
@@ -50,15 +73,28 @@ fn add_entered(edit wanted: List<Pair>, view: View, level: Level) {
   }
 
   for at in 0..4 {
+    invariant every pair in wanted { is_wanted(pair, view.ground, level) }
+    invariant every pair in old wanted { wanted.has(pair) }
+    invariant every part: Tile {
+      if part.is_on_grid()
+          and part.level == level
+          and view.ground.enters(part)
+          and any done in 0..at { view.tile.quarter(done).contains(part) } {
+        wanted.has(Pair { first: part, second: part })
+      }
+    }
+
     proof tile.quarters_are_on_grid(view.tile, at)
     add_entered(edit wanted, view.quarter(at), level)
   }
+
+  proof tile.parts_are_in_quarters(view.tile)
 }
 
 // Cuts the strips that are on this level's borders into a piece for each tile that they pass.
 fn cut_all(strips: [Strip], map: Tile, level: Level) -> List<Strip> {
   proved require every each in strips { each.is_on(map) }
-  claim every piece in result { piece.is_on(map) }
+  claim every piece in result { piece.is_on(map) and is_cut(piece, level) }
   claim every step: Step { are_following(result, step) == are_following(strips, step) }
 
   var pieces = List<Strip>()
@@ -69,10 +105,10 @@ fn cut_all(strips: [Strip], map: Tile, level: Level) -> List<Strip> {
 
 fn cut(whole: Strip, map: Tile, level: Level) -> List<Strip> {
   proved require whole.is_on(map)
-  claim every piece in result { piece.is_on(map) }
+  claim every piece in result { piece.is_on(map) and is_cut(piece, level) }
   claim every step: Step { are_following(result, step) == whole.follows(step) }
 
-  if whole.border % tile.side_at(level) != 0 { return [whole] }
+  if not is_border(whole.border, level) { return [whole] }
   var pieces = List<Strip>(), start = whole.start
   while start < whole.end {
     decreases whole.end - start
@@ -85,10 +121,13 @@ fn cut(whole: Strip, map: Tile, level: Level) -> List<Strip> {
   pieces
 }
 
+fn is_border(at: Coordinate, level: Level) -> Bool { (at >> level) << level == at }
+
 // The tiles on the two sides of a strip's first step. Inside a tile, or at the map's edge, they're
 // the same.
 fn tiles_beside(piece: Strip, map: Tile, level: Level) -> Pair {
   proved require piece.is_on(map)
+  claim result.is_valid()
 
   (before, after) = (max(piece.border - 1, 0), min(piece.border, map.side() - 1))
   Pair { first: tile_along(piece, before, level), second: tile_along(piece, after, level) }
@@ -108,6 +147,10 @@ fn tile_along(piece: Strip, across: Coordinate, level: Level) -> Tile {
 fn toward(taken: Set<Tile>, piece: Strip, map: Tile, level: Level) -> Strip {
   proved require piece.is_on(map)
   claim result.is_on(map) and result == Strip { ..piece, is_turned: result.is_turned }
+  claim if taken.has(tiles_beside(piece, map, level).first)
+      or taken.has(tiles_beside(piece, map, level).second) {
+    taken.has(first_tile(result, level))
+  }
 
   if piece.border == 0 or piece.border == map.side() { return piece }
   Strip { ..piece, is_turned: not taken.has(tile_along(piece, piece.border, level)) }

@@ -1,8 +1,8 @@
 // Takes as few tiles as possible, given pairs of which at least one has to be taken.
 //
 // Neighbors have different colors on a chessboard. So by König's theorem, it takes just as many
-// tiles as there are pairs that can be found with no tile in common, and a maximum flow finds both.
-import graph { Network }
+// tiles as there are pairs that can be found with no tile in common, and a matching finds both.
+import ./matching { Graph }
 import ./tile { Tile }
 
 // Two tiles that share a side, or the same tile twice if it has to be taken.
@@ -10,9 +10,22 @@ pub data Pair { first: Tile, second: Tile }
 
 pub spec fn Pair.has(self, tile: Tile) -> Bool { tile == @first or tile == @second }
 
+pub spec fn Pair.is_valid(self) -> Bool { @first == @second or is_dark(@first) != is_dark(@second) }
+
 pub data Choice {
-  taken: Set<Tile>,
+  taken: List<Tile>,     // one tile of each separate pair
   separate: List<Pair>,  // pairs with no tile in common, which show that no fewer would do
+}
+
+// Whether it has a tile of each pair, and shows that no fewer would do.
+pub spec fn Choice.is_best_for(self, pairs: [Pair]) -> Bool {
+  @taken.size == @separate.size
+    and (every at in 0..@taken.size { @separate[at].has(@taken[at]) })
+    and (every pair in pairs { @taken.has(pair.first) or @taken.has(pair.second) })
+    and are_separate(@separate)
+    and every pair in @separate {
+      pairs.has(pair) or pairs.has(Pair { first: pair.second, second: pair.first })
+    }
 }
 
 pub spec fn are_separate(pairs: [Pair]) -> Bool {
@@ -24,66 +37,91 @@ pub spec fn are_separate(pairs: [Pair]) -> Bool {
 }
 
 pub fn choose(pairs: [Pair]) -> Choice {
-  claim are_separate(result.separate) and every pair in result.separate { pairs.has(pair) }
+  proved require every pair in pairs { pair.is_valid() }
+  claim result.is_best_for(pairs)
 
-  forced = pairs.filter(pair => pair.first == pair.second)
-  var taken = Set.of(forced.map(pair => pair.first))
-  open = pairs.filter(pair => not taken.has(pair.first) and not taken.has(pair.second))
-  (cut, is_matched) = match_up(open)
-  taken.extend(cut)
-
-  var matched = List<Pair>()
-  for at, pair in open {
-    if is_matched[at] { matched.push(pair) }
-  }
-
-  Choice { taken, separate: without_overlaps(forced + matched) }
+  forced = Set.of(pairs.filter(pair => pair.first == pair.second).map(pair => pair.first))
+  open = pairs.filter(pair => not forced.has(pair.first) and not forced.has(pair.second))
+  Choice { taken, separate } = match_up(open)
+  singles = forced.keys().map(tile => Pair { first: tile, second: tile })
+  Choice { taken: forced.keys() + taken, separate: singles + separate }
 }
 
-// Drops each pair that shares a tile with an earlier one that was kept.
-fn without_overlaps(pairs: [Pair]) -> List<Pair> {
-  claim are_separate(result) and every pair in result { pairs.has(pair) }
-
-  var kept = List<Pair>(), seen = Set<Tile>()
-  for pair in pairs {
-    invariant every each in kept { seen.has(each.first) and seen.has(each.second) }
-
-    if seen.has(pair.first) or seen.has(pair.second) { continue }
-    seen.add(pair.first)
-    seen.add(pair.second)
-    kept.push(pair)
-  }
-
-  kept
-}
-
-fn is_dark(tile: Tile) -> Bool {
+pub fn is_dark(tile: Tile) -> Bool {
   ((tile.left >> tile.level) + (tile.top >> tile.level)) % 2 == 0
 }
 
-// Sends a flow from a source to each dark tile, along the pairs, and from each light tile to a
-// sink. Returns the tiles where the least cut is, and whether each pair has some of the flow.
-pub fn match_up(pairs: [Pair]) -> (List<Tile>, List<Bool>) {
-  claim result.1.size == pairs.size
-
-  tiles = Set.of(pairs.flat_map(pair => [pair.first, pair.second]))
-  (source, sink) = (tiles.size, tiles.size + 1)
-  var edges = List<(Int, Int)>()
-  for pair in pairs {
-    (first, second) = (node_of(pair.first, tiles), node_of(pair.second, tiles))
-    edges.push(if is_dark(pair.first) { (first, second) } else { (second, first) })
-  }
-
-  for node, tile in tiles.keys() {
-    edges.push(if is_dark(tile) { (source, node) } else { (node, sink) })
-  }
-
-  network = Network.from_edges(tiles.size + 2, edges) else panic("over 2^30 borders have lines")
-  flow = network.max_flow(source, sink, List.filled(edges.size, u32(1)))
-  cut = tiles.keys().filter(tile => is_dark(tile) != flow.is_source_side[node_of(tile, tiles)])
-  (cut, flow.edge_flows[..pairs.size].map(amount => amount > 0))
+fn Pair.dark_first(self) -> Pair {
+  if is_dark(@first) { self } else { Pair { first: @second, second: @first } }
 }
 
-pub fn node_of(tile: Tile, tiles: Set<Tile>) -> Int {
+fn match_up(pairs: [Pair]) -> Choice {
+  proved require every pair in pairs { is_dark(pair.first) != is_dark(pair.second) }
+  claim result.is_best_for(pairs)
+
+  ordered = pairs.map(pair => pair.dark_first())
+  darks = Set.of(ordered.map(pair => pair.first))
+  lights = Set.of(ordered.map(pair => pair.second))
+  graph = graph_of(ordered, darks, lights)
+  matches = matching.best_matches(graph)
+  separate =
+    matches.map(each => Pair { first: darks.key_at(each.dark), second: lights.key_at(each.light) })
+  taken = matches.map(each => if each.is_light_taken {
+    lights.key_at(each.light)
+  } else {
+    darks.key_at(each.dark)
+  })
+
+  prove every pair in separate { ordered.has(pair) }
+  prove every pair in ordered { taken.has(pair.first) or taken.has(pair.second) } by {
+    dark = node_of(pair.first, darks)
+    light = node_of(pair.second, lights)
+    prove graph.joins(dark, light)
+  }
+
+  Choice { taken, separate }
+}
+
+// The nodes are the tiles' places in the two sets, and there's an edge for each pair.
+fn graph_of(pairs: [Pair], darks: Set<Tile>, lights: Set<Tile>) -> Graph {
+  proved require every pair in pairs { darks.has(pair.first) and lights.has(pair.second) }
+  claim result.is_valid()
+    and result.neighbors.size == darks.size
+    and result.light_count == lights.size
+  claim every pair in pairs {
+    result.joins(node_of(pair.first, darks), node_of(pair.second, lights))
+  }
+
+  claim every dark in 0..darks.size {
+    every light in result.neighbors[dark] {
+      pairs.has(Pair { first: darks.key_at(dark), second: lights.key_at(light) })
+    }
+  }
+
+  var graph = Graph { neighbors: List.filled(darks.size, []), light_count: lights.size }
+  for at, pair in pairs {
+    invariant graph.is_valid()
+      and graph.neighbors.size == darks.size
+      and graph.light_count == lights.size
+    invariant every each in pairs[..at] {
+      graph.joins(node_of(each.first, darks), node_of(each.second, lights))
+    }
+
+    invariant every dark in 0..darks.size {
+      every light in graph.neighbors[dark] {
+        pairs.has(Pair { first: darks.key_at(dark), second: lights.key_at(light) })
+      }
+    }
+
+    graph.neighbors[node_of(pair.first, darks)].push_unique(node_of(pair.second, lights))
+  }
+
+  graph
+}
+
+fn node_of(tile: Tile, tiles: Set<Tile>) -> Size {
+  proved require tiles.has(tile)
+  claim result < tiles.size and tiles.key_at(result) == tile
+
   tiles.position(tile) else panic("each pair's tiles are numbered")
 }

@@ -26,5 +26,5 @@ test "each pair has a tile taken, and as many pairs are separate" (borders: u32,
 test "the tile in the middle serves four pairs" {
   middle = tile_at(3)
   pairs = [1, 2, 6, 9].map(at => Pair { first: middle, second: tile_at(at) })
-  expect choose(pairs).taken.keys() == [middle]
+  expect choose(pairs).taken == [middle]
 }

@@ -1,10 +1,8 @@
 // Chooses the tiles for a set of shapes.
-import graph
 import ./cover { Cover, bare, listed }
-import ./fewest
+import ./fewest { Fewest }
 import ./greedy
 import ./ground { Ground, Shape }
-import ./pairs
 import ./position { Position }
 import ./strip { Strip }
 import ./tile { Level, Levels, Tile, area_at }
@@ -121,28 +119,19 @@ pub fn plan(shapes: [Shape], map: Tile, levels: Levels, limit: Int?) -> Plan {
   // The area is that of the tiles.
   claim if succeeds { result.area == cover.area_of(result.tiles) }
 
-  // It always gets as far as a list or a refusal, given the memory. But the search for other sides
-  // for lines with no width is only checked as it runs.
+  // It always gets as far as a list or a refusal, given the memory.
   claim terminates
-  claim never panics except [
-    "deep recursion",
-    chose_too_many,
-    pairs.match_up,
-    pairs.node_of,
-    graph.ResidualNetwork.of,
-    graph.ResidualNetwork.levels,
-    graph.ResidualNetwork.push,
-    graph.ResidualNetwork.push_flow,
-    graph.Network.edge_of_arc,
-  ]
+  claim never panics except ["deep recursion"]
 
   var strips = strip.usual_strips(shapes, map)
   var view = View.new(shapes, map, strips)
   found = match limit {
     some(most) => cover_within_limit(view, levels, most) catch over {
-      strips = sides_within_limit(view, strips, over.level, levels.coarsest, most)
+      best = sides_within_limit(view, strips, over.level, levels.coarsest, most)
+      prove is_acceptable(best.tiles, Ground { shapes, map, strips: best.strips }, levels)
+      strips = best.strips
       view = View.new(shapes, map, strips)
-      cover_within_limit(view, levels, most) catch _ { chose_too_many() }
+      cover_within_limit(view, levels, most) catch _ { panic("the chosen sides meet the limit") }
     }
     none => survey(view, levels, detail: levels.finest)
   }
@@ -167,12 +156,15 @@ fn sides_within_limit(
   from: Level,
   coarsest: Level,
   limit: Int,
-) -> List<Strip> {
+) -> Fewest {
   proved require view.tile == view.ground.map and usual == view.ground.strips
   proved require coarsest <= from <= view.tile.level
 
   spec asked = Ground { shapes: view.ground.shapes, map: view.tile }
-  claim if succeeds { Ground { ..asked, strips: result }.is_valid() }
+  claim if succeeds {
+    result.is_enough_for(asked, coarsest) and result.tiles.size <= limit
+  }
+
   claim if fails OverLimit { needed, level } {
     needed > limit and coarsest <= level <= from and asked.takes_at_least(needed, level)
   }
@@ -182,14 +174,10 @@ fn sides_within_limit(
     decreases level
 
     best = fewest.at_level(view, usual, level)
-    if best.count > limit { fail OverLimit { needed: best.count, level } }
-    if level == coarsest { return best.strips }
+    if best.tiles.size > limit { fail OverLimit { needed: best.tiles.size, level } }
+    if level == coarsest { return best }
     level -= 1
   }
-}
-
-fn chose_too_many() -> never {
-  panic("the chosen sides need no more tiles than were counted")
 }
 
 // Each survey looks this many levels deeper than the last, and so costs about four times as much.

@@ -110,6 +110,27 @@ pub proof fn nests(small: Tile, large: Tile) {
   claim large.contains(small) or large.is_apart_from(small)
 }
 
+pub proof fn parts_are_in_quarters(tile: Tile) {
+  require tile.is_on_grid(), tile.level > 0
+  claim every part: Tile {
+    if part.is_on_grid() and part.level < tile.level and tile.contains(part) {
+      any at in 0..4 { tile.quarter(at).contains(part) }
+    }
+  } by {
+    prove every at in 0..4 {
+      tile.quarter(at).contains(part) or tile.quarter(at).is_apart_from(part)
+    } by {
+      quarters_are_on_grid(tile, at)
+      nests(part, tile.quarter(at))
+    }
+
+    prove tile.quarter(0).contains(part)
+      or tile.quarter(1).contains(part)
+      or tile.quarter(2).contains(part)
+      or tile.quarter(3).contains(part)
+  }
+}
+
 // The usual name, zoom/column/row.
 pub fn Tile.name(self, map: Tile) -> Text {
   "{map.level - @level}/{@left >> @level}/{@top >> @level}"

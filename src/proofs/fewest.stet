@@ -5,7 +5,8 @@ part of fewest
 spec fn is_wanted(pair: Pair, requested: Ground, level: Level) -> Bool {
   opaque
 
-  pair.first.is_on_grid()
+  pair.is_valid()
+    and pair.first.is_on_grid()
     and pair.second.is_on_grid()
     and pair.first.level == level
     and pair.second.level == level
@@ -96,6 +97,69 @@ proof fn has_one_of(pair: Pair, tiles: [Tile], larger: [Tile], requested: Ground
       tile.nests(tiles[at], pair.second)
       tile.nests(larger[at], pair.first)
       tile.nests(larger[at], pair.second)
+    }
+  }
+}
+
+// A piece that's on one of the level's borders passes just one tile.
+spec fn is_cut(piece: Strip, level: Level) -> Bool {
+  not is_border(piece.border, level) or piece.end <= Tile.around(piece.start, 0, level).right()
+}
+
+// The tile that has a piece's first square.
+spec fn first_tile(piece: Strip, level: Level) -> Tile {
+  require 0 <= piece.border - Int(piece.is_turned) < tile.max_side
+
+  tile_along(piece, piece.border - Int(piece.is_turned), level)
+}
+
+spec fn is_served(piece: Strip, tiles: [Tile], level: Level) -> Bool {
+  0 <= piece.border - Int(piece.is_turned) < tile.max_side
+    and is_cut(piece, level)
+    and tiles.has(first_tile(piece, level))
+}
+
+spec fn has_entered(tiles: [Tile], requested: Ground, level: Level) -> Bool {
+  every part: Tile {
+    if part.is_on_grid()
+        and part.level == level
+        and requested.map.contains(part)
+        and requested.enters(part) {
+      tiles.has(part)
+    }
+  }
+}
+
+// A needed square is in a tile that's entered, or else is beside a piece on a border.
+proof fn miss_nothing(tiles: [Tile], requested: Ground, level: Level) {
+  require requested.is_valid(), level <= requested.map.level, has_entered(tiles, requested, level)
+  require every piece in requested.strips { is_served(piece, tiles, level) }
+  claim planner.misses_nothing(tiles, requested, requested.map)
+
+  prove every square: Tile {
+    if square.level == 0 and requested.map.contains(square) and requested.needs(square) {
+      any each in tiles { each.contains(square) }
+    }
+  } by {
+    larger = Tile.around(square.left, square.top, level)
+    tile.nests(larger, requested.map)
+    prove larger.contains(square) and requested.map.contains(larger)
+    if requested.strips.first_where(each => each.has_square_in(square)) is some(piece) {
+      if is_border(piece.border, level) {
+        prove piece.overlaps(square)
+        prove first_tile(piece, level).contains(square)
+      } else {
+        prove every step: Step {
+          if piece.follows(step) and step.belongs_to(square, piece.is_turned) {
+            requested.enters(larger)
+          }
+        } by {
+          ground.holds_middle_of_step(requested, step)
+          prove ground.middle_of(step).is_strictly_in(larger)
+        }
+      }
+    } else {
+      prove requested.enters(larger)
     }
   }
 }
