@@ -84,6 +84,14 @@ pub spec fn Tile.contains(self, other: Tile) -> Bool {
     and other.bottom() <= @bottom()
 }
 
+// The code's own test, which claims don't use.
+pub fn Tile.encloses(self, other: Tile) -> Bool {
+  claim result == @contains(other)
+
+  spare = @side() - other.side()
+  0 <= other.left - @left <= spare and 0 <= other.top - @top <= spare
+}
+
 // Whether two tiles share no ground, though they may share a border.
 pub spec fn Tile.is_apart_from(self, other: Tile) -> Bool {
   @right() <= other.left
@@ -108,6 +116,13 @@ pub proof fn quarters_are_on_grid(tile: Tile, at: Quarter) {
 pub proof fn nests(small: Tile, large: Tile) {
   require small.is_on_grid(), large.is_on_grid(), small.level <= large.level
   claim large.contains(small) or large.is_apart_from(small)
+}
+
+pub proof fn nests_either_way(a: Tile, b: Tile) {
+  require a.is_on_grid(), b.is_on_grid()
+  claim a.contains(b) or b.contains(a) or a.is_apart_from(b)
+
+  if a.level <= b.level { nests(a, b) } else { nests(b, a) }
 }
 
 pub proof fn parts_are_in_quarters(tile: Tile) {

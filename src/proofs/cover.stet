@@ -29,7 +29,7 @@ pub proof fn never_overlaps(cover: Cover, tile: Tile) {
   }
 }
 
-proof fn joins_apart(first: [Tile], second: [Tile]) {
+pub proof fn joins_apart(first: [Tile], second: [Tile]) {
   require are_apart(first), are_apart(second)
   require every a in first {
     every b in second { a.is_apart_from(b) }
