@@ -4,6 +4,8 @@
 //     polygon 100,100 900,150 500,800
 //     route 20 0,0 500,500
 //       1024,600
+//
+// It also reads the lists of tiles that are already held.
 import ./ground { Shape }
 import ./segment { Width }
 import ./tile { Coordinate, Point, Tile, max_level, max_side, side_at }
@@ -20,6 +22,9 @@ pub table Problem | message: LogLine {
   short_polygon   | "a polygon needs at least three points"
   short_route     | "a route needs at least one point"
   only_a_point    | "a shape that's a single point with no width has no ground to cover"
+  not_a_tile      | "expected a tile as zoom/column/row, such as 3/4/0"
+  not_a_map_tile  | "this map has no such tile"
+  after_a_tile    | "expected the end of the line, as each tile has a line of its own"
 }
 
 // `word` is where the problem was found, and is empty if the input has no words at all.
@@ -54,11 +59,13 @@ pub fn parse(text: Str) -> Request {
 fn words_of(input: Str) -> List<Word> {
   var words = List<Word>()
   for index, line in lines_of(input) {
-    for text in line.cut('#').0.words() { words.push(Word { text, line: index + 1 }) }
+    for text in without_comment(line).words() { words.push(Word { text, line: index + 1 }) }
   }
 
   words
 }
+
+fn without_comment(line: Str) -> Str { line.cut('#').0 }
 
 // A line ends with LF, CR LF or CR. A byte order mark at the start is dropped.
 fn lines_of(input: Str) -> List<Str> { input.lines().flat_map(line => line.split('\r').list()) }
@@ -102,3 +109,31 @@ fn parse_point(word: Word, map: Tile) -> Point {
 }
 
 fn are_all_the_same(points: [Point]) -> Bool { points.all(point => point == points[0]) }
+
+// Reads a tile's name from each line, and skips the other lines that an earlier run printed.
+pub fn parse_held(input: Str, map: Tile) -> List<Tile> {
+  proved require map.left == 0 and map.top == 0
+  claim if succeeds { ground.are_map_tiles(result, map, map.level) }
+
+  var tiles = List<Tile>()
+  for index, line in lines_of(input) {
+    words = without_comment(line).words().map(text => Word { text, line: index + 1 })
+    first = words.first() else continue
+    if first.text is "drop" | "total:" { continue }
+    tiles.push(parse_tile(first, map))
+    if words.get(1) is some(extra) { fail extra.refused(:after_a_tile) }
+  }
+
+  tiles
+}
+
+fn parse_tile(word: Word, map: Tile) -> Tile {
+  proved require map.left == 0 and map.top == 0
+  claim if succeeds { result.is_on_grid() and map.contains(result) }
+
+  [some(zoom), some(column), some(row)] =
+    word.text.split('/').map(part => part.parse_digits(10)) else fail word.refused(:not_a_tile)
+  if zoom > map.level or max(column, row) >= 1 << zoom { fail word.refused(:not_a_map_tile) }
+  level = map.level - zoom
+  Tile.around(column << level, row << level, level)
+}

@@ -72,3 +72,38 @@ test "comments and the kind of line break change no shape, and no line's number"
   expect parse(input).shapes == expected
   expect refusal("{input}route") == (lines.size + 1, "route", :bad_width)
 }
+
+const map_8 = Tile.whole_map(3)
+
+fn held_names(text: Str) -> Text {
+  parse_held(text, map_8).map(tile => tile.name(map_8)).join(" ")
+}
+
+fn held_refusal(text: Str) -> (Int, Text, Problem)? {
+  _ = parse_held(text, map_8) catch bad { return (bad.line, bad.word, bad.problem) }
+  none
+}
+
+test "held tiles may have comments, blank lines and the rest of an earlier output among them" {
+  expect held_names("") == ""
+  expect held_names("\u{feff}# spring\r\n3/7/0\r\n\r\n\t1/0/1  # a lake\r0/0/0#x")
+    == "3/7/0 1/0/1 0/0/0"
+  expect held_names("2/1/3\n drop 3/2/6\ntotal: tiles 1, area 4, again 1\n2/1/3\n") == "2/1/3 2/1/3"
+}
+
+test "the last unit of the largest map can be held" {
+  expect parse_held("30/1073741823/1073741823", Tile.whole_map(max_level))
+    == [Tile.around(max_side - 1, max_side - 1, 0)]
+}
+
+test "any other line of held tiles is refused, with its number" {
+  word = each("1/0", "1/0/0/0", "1/0/", "1/-1/0", "+1/0/0", "1/0.0/0", "total", "drops", "map")
+  expect held_refusal("0/0/0\r{word}") == (2, word, :not_a_tile)
+  expect held_refusal("1/0/0 1/1/0") == (1, "1/1/0", :after_a_tile)
+}
+
+test "a held tile has to be on the map" {
+  word = each("4/0/0", "2/4/0", "2/0/4", "0/1/0", "64/0/0", "3/9223372036854775807/0")
+  expect held_refusal(word) == (1, word, :not_a_map_tile)
+  expect held_refusal("3/99999999999999999999/0") is not none
+}
