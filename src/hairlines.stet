@@ -35,6 +35,15 @@ pub spec fn Step.belongs_to(self, tile: Tile, is_turned: Bool) -> Bool {
   tile.left <= x < tile.right() and tile.top <= y < tile.bottom()
 }
 
+pub spec fn Step.has_square_in(self, tiles: [Tile], is_turned: Bool) -> Bool {
+  any tile in tiles { @belongs_to(tile, is_turned) }
+}
+
+// Whether the step is inside one of the tiles, or on its border.
+pub spec fn Step.is_in_any(self, tiles: [Tile]) -> Bool {
+  @has_square_in(tiles, false) or @has_square_in(tiles, true)
+}
+
 pub fn is_on_grid_line(line: Segment) -> Bool {
   (line.from.x == line.to.x) != (line.from.y == line.to.y)
 }

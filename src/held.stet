@@ -111,6 +111,7 @@ pub fn Held.is_empty(self) -> Bool {
 // Whether one held tile has all of the area. Several that only fill it together don't count.
 pub fn Held.is_full(self) -> Bool {
   claim result == cover.covers(@tiles, @area)
+  claim if @area.level == 0 { result or @is_empty() }
 
   @node is :one(only) and only.encloses(@area)
 }

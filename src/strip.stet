@@ -2,6 +2,7 @@
 // to be listed. A strip says which: it's the row or column of unit squares on one side of the line.
 import ./ground { Ground, Shape }
 import ./hairlines { Step, is_on_grid_line }
+import ./held { Held }
 import ./outline
 import ./segment { Segment }
 import ./tile { Coordinate, Tile }
@@ -93,4 +94,87 @@ fn usual_strip(line: Segment, map: Tile) -> Strip {
   is_level = from.y == to.y
   (border, a, b) = if is_level { (from.y, from.x, to.x) } else { (from.x, from.y, to.y) }
   Strip { is_level, border, start: min(a, b), end: max(a, b), is_turned: border == map.side() }
+}
+
+// Cuts out the stretches that run through a held tile, or along one on either side.
+pub fn without_held(whole: Strip, held: Held) -> List<Strip> {
+  spec map = held.area
+
+  proved require map.left == 0 and map.top == 0 and ground.are_map_tiles(held.tiles, map, map.level)
+  proved require whole.is_on(map)
+  claim are_parts_of(result, whole)
+  claim every step: Step {
+    are_following(result, step) == (whole.follows(step) and not step.is_in_any(held.tiles))
+  }
+
+  if held.is_empty() { return [whole] }
+  var pieces = List<Strip>()
+  add_unheld(edit pieces, whole, whole.is_turned, held)
+  if whole.border == 0 or whole.border == held.area.side() { return pieces }
+
+  var rest = List<Strip>()
+  for at, piece in pieces {
+    invariant are_parts_of(rest, whole)
+    invariant every step: Step {
+      are_following(rest, step)
+        == (are_following(pieces[..at], step)
+          and not step.has_square_in(held.tiles, not whole.is_turned))
+    }
+
+    var parts = List<Strip>()
+    add_unheld(edit parts, piece, not whole.is_turned, held)
+    rest.append(parts)
+  }
+
+  rest
+}
+
+pub spec fn are_parts_of(pieces: [Strip], whole: Strip) -> Bool {
+  every piece in pieces {
+    piece == Strip { ..whole, start: piece.start, end: piece.end } and piece.end <= whole.end
+  }
+}
+
+// Adds the stretches whose squares on one side of the line are in the area, and aren't held.
+fn add_unheld(edit pieces: List<Strip>, whole: Strip, is_turned: Bool, held: Held) {
+  proved require are_parts_of(pieces, whole)
+  claim are_parts_of(pieces, whole)
+  claim every step: Step {
+    are_following(pieces, step)
+      == (are_following(old pieces, step)
+        or (whole.follows(step)
+          and step.belongs_to(held.area, is_turned)
+          and not step.has_square_in(held.tiles, is_turned)))
+  }
+
+  decreases held.area.level
+
+  area = held.area
+  if held.is_full() or not Strip { ..whole, is_turned }.overlaps(area) { return }
+  if held.is_empty() {
+    along = if whole.is_level { area.left } else { area.top }
+    add_joined(edit pieces, whole, max(whole.start, along), min(whole.end, along + area.side()))
+    return
+  }
+
+  add_unheld(edit pieces, whole, is_turned, held.quarter(0))
+  add_unheld(edit pieces, whole, is_turned, held.quarter(1))
+  add_unheld(edit pieces, whole, is_turned, held.quarter(2))
+  add_unheld(edit pieces, whole, is_turned, held.quarter(3))
+}
+
+// Adds a stretch of the strip, as part of the last piece if it goes on from there.
+fn add_joined(edit pieces: List<Strip>, whole: Strip, start: Coordinate, end: Coordinate) {
+  proved require are_parts_of(pieces, whole) and start < end <= whole.end
+  claim are_parts_of(pieces, whole)
+  claim every step: Step {
+    are_following(pieces, step)
+      == (are_following(old pieces, step) or Strip { ..whole, start, end }.follows(step))
+  }
+
+  if pieces.last() is some(last) and last.end == start {
+    pieces[pieces.size - 1] = Strip { ..last, end }
+  } else {
+    pieces.push(Strip { ..whole, start, end })
+  }
 }
