@@ -1,5 +1,6 @@
 // Chooses sides for the lines with no width, so that they need as few tiles of one level as any
 // choice could.
+import ./gap { Gap }
 import ./ground { Ground }
 import ./hairlines { Step }
 import ./pairs { Pair }
@@ -7,7 +8,6 @@ import ./planner
 import ./position { Position }
 import ./strip { Strip, are_following }
 import ./tile { Coordinate, Level, Levels, Tile }
-import ./view { View }
 
 part proofs/fewest
 
@@ -20,19 +20,19 @@ pub spec fn Fewest.is_enough_for(self, asked: Ground, level: Level) -> Bool {
     and planner.is_acceptable(@tiles, requested, Levels { finest: level, coarsest: level })
 }
 
-pub fn at_level(view: View, strips: [Strip], level: Level) -> Fewest {
-  proved require view.tile == view.ground.map and level <= view.tile.level
-  proved require strips == view.ground.strips
+pub fn at_level(gap: Gap, strips: [Strip], level: Level) -> Fewest {
+  proved require gap.view.tile == gap.view.ground.map and level <= gap.view.tile.level
+  proved require strips == gap.view.ground.strips
 
-  spec requested = view.ground
+  spec requested = gap.view.ground
   spec asked = Ground { ..requested, strips: [] }
   claim result.is_enough_for(asked, level) and asked.takes_at_least(result.tiles.size, level)
 
-  map = view.tile
+  map = gap.view.tile
   pieces = cut_all(strips, map, level)
   var wanted = pieces.map(piece => tiles_beside(piece, map, level))
   proof are_all_wanted(pieces, requested, level)
-  add_entered(edit wanted, view, level)
+  add_entered(edit wanted, gap, level)
 
   choice = pairs.choose(wanted)
   proof takes_one_for_each(choice.separate, requested, level)
@@ -48,47 +48,47 @@ pub fn at_level(view: View, strips: [Strip], level: Level) -> Fewest {
   Fewest { tiles: choice.taken, strips: turned }
 }
 
-// Adds each tile of this level that has a requested point strictly inside, as a pair with itself.
-fn add_entered(edit wanted: List<Pair>, view: View, level: Level) {
-  proved require view.tile.is_on_grid() and level <= view.tile.level
-  proved require every pair in wanted { is_wanted(pair, view.ground, level) }
-  claim every pair in wanted { is_wanted(pair, view.ground, level) }
+// Adds each tile of this level that has a missing point strictly inside, as a pair with itself.
+fn add_entered(edit wanted: List<Pair>, gap: Gap, level: Level) {
+  proved require gap.view.tile.is_on_grid() and level <= gap.view.tile.level
+  proved require every pair in wanted { is_wanted(pair, gap.view.ground, level) }
+  claim every pair in wanted { is_wanted(pair, gap.view.ground, level) }
   claim every pair in old wanted { wanted.has(pair) }
   claim every part: Tile {
     if part.is_on_grid()
         and part.level == level
-        and view.tile.contains(part)
-        and view.ground.enters(part) {
+        and gap.view.tile.contains(part)
+        and gap.view.ground.lacks_inside(part) {
       wanted.has(Pair { first: part, second: part })
     }
   }
 
-  decreases view.tile.level
+  decreases gap.view.tile.level
 
-  if not view.is_entered() { return }
-  if view.tile.level == level {
-    proof entered_is_wanted(view.tile, view.ground)
-    wanted.push(Pair { first: view.tile, second: view.tile })
+  if not gap.is_entered() { return }
+  if gap.view.tile.level == level {
+    proof entered_is_wanted(gap.view.tile, gap.view.ground)
+    wanted.push(Pair { first: gap.view.tile, second: gap.view.tile })
     return
   }
 
   for at in 0..4 {
-    invariant every pair in wanted { is_wanted(pair, view.ground, level) }
+    invariant every pair in wanted { is_wanted(pair, gap.view.ground, level) }
     invariant every pair in old wanted { wanted.has(pair) }
     invariant every part: Tile {
       if part.is_on_grid()
           and part.level == level
-          and view.ground.enters(part)
-          and any done in 0..at { view.tile.quarter(done).contains(part) } {
+          and gap.view.ground.lacks_inside(part)
+          and any done in 0..at { gap.view.tile.quarter(done).contains(part) } {
         wanted.has(Pair { first: part, second: part })
       }
     }
 
-    proof tile.quarters_are_on_grid(view.tile, at)
-    add_entered(edit wanted, view.quarter(at), level)
+    proof tile.quarters_are_on_grid(gap.view.tile, at)
+    add_entered(edit wanted, gap.quarter(at), level)
   }
 
-  proof tile.parts_are_in_quarters(view.tile)
+  proof tile.parts_are_in_quarters(gap.view.tile)
 }
 
 // Cuts the strips that are on this level's borders into a piece for each tile that they pass.

@@ -1,6 +1,8 @@
 // The shapes, and what they ask for. The planner's claims rest on the spec functions here, which
 // call none of the code that tests a shape against a tile.
+import ./cover
 import ./hairlines { Step }
+import ./held { are_apart_from }
 import ./lengths
 import ./outline
 import ./position { Position }
@@ -8,25 +10,29 @@ import ./segment { Corridor, Fraction, Segment, Width }
 import ./strip { Strip, are_following }
 import ./tile { Level, Point, Tile }
 
-part proofs/ground
+part proofs/ground, proofs/lacking
 
 pub type Shape = polygon(points: List<Point>) | route(width: Width, points: List<Point>)
 
-// All that's requested on a map, and the side that's chosen for each line with no width.
-pub spec data Ground { shapes: List<Shape>, map: Tile, strips: List<Strip> = [] }
+// All that's requested on a map, the tiles that are already held, and the side that's chosen for
+// each line with no width.
+pub spec data Ground { shapes: List<Shape>, map: Tile, held: List<Tile>, strips: List<Strip> = [] }
 
-pub spec fn Ground.is_valid(self) -> Bool { are_valid(@shapes, @map) and @has_right_strips() }
+pub spec fn Ground.is_valid(self) -> Bool {
+  are_valid(@shapes, @map) and are_map_tiles(@held, @map, @map.level) and @has_right_strips()
+}
 
 pub spec fn are_valid(shapes: [Shape], map: Tile) -> Bool {
   map.left == 0 and map.top == 0 and every shape in shapes { shape.is_valid(map) }
 }
 
-// The strips follow all the lines that have no width, and nothing else.
+// The strips follow all the lines that have no width where they aren't held, and nothing else.
 pub spec fn Ground.has_right_strips(self) -> Bool {
   opaque
 
   (every strip in @strips { strip.is_on(@map) }) and every step: Step {
-    are_following(@strips, step) == any shape in @shapes { shape.has_hairline(step) }
+    are_following(@strips, step)
+      == (not step.is_in_any(@held) and any shape in @shapes { shape.has_hairline(step) })
   }
 }
 
@@ -53,11 +59,13 @@ pub spec fn Ground.holds(self, p: Position) -> Bool {
   p.is_in(@map) and any shape in @shapes { shape.holds(p) }
 }
 
+// Whether it's a requested point that lies in no held tile. A held tile includes its border.
+pub spec fn Ground.lacks(self, p: Position) -> Bool { @holds(p) and not p.is_in_any(@held) }
+
+// Whether the tiles have every requested point that isn't held.
 pub spec fn Ground.is_covered_by(self, tiles: [Tile]) -> Bool {
   every p: Position {
-    if @holds(p) {
-      any tile in tiles { p.is_in(tile) }
-    }
+    if @lacks(p) { p.is_in_any(tiles) }
   }
 }
 
@@ -67,7 +75,7 @@ pub spec fn are_map_tiles(tiles: [Tile], map: Tile, largest: Level) -> Bool {
   }
 }
 
-// Whether it takes this many of the map's tiles, up to this size, to hold every requested point.
+// Whether it takes this many of the map's tiles, up to this size, to have all that's lacking.
 pub spec fn Ground.takes_at_least(self, count: Int, largest: Level) -> Bool {
   every tiles: List<Tile> {
     if are_map_tiles(tiles, @map, largest) and @is_covered_by(tiles) { tiles.size >= count }
@@ -75,7 +83,7 @@ pub spec fn Ground.takes_at_least(self, count: Int, largest: Level) -> Bool {
 }
 
 pub spec fn Ground.touches_more_than_a_corner(self, tile: Tile) -> Bool {
-  any p: Position { @holds(p) and p.is_in(tile) and not p.is_corner_of(tile) }
+  any p: Position { @lacks(p) and p.is_in(tile) and not p.is_corner_of(tile) }
 }
 
 pub spec fn Shape.holds(self, p: Position) -> Bool {
@@ -110,12 +118,30 @@ pub fn legs_of(points: [Point]) -> List<Segment> {
 pub spec fn Ground.needs(self, tile: Tile) -> Bool {
   opaque
 
-  @enters(tile) or any strip in @strips { strip.has_square_in(tile) }
+  @lacks_inside(tile) or @has_strip_in(tile)
 }
 
-// Whether a shape has a point strictly inside the tile.
+pub spec fn Ground.lacks_inside(self, tile: Tile) -> Bool {
+  any p: Position { p.is_strictly_in(tile) and @lacks(p) }
+}
+
+pub spec fn Ground.has_strip_in(self, tile: Tile) -> Bool {
+  any strip in @strips { strip.has_square_in(tile) }
+}
+
+pub spec fn Ground.crosses(self, tile: Tile) -> Bool {
+  any strip in @strips { strip.has_step_inside(tile) }
+}
+
+// Whether a shape has a point strictly inside the tile, held or not.
 pub spec fn Ground.enters(self, tile: Tile) -> Bool {
   any shape in @shapes { shape.enters(tile) }
+}
+
+pub spec fn Ground.enters_all_of(self, tile: Tile) -> Bool {
+  every part: Tile {
+    if tile.contains(part) { @enters(part) }
+  }
 }
 
 pub spec fn Ground.needs_all_of(self, tile: Tile) -> Bool {

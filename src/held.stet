@@ -116,6 +116,15 @@ pub fn Held.is_full(self) -> Bool {
   @node is :one(only) and only.encloses(@area)
 }
 
+// If the area is partly held, and by just one tile, that tile.
+pub fn Held.only(self) -> Tile? {
+  claim if result is some(only) {
+    is_alone(only, @tiles, @area) and @area.contains(only) and only.level < @area.level
+  }
+
+  if @node is :one(only) and only.level < @area.level { only } else { none }
+}
+
 // Each held tile in the area that isn't inside another, once, in the order of their quarters.
 pub fn Held.outermost(self) -> List<Tile> {
   claim are_outermost_in(result, @tiles, @area)

@@ -66,7 +66,7 @@ fn print_plan(plan: Plan, map: Tile) {
 fn run(options: Options) {
   Request { map, shapes } = read_request(options.file)
   levels = allowed_levels(options, map)
-  plan = planner.plan(shapes, map, levels, options.limit) catch over {
+  plan = planner.plan(shapes, map, [], levels, options.limit) catch over {
     fail Failure.over_limit(describe_shortfall(over, map))
   }
 

@@ -11,6 +11,7 @@ pub data World {
   figures: List<Figure>,
   min_zoom: Int,
   max_zoom: Int,
+  held: List<Square> = [],
   only: Set<Square>? = none,  // if given, the squares of `min_zoom` that lines have to keep to
 }
 
@@ -119,12 +120,14 @@ fn World.has_hairline(self, square: Square) -> Bool {
     }
 
     for (a, b) in lines.filter(((a, b)) => a.x == b.x or a.y == b.y) {
-      // Nothing changes along the line but at its ends, at a vertex or at the square's border.
+      // Nothing changes along the line but at its ends, at a vertex or at a square's border.
       (start, end) = if a.y == b.y { (a.x, b.x) } else { (a.y, b.y) }
       stops = [start, end, square.column * side, square.row * side]
         + ring.flat_map(spot => [spot.x, spot.y])
+        + @held_stops()
       for stop in stops.filter(stop => min(start, end) <= stop < max(start, end)) {
         (x, y) = if a.y == b.y { (stop, a.y) } else { (a.x, stop) }
+        if @is_step_held(x, y, is_level: a.y == b.y) { continue }
         var cell = Square { zoom: @depth, column: min(x, last), row: min(y, last) }
         if @only is some(only) and not only.has(cell.ancestor(@min_zoom)) {
           if a.y == b.y { cell.row = y - 1 } else { cell.column = x - 1 }
@@ -145,7 +148,50 @@ fn World.has_hairline(self, square: Square) -> Bool {
   false
 }
 
-pub fn World.wants(self, square: Square) -> Bool { @needs(square) or @has_hairline(square) }
+// The coordinates of the held squares' borders.
+fn World.held_stops(self) -> List<Int> {
+  @held.flat_map(square => {
+    [square.column, square.column + 1, square.row, square.row + 1].map(at => at * @side_of(square))
+  })
+}
+
+// Whether a point, given in parts of a unit, is in one of the squares or on its border.
+pub fn World.is_in_any(self, point: Spot, parts: Int, squares: [Square]) -> Bool {
+  squares.any(square => {
+    side = parts * @side_of(square)
+    0 <= point.x - square.column * side <= side and 0 <= point.y - square.row * side <= side
+  })
+}
+
+// Whether the unit of line from x, y to the right, or else downward, is held.
+fn World.is_step_held(self, x: Int, y: Int, is_level: Bool) -> Bool {
+  @is_in_any(Spot { x: 2 * x + Int(is_level), y: 2 * y + Int(not is_level) }, 2, @held)
+}
+
+pub fn Square.children(self) -> List<Square> {
+  List.filled_by(4, at => Square {
+    zoom: @zoom + 1,
+    column: 2 * @column + at % 2,
+    row: 2 * @row + at / 2,
+  })
+}
+
+pub fn World.wants(self, square: Square) -> Bool {
+  if @held.any(each => each.holds(square)) { return false }
+  if @held.any(each => square.holds(each)) { return square.children().any(child => @wants(child)) }
+  @needs(square) or @has_hairline(square)
+}
+
+// Whether a requested point that isn't held is strictly inside the square.
+fn World.lacks(self, square: Square, lines: [(Spot, Spot)]) -> Bool {
+  if @held.any(each => each.holds(square)) { return false }
+  if not @held.any(each => square.holds(each)) { return @needs(square) }
+  square.children().any(child => {
+    @lacks(child, lines) or lines.any(((a, b)) => {
+      @across(child, a, b) is some(other) and other != child and square.holds(other)
+    })
+  })
+}
 
 pub fn Square.ancestor(self, zoom: Int) -> Square {
   Square { zoom, column: @column >> (@zoom - zoom), row: @row >> (@zoom - zoom) }
@@ -200,7 +246,7 @@ fn World.span(self, coordinate: fn(Spot) -> Int) -> (Int, Int) {
 }
 
 // The finest squares that the figures could reach.
-fn World.nearby(self) -> List<Square> {
+pub fn World.nearby(self) -> List<Square> {
   var squares = List<Square>()
   (first_column, last_column) = @span(spot => spot.x)
   (first_row, last_row) = @span(spot => spot.y)
@@ -211,7 +257,7 @@ fn World.nearby(self) -> List<Square> {
   squares
 }
 
-// The fewest squares of `min_zoom` that hold every requested point. It prefers neither side of a
+// The fewest squares of `min_zoom` that hold every missing point. It prefers neither side of a
 // border, and doesn't ask whether a line there has ground beside it.
 pub fn World.fewest(self) -> Int {
   coarse = World { ..self, max_zoom: @min_zoom }
@@ -222,7 +268,7 @@ pub fn World.fewest(self) -> Int {
 
   var pairs = List<(Square, Square)>()
   for square in coarse.nearby() {
-    if @needs(square) { pairs.push((square, square)) }
+    if @lacks(square, lines) { pairs.push((square, square)) }
     for (a, b) in lines {
       if @across(square, a, b) is some(other) { pairs.push_unique((square, other)) }
     }
@@ -231,17 +277,28 @@ pub fn World.fewest(self) -> Int {
   fewest_with_one_of_each(pairs)
 }
 
-// If the line runs along a side of the square, the square across it, or itself at the map's edge.
+// Whether some of a level or upright line is between `low` and `high`, and isn't held.
+fn World.has_unheld_step(self, a: Spot, b: Spot, low: Int, high: Int) -> Bool {
+  (start, end) = if a.y == b.y { (a.x, b.x) } else { (a.y, b.y) }
+  ([start, end, low] + @held_stops()).any(stop => {
+    (x, y) = if a.y == b.y { (stop, a.y) } else { (a.x, stop) }
+    max(min(start, end), low) <= stop < min(max(start, end), high)
+      and not @is_step_held(x, y, is_level: a.y == b.y)
+  })
+}
+
+// If the line runs along a side of the square where that isn't held, the square across it, or
+// itself at the map's edge.
 fn World.across(self, square: Square, a: Spot, b: Spot) -> Square? {
   side = @side_of(square)
   last = (1 << square.zoom) - 1
   (left, top) = (square.column * side, square.row * side)
-  if a.y == b.y and max(min(a.x, b.x), left) < min(max(a.x, b.x), left + side) {
+  if a.y == b.y and a.x != b.x and @has_unheld_step(a, b, left, left + side) {
     if a.y == top { return Square { ..square, row: max(square.row - 1, 0) } }
     if a.y == top + side { return Square { ..square, row: min(square.row + 1, last) } }
   }
 
-  if a.x == b.x and max(min(a.y, b.y), top) < min(max(a.y, b.y), top + side) {
+  if a.x == b.x and a.y != b.y and @has_unheld_step(a, b, top, top + side) {
     if a.x == left {
       return Square { ..square, column: max(square.column - 1, 0) }
     }

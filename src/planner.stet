@@ -1,12 +1,13 @@
 // Chooses the tiles for a set of shapes.
 import ./cover { Cover, bare, listed }
 import ./fewest { Fewest }
+import ./gap { Gap }
 import ./greedy
 import ./ground { Ground, Shape }
+import ./held { Held }
 import ./position { Position }
 import ./strip { Strip }
 import ./tile { Level, Levels, Tile, area_at }
-import ./view { View }
 
 part proofs/planner
 
@@ -70,21 +71,24 @@ pub spec fn follows_rules(tiles: [Tile], requested: Ground, levels: Levels, limi
     }
 }
 
-pub fn plan(shapes: [Shape], map: Tile, levels: Levels, limit: Int?) -> Plan {
+pub fn plan(shapes: [Shape], map: Tile, held: [Tile], levels: Levels, limit: Int?) -> Plan {
+  spec asked = Ground { shapes, map, held }
+
   require levels.coarsest <= map.level
-  proved require ground.are_valid(shapes, map)
+  proved require ground.are_valid(shapes, map) and ground.are_map_tiles(held, map, map.level)
 
-  // Every requested point lies in a listed tile, whether or not its coordinates are whole.
-  claim if succeeds { Ground { shapes, map }.is_covered_by(result.tiles) }
+  // Every requested point lies in a listed or a held tile, whether or not its coordinates are
+  // whole.
+  claim if succeeds { asked.is_covered_by(result.tiles) }
 
-  // No tile is listed for touching a shape at a corner.
+  // Each listed tile brings a requested point that isn't held, and isn't just one of its corners.
   claim if succeeds {
-    every tile in result.tiles { Ground { shapes, map }.touches_more_than_a_corner(tile) }
+    every tile in result.tiles { asked.touches_more_than_a_corner(tile) }
   }
 
   // The list is the one that the rules give, for the sides that were chosen.
   claim if succeeds {
-    follows_rules(result.tiles, Ground { shapes, map, strips: result.strips }, levels, limit)
+    follows_rules(result.tiles, Ground { ..asked, strips: result.strips }, levels, limit)
   }
 
   // Those are the usual ones, unless no list could meet the limit with them.
@@ -93,7 +97,7 @@ pub fn plan(shapes: [Shape], map: Tile, levels: Levels, limit: Int?) -> Plan {
       or (limit is some(most)
         and takes_at_least(
           most + 1,
-          Ground { shapes, map, strips: strip.usual_strips(shapes, map) },
+          Ground { ..asked, strips: strip.usual_strips(shapes, Held.new(held, map)) },
           levels,
         ))
   }
@@ -101,11 +105,11 @@ pub fn plan(shapes: [Shape], map: Tile, levels: Levels, limit: Int?) -> Plan {
   // The list never exceeds the limit, and without one there's always a list.
   claim if limit is some(most) { fails or result.tiles.size <= most } else { succeeds }
 
-  // A limit is only refused if no list that has every requested point could meet it, whichever
-  // side of a border it takes. At the level that's named, none is shorter than `needed`.
+  // A limit is only refused if no list that has every missing point could meet it, whichever side
+  // of a border it takes. At the level that's named, none is shorter than `needed`.
   claim if fails OverLimit { needed, .. } { limit is some(most) and needed > most }
   claim if fails OverLimit { needed, level } {
-    levels.coarsest <= level <= map.level and Ground { shapes, map }.takes_at_least(needed, level)
+    levels.coarsest <= level <= map.level and asked.takes_at_least(needed, level)
   }
 
   // No two tiles share any ground, so none contains another.
@@ -123,20 +127,21 @@ pub fn plan(shapes: [Shape], map: Tile, levels: Levels, limit: Int?) -> Plan {
   claim terminates
   claim never panics except ["deep recursion"]
 
-  var strips = strip.usual_strips(shapes, map)
-  var view = View.new(shapes, map, strips)
+  holdings = Held.new(held, map)
+  var strips = strip.usual_strips(shapes, holdings)
+  var gap = Gap.new(shapes, holdings, strips)
   found = match limit {
-    some(most) => cover_within_limit(view, levels, most) catch over {
-      best = sides_within_limit(view, strips, over.level, levels.coarsest, most)
-      prove is_acceptable(best.tiles, Ground { shapes, map, strips: best.strips }, levels)
+    some(most) => cover_within_limit(gap, levels, most) catch over {
+      best = sides_within_limit(gap, strips, over.level, levels.coarsest, most)
+      prove is_acceptable(best.tiles, Ground { ..asked, strips: best.strips }, levels)
       strips = best.strips
-      view = View.new(shapes, map, strips)
-      cover_within_limit(view, levels, most) catch _ { panic("the chosen sides meet the limit") }
+      gap = Gap.new(shapes, holdings, strips)
+      cover_within_limit(gap, levels, most) catch _ { panic("the chosen sides meet the limit") }
     }
-    none => survey(view, levels, detail: levels.finest)
+    none => survey(gap, levels, detail: levels.finest)
   }
 
-  spec requested = view.ground
+  spec requested = gap.view.ground
   var tiles = List<Tile>()
   found.add_tiles_to(edit tiles, map)
   proof cover.never_overlaps(found, map)
@@ -151,16 +156,16 @@ pub fn plan(shapes: [Shape], map: Tile, levels: Levels, limit: Int?) -> Plan {
 // Chooses the sides that need the fewest tiles of the level `coarsest`. It counts larger tiles
 // first, from the level where the usual sides needed too many, so no count gets far past the limit.
 fn sides_within_limit(
-  view: View,
+  gap: Gap,
   usual: [Strip],
   from: Level,
   coarsest: Level,
   limit: Int,
 ) -> Fewest {
-  proved require view.tile == view.ground.map and usual == view.ground.strips
-  proved require coarsest <= from <= view.tile.level
+  proved require gap.view.tile == gap.view.ground.map and usual == gap.view.ground.strips
+  proved require coarsest <= from <= gap.view.tile.level
 
-  spec asked = Ground { shapes: view.ground.shapes, map: view.tile }
+  spec asked = Ground { ..gap.view.ground, strips: [] }
   claim if succeeds {
     result.is_enough_for(asked, coarsest) and result.tiles.size <= limit
   }
@@ -173,7 +178,7 @@ fn sides_within_limit(
   loop {
     decreases level
 
-    best = fewest.at_level(view, usual, level)
+    best = fewest.at_level(gap, usual, level)
     if best.tiles.size > limit { fail OverLimit { needed: best.tiles.size, level } }
     if level == coarsest { return best }
     level -= 1
@@ -188,11 +193,11 @@ const detail_step = 2
 // A rough survey has already made the merges inside each tile of its detail, and those all waste
 // less than such a tile's area. So if the limit forces a merge that wastes that much, they would
 // all have come first anyway.
-fn cover_within_limit(view: View, levels: Levels, limit: Int) -> Cover {
-  proved require levels.coarsest <= view.tile.level and view.tile == view.ground.map
+fn cover_within_limit(gap: Gap, levels: Levels, limit: Int) -> Cover {
+  proved require levels.coarsest <= gap.view.tile.level and gap.view.tile == gap.view.ground.map
 
-  spec map = view.tile
-  spec requested = view.ground
+  spec map = gap.view.tile
+  spec requested = gap.view.ground
   claim if fails OverLimit { needed, .. } {
     needed > limit and takes_at_least(needed, requested, levels)
   }
@@ -207,15 +212,15 @@ fn cover_within_limit(view: View, levels: Levels, limit: Int) -> Cover {
     bare(result) == greedy.merged(greedy.exact(requested, map, levels), map, levels, limit)
   }
 
-  refuse_hopeless_limit(view, levels, limit)
+  refuse_hopeless_limit(gap, levels, limit)
   var detail = levels.coarsest
   loop {
     decreases detail
 
-    var found = survey(view, levels, detail)
+    var found = survey(gap, levels, detail)
     spec surveyed = found
     proof merges_to_fewest(surveyed, requested, levels)
-    greatest_waste = merge_to_limit(edit found, view.tile, levels, limit)
+    greatest_waste = merge_to_limit(edit found, gap.view.tile, levels, limit)
     proof greedy.rough_ends_alike(bare(surveyed), requested, map, levels, limit, detail)
     if detail == levels.finest or greatest_waste >= area_at(detail) { return found }
     detail = max(detail - detail_step, levels.finest)
@@ -224,20 +229,20 @@ fn cover_within_limit(view: View, levels: Levels, limit: Int) -> Cover {
 
 // Even the coarsest allowed tiles may be too many to count. So this counts larger ones first, from
 // the whole map down, and no count gets past four times the limit.
-fn refuse_hopeless_limit(view: View, levels: Levels, limit: Int) {
-  proved require view.tile == view.ground.map
+fn refuse_hopeless_limit(gap: Gap, levels: Levels, limit: Int) {
+  proved require gap.view.tile == gap.view.ground.map
   claim if fails OverLimit { needed, .. } {
-    needed > limit and takes_at_least(needed, view.ground, levels)
+    needed > limit and takes_at_least(needed, gap.view.ground, levels)
   }
 
-  claim if fails OverLimit { level, .. } { levels.coarsest <= level <= view.tile.level }
+  claim if fails OverLimit { level, .. } { levels.coarsest <= level <= gap.view.tile.level }
 
-  for level in reverse levels.coarsest + 1..view.tile.level + 1 {
+  for level in reverse levels.coarsest + 1..gap.view.tile.level + 1 {
     one_size = Levels { finest: level, coarsest: level }
-    found = survey(view, one_size, detail: level)
-    needed = found.totals(view.tile).count
-    proof cover.has_no_merges(found, view.tile, one_size)
-    proof has_fewest_tiles(found, view.ground, one_size, levels)
+    found = survey(gap, one_size, detail: level)
+    needed = found.totals(gap.view.tile).count
+    proof cover.has_no_merges(found, gap.view.tile, one_size)
+    proof has_fewest_tiles(found, gap.view.ground, one_size, levels)
     if needed > limit { fail OverLimit { needed, level } }
   }
 }
@@ -292,41 +297,43 @@ fn merge_to_limit(edit found: Cover, map: Tile, levels: Levels, limit: Int) -> I
   }
 }
 
-// Finds the ground of the finest tiles that the shapes enter, in as few tiles as are allowed. But
+// Finds the ground of the finest tiles that are needed, in as few tiles as are allowed. But
 // all that's in one tile of the level `detail` is replaced by the smallest tile that contains it.
-fn survey(view: View, levels: Levels, detail: Level) -> Cover {
-  proved require view.tile.level >= levels.finest and detail <= levels.coarsest
-  claim cover.is_sound(result, view.tile, levels)
-  claim misses_nothing(listed(result, view.tile), view.ground, view.tile)
-  claim are_all_needed(listed(result, view.tile), view.ground)
+fn survey(gap: Gap, levels: Levels, detail: Level) -> Cover {
+  proved require gap.view.tile.level >= levels.finest and detail <= levels.coarsest
+  claim cover.is_sound(result, gap.view.tile, levels)
+  claim misses_nothing(listed(result, gap.view.tile), gap.view.ground, gap.view.tile)
+  claim are_all_needed(listed(result, gap.view.tile), gap.view.ground)
   claim if detail == levels.finest {
-    every tile in listed(result, view.tile) {
-      has_no_spare_ground(tile, view.ground, levels.finest)
+    every tile in listed(result, gap.view.tile) {
+      has_no_spare_ground(tile, gap.view.ground, levels.finest)
     }
   }
 
-  claim if detail == levels.finest { bare(result) == greedy.exact(view.ground, view.tile, levels) }
+  claim if detail == levels.finest {
+    bare(result) == greedy.exact(gap.view.ground, gap.view.tile, levels)
+  }
 
-  claim greedy.is_rough(bare(result), view.ground, view.tile, levels, detail)
-  decreases view.tile.level
+  claim greedy.is_rough(bare(result), gap.view.ground, gap.view.tile, levels, detail)
+  decreases gap.view.tile.level
 
-  level = view.tile.level
-  proof ground.needs_just_if_a_square_is(view.ground, view.tile)
-  if view.is_empty() {
-    proof greedy.exact_is_empty(view.ground, view.tile, levels)
+  level = gap.view.tile.level
+  proof ground.needs_just_if_a_square_is(gap.view.ground, gap.view.tile)
+  if gap.is_empty() {
+    proof greedy.exact_is_empty(gap.view.ground, gap.view.tile, levels)
     return :empty
   }
 
   if level == levels.finest { return :whole }
-  if level <= levels.coarsest and view.is_filled() {
-    proof is_full_if_all_needed(view.tile, view.ground, levels.finest)
-    proof greedy.exact_is_whole(view.ground, view.tile, levels)
+  if level <= levels.coarsest and gap.is_filled() {
+    proof is_full_if_all_needed(gap.view.tile, gap.view.ground, levels.finest)
+    proof greedy.exact_is_whole(gap.view.ground, gap.view.tile, levels)
     return :whole
   }
 
-  parts = [view.quarter(0), view.quarter(1), view.quarter(2), view.quarter(3)]
+  parts = [gap.quarter(0), gap.quarter(1), gap.quarter(2), gap.quarter(3)]
   if level <= detail and parts.count(part => not part.is_empty()) >= 2 {
-    proof greedy.whole_is_rough(view.ground, view.tile, levels, detail)
+    proof greedy.whole_is_rough(gap.view.ground, gap.view.tile, levels, detail)
     return :whole
   }
 
@@ -337,6 +344,6 @@ fn survey(view: View, levels: Levels, detail: Level) -> Cover {
     survey(parts[3], levels, detail),
   ]
 
-  proof greedy.joins_rough(cover.all_bare(quarters), view.ground, view.tile, levels, detail)
-  Cover.join(quarters, view.tile, levels)
+  proof greedy.joins_rough(cover.all_bare(quarters), gap.view.ground, gap.view.tile, levels, detail)
+  Cover.join(quarters, gap.view.tile, levels)
 }

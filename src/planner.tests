@@ -1,7 +1,7 @@
 import random
 import ./model { Figure, Spot, Square, World }
 import ./tile { Point }
-import ./worlds { random_limit, random_world, remote_world, tangled_world, vast_world }
+import ./worlds { random_limit, random_world, remote_world, tangled_world, vast_world, with_held }
 
 fn points_of(spots: [Spot], magnify: Int) -> List<Point> {
   spots.map(spot => Point { x: spot.x << magnify, y: spot.y << magnify })
@@ -14,9 +14,17 @@ fn shapes_of(world: World, magnify: Int = 0) -> List<Shape> {
   })
 }
 
-fn view_of(world: World) -> View {
+fn held_of(world: World, map: Tile) -> List<Tile> {
+  world.held.map(square => {
+    level = map.level - square.zoom
+    Tile.around(square.column << level, square.row << level, level)
+  })
+}
+
+fn gap_of(world: World) -> Gap {
   (shapes, map) = (shapes_of(world), Tile.whole_map(world.depth))
-  View.new(shapes, map, strip.usual_strips(shapes, map))
+  held = Held.new(held_of(world, map), map)
+  Gap.new(shapes, held, strip.usual_strips(shapes, held))
 }
 
 fn levels_of(world: World, map: Tile) -> Levels {
@@ -26,7 +34,16 @@ fn levels_of(world: World, map: Tile) -> Levels {
 // Runs the real planner on the world, magnified 2^magnify times. It's none if over the limit.
 fn real_plan(world: World, limit: Int?, magnify: Int = 0) -> List<Square>? {
   map = Tile.whole_map(world.depth + magnify)
-  found = plan(shapes_of(world, magnify), map, levels_of(world, map), limit) catch _ { return none }
+  found = plan(
+    shapes_of(world, magnify),
+    map,
+    held_of(world, map),
+    levels_of(world, map),
+    limit,
+  ) catch _ {
+    return none
+  }
+
   found.tiles.map(tile => square_of(tile, map.level))
 }
 
@@ -37,8 +54,10 @@ fn square_of(tile: Tile, depth: Int) -> Square {
 // A plain `stet test` may give a test as few as four inputs, so each input is a batch of worlds.
 fn batch(seed: u64, size: Int) -> List<u64> { List.filled_by(size, at => seed +% u64(at)) }
 
+fn holding_or_not(world: World, seed: u64) -> World { each(world, with_held(world, seed)) }
+
 test "without a limit, the list is the plain planner's" (seed: u64) {
-  world = random_world(seed)
+  world = holding_or_not(random_world(seed), seed)
   expect real_plan(world, none) == world.plan(none)
 }
 
@@ -48,12 +67,13 @@ fn expect_plain_list(world: World, limit: Int) {
 }
 
 test "with a limit, the list is the plain planner's" (seed: u64, limit_seed: u64) {
-  world = random_world(seed)
+  world = holding_or_not(random_world(seed), seed)
   expect_plain_list(world, random_limit(world, limit_seed))
 }
 
 test "a limit is refused just if no allowed tiles could hold every point within it" (seed: u64) {
-  world = each(random_world(seed), tangled_world(seed), vast_world(seed), remote_world(seed))
+  bare = each(random_world(seed), tangled_world(seed), vast_world(seed), remote_world(seed))
+  world = holding_or_not(bare, seed)
   fewest = world.fewest()
   expect real_plan(world, fewest) is not none
   expect fewest == 0 or real_plan(world, fewest - 1) is none
@@ -62,21 +82,22 @@ test "a limit is refused just if no allowed tiles could hold every point within 
 test "lines that have to change sides get the plain planner's list, at every such limit" (
   seed: u64,
 ) {
-  world = tangled_world(seed)
+  world = holding_or_not(tangled_world(seed), seed)
   usual = Set.of(world.plan(none).map(square => square.ancestor(world.min_zoom))).size
   for limit in world.fewest()..=usual { expect_plain_list(world, limit) }
 }
 
 test "the same shapes magnified to the largest map need the same tiles" (seed: u64, limit: u8?) {
-  world = random_world(seed)
+  world = holding_or_not(random_world(seed), seed)
   most = limit.map(count => Int(count))
   expect real_plan(world, most, magnify: tile.max_level - world.depth) == real_plan(world, most)
 }
 
 test "on the largest map, shapes with any coordinates get the plain planner's list" (first: u64) {
-  is_vast = each(true, false)
+  (is_vast, has_held) = (each(true, false), each(true, false))
   for seed in batch(first, 10) {
-    world = if is_vast { vast_world(seed) } else { remote_world(seed) }
+    bare = if is_vast { vast_world(seed) } else { remote_world(seed) }
+    world = if has_held { with_held(bare, seed) } else { bare }
     expect real_plan(world, none) == world.plan(none)
     expect_plain_list(world, random_limit(world, seed))
   }
@@ -87,15 +108,15 @@ test "tiles along vast shapes' borders are seen as the plain planner sees them" 
   for seed in batch(first, 10) {
     var rng = random.new(seed)
     world = vast_world(seed)
-    var view = view_of(world)
-    while view.tile.level > 0 {
-      parts = [0, 1, 2, 3].map(at => view.quarter(at))
+    var gap = gap_of(world)
+    while gap.view.tile.level > 0 {
+      parts = [0, 1, 2, 3].map(at => gap.quarter(at))
       for part in parts {
-        expect part.is_empty() != world.wants(square_of(part.tile, world.depth))
+        expect part.is_empty() != world.wants(square_of(part.view.tile, world.depth))
       }
 
       borders = parts.filter(part => not part.is_empty() and not part.is_filled())
-      view = rng.choice(borders) else break
+      gap = rng.choice(borders) else break
     }
   }
 }
@@ -103,19 +124,20 @@ test "tiles along vast shapes' borders are seen as the plain planner sees them" 
 fn expect_same_as_merging_exact_cover(world: World, next_limit: fn(Int) -> Int) {
   map = Tile.whole_map(world.depth)
   levels = levels_of(world, map)
-  view = view_of(world)
-  var exact = survey(view, levels, detail: levels.finest)
+  gap = gap_of(world)
+  var exact = survey(gap, levels, detail: levels.finest)
   var limit = exact.totals(map).count
   while limit > 0 {
     _ = merge_to_limit(edit exact, map, levels, limit) catch _ { return }
-    expect cover_within_limit(view, levels, limit) == exact
+    expect cover_within_limit(gap, levels, limit) == exact
     limit = next_limit(limit)
   }
 }
 
 // These maps are too large for the plain planner, and deep enough for several rough surveys.
 test "rough surveys end with the same tiles as merging the exact cover" (seed: u64) {
-  expect_same_as_merging_exact_cover(random_world(seed, max_depth: 8), limit => limit * 2 / 3)
+  world = holding_or_not(random_world(seed, max_depth: 8), seed)
+  expect_same_as_merging_exact_cover(world, limit => limit * 2 / 3)
 }
 
 // Merging two specks can waste nearly all of a tile, which is the most that a rough survey hides.

@@ -16,6 +16,10 @@ pub spec fn Position.is_in(self, tile: Tile) -> Bool {
     and tile.top * @scale <= @y <= tile.bottom() * @scale
 }
 
+pub spec fn Position.is_in_any(self, tiles: [Tile]) -> Bool {
+  any tile in tiles { @is_in(tile) }
+}
+
 pub spec fn Position.is_strictly_in(self, tile: Tile) -> Bool {
   tile.left * @scale < @x < tile.right() * @scale
     and tile.top * @scale < @y < tile.bottom() * @scale

@@ -59,15 +59,42 @@ pub fn Strip.overlaps(self, tile: Tile) -> Bool {
     and along < @end
 }
 
-// The strips on the usual side of all the shapes' lines that have no width.
-pub fn usual_strips(shapes: [Shape], map: Tile) -> List<Strip> {
-  proved require ground.are_valid(shapes, map)
-  claim Ground { shapes, map, strips: result }.is_valid() and are_usual(result, map)
+// Whether it has a step with the tile on both sides, which is then strictly inside the tile.
+pub spec fn Strip.has_step_inside(self, tile: Tile) -> Bool {
+  any step: Step {
+    @follows(step) and step.belongs_to(tile, false) and step.belongs_to(tile, true)
+  }
+}
+
+pub fn Strip.crosses(self, tile: Tile) -> Bool {
+  claim result == @has_step_inside(tile)
+
+  (along, across) = if @is_level { (tile.left, tile.top) } else { (tile.top, tile.left) }
+  spec first = @step_at(max(@start, along))
+  prove @has_step_inside(tile)
+    == (@follows(first) and first.belongs_to(tile, false) and first.belongs_to(tile, true))
+  across < @border < across + tile.side() and @start < along + tile.side() and along < @end
+}
+
+// The strips on the usual side of all the shapes' lines that have no width, where they aren't held.
+pub fn usual_strips(shapes: [Shape], held: Held) -> List<Strip> {
+  spec map = held.area
+
+  proved require ground.are_valid(shapes, map) and ground.are_map_tiles(held.tiles, map, map.level)
+  claim Ground { shapes, map, held: held.tiles, strips: result }.is_valid()
+    and are_usual(result, map)
 
   var strips = List<Strip>()
-  for shape in shapes { strips.append(strips_of(shape, map)) }
+  for at, shape in shapes {
+    invariant are_usual(strips, map) and every strip in strips { strip.is_on(map) }
+    invariant every step: Step {
+      are_following(strips, step) == any each in shapes[..at] { each.has_hairline(step) }
+    }
 
-  strips
+    strips.append(strips_of(shape, held.area))
+  }
+
+  all_without_held(strips, held)
 }
 
 fn strips_of(shape: Shape, map: Tile) -> List<Strip> {
@@ -96,8 +123,40 @@ fn usual_strip(line: Segment, map: Tile) -> Strip {
   Strip { is_level, border, start: min(a, b), end: max(a, b), is_turned: border == map.side() }
 }
 
+fn all_without_held(take strips: List<Strip>, held: Held) -> List<Strip> {
+  spec map = held.area
+
+  proved require map.left == 0 and map.top == 0 and ground.are_map_tiles(held.tiles, map, map.level)
+  proved require are_usual(strips, map) and every strip in strips { strip.is_on(map) }
+  claim are_usual(result, map) and every piece in result { piece.is_on(map) }
+  claim every step: Step {
+    are_following(result, step) == (are_following(strips, step) and not step.is_in_any(held.tiles))
+  }
+
+  if held.is_empty() {
+    prove held.tiles.is_empty() by {
+      if held.tiles.first() is some(first) { prove map.contains(first) }
+    }
+
+    return strips
+  }
+
+  var pieces = List<Strip>()
+  for at, whole in strips {
+    invariant are_usual(pieces, map) and every piece in pieces { piece.is_on(map) }
+    invariant every step: Step {
+      are_following(pieces, step)
+        == (are_following(strips[..at], step) and not step.is_in_any(held.tiles))
+    }
+
+    pieces.append(without_held(whole, held))
+  }
+
+  pieces
+}
+
 // Cuts out the stretches that run through a held tile, or along one on either side.
-pub fn without_held(whole: Strip, held: Held) -> List<Strip> {
+fn without_held(whole: Strip, held: Held) -> List<Strip> {
   spec map = held.area
 
   proved require map.left == 0 and map.top == 0 and ground.are_map_tiles(held.tiles, map, map.level)
@@ -107,7 +166,6 @@ pub fn without_held(whole: Strip, held: Held) -> List<Strip> {
     are_following(result, step) == (whole.follows(step) and not step.is_in_any(held.tiles))
   }
 
-  if held.is_empty() { return [whole] }
   var pieces = List<Strip>()
   add_unheld(edit pieces, whole, whole.is_turned, held)
   if whole.border == 0 or whole.border == held.area.side() { return pieces }
@@ -129,7 +187,7 @@ pub fn without_held(whole: Strip, held: Held) -> List<Strip> {
   rest
 }
 
-pub spec fn are_parts_of(pieces: [Strip], whole: Strip) -> Bool {
+spec fn are_parts_of(pieces: [Strip], whole: Strip) -> Bool {
   every piece in pieces {
     piece == Strip { ..whole, start: piece.start, end: piece.end } and piece.end <= whole.end
   }

@@ -34,13 +34,12 @@ spec fn is_view(outlines: [Outline], corridors: [Corridor], requested: Ground, t
     and shows(outlines, corridors, requested.shapes, tile)
 }
 
-// Whether these strips stand for all of them, in each part of the tile that no shape enters.
+// Whether these are the ground's own strips, and all that are in the tile, unless a shape fills it.
 spec fn has_strips(strips: [Strip], requested: Ground, tile: Tile) -> Bool {
-  every part: Tile {
-    if tile.contains(part) and not requested.enters(part) {
-      (any strip in strips { strip.overlaps(part) }) == requested.needs(part)
-    }
-  }
+  (every strip in strips { requested.strips.has(strip) })
+    and (requested.enters_all_of(tile) or every strip in requested.strips {
+      if strip.has_square_in(tile) { strips.has(strip) }
+    })
 }
 
 spec fn has_filler(outlines: [Outline], corridors: [Corridor], tile: Tile) -> Bool {
@@ -48,9 +47,11 @@ spec fn has_filler(outlines: [Outline], corridors: [Corridor], tile: Tile) -> Bo
 }
 
 // The whole map's view.
-pub fn View.new(shapes: [Shape], map: Tile, strips: [Strip]) -> View {
-  proved require Ground { shapes, map, strips }.is_valid()
-  claim result.tile == map and result.ground == Ground { shapes, map, strips }
+pub fn View.new(shapes: [Shape], map: Tile, held: ProofOnly<List<Tile>>, strips: [Strip]) -> View {
+  spec requested = Ground { shapes, map, held, strips }
+
+  proved require requested.is_valid()
+  claim result.tile == map and result.ground == requested
 
   var outlines = List<Outline>(), corridors = List<Corridor>()
   for at, shape in shapes {
@@ -76,7 +77,7 @@ pub fn View.new(shapes: [Shape], map: Tile, strips: [Strip]) -> View {
   outlines.retain(polygon => not polygon.misses_tile())
   corridors.retain(corridor => corridor.enters(map))
   proof shows_part(all_outlines, all_corridors, outlines, corridors, shapes, map, map)
-  View.of(map, outlines, corridors, strips, proof_only(Ground { shapes, map, strips }))
+  View.of(map, outlines, corridors, strips, proof_only(requested))
 }
 
 // If one piece fills the tile, the others can add nothing to it, and are dropped.
@@ -132,16 +133,27 @@ pub fn View.is_entered(self) -> Bool {
   not (@outlines.is_empty() and @corridors.is_empty())
 }
 
-// Whether none of the tile has to be fetched.
+// Whether no shape enters the tile, and no strip is in it.
 pub fn View.is_empty(self) -> Bool {
-  claim result == not @ground.needs(@tile)
+  claim result == not (@ground.enters(@tile) or @ground.has_strip_in(@tile))
 
   not @is_entered() and @strips.is_empty()
 }
 
+// Whether a strip runs through the tile. If a shape fills the tile, its strips may be left out.
+pub fn View.is_crossed(self) -> Bool {
+  claim if result {
+    @ground.crosses(@tile)
+  } else {
+    @ground.enters_all_of(@tile) or not @ground.crosses(@tile)
+  }
+
+  @strips.any(strip => strip.crosses(@tile))
+}
+
 // Whether one shape has all of the tile. Several that only fill it together don't count.
 pub fn View.is_filled(self) -> Bool {
-  claim if result { @ground.needs_all_of(@tile) }
+  claim if result { @ground.enters_all_of(@tile) }
 
   proof sees_all_if_filled(@outlines, @corridors, @tile)
   @outlines.any(outline => outline.fills_tile())

@@ -1,6 +1,6 @@
 // Random worlds for the tests.
 import random
-import ./model { Figure, Spot, World }
+import ./model { Figure, Spot, Square, World }
 import ./tile
 
 // A few shapes on a small map. Their points are often on a coarser grid, so that they run along
@@ -116,6 +116,26 @@ pub fn remote_world(seed: u64) -> World {
 
   max_zoom = tile.max_level - small.depth + small.max_zoom
   World { ..moved, max_zoom, min_zoom: max_zoom - [0, 2, 5, max_zoom][rng.below(4)] }
+}
+
+// Adds held squares near the shapes. They may be larger or smaller than the allowed ones, and some
+// repeat, contain one another, or fill all or most of their parent together.
+pub fn with_held(world: World, seed: u64) -> World {
+  var rng = random.new(seed +% 1), held = List<Square>()
+  nearby = world.nearby()
+  for _ in 0..1 + rng.below(8) {
+    var square = rng.choice(if rng.below(5) == 0 { held } else { nearby }) else continue
+    zoom = (square.zoom + [-2, -1, 0, 0, 0, 1, 1, 2, 9][rng.below(9)]).clamp(1, world.depth)
+    while square.zoom < zoom { square = square.children()[rng.below(4)] }
+    square = square.ancestor(zoom)
+    if zoom < world.depth and rng.below(3) == 0 {
+      held.append(square.children().filter(_ => rng.below(4) > 0))
+    } else {
+      held.push(square)
+    }
+  }
+
+  World { ..world, held }
 }
 
 // Any limit up to the size of the exact cover, or one more.

@@ -1,4 +1,4 @@
-// Each pair has a requested point that no other tile has. So a list needs a tile of its own for
+// Each pair has a missing point that no other tile has. So a list needs a tile of its own for
 // each pair, if the pairs have no tile in common.
 part of fewest
 
@@ -10,7 +10,7 @@ spec fn is_wanted(pair: Pair, requested: Ground, level: Level) -> Bool {
     and pair.second.is_on_grid()
     and pair.first.level == level
     and pair.second.level == level
-    and any p: Position { requested.holds(p) and is_only_in(p, pair, requested.map) }
+    and any p: Position { requested.lacks(p) and is_only_in(p, pair, requested.map) }
 }
 
 spec fn is_only_in(p: Position, pair: Pair, map: Tile) -> Bool {
@@ -24,7 +24,7 @@ spec fn is_only_in(p: Position, pair: Pair, map: Tile) -> Bool {
 proof fn entered_is_wanted(entered: Tile, requested: Ground) {
   spec pair = Pair { first: entered, second: entered }
 
-  require entered.is_on_grid(), requested.map.contains(entered), requested.enters(entered)
+  require entered.is_on_grid(), requested.map.contains(entered), requested.lacks_inside(entered)
 
   claim is_wanted(pair, requested, entered.level)
 }
@@ -40,7 +40,7 @@ proof fn are_all_wanted(pieces: [Strip], requested: Ground, level: Level) {
   } by {
     step = piece.step_at(piece.start)
     prove piece.follows(step)
-    ground.holds_middle_of_step(requested, step)  // That middle is only in these two tiles.
+    ground.lacks_middle_of_step(requested, step)  // That middle is only in these two tiles.
   }
 }
 
@@ -54,7 +54,7 @@ proof fn follow_alike(pieces: [Strip], turned: [Strip]) {
 }
 
 proof fn takes_one_for_each(separate: [Pair], requested: Ground, level: Level) {
-  spec asked = Ground { shapes: requested.shapes, map: requested.map }
+  spec asked = Ground { ..requested, strips: [] }
 
   require pairs.are_separate(separate), every pair in separate { is_wanted(pair, requested, level) }
 
@@ -79,7 +79,7 @@ proof fn takes_one_for_each(separate: [Pair], requested: Ground, level: Level) {
 }
 
 proof fn has_one_of(pair: Pair, tiles: [Tile], larger: [Tile], requested: Ground, level: Level) {
-  spec asked = Ground { shapes: requested.shapes, map: requested.map }
+  spec asked = Ground { ..requested, strips: [] }
 
   require is_wanted(pair, requested, level)
   require ground.are_map_tiles(tiles, asked.map, level), asked.is_covered_by(tiles)
@@ -88,7 +88,7 @@ proof fn has_one_of(pair: Pair, tiles: [Tile], larger: [Tile], requested: Ground
   claim larger.has(pair.first) or larger.has(pair.second)
 
   prove every p: Position {
-    if requested.holds(p) and is_only_in(p, pair, requested.map) {
+    if requested.lacks(p) and is_only_in(p, pair, requested.map) {
       larger.has(pair.first) or larger.has(pair.second)
     }
   } by {
@@ -124,7 +124,7 @@ spec fn has_entered(tiles: [Tile], requested: Ground, level: Level) -> Bool {
     if part.is_on_grid()
         and part.level == level
         and requested.map.contains(part)
-        and requested.enters(part) {
+        and requested.lacks_inside(part) {
       tiles.has(part)
     }
   }
@@ -151,15 +151,15 @@ proof fn miss_nothing(tiles: [Tile], requested: Ground, level: Level) {
       } else {
         prove every step: Step {
           if piece.follows(step) and step.belongs_to(square, piece.is_turned) {
-            requested.enters(larger)
+            requested.lacks_inside(larger)
           }
         } by {
-          ground.holds_middle_of_step(requested, step)
+          ground.lacks_middle_of_step(requested, step)
           prove ground.middle_of(step).is_strictly_in(larger)
         }
       }
     } else {
-      prove requested.enters(larger)
+      prove requested.lacks_inside(larger)
     }
   }
 }

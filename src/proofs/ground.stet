@@ -1,4 +1,5 @@
-// Each requested point is in a unit square that's needed, even if it's on a border or a corner.
+// Each requested point is in a unit square that a shape needs, even if it's on a border or a
+// corner.
 part of ground
 
 // Either the shape enters a square that has the position, or it's on a line with no width.
@@ -9,42 +10,19 @@ spec fn Shape.needs_a_square_at(self, p: Position, map: Tile) -> Bool {
 }
 
 spec fn is_on_step(p: Position, step: Step, map: Tile) -> Bool {
-  is_on_map(step, map) and p.is_in(square_before(step, map)) and p.is_in(square_after(step, map))
+  is_on_map(step, map)
+    and p.is_in(square_before(step, map))
+    and p.is_in(square_after(step, map))
+    and if step.is_level { p.y == step.y * p.scale } else { p.x == step.x * p.scale }
 }
 
-pub proof fn needs_a_square(ground: Ground, p: Position) {
-  require ground.is_valid(), ground.holds(p)
-  claim ground.needs_a_square_at(p)
+proof fn shape_needs_a_square(shape: Shape, p: Position, map: Tile) {
+  require map.left == 0, map.top == 0, shape.is_valid(map), p.is_in(map), shape.holds(p)
+  claim shape.needs_a_square_at(p, map)
 
-  if ground.shapes.first_where(shape => shape.holds(p)) is some(shape) {
-    match shape {
-      :polygon(points) => polygon_needs_a_square(points, p, ground.map)
-      :route(width, points) => route_needs_a_square(width, points, p, ground.map)
-    }
-
-    prove every step: Step {
-      if shape.has_hairline(step) and is_on_step(p, step, ground.map) {
-        ground.needs_a_square_at(p)
-      }
-    } by {
-      // Some strip follows the step, and the squares on both sides have the position.
-      if ground.strips.first_where(strip => strip.follows(step)) is some(strip) {
-        square = if strip.is_turned {
-          square_before(step, ground.map)
-        } else {
-          square_after(step, ground.map)
-        }
-
-        prove step.belongs_to(square, strip.is_turned)
-        prove ground.needs(square)
-      }
-    }
-  }
-}
-
-pub spec fn Ground.needs_a_square_at(self, p: Position) -> Bool {
-  any square: Tile {
-    square.level == 0 and @map.contains(square) and p.is_in(square) and @needs(square)
+  match shape {
+    :polygon(points) => polygon_needs_a_square(points, p, map)
+    :route(width, points) => route_needs_a_square(width, points, p, map)
   }
 }
 
@@ -94,8 +72,7 @@ spec fn step_at(line: Segment, p: Position, map: Tile) -> Step {
     line.is_on(map),
     hairlines.is_on_grid_line(line),
     line.passes(p)
-  claim result.heading(line) != 0 and is_on_map(result, map)
-  claim p.is_in(square_before(result, map)) and p.is_in(square_after(result, map))
+  claim result.heading(line) != 0 and is_on_step(p, result, map)
 
   if line.from.y == line.to.y {
     Step {
@@ -342,69 +319,7 @@ proof fn crosses_upright_step(
   }
 }
 
-pub proof fn needs_larger(ground: Ground, part: Tile, tile: Tile) {
-  require ground.needs(part), tile.contains(part)
-  claim ground.needs(tile)
-}
-
-pub spec fn Ground.needs_a_square_of(self, tile: Tile) -> Bool {
-  any square: Tile {
-    square.level == 0 and tile.contains(square) and @needs(square)
-  }
-}
-
-// So looking closer never finds more or less.
-pub proof fn needs_just_if_a_square_is(ground: Ground, tile: Tile) {
-  require ground.is_valid(), ground.map.contains(tile)
-  claim ground.needs(tile) == ground.needs_a_square_of(tile)
-
-  if ground.shapes.first_where(shape => shape.enters(tile)) is some(shape) {
-    prove every p: Position {
-      if p.is_strictly_in(tile) and shape.holds(p) { ground.needs_a_square_of(tile) }
-    } by {
-      needs_a_square(ground, p)
-      prove every square: Tile {
-        if square.level == 0 and p.is_in(square) { tile.contains(square) }
-      }
-    }
-  } else if ground.strips.first_where(strip => strip.has_square_in(tile)) is some(strip) {
-    prove every step: Step {
-      if strip.follows(step) and step.belongs_to(tile, strip.is_turned) {
-        ground.needs_a_square_of(tile)
-      }
-    } by {
-      square = Tile.unit(
-        step.x - Int(strip.is_turned and not step.is_level),
-        step.y - Int(strip.is_turned and step.is_level),
-      )
-
-      prove strip.has_square_in(square)
-    }
-  }
-}
-
-// A tile that's chosen for a line with no width has the middle of one of its steps.
-pub proof fn needs_more_than_a_corner(ground: Ground, tile: Tile) {
-  require ground.is_valid(), ground.map.contains(tile), ground.needs(tile)
-  claim ground.touches_more_than_a_corner(tile)
-
-  // The first case needs no help, and is kept to show that there are two.
-  if ground.shapes.first_where(shape => shape.enters(tile)) is some(shape) {
-    prove every p: Position {
-      if p.is_strictly_in(tile) and shape.holds(p) { ground.touches_more_than_a_corner(tile) }
-    }
-  } else if ground.strips.first_where(strip => strip.has_square_in(tile)) is some(strip) {
-    prove every step: Step {
-      if strip.follows(step) and step.belongs_to(tile, strip.is_turned) {
-        ground.touches_more_than_a_corner(tile)
-      }
-    } by {
-      holds_middle_of_step(ground, step)
-    }
-  }
-}
-
-pub proof fn holds_middle_of_step(ground: Ground, step: Step) {
+proof fn holds_middle_of_step(ground: Ground, step: Step) {
   require ground.is_valid(), are_following(ground.strips, step)
   claim ground.holds(middle_of(step))
 

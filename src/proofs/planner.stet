@@ -4,9 +4,7 @@ part of planner
 proof fn covers_each_point(tiles: [Tile], requested: Ground) {
   require requested.is_valid(), misses_nothing(tiles, requested, requested.map)
   claim every point: Position {
-    if requested.holds(point) {
-      any tile in tiles { point.is_in(tile) }
-    }
+    if requested.lacks(point) { point.is_in_any(tiles) }
   } by {
     ground.needs_a_square(requested, point)
   }
