@@ -238,6 +238,21 @@ pub fn Cover.totals(self, tile: Tile) -> Totals {
   }
 }
 
+// Whether a listed tile contains the piece.
+pub fn Cover.has(self, tile: Tile, piece: Tile) -> Bool {
+  claim result == covers(listed(self, tile), piece)
+  decreases tile.level
+
+  proof stays_inside(self, tile)
+  if not tile.encloses(piece) { return false }
+  :split(split) = self else return self is :whole
+  tile.level > 0
+    and (split.quarters[0].has(tile.quarter(0), piece)
+      or split.quarters[1].has(tile.quarter(1), piece)
+      or split.quarters[2].has(tile.quarter(2), piece)
+      or split.quarters[3].has(tile.quarter(3), piece))
+}
+
 pub fn Cover.add_tiles_to(self, edit tiles: List<Tile>, tile: Tile) {
   proved require any levels: Levels { is_sound(self, tile, levels) }
   claim tiles == old tiles + listed(self, tile)

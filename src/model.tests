@@ -350,3 +350,12 @@ pub fn World.plan(self, limit: Int?) -> List<Square> {
 
   listed
 }
+
+// The held squares that are inside a listed one, and no other held one.
+pub fn World.dropped_by(self, listed: [Square]) -> List<Square> {
+  Set.of(@held)
+    .keys()
+    .filter(square => listed.any(each => each.holds(square)))
+    .filter(square => not @held.any(each => each != square and each.holds(square)))
+    .sorted_by(square => square.path())
+}

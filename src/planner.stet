@@ -4,15 +4,20 @@ import ./fewest { Fewest }
 import ./gap { Gap }
 import ./greedy
 import ./ground { Ground, Shape }
-import ./held { Held }
+import ./held { Held, is_outermost }
 import ./position { Position }
 import ./strip { Strip }
 import ./tile { Level, Levels, Tile, area_at }
 
 part proofs/planner
 
-// `strips` are the sides that were chosen for the lines with no width.
-pub data Plan { tiles: List<Tile>, area: Int, strips: List<Strip> }
+pub data Plan {
+  tiles: List<Tile>,
+  area: Int,
+  dropped: List<Tile>,  // the held tiles that the listed ones replace
+  dropped_area: Int,
+  strips: List<Strip>,  // the sides that were chosen for the lines with no width
+}
 
 // The limit is below the number of tiles that the shapes need at this level, or any finer one.
 pub data OverLimit { needed: Int, level: Level }
@@ -123,6 +128,28 @@ pub fn plan(shapes: [Shape], map: Tile, held: [Tile], levels: Levels, limit: Int
   // The area is that of the tiles.
   claim if succeeds { result.area == cover.area_of(result.tiles) }
 
+  // The dropped tiles are just the held ones that are inside a listed tile, and no other held one.
+  claim if succeeds {
+    every tile: Tile {
+      result.dropped.has(tile) == (is_outermost(tile, held) and cover.covers(result.tiles, tile))
+    }
+  }
+
+  // None is dropped twice, and their area is right.
+  claim if succeeds {
+    cover.are_apart(result.dropped) and result.dropped_area == cover.area_of(result.dropped)
+  }
+
+  // No requested point is lost by deleting them, along with any held tiles inside them.
+  claim if succeeds {
+    every p: Position {
+      if asked.holds(p) {
+        p.is_in_any(result.tiles)
+          or any tile in held { p.is_in(tile) and not cover.covers(result.dropped, tile) }
+      }
+    }
+  }
+
   // It always gets as far as a list or a refusal, given the memory.
   claim terminates
   claim never panics except ["deep recursion"]
@@ -150,7 +177,26 @@ pub fn plan(shapes: [Shape], map: Tile, held: [Tile], levels: Levels, limit: Int
   proof cover.stays_on_grid(found, map)
   proof covers_each_point(tiles, requested)
   proof touches_more_than_corners(found, requested)
-  Plan { tiles, area: found.totals(map).area, strips }
+  proof cover.stays_inside(found, map)
+  (dropped, dropped_area) = replaced_by(found, holdings)
+  proof loses_nothing(tiles, dropped, asked)
+  Plan { tiles, area: found.totals(map).area, dropped, dropped_area, strips }
+}
+
+// The outermost held tiles that are inside listed ones, and their area.
+fn replaced_by(found: Cover, holdings: Held) -> (List<Tile>, Int) {
+  spec tiles = listed(found, holdings.area)
+  claim every tile: Tile {
+    result.0.has(tile) == (is_outermost(tile, holdings.tiles) and cover.covers(tiles, tile))
+  }
+
+  claim cover.are_apart(result.0) and result.1 == cover.area_of(result.0)
+
+  outermost = holdings.outermost()
+  dropped = outermost.filter(tile => found.has(holdings.area, tile))
+  proof cover.stays_inside(found, holdings.area)
+  prove cover.area_of(dropped) <= cover.area_of(outermost)
+  (dropped, dropped.sum(tile => tile.area()))
 }
 
 // Chooses the sides that need the fewest tiles of the level `coarsest`. It counts larger tiles

@@ -31,20 +31,17 @@ fn levels_of(world: World, map: Tile) -> Levels {
   Levels { finest: map.level - world.max_zoom, coarsest: map.level - world.min_zoom }
 }
 
+fn real_outcome(world: World, limit: Int?, magnify: Int = 0) -> Plan? {
+  map = Tile.whole_map(world.depth + magnify)
+  plan(shapes_of(world, magnify), map, held_of(world, map), levels_of(world, map), limit) catch _ {
+    none
+  }
+}
+
 // Runs the real planner on the world, magnified 2^magnify times. It's none if over the limit.
 fn real_plan(world: World, limit: Int?, magnify: Int = 0) -> List<Square>? {
-  map = Tile.whole_map(world.depth + magnify)
-  found = plan(
-    shapes_of(world, magnify),
-    map,
-    held_of(world, map),
-    levels_of(world, map),
-    limit,
-  ) catch _ {
-    return none
-  }
-
-  found.tiles.map(tile => square_of(tile, map.level))
+  found = try real_outcome(world, limit, magnify)
+  found.tiles.map(tile => square_of(tile, world.depth + magnify))
 }
 
 fn square_of(tile: Tile, depth: Int) -> Square {
@@ -206,4 +203,24 @@ test "every requested point lies in a listed tile, even on a border" (seed: u64,
       expect is_covered or not is_requested(world, Spot { x, y })
     }
   }
+}
+
+test "no point is lost by dropping tiles, and a second run lists nothing" (
+  seed: u64,
+  limit_seed: u64?,
+) {
+  world = with_held(each(random_world(seed), tangled_world(seed)), seed)
+  found = real_outcome(world, limit_seed.map(drawn => random_limit(world, drawn))) else return
+  listed = found.tiles.map(tile => square_of(tile, world.depth))
+  dropped = found.dropped.map(tile => square_of(tile, world.depth))
+  expect dropped == world.dropped_by(listed) and found.dropped_area == world.area_of(dropped)
+
+  after = listed + world.held.filter(square => not dropped.any(each => each.holds(square)))
+  for x in 0..=4 << world.depth {
+    for y in 0..=4 << world.depth {
+      expect world.is_in_any(Spot { x, y }, 4, after) or not is_requested(world, Spot { x, y })
+    }
+  }
+
+  expect real_plan(World { ..world, held: after }, each(none, some(0))) == []
 }
