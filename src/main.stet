@@ -1,6 +1,7 @@
-// tilecover [FILE] --max-zoom ZOOM [--min-zoom ZOOM] [--limit COUNT]
+// tilecover [FILE] --max-zoom ZOOM [--min-zoom ZOOM] [--limit COUNT] [--have FILE]...
 //
-// Reads a map and its shapes, and prints the tiles that cover them and their total area.
+// Reads a map and its shapes, and prints the tiles that cover them and their total area. With
+// --have, it lists only what the tiles in those files leave missing.
 import cli
 import io
 import system
@@ -12,12 +13,13 @@ import ./tile { Levels, Tile, max_level }
 // `map SIDE`, and then any number of `polygon X,Y X,Y X,Y ...` and `route WIDTH X,Y ...`.
 data Options {
   file: cli.FileOrDash?,
-  max_zoom: Zoom,      // the zoom of the smallest tiles that may be listed
-  min_zoom: Zoom = 0,  // the zoom of the largest ones, where 0 is the whole map
-  limit: Count?,       // the most tiles to list
+  max_zoom: Zoom,        // the zoom of the smallest tiles that may be listed
+  min_zoom: Zoom = 0,    // the zoom of the largest ones, where 0 is the whole map
+  limit: Count?,         // the most tiles to list
+  have: List<cli.File>,  // a list of tiles that are already held, such as an earlier output
 } where min_zoom <= max_zoom, "--min-zoom is above --max-zoom"
 
-Options is cli.Cli { file as "FILE" }
+Options is cli.Cli { file as "FILE", have as "--have FILE" }
 
 type Zoom = Int where 0 <= it <= max_level
 type Count = Int where it >= 0
@@ -25,11 +27,26 @@ type Count = Int where it >= 0
 // The ways that a run can fail. Each one holds the message for the user.
 type Failure = over_limit(Text) | bad_input(Text) | write_failed(Text)
 
-fn read_request(file: cli.FileOrDash?) -> Request {
-  bytes = io.reader_or_stdin(file?.path()).read_all() catch e { fail Failure.bad_input("{e}") }
+// Reads standard input if there's no path.
+fn read_text(path: Path?) -> Text {
+  bytes = io.reader_or_stdin(path).read_all() catch e { fail Failure.bad_input("{e}") }
 
   // Only a comment can have other bytes than ASCII, so its encoding doesn't matter.
-  request.parse(bytes.utf8_lossy()) catch bad { fail Failure.bad_input(describe_mistake(bad)) }
+  bytes.utf8_lossy()
+}
+
+fn read_request(file: cli.FileOrDash?) -> Request {
+  text = read_text(file?.path())
+  request.parse(text) catch bad { fail Failure.bad_input(describe_mistake(bad)) }
+}
+
+fn read_held(file: cli.File, map: Tile) -> List<Tile> {
+  proved require map.left == 0 and map.top == 0
+
+  text = read_text(file.path())
+  request.parse_held(text, map) catch bad {
+    fail Failure.bad_input("\"{file.text()}\": {describe_mistake(bad)}")
+  }
 }
 
 fn describe_mistake(bad: BadInput) -> Text {
@@ -54,10 +71,12 @@ fn allowed_levels(options: Options, map: Tile) -> Levels {
   Levels { finest: map.level - options.max_zoom, coarsest: map.level - options.min_zoom }
 }
 
-fn print_plan(plan: Plan, map: Tile) {
+fn print_plan(plan: Plan, map: Tile, is_top_up: Bool) {
   io.with_stdout(add => {
     for tile in plan.tiles { add("{tile.name(map)}\n") }
-    add("total: tiles {plan.tiles.size}, area {plan.area}\n")
+    for tile in plan.dropped { add("drop {tile.name(map)}\n") }
+    again = if is_top_up { ", again {plan.dropped_area}" } else { "" }
+    add("total: tiles {plan.tiles.size}, area {plan.area}{again}\n")
   }) catch e {
     fail Failure.write_failed("the output is incomplete: {e.text()}")
   }
@@ -66,11 +85,12 @@ fn print_plan(plan: Plan, map: Tile) {
 fn run(options: Options) {
   Request { map, shapes } = read_request(options.file)
   levels = allowed_levels(options, map)
-  plan = planner.plan(shapes, map, [], levels, options.limit) catch over {
+  held = options.have.flat_map(file => read_held(file, map))
+  plan = planner.plan(shapes, map, held, levels, options.limit) catch over {
     fail Failure.over_limit(describe_shortfall(over, map))
   }
 
-  print_plan(plan, map)
+  print_plan(plan, map, is_top_up: not options.have.is_empty())
 }
 
 // Prints the message on standard error, with any control characters escaped, and returns the code.

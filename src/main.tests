@@ -1,5 +1,5 @@
 // These tests run the real main on a simulated machine.
-import server/scenarios { CommandResult, run_command, start_command }
+import server/scenarios { CommandResult, run_command, start_command, write_file }
 import ./model { Square, World }
 import ./worlds
 
@@ -119,6 +119,97 @@ test "a limit is met if the tiles on a line's other side would meet it" with sce
   })
 }
 
+// Runs the command with these held tiles.
+fn top_up(options: Str, input: Str, held: Str) -> CommandResult {
+  write_file("old.txt", held)
+  run_command("{options} --have old.txt", input: input)
+}
+
+fn printing(lines: [Str]) -> CommandResult { CommandResult { stdout: "{lines.join("\n")}\n" } }
+
+const top_half = "map 16\npolygon 0,0 16,0 16,8 0,8\n"
+
+test "an earlier output is topped up with only what's missing" with scenarios {
+  with_tool(() => {
+    trip = "map 64\npolygon 0,0 32,0 0,32\nroute 4 40,40 56,40\n"
+    expect top_up("--max-zoom 2 --limit 2", trip, "2/0/0\n2/1/0\n2/0/1\ntotal: tiles 3, area 768\n")
+      == printing(["2/2/2", "2/3/2", "total: tiles 2, area 512, again 0"])
+    expect top_up("--max-zoom 0", triangle, "")
+      == printing(["0/0/0", "total: tiles 1, area 64, again 0"])
+  })
+}
+
+test "a merge may take in held tiles, which are then dropped" with scenarios {
+  with_tool(() => {
+    expect top_up("--max-zoom 3 --limit 7", top_half, "3/4/0\n2/1/1\n2/0/0\n")
+      == printing(["2/1/0", "2/0/1", "1/1/0", "drop 3/4/0", "total: tiles 3, area 96, again 4"])
+
+    write_file("a.txt", "# spring\r\n3/4/0\r\n\r\n2/1/1  # the lake\r\n3/0/0\r\n")
+    write_file("b.txt", "2/0/0\n2/1/1\n1/1/1\ndrop 3/0/0\ntotal: tiles 3, area 96, again 4\n")
+    expect run_command("--max-zoom 3 --limit 2 --have a.txt --have b.txt", input: top_half)
+      == printing([
+        "1/0/0",
+        "1/1/0",
+        "drop 2/0/0",
+        "drop 2/1/1",
+        "drop 3/4/0",
+        "total: tiles 2, area 128, again 36",
+      ])
+  })
+}
+
+test "a tile that's partly held is needed just if a requested point is left for it" with scenarios {
+  with_tool(() => {
+    parks = "map 8\npolygon 0,0 2,0 2,2 0,2\npolygon 4,0 8,0 8,2 4,2\n"
+    expect top_up("--max-zoom 1", parks, "2/0/0\n2/2/0\n")
+      == printing(["1/1/0", "drop 2/2/0", "total: tiles 1, area 16, again 4"])
+
+    // This line is inside the one tile, but all on the borders of held ones.
+    expect top_up("--max-zoom 0", "map 8 route 0 0,4 8,4", "1/0/0\n1/1/1\n")
+      == printing(["total: tiles 0, area 0, again 0"])
+  })
+}
+
+test "a line with no width needs nothing where it runs along a held tile" with scenarios {
+  with_tool(() => {
+    expect top_up("--max-zoom 2", "map 8\nroute 0 0,4 8,4\n", "1/0/0\n2/3/2\n")
+      == printing(["2/2/2", "total: tiles 1, area 4, again 0"])
+
+    // What's left of this one fits in one tile, but only on its other side.
+    expect top_up(
+      "--min-zoom 1 --max-zoom 1 --limit 1",
+      "map 8 route 0 4,0 4,4 0,4 0,8",
+      "2/0/2\n2/0/3",
+    ) == printing(["1/0/0", "total: tiles 1, area 16, again 0"])
+  })
+}
+
+test "the limit, and a refusal, count only what's missing" with scenarios {
+  with_tool(() => {
+    huge = "map 1073741824\npolygon 0,0 536870912,0 0,536870912\n"
+    expect top_up("--min-zoom 20 --max-zoom 30 --limit 0", huge, "1/0/0\n")
+      == printing(["total: tiles 0, area 0, again 0"])
+    expect top_up("--min-zoom 2 --max-zoom 3 --limit 5", top_half, "3/4/0\n2/1/1\n2/0/0\n")
+      == refusal(
+        1,
+        "the limit can't be met: the shapes need 6 tiles even at zoom 2. Raise --limit, or lower --min-zoom",
+      )
+  })
+}
+
+test "a wrong or missing file of held tiles exits with 2, and is named" with scenarios {
+  with_tool(() => {
+    expect top_up("--max-zoom 2", triangle, "2/0/0\n2/4/0\n")
+      == refusal(2, "\"old.txt\": line 2, at \"2/4/0\": this map has no such tile")
+    expect run_command("triangle --max-zoom 2 --have triangle") == refusal(
+      2,
+      "\"triangle\": line 1, at \"map\": expected a tile as zoom/column/row, such as 3/4/0",
+    )
+    expect run_command("triangle --max-zoom 2 --have x")
+      == refusal(2, "\"x\": no such file or folder")
+  })
+}
+
 fn input_for(world: World) -> Text {
   var input = "map {1 << world.depth}"
   for figure in world.figures {
@@ -156,6 +247,42 @@ test "from text to text, the command agrees with the plain planner" (seed: u64) 
           expect outcome.exit_code == 1 and outcome.stdout == ""
           expect outcome.stderr.starts_with("tilecover: the limit can't be met")
         }
+      }
+    }
+  })
+}
+
+fn lines_for(squares: [Square], prefix: Str = "") -> Text {
+  squares.map(square => "{prefix}{square.zoom}/{square.column}/{square.row}\n").join("")
+}
+
+test "from text to text, topping up agrees with the plain planner, and leaves nothing to add" (
+  seed: u64,
+) with scenarios {
+  with_tool(() => {
+    for bare in [
+      worlds.random_world(seed),
+      worlds.tangled_world(seed),
+      worlds.vast_world(seed),
+      worlds.remote_world(seed),
+    ] {
+      world = worlds.with_held(bare, seed)
+      zooms = "--min-zoom {world.min_zoom} --max-zoom {world.max_zoom}"
+      for limit in [none, some(worlds.random_limit(world, seed))] {
+        options = if limit is some(most) { "{zooms} --limit {most}" } else { zooms }
+        outcome = top_up(options, input_for(world), lines_for(world.held))
+        listed = world.answer(limit, squares_in(outcome.stdout)) else {
+          expect outcome.exit_code == 1 and outcome.stdout == ""
+          continue
+        }
+
+        dropped = world.dropped_by(listed)
+        total =
+          "total: tiles {listed.size}, area {world.area_of(listed)}, again {world.area_of(dropped)}"
+        expect outcome
+          == CommandResult { stdout: "{lines_for(listed)}{lines_for(dropped, "drop ")}{total}\n" }
+        expect top_up(options, input_for(world), lines_for(world.held) + outcome.stdout)
+          == printing(["total: tiles 0, area 0, again 0"])
       }
     }
   })
