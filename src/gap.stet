@@ -17,7 +17,7 @@ pub type Gap { pub readonly view: View, mask: Mask }
 type Mask =
   | clear                     // None of the tile is held.
   | done                      // None of it is needed.
-  | hole(Tile)                // A shape fills it, and just this smaller tile is held.
+  | hole(Frozen<Tile>)        // A shape fills it, and just this smaller tile is held.
   | split(Frozen<[Mask; 4]>)  // Some of it is needed.
 
 // The whole map's gap.
@@ -43,7 +43,7 @@ fn mask_of(view: View, held: Held) -> Mask {
   if held.is_empty() { return :clear }
   if held.only() is some(hole) and view.is_filled() {
     proof lacks_around_hole(hole, view.ground, view.tile)
-    return :hole(hole)
+    return :hole(Frozen.of(hole))
   }
 
   quarters = [
@@ -75,7 +75,7 @@ pub fn Gap.quarter(self, quarter: Quarter) -> Gap {
     }
     :hole(hole) => {
       proof narrows_hole(hole, view.ground, @view.tile, part)
-      if hole == part { :done } else if part.encloses(hole) { :hole(hole) } else { :clear }
+      if hole.value == part { :done } else if part.encloses(hole) { :hole(hole) } else { :clear }
     }
     :split(quarters) => quarters.value[quarter]
   }

@@ -15,7 +15,7 @@ pub type Held {
   claim stands_for(@node, @tiles, @area)
 
 // A tile that's alone needs no branches down to it, so scattered small ones take little memory.
-type Node = nothing | one(Tile) | split(Frozen<[Node; 4]>)
+type Node = nothing | one(Frozen<Tile>) | split(Frozen<[Node; 4]>)
 
 pub spec fn are_apart_from(tiles: [Tile], area: Tile) -> Bool {
   every tile in tiles { tile.is_apart_from(area) }
@@ -57,7 +57,7 @@ fn node_of(inside: [Tile], area: Tile, tiles: ProofOnly<List<Tile>>) -> Node {
   decreases area.level
 
   largest = inside.max_by(each => each.level) else return :nothing
-  if inside.all(each => largest.encloses(each)) { return :one(largest) }
+  if inside.all(each => largest.encloses(each)) { return :one(Frozen.of(largest)) }
   prove not inside.has(area) and area.level > 0
   quarters = [
     node_of(in_quarter(inside, area, 0, tiles), area.quarter(0), tiles),
