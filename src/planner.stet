@@ -82,8 +82,7 @@ pub fn plan(shapes: [Shape], map: Tile, held: [Tile], levels: Levels, limit: Int
   require levels.coarsest <= map.level
   proved require ground.are_valid(shapes, map) and ground.are_map_tiles(held, map, map.level)
 
-  // Every requested point lies in a listed or a held tile, whether or not its coordinates are
-  // whole.
+  // Every requested point lies in a listed or a held tile, even if its coordinates aren't whole.
   claim if succeeds { asked.is_covered_by(result.tiles) }
 
   // Each listed tile brings a requested point that isn't held, and isn't just one of its corners.
@@ -181,6 +180,41 @@ pub fn plan(shapes: [Shape], map: Tile, held: [Tile], levels: Levels, limit: Int
   (dropped, dropped_area) = replaced_by(found, holdings)
   proof loses_nothing(tiles, dropped, asked)
   Plan { tiles, area: found.totals(map).area, dropped, dropped_area, strips }
+}
+
+// After a run's tiles are added to those held, another lists nothing, at any zooms and with any
+// limit. That's so whether or not the dropped tiles were deleted.
+pub proof fn second_run_lists_nothing(
+  shapes: [Shape],
+  map: Tile,
+  held: [Tile],
+  first: Plan,
+  after: [Tile],
+  levels: Levels,
+  limit: Int?,
+) {
+  require ground.are_valid(shapes, map), ground.are_map_tiles(after, map, map.level)
+  require levels.coarsest <= map.level, (limit else 0) >= 0
+
+  // `plan` claims this of the first run.
+  require Ground { shapes, map, held }.is_covered_by(first.tiles)
+  require every tile in first.dropped { cover.covers(first.tiles, tile) }
+
+  require every tile in first.tiles { after.has(tile) }
+  require every tile in held { after.has(tile) or cover.covers(first.dropped, tile) }
+  claim plan(shapes, map, after, levels, limit).tiles.is_empty()
+
+  spec again = Ground { shapes, map, held: after }
+  loses_nothing(first.tiles, first.dropped, Ground { shapes, map, held })
+  prove every p: Position { not again.lacks(p) }
+  prove ground.are_map_tiles([], map, 0) and again.is_covered_by([])
+  prove every level: Level {
+    every count: Int {
+      if again.takes_at_least(count, level) { count <= 0 }
+    }
+  } by {
+    prove ground.are_map_tiles([], map, level)
+  }
 }
 
 // The outermost held tiles that are inside listed ones, and their area.
