@@ -49,3 +49,32 @@ awk 'BEGIN {
 "$PROGRAM" grid --min-zoom 8 --max-zoom 30 --limit 32768 > out
 expect_total 'total: tiles 32768, area 576460752303423488'
 "$PROGRAM" grid --min-zoom 8 --max-zoom 30 --limit 32767 2>&1 | grep -q 'need 32,768 tiles'
+
+# A million held tiles, from an earlier output, have all of the half. Following its diagonal down to
+# zoom 30 would take hours, so the ground under them has to cost nothing.
+"$PROGRAM" half --max-zoom 19 > held
+timeout 60 "$PROGRAM" half --min-zoom 30 --max-zoom 30 --limit 0 --have held > out
+expect_total 'total: tiles 0, area 0, again 0'
+
+# A speck in the opposite corner needs one tile. With two more, a limit of 1 takes in all the held.
+echo 'route 2 1073741824,1073741824' | cat half - > more
+timeout 60 "$PROGRAM" more --max-zoom 30 --have held > out
+expect_total 'total: tiles 1, area 1, again 0'
+echo 'route 2 1073741824,134217728' >> more
+echo 'route 2 134217728,1073741824' >> more
+timeout 60 "$PROGRAM" more --max-zoom 30 --limit 1 --have held > out
+expect_total 'total: tiles 1, area 1152921504606846976, again 576461851815051264'
+sed -n 's/^drop //p' out > dropped
+sed '$d' held | cmp - dropped
+
+# A million single units, scattered over the map, from a pipe.
+echo 'map 1073741824 route 4294967296 0,0' > everything
+awk 'BEGIN {
+  for (at = 0; at < 1048576; at++) printf "30/%d/%d\n", at * 1024, at * 700001 % 1073741824
+}' | timeout 60 "$PROGRAM" everything --max-zoom 10 --have /dev/stdin > out
+expect_total 'total: tiles 1, area 1152921504606846976, again 1048576'
+
+# The dark squares of the chessboard have all of the grid's lines on their borders.
+"$PROGRAM" grid --min-zoom 8 --max-zoom 30 --limit 32768 > dark
+timeout 60 "$PROGRAM" grid --max-zoom 30 --have dark > out
+expect_total 'total: tiles 0, area 0, again 0'
