@@ -5,7 +5,7 @@ limit on the number of tiles, it merges those that waste the least ground first.
 
 Build it with `stet release -o out/tilecover`, and put `out` on your PATH.
 
-    tilecover [FILE] --max-zoom ZOOM [--min-zoom ZOOM] [--limit COUNT]
+    tilecover [FILE] --max-zoom ZOOM [--min-zoom ZOOM] [--limit COUNT] [--have FILE]...
 
 For example:
 
@@ -48,6 +48,33 @@ includes its border, so one that a shape only touches isn't needed. NOTES.md has
 It exits with 1 if the limit can't be met, 2 for wrong input or options, and 3 if output was lost.
 If the reader of its output goes away, as with `| head`, it ends quietly with 141.
 
+## Topping up
+`--have FILE` names tiles that you already hold, and the list then has only what's missing. It may
+be repeated. To extend the trip above:
+
+    $ tilecover trip.txt --max-zoom 2 > first.txt
+    $ echo 'route 4 40,56 56,56' >> trip.txt
+    $ tilecover trip.txt --max-zoom 2 --have first.txt
+    2/2/3
+    2/3/3
+    total: tiles 2, area 512, again 0
+    $ tilecover trip.txt --max-zoom 2 --have first.txt --limit 1
+    1/1/1
+    drop 2/2/2
+    drop 2/3/2
+    total: tiles 1, area 1024, again 512
+
+The limit counts only listed tiles. A merge may take in held ground, which is waste like any other.
+Each held tile inside a listed one then gets a `drop` line, and you can delete it once you've
+fetched the list. One that's inside another held tile gets no line. `again` is the area of the
+dropped tiles. A held tile includes its border, so a line with no width along one needs nothing.
+
+FILE has one `zoom/column/row` on each line, with blank lines, comments and line ends as in the
+input. A line whose first word is `drop` or `total:` is skipped, so earlier outputs can be given as
+they are, or joined together. The tiles may come in any order, repeat or contain one another, and
+may have any zoom that the map has. Any other line, a tile that isn't on the map, or a file that
+can't be read gives exit 2.
+
 ## Speed
 Time and memory grow with the length of the outlines, measured in tiles of `--max-zoom`: 3 million
 tiles take about a second and 220 MB. A `--min-zoom` that splits filled ground adds those tiles.
@@ -56,26 +83,35 @@ With a limit, it usually looks no deeper than that limit needs, so 1,000 tiles a
 shapes, it has to follow them down to `--max-zoom`. For a square one unit inside the largest map,
 that's about 20 s at zoom 24, and twice as long for each zoom after, even with `--limit 1`.
 
-## What's proved
-These hold for all shapes that the parser accepts, on every map. They're the claims on `plan`, in
-src/planner.stet. A tile is *needed* if a shape has a point strictly inside it, or if it's the side
-that's chosen for a line with no width along a border (see NOTES.md).
+A million held tiles take about a second and 200 MB, and the ground under them takes no time. If
+they're all tiny, and lie along an outline or in pairs far apart, it's up to 6 s and 1.3 GB.
 
-- Every requested point lies in a listed tile, even one with fractional coordinates, or on a border.
+## What's proved
+These hold for all shapes and held tiles that the parser accepts, on every map. They're the claims
+on `plan`, in src/planner.stet. A requested point is *missing* if it lies in no held tile, and not
+on the border of one. A tile is *needed* if a missing point is strictly inside it, or if it's the
+side that's chosen for a missing stretch of a line with no width (see NOTES.md).
+
+- Every requested point lies in a listed tile, or in a held tile that isn't dropped. That includes
+  points with fractional coordinates, and those on a border.
 - No two listed tiles share any ground, so none contains another.
 - The list never exceeds the limit, each tile has an allowed zoom, and the area is the tiles' sum.
-- A limit is only refused if no list of allowed tiles could hold every requested point within it,
+- A limit is only refused if no list of allowed tiles could hold every missing point within it,
   whichever side of a border it took. Every such list has at least as many tiles as the refusal
   says, even with tiles as large as those of the zoom that it names.
 - Lines with no width get their usual sides, unless no list could meet the limit with those.
-- Each listed tile is needed, and has a requested point that isn't one of its corners.
+- Each listed tile is needed, and has a missing point that isn't one of its corners.
+- If the listed tiles are added to those held, planning again lists nothing, at any zooms and limit.
+- The dropped tiles are just the held ones that are inside a listed tile, and inside no other held
+  one. So the list brings all of their ground back. Each comes once, and `again` is their area.
 - With no limit, a listed tile is needed throughout: so is each tile of `--max-zoom` inside it.
 - With a limit, the list is just what you'd get by starting from the one with no limit, and making
   the merge that adds the least ground until it fits. Looking less deep never changes it.
-- Planning always ends, with a list or a refusal. It never crashes, and no number overflows.
+- Planning always ends, with a list or a refusal. Given the memory and stack, it never crashes,
+  and no number overflows.
 
 Where the proofs stop:
-- They begin with the parsed shapes and end with the tiles and their area.
+- They begin with the parsed shapes and held tiles, and end with the tiles and their areas.
 - They take the meaning of a polygon, a route and a needed tile from the definitions in
   src/ground.stet and the spec functions that it calls, and that of merging from src/greedy.stet.
   The comparison with a plain planner, which shares no code with those, is what checks that they
@@ -86,13 +122,16 @@ Where the proofs stop:
 ## What's only tested
 - That the shapes are the ones in the input. It's proved only that the parser lets through none
   that's off the map, or that's a single point with no width.
+- That the held tiles are the ones in the files. It's proved only that each is a tile of the map.
+- The order of the `drop` lines.
 - That when lines change sides, the sides need the fewest tiles, and no line gets both.
 - Passing the options to the planner, printing the tiles' names and the total, and the messages and
   exit codes.
 
 These are checked on examples, and by comparing the whole command with the plain planner on random
-shapes. Those include vast and tiny ones on the largest map, with coordinates anywhere.
+shapes, with and without held tiles. Those include vast and tiny ones on the largest map, with
+coordinates anywhere.
 
 ## What's checked as it runs
-That the input is well formed, that `--min-zoom` isn't above `--max-zoom`, and that the map can be
-divided that finely. Otherwise it exits with 2.
+That the input and the files of held tiles are well formed, that `--min-zoom` isn't above
+`--max-zoom`, and that the map can be divided that finely. Otherwise it exits with 2.
