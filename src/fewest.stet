@@ -43,6 +43,8 @@ pub fn at_level(gap: Gap, strips: [Strip], level: Level) -> Fewest {
   prove chosen.is_valid()
   prove every each in choice.taken { each.is_on_grid() and each.level == level }
   prove has_entered(choice.taken, chosen, level)
+
+  // Each piece has a taken tile on the side that it's now on.
   prove every piece in turned { is_served(piece, choice.taken, level) }
   proof miss_nothing(choice.taken, chosen, level)
   Fewest { tiles: choice.taken, strips: turned }
@@ -73,8 +75,6 @@ fn add_entered(edit wanted: List<Pair>, gap: Gap, level: Level) {
   }
 
   for at in 0..4 {
-    invariant every pair in wanted { is_wanted(pair, gap.view.ground, level) }
-    invariant every pair in old wanted { wanted.has(pair) }
     invariant every part: Tile {
       if part.is_on_grid()
           and part.level == level
@@ -84,7 +84,6 @@ fn add_entered(edit wanted: List<Pair>, gap: Gap, level: Level) {
       }
     }
 
-    proof tile.quarters_are_on_grid(gap.view.tile, at)
     add_entered(edit wanted, gap.quarter(at), level)
   }
 

@@ -58,7 +58,6 @@ fn node_of(inside: [Tile], area: Tile, tiles: ProofOnly<List<Tile>>) -> Node {
 
   largest = inside.max_by(each => each.level) else return :nothing
   if inside.all(each => largest.encloses(each)) { return :one(Frozen.of(largest)) }
-  prove not inside.has(area) and area.level > 0
   quarters = [
     node_of(in_quarter(inside, area, 0, tiles), area.quarter(0), tiles),
     node_of(in_quarter(inside, area, 1, tiles), area.quarter(1), tiles),
@@ -77,7 +76,6 @@ fn in_quarter(inside: [Tile], area: Tile, at: Quarter, tiles: ProofOnly<List<Til
   part = area.quarter(at)
   proof tile.quarters_are_on_grid(area, at)
   prove every each in inside { part.contains(each) or each.is_apart_from(part) } by {
-    prove each.level < area.level
     tile.nests(each, part)
   }
 

@@ -48,14 +48,12 @@ pub fn best_matches(graph: Graph) -> List<Match> {
   }
 
   loop {
-    invariant mates.are_in(graph)
     decreases mates.unmatched()
 
     Search { visits, ends } = search(graph, mates)
     if ends.is_empty() { return matches_of(mates, visits) }
     spec before = mates
     for at, end in ends {
-      invariant mates.are_in(graph)
       invariant if at == 0 { mates == before } else { mates.unmatched() < before.unmatched() }
 
       if mates.of_light[end] is none { mates.shift(graph, visits, end) }
@@ -81,15 +79,11 @@ fn search(graph: Graph, mates: Mates) -> Search {
 
   var queue = List<Size>()
   for dark, mate in mates.of_dark {
-    invariant every each in queue { each < dark and mates.of_dark[each] is none }
-    invariant every each in 0..dark { mates.of_dark[each] is not none or queue.has(each) }
-
     if mate is none { queue.push(dark) }
   }
 
   var visits = List<Visit?>.filled(graph.light_count, none), ends = List<Size>(), order = 0
   while order < queue.size {
-    invariant 0 <= order <= queue.size
     invariant are_visits(visits, graph) and are_ends(ends, visits, mates)
     invariant lead_back(visits, mates, Int.max_value()) and is_queue(queue, mates, visits)
     invariant every at in 0..order { is_explored(queue[at], graph, visits) }
@@ -98,10 +92,8 @@ fn search(graph: Graph, mates: Mates) -> Search {
     dark = queue[order]
     spec work = queue.size + visits.count(visit => visit is none)
     for index, light in graph.neighbors[dark] {
-      invariant order < queue.size and queue[order] == dark
       invariant are_visits(visits, graph) and are_ends(ends, visits, mates)
       invariant lead_back(visits, mates, Int.max_value()) and is_queue(queue, mates, visits)
-      invariant every at in 0..order { is_explored(queue[at], graph, visits) }
       invariant every at in 0..index { visits[graph.neighbors[dark][at]] is not none }
       invariant queue.size + visits.count(visit => visit is none) <= work
 
@@ -129,6 +121,7 @@ fn Mates.shift(edit self, graph: Graph, visits: [Visit?], end: Size) {
   var light = end
   var visit = visits[end] else return
   while @of_dark[visit.dark] is some(mate) {
+    // Each change leaves a matching of the same size, and only the last step makes it larger.
     invariant @are_in(graph) and @unmatched() == (old self).unmatched()
     invariant light < visits.size and @of_light[light] is none and visits[light] == visit
     invariant if is_clear { lead_back(visits, self, visit.order) }
@@ -159,8 +152,6 @@ fn matches_of(mates: Mates, visits: [Visit?]) -> List<Match> {
 
   var matches = List<Match>()
   for dark, mate in mates.of_dark {
-    invariant are_matches_of(matches, mates, visits, dark)
-
     light = mate else continue
     matches.push(Match { dark, light, is_light_taken: visits[light] is not none })
   }

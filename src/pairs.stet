@@ -99,20 +99,7 @@ fn graph_of(pairs: [Pair], darks: Set<Tile>, lights: Set<Tile>) -> Graph {
   }
 
   var graph = Graph { neighbors: List.filled(darks.size, []), light_count: lights.size }
-  for at, pair in pairs {
-    invariant graph.is_valid()
-      and graph.neighbors.size == darks.size
-      and graph.light_count == lights.size
-    invariant every each in pairs[..at] {
-      graph.joins(node_of(each.first, darks), node_of(each.second, lights))
-    }
-
-    invariant every dark in 0..darks.size {
-      every light in graph.neighbors[dark] {
-        pairs.has(Pair { first: darks.key_at(dark), second: lights.key_at(light) })
-      }
-    }
-
+  for pair in pairs {
     graph.neighbors[node_of(pair.first, darks)].push_unique(node_of(pair.second, lights))
   }
 

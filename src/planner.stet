@@ -208,13 +208,6 @@ pub proof fn second_run_lists_nothing(
   loses_nothing(first.tiles, first.dropped, Ground { shapes, map, held })
   prove every p: Position { not again.lacks(p) }
   prove ground.are_map_tiles([], map, 0) and again.is_covered_by([])
-  prove every level: Level {
-    every count: Int {
-      if again.takes_at_least(count, level) { count <= 0 }
-    }
-  } by {
-    prove ground.are_map_tiles([], map, level)
-  }
 }
 
 // The outermost held tiles that are inside listed ones, and their area.

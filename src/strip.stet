@@ -133,21 +133,11 @@ fn all_without_held(take strips: List<Strip>, held: Held) -> List<Strip> {
     are_following(result, step) == (are_following(strips, step) and not step.is_in_any(held.tiles))
   }
 
-  if held.is_empty() {
-    prove held.tiles.is_empty() by {
-      if held.tiles.first() is some(first) { prove map.contains(first) }
-    }
-
-    return strips
-  }
+  if held.is_empty() { return strips }
 
   var pieces = List<Strip>()
-  for at, whole in strips {
+  for whole in strips {
     invariant are_usual(pieces, map) and every piece in pieces { piece.is_on(map) }
-    invariant every step: Step {
-      are_following(pieces, step)
-        == (are_following(strips[..at], step) and not step.is_in_any(held.tiles))
-    }
 
     pieces.append(without_held(whole, held))
   }
@@ -172,7 +162,6 @@ fn without_held(whole: Strip, held: Held) -> List<Strip> {
 
   var rest = List<Strip>()
   for at, piece in pieces {
-    invariant are_parts_of(rest, whole)
     invariant every step: Step {
       are_following(rest, step)
         == (are_following(pieces[..at], step)

@@ -138,11 +138,6 @@ pub proof fn parts_are_in_quarters(tile: Tile) {
       quarters_are_on_grid(tile, at)
       nests(part, tile.quarter(at))
     }
-
-    prove tile.quarter(0).contains(part)
-      or tile.quarter(1).contains(part)
-      or tile.quarter(2).contains(part)
-      or tile.quarter(3).contains(part)
   }
 }
 

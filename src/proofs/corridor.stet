@@ -252,7 +252,7 @@ proof fn enters_between_ends(corridor: Corridor, tile: Tile, p: Position) {
   } else {
     (m, n) = (line.offset(high), -line.offset(low))
     crossing = mix(m, Position.of(low), n, Position.of(high))
-    prove line.across(crossing) == 0
+    prove line.across(crossing) == 0  // The diagonal meets the line there.
     diagonal_is_inside(tile, m, low, n, high)
     line_is_beside(corridor, p, crossing)
     stays_between_ends(corridor, tile, p, crossing)
@@ -329,6 +329,8 @@ pub proof fn enters_if_leaning(corridor: Corridor, tile: Tile, p: Position, at: 
   scale = p.scale * q.scale
   x = min(max(q.x * p.scale, tile.left * scale), tile.right() * scale)
   y = min(max(q.y * p.scale, tile.top * scale), tile.bottom() * scale)
+
+  // Clamping x is no worse.
   clamp_is_closer(p.x, p.scale, q.x, q.scale, tile.left, tile.right(), x)
   clamp_is_closer(p.y, p.scale, q.y, q.scale, tile.top, tile.bottom(), y)  // And so it is for y.
   pair = Pair { x, y, along: at.part * p.scale, scale }

@@ -39,7 +39,6 @@ proof fn are_all_wanted(pieces: [Strip], requested: Ground, level: Level) {
     is_wanted(tiles_beside(piece, requested.map, level), requested, level)
   } by {
     step = piece.step_at(piece.start)
-    prove piece.follows(step)
     ground.lacks_middle_of_step(requested, step)  // That middle is only in these two tiles.
   }
 }

@@ -34,7 +34,6 @@ proof fn lacks_around_hole(hole: Tile, requested: Ground, area: Tile) {
   at = if hole.is_apart_from(area.quarter(0)) { 0 } else { 3 }
   tile.quarters_are_on_grid(area, 0)
   tile.nests(hole, area.quarter(0))
-  prove are_apart_from(requested.held, area.quarter(at))
   ground.needs_what_is_not_held(requested, area.quarter(at))
   prove requested.lacks_inside(area.quarter(at))
 }
@@ -65,11 +64,5 @@ proof fn narrows_hole(hole: Tile, requested: Ground, area: Tile, part: Tile) {
   }
 
   tile.nests(hole, part)
-  if hole == part {
-    ground.needs_what_is_not_held(requested, part)
-  } else if part.contains(hole) {
-    prove hole.level < part.level
-    prove requested.enters_all_of(part)
-    prove is_alone(hole, requested.held, part)
-  }
+  if hole == part { ground.needs_what_is_not_held(requested, part) }
 }

@@ -160,7 +160,7 @@ proof fn polygon_needs_a_square(points: List<Point>, p: Position, map: Tile) {
       if hairlines.is_on_grid_line(edge) {
         step = step_at(edge, p, map)
         if step.is_spike_of(ring) {
-          hairline_needs_a_square(polygon, step, p, map)
+          hairline_needs_a_square(polygon, step, p, map)  // A spike gets a strip, as a route does.
         } else {
           has_ground_beside(ring, step, map)
           square = if outline.meets(ring, square_after(step, map)) {

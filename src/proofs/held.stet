@@ -34,12 +34,9 @@ proof fn join_outermost(a: [Tile], b: [Tile], c: [Tile], d: [Tile], tiles: [Tile
   cover.joins_apart(a, b)
   cover.joins_apart(a + b, c)
   cover.joins_apart(a + b + c, d)
-  prove area_of(a + b + c + d) <= area.area()
   prove every each in tiles {
     if is_outermost(each, tiles) and area.contains(each) { (a + b + c + d).has(each) }
   } by {
-    prove each.level < area.level
     tile.parts_are_in_quarters(area)
-    prove a.has(each) or b.has(each) or c.has(each) or d.has(each)
   }
 }

@@ -70,13 +70,6 @@ pub proof fn needs_what_is_not_held(ground: Ground, tile: Tile) {
 
   claim if cover.covers(ground.held, tile) { not ground.needs(tile) } by {
     prove not ground.lacks_inside(tile)
-    prove every step: Step {
-      if step.belongs_to(tile, false) or step.belongs_to(tile, true) {
-        not are_following(ground.strips, step)
-      }
-    } by {
-      prove step.is_in_any(ground.held)
-    }
   }
 }
 
@@ -191,8 +184,6 @@ pub proof fn needs_just_if_a_quarter_is(ground: Ground, tile: Tile) {
   needs_just_if_a_square_is(ground, tile)
   prove every at in 0..4 {
     ground.needs(tile.quarter(at)) == ground.needs_a_square_of(tile.quarter(at))
-  } by {
-    needs_just_if_a_square_is(ground, tile.quarter(at))
   }
 
   prove ground.needs_a_square_of(tile)
@@ -224,7 +215,6 @@ pub proof fn lacks_inside_by_quarters(ground: Ground, tile: Tile) {
       }
     } by {
       lacks_middle_of_step(ground, step)
-      prove middle_of(step).is_strictly_in(tile)
     }
   }
 
@@ -254,12 +244,8 @@ pub proof fn lacks_inside_by_quarters(ground: Ground, tile: Tile) {
       }
     } by {
       square = square_after(step, ground.map)
-      prove tile.contains(square)
       is_inside_if_a_point_is(step, p, tile, ground.map)
-      if ground.enters_all_of(tile) {
-        lacks_if_entered(ground, square, p)
-        lacks_in_a_quarter(ground, square, tile)
-      }
+      if ground.enters_all_of(tile) { lacks_if_entered(ground, square, p) }
     }
   }
 }
@@ -278,9 +264,4 @@ proof fn is_inside_if_a_point_is(step: Step, p: Position, tile: Tile, map: Tile)
   claim step.belongs_to(tile, false) and step.belongs_to(tile, true)
 
   prove tile.contains(square_after(step, map))
-  prove if step.is_level {
-    tile.top < step.y < tile.bottom()
-  } else {
-    tile.left < step.x < tile.right()
-  }
 }
