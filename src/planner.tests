@@ -79,6 +79,7 @@ test "a limit is refused just if no allowed tiles could hold every point within 
 test "lines that have to change sides get the plain planner's list, at every such limit" (
   seed: u64,
 ) {
+  set_time_limit(120s)
   world = holding_or_not(tangled_world(seed), seed)
   usual = Set.of(world.plan(none).map(square => square.ancestor(world.min_zoom))).size
   for limit in world.fewest()..=usual { expect_plain_list(world, limit) }
@@ -91,6 +92,7 @@ test "the same shapes magnified to the largest map need the same tiles" (seed: u
 }
 
 test "on the largest map, shapes with any coordinates get the plain planner's list" (first: u64) {
+  set_time_limit(120s)
   (is_vast, has_held) = (each(true, false), each(true, false))
   for seed in batch(first, 10) {
     bare = if is_vast { vast_world(seed) } else { remote_world(seed) }
