@@ -1,10 +1,15 @@
 # Notes
 
 ## Open questions about the spec
-None.
+- Which held tiles does a line with no width need, where it runs along their border? The ticket for
+  `--spare` says that a shape that just ends at a border doesn't make a tile needed. But such a line
+  gets nothing listed there, so deleting the tiles on both sides would break rule 1. For now it
+  keeps one side, as the list does (see the last rules below). That can keep a tile that could have
+  gone, if the line's other side stays too.
 
 ## Rules that must always hold
-1. Every point that I asked for lies in a listed tile, or in a held tile that I'm not told to drop.
+1. Every point that I asked for lies in a listed tile, or in a held tile that I'm not told to drop
+   and that isn't called spare.
 2. No listed tile contains another.
 3. The list is never longer than my limit, and has only the zoom levels that I allowed. Held tiles
    don't count toward the limit, and may have any zoom.
@@ -13,11 +18,14 @@ None.
 5. A tile that a shape only touches at a corner is never added for it.
 6. Once each line with no width has its side, extra ground is only fetched to meet my limit, and
    the merge that wastes least comes first.
-7. The total area is that of the listed tiles, and `again` is that of the dropped ones.
+7. The total area is that of the listed tiles, `again` is that of the dropped ones, and `spare` is
+   that of the spare ones.
 8. Each listed tile brings a requested point that I don't hold. So if I add the output to what I
-   hold and run again, nothing is listed.
+   hold and run again, nothing is listed, even after I delete the dropped and spare tiles.
 9. I'm never told to drop ground that the list doesn't bring back.
 10. Planning never crashes.
+11. `--spare` never changes the list, the `drop` lines, or whether a limit is met.
+12. Every spare tile is one that I hold, and none is also dropped.
 
 ## Other rules
 - A route of width 0, or a spike in a polygon's outline, that runs along a border gets the tiles on
@@ -39,7 +47,11 @@ None.
 - A refusal counts only the tiles that are missing. It may name a zoom below `--min-zoom`, if the
   limit is already too low there.
 - Tiles are listed quarter by quarter: top left, top right, bottom left, bottom right. So are the
-  dropped ones.
-- A held tile that's inside another held tile gets no `drop` line. Four that fill their parent get
-  one each.
+  dropped ones, and the spare ones.
+- A held tile that's inside another held tile gets no `drop` or `spare` line. Four that fill their
+  parent get one each.
 - The numbers in a held tile's name are digits alone, with no sign.
+- A held tile on the usual side of a line with no width isn't spare, even if the other side is held
+  or listed too.
+- A held tile on the line's other side isn't spare if, for some stretch along it, the usual side is
+  neither held nor listed.
