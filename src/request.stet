@@ -119,7 +119,7 @@ pub fn parse_held(input: Str, map: Tile) -> List<Tile> {
   for index, line in lines_of(input) {
     words = without_comment(line).words().map(text => Word { text, line: index + 1 })
     first = words.first() else continue
-    if first.text is "drop" | "total:" { continue }
+    if first.text is "drop" | "spare" | "total:" { continue }
     tiles.push(parse_tile(first, map))
     if words.get(1) is some(extra) { fail extra.refused(:after_a_tile) }
   }

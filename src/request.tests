@@ -89,6 +89,7 @@ test "held tiles may have comments, blank lines and the rest of an earlier outpu
   expect held_names("\u{feff}# spring\r\n3/7/0\r\n\r\n\t1/0/1  # a lake\r0/0/0#x")
     == "3/7/0 1/0/1 0/0/0"
   expect held_names("2/1/3\n drop 3/2/6\ntotal: tiles 1, area 4, again 1\n2/1/3\n") == "2/1/3 2/1/3"
+  expect held_names("spare 3/0/0\n2/1/3\n\tspare 2/1/3\nspare\n") == "2/1/3"
 }
 
 test "the last unit of the largest map can be held" {
@@ -99,6 +100,7 @@ test "the last unit of the largest map can be held" {
 test "any other line of held tiles is refused, with its number" {
   word = each("1/0", "1/0/0/0", "1/0/", "1/-1/0", "+1/0/0", "1/0.0/0", "total", "drops", "map")
   expect held_refusal("0/0/0\r{word}") == (2, word, :not_a_tile)
+  expect held_refusal("spares 1/0/0") == (1, "spares", :not_a_tile)
   expect held_refusal("1/0/0 1/1/0") == (1, "1/1/0", :after_a_tile)
 }
 
