@@ -257,15 +257,18 @@ pub fn World.nearby(self) -> List<Square> {
   squares
 }
 
+fn World.lines(self) -> List<(Spot, Spot)> {
+  @figures.flat_map(figure => match figure {
+    :polygon(ring) => sides(ring)
+    :route(_, path) => legs(path)
+  })
+}
+
 // The fewest squares of `min_zoom` that hold every missing point. It prefers neither side of a
 // border, and doesn't ask whether a line there has ground beside it.
 pub fn World.fewest(self) -> Int {
   coarse = World { ..self, max_zoom: @min_zoom }
-  lines = @figures.flat_map(figure => match figure {
-    :polygon(ring) => sides(ring)
-    :route(_, path) => legs(path)
-  })
-
+  lines = @lines()
   var pairs = List<(Square, Square)>()
   for square in coarse.nearby() {
     if @lacks(square, lines) { pairs.push((square, square)) }
@@ -351,11 +354,25 @@ pub fn World.plan(self, limit: Int?) -> List<Square> {
   listed
 }
 
-// The held squares that are inside a listed one, and no other held one.
-pub fn World.dropped_by(self, listed: [Square]) -> List<Square> {
+// The held squares that are inside no other held one.
+fn World.outermost(self) -> List<Square> {
   Set.of(@held)
     .keys()
-    .filter(square => listed.any(each => each.holds(square)))
     .filter(square => not @held.any(each => each != square and each.holds(square)))
     .sorted_by(square => square.path())
+}
+
+pub fn World.dropped_by(self, listed: [Square]) -> List<Square> {
+  @outermost().filter(square => listed.any(each => each.holds(square)))
+}
+
+// A square stays if it would be wanted with nothing held, or if some line has only its border to
+// lie in.
+pub fn World.spare_beside(self, listed: [Square]) -> List<Square> {
+  @outermost().filter(square => {
+    others = World { ..self, held: @held.filter(each => not square.holds(each)) + listed }
+    not listed.any(each => each.holds(square))
+      and not World { ..self, held: [] }.wants(square)
+      and @lines().all(((a, b)) => others.across(square, a, b) is none)
+  })
 }

@@ -1,5 +1,6 @@
 import random
 import ./model { Figure, Spot, Square, World }
+import ./spare
 import ./tile { Point }
 import ./worlds { random_limit, random_world, remote_world, tangled_world, vast_world, with_held }
 
@@ -207,6 +208,14 @@ test "every requested point lies in a listed tile, even on a border" (seed: u64,
   }
 }
 
+fn expect_every_point_in(squares: [Square], world: World) {
+  for x in 0..=4 << world.depth {
+    for y in 0..=4 << world.depth {
+      expect world.is_in_any(Spot { x, y }, 4, squares) or not is_requested(world, Spot { x, y })
+    }
+  }
+}
+
 test "no point is lost by dropping tiles, and a second run lists nothing" (
   seed: u64,
   limit_seed: u64?,
@@ -218,11 +227,49 @@ test "no point is lost by dropping tiles, and a second run lists nothing" (
   expect dropped == world.dropped_by(listed) and found.dropped_area == world.area_of(dropped)
 
   after = listed + world.held.filter(square => not dropped.any(each => each.holds(square)))
-  for x in 0..=4 << world.depth {
-    for y in 0..=4 << world.depth {
-      expect world.is_in_any(Spot { x, y }, 4, after) or not is_requested(world, Spot { x, y })
-    }
-  }
-
+  expect_every_point_in(after, world)
   expect real_plan(World { ..world, held: after }, each(none, some(0))) == []
+}
+
+// The listed, dropped and spare squares, or none if over the limit.
+fn real_clear_out(world: World, limit: Int?) -> (List<Square>, List<Square>, List<Square>)? {
+  map = Tile.whole_map(world.depth)
+  found = try real_outcome(world, limit)
+  extra = spare.find(shapes_of(world), map, held_of(world, map), found)
+  squares = extra.tiles.map(tile => square_of(tile, world.depth))
+  expect extra.area == world.area_of(squares)
+  (
+    found.tiles.map(tile => square_of(tile, world.depth)),
+    found.dropped.map(tile => square_of(tile, world.depth)),
+    squares,
+  )
+}
+
+fn holding_some_or_much(world: World, seed: u64) -> World {
+  each(with_held(world, seed), worlds.with_much_held(world, seed))
+}
+
+test "the spare tiles are the plain planner's" (seed: u64, limit_seed: u64?) {
+  set_time_limit(120s)
+  bare = each(random_world(seed), tangled_world(seed), vast_world(seed), remote_world(seed))
+  world = holding_some_or_much(bare, seed)
+  limit = limit_seed.map(drawn => random_limit(world, drawn))
+  (listed, _, spares) = real_clear_out(world, limit) else return
+  expect spares == world.spare_beside(listed)
+}
+
+test "no point is lost by deleting the spare tiles, and a second run has nothing to say" (
+  seed: u64,
+  limit_seed: u64?,
+) {
+  set_time_limit(120s)
+  world = holding_some_or_much(each(random_world(seed), tangled_world(seed)), seed)
+  limit = limit_seed.map(drawn => random_limit(world, drawn))
+  (listed, dropped, spares) = real_clear_out(world, limit) else return
+  expect spares.all(square => world.held.has(square) and not dropped.has(square))
+
+  deleted = dropped + spares
+  after = listed + world.held.filter(square => not deleted.any(each => each.holds(square)))
+  expect_every_point_in(after, world)
+  expect real_clear_out(World { ..world, held: after }, 0) == ([], [], [])
 }

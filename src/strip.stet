@@ -97,6 +97,24 @@ pub fn usual_strips(shapes: [Shape], held: Held) -> List<Strip> {
   all_without_held(strips, held)
 }
 
+// The strips that keep a held tile from being spare. Each line with no width has one on its usual
+// side, and one on its other side wherever none of the tiles has the usual one.
+pub fn strips_to_keep(shapes: [Shape], map: Tile, tiles: [Tile]) -> List<Strip> {
+  usual = usual_strips(shapes, Held.new([], map))
+  two_sided = usual.filter(each => 0 < each.border < map.side())
+  if two_sided.is_empty() { return usual }
+
+  present = Held.new(tiles, map)
+  var turned = List<Strip>()
+  for whole in two_sided {
+    var pieces = List<Strip>()
+    add_unheld(edit pieces, Strip { ..whole, is_turned: true }, is_turned: false, held: present)
+    turned.append(pieces)
+  }
+
+  usual + turned
+}
+
 fn strips_of(shape: Shape, map: Tile) -> List<Strip> {
   proved require shape.is_valid(map)
   claim are_usual(result, map) and every strip in result { strip.is_on(map) }

@@ -138,6 +138,14 @@ pub fn with_held(world: World, seed: u64) -> World {
   World { ..world, held }
 }
 
+// Holds about half of the squares near the shapes as well, so lines often have both sides held.
+pub fn with_much_held(world: World, seed: u64) -> World {
+  var rng = random.new(seed +% 2)
+  coarse = World { ..world, max_zoom: max(world.max_zoom - rng.below(2), 0) }
+  half = coarse.nearby().filter(_ => rng.below(2) == 0)
+  World { ..world, held: with_held(world, seed).held + half }
+}
+
 // Any limit up to the size of the exact cover, or one more.
 pub fn random_limit(world: World, seed: u64) -> Int {
   var rng = random.new(seed)
