@@ -1,12 +1,14 @@
-// tilecover [FILE] --max-zoom ZOOM [--min-zoom ZOOM] [--limit COUNT] [--have FILE]...
+// tilecover [FILE] --max-zoom ZOOM [--min-zoom ZOOM] [--limit COUNT] [--have FILE]... [--spare]
 //
 // Reads a map and its shapes, and prints the tiles that cover them and their total area. With
-// --have, it lists only what the tiles in those files leave missing.
+// --have, it lists only what the tiles in those files leave missing. With --spare, it also
+// names those of them that aren't needed.
 import cli
 import io
 import system
 import ./planner { OverLimit, Plan }
 import ./request { BadInput, Request }
+import ./spare { Spare }
 import ./tile { Levels, Tile, max_level }
 
 // Lists the map tiles that cover some polygons and routes. FILE, or else standard input, has
@@ -17,7 +19,10 @@ data Options {
   min_zoom: Zoom = 0,    // the zoom of the largest ones, where 0 is the whole map
   limit: Count?,         // the most tiles to list
   have: List<cli.File>,  // a list of tiles that are already held, such as an earlier output
-} where min_zoom <= max_zoom, "--min-zoom is above --max-zoom"
+  spare: Bool,           // also print the held tiles that the shapes don't need
+}
+  where min_zoom <= max_zoom, "--min-zoom is above --max-zoom",
+    not (spare and have.is_empty()), "--spare needs --have, to name the tiles that are held"
 
 Options is cli.Cli { file as "FILE", have as "--have FILE" }
 
@@ -71,12 +76,18 @@ fn allowed_levels(options: Options, map: Tile) -> Levels {
   Levels { finest: map.level - options.max_zoom, coarsest: map.level - options.min_zoom }
 }
 
-fn print_plan(plan: Plan, map: Tile, is_top_up: Bool) {
+fn print_plan(plan: Plan, spares: Spare?, map: Tile, is_top_up: Bool) {
   io.with_stdout(add => {
     for tile in plan.tiles { add("{tile.name(map)}\n") }
     for tile in plan.dropped { add("drop {tile.name(map)}\n") }
-    again = if is_top_up { ", again {plan.dropped_area}" } else { "" }
-    add("total: tiles {plan.tiles.size}, area {plan.area}{again}\n")
+    var total = "total: tiles {plan.tiles.size}, area {plan.area}"
+    if is_top_up { total.add(", again {plan.dropped_area}") }
+    if spares is some(Spare { tiles, area }) {
+      for tile in tiles { add("spare {tile.name(map)}\n") }
+      total.add(", spare {area}")
+    }
+
+    add("{total}\n")
   }) catch e {
     fail Failure.write_failed("the output is incomplete: {e.text()}")
   }
@@ -90,7 +101,8 @@ fn run(options: Options) {
     fail Failure.over_limit(describe_shortfall(over, map))
   }
 
-  print_plan(plan, map, is_top_up: not options.have.is_empty())
+  spares: Spare? = if options.spare { spare.find(shapes, map, held, plan) } else { none }
+  print_plan(plan, spares, map, is_top_up: not options.have.is_empty())
 }
 
 // Prints the message on standard error, with any control characters escaped, and returns the code.

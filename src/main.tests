@@ -210,6 +210,109 @@ test "a wrong or missing file of held tiles exits with 2, and is named" with sce
   })
 }
 
+const park = "map 64\npolygon 0,0 32,0 0,32\n"
+const first_trip = "2/0/0\n2/1/0\n2/0/1\n2/2/2\n2/3/2\ntotal: tiles 5, area 1280\n"
+
+test "the held tiles that a trip no longer needs are spare, unless they're dropped" with scenarios {
+  with_tool(() => {
+    expect top_up("--max-zoom 2 --spare", park, first_trip)
+      == printing(["spare 2/2/2", "spare 2/3/2", "total: tiles 0, area 0, again 0, spare 512"])
+    expect top_up("--max-zoom 2 --limit 1 --spare", "map 64\nroute 4 40,56 56,56\n", first_trip)
+      == printing([
+        "1/1/1",
+        "drop 2/2/2",
+        "drop 2/3/2",
+        "spare 2/0/0",
+        "spare 2/1/0",
+        "spare 2/0/1",
+        "total: tiles 1, area 1024, again 512, spare 768",
+      ])
+    expect top_up("--max-zoom 2 --spare", "map 64", "0/0/0\n1/0/0\n")
+      == printing(["spare 0/0/0", "total: tiles 0, area 0, again 0, spare 4096"])
+  })
+}
+
+test "a held tile that a shape only ends at, or touches at a corner, is spare" with scenarios {
+  with_tool(() => {
+    square = "map 64\npolygon 16,16 32,16 32,32 16,32\n"
+    held = "1/1/1\n2/2/1\n2/0/1\n2/1/1\n2/1/0\n2/0/0\n2/2/1\n"
+    expect top_up("--max-zoom 2 --spare", square, held) == printing([
+      "spare 2/0/0",
+      "spare 2/1/0",
+      "spare 2/0/1",
+      "spare 2/2/1",
+      "spare 1/1/1",
+      "total: tiles 0, area 0, again 0, spare 2048",
+    ])
+    expect top_up("--max-zoom 2 --spare", "map 64\nroute 10 13,12\n", "2/1/1\n2/1/0\n2/0/1\n")
+      == printing(["2/0/0", "spare 2/1/1", "total: tiles 1, area 256, again 0, spare 256"])
+  })
+}
+
+test "a held tile is judged whole, at its own zoom" with scenarios {
+  with_tool(() => {
+    held = "1/0/0\n3/3/3\n3/7/0\n1/1/0\n6/63/63\n6/62/62\n6/62/63\n6/63/62\n"
+    expect top_up("--max-zoom 3 --min-zoom 2 --spare", "map 64\npolygon 1,1 3,1 1,3\n", held)
+      == printing([
+        "spare 1/1/0",
+        "spare 6/62/62",
+        "spare 6/63/62",
+        "spare 6/62/63",
+        "spare 6/63/63",
+        "total: tiles 0, area 0, again 0, spare 1028",
+      ])
+  })
+}
+
+test "a line with no width keeps the held tiles on one side of it" with scenarios {
+  with_tool(() => {
+    options = "--max-zoom 1 --spare"
+    none_spare = printing(["total: tiles 0, area 0, again 0, spare 0"])
+    above_is_spare = printing(["spare 1/0/0", "total: tiles 0, area 0, again 0, spare 16"])
+    for line in ["map 8 route 0 0,4 4,4", "map 8 polygon 0,4 4,4 2,4"] {
+      expect top_up(options, line, "1/0/1") == none_spare
+      expect top_up(options, line, "1/0/0") == none_spare
+      expect top_up(options, line, "1/0/0\n1/0/1") == above_is_spare
+      expect top_up(options, line, "1/0/0\n2/0/2\n2/1/2") == above_is_spare
+
+      // The tile below has only half of the line.
+      expect top_up(options, line, "1/0/0\n2/0/2") == none_spare
+
+      // The usual side will be fetched anyway, for a speck.
+      expect top_up(options, "{line} route 1 2,6", "1/0/0")
+        == printing(["1/0/1", "spare 1/0/0", "total: tiles 1, area 16, again 0, spare 16"])
+
+      // As in the list, the usual side stays even if the other one does.
+      expect top_up(options, "{line} route 1 2,2", "1/0/0\n1/0/1") == none_spare
+    }
+
+    expect top_up(options, "map 8 route 0 4,0 0,0 0,8 8,8", "1/0/0\n1/0/1\n1/1/1") == none_spare
+    expect top_up(options, "map 8 route 0 2,6 2,4", "1/0/0\n1/0/1") == above_is_spare
+  })
+}
+
+test "a spare line in an earlier output doesn't make its tile held" with scenarios {
+  with_tool(() => {
+    earlier = "2/2/2\nspare 2/3/2\ntotal: tiles 1, area 256, again 0, spare 256\n"
+    expect top_up("--max-zoom 2 --spare", "map 64\nroute 4 40,40 56,40\n", earlier)
+      == printing(["2/3/2", "total: tiles 1, area 256, again 0, spare 0"])
+  })
+}
+
+test "no tile is called spare if the limit is refused, or without --have" with scenarios {
+  with_tool(() => {
+    trip = "{park}route 4 40,40 56,40\n"
+    expect top_up("--max-zoom 2 --min-zoom 1 --limit 1 --spare", trip, "2/3/0\n") == refusal(
+      1,
+      "the limit can't be met: the shapes need 2 tiles even at zoom 1. Raise --limit, or lower --min-zoom",
+    )
+
+    outcome = run_command("--max-zoom 2 --spare", input: park)
+    expect outcome.exit_code == 2 and outcome.stdout == ""
+    expect outcome.stderr.contains("--spare needs --have")
+  })
+}
+
 fn input_for(world: World) -> Text {
   var input = "map {1 << world.depth}"
   for figure in world.figures {
@@ -283,6 +386,27 @@ test "from text to text, topping up agrees with the plain planner, and leaves no
           == CommandResult { stdout: "{lines_for(listed)}{lines_for(dropped, "drop ")}{total}\n" }
         expect top_up(options, input_for(world), lines_for(world.held) + outcome.stdout)
           == printing(["total: tiles 0, area 0, again 0"])
+      }
+    }
+  })
+}
+
+test "from text to text, --spare adds the plain planner's spare tiles, and changes nothing else" (
+  seed: u64,
+) with scenarios {
+  with_tool(() => {
+    for bare in [worlds.random_world(seed), worlds.tangled_world(seed), worlds.remote_world(seed)] {
+      world = worlds.with_held(bare, seed)
+      zooms = "--min-zoom {world.min_zoom} --max-zoom {world.max_zoom}"
+      for options in [zooms, "{zooms} --limit {worlds.random_limit(world, seed)}"] {
+        var expected = top_up(options, input_for(world), lines_for(world.held))
+        if expected.stdout.trim_end().cut_text("total:") is (list, some(total)) {
+          spares = world.spare_beside(squares_in(list))
+          expected.stdout =
+            "{list}{lines_for(spares, "spare ")}total:{total}, spare {world.area_of(spares)}\n"
+        }
+
+        expect top_up("{options} --spare", input_for(world), lines_for(world.held)) == expected
       }
     }
   })
