@@ -78,3 +78,30 @@ expect_total 'total: tiles 1, area 1152921504606846976, again 1048576'
 "$PROGRAM" grid --min-zoom 8 --max-zoom 30 --limit 32768 > dark
 timeout 60 "$PROGRAM" grid --max-zoom 30 --have dark > out
 expect_total 'total: tiles 0, area 0, again 0'
+
+# None of them is spare, since each has a stretch that no other has. Nor is any tile of the half.
+timeout 60 "$PROGRAM" grid --max-zoom 30 --have dark --spare > out
+expect_total 'total: tiles 0, area 0, again 0, spare 0'
+timeout 60 "$PROGRAM" half --max-zoom 30 --have held --spare > out
+expect_total 'total: tiles 0, area 0, again 0, spare 0'
+
+# With only a speck in the opposite corner left of the trip, all million are, in the same order.
+echo 'map 1073741824 route 2 1073741824,1073741824' > speck
+timeout 60 "$PROGRAM" speck --max-zoom 30 --have held --spare > out
+expect_total 'total: tiles 1, area 1, again 0, spare 576461851815051264'
+sed -n 's/^spare //p' out > spares
+sed '$d' held | cmp - spares
+
+# A million tiles of zoom 20 along a line with no width: all of those above it, and every third one
+# below. One above is spare just if the one below it is held.
+echo 'map 1073741824 route 0 0,536870912 805306368,536870912' > line
+awk 'BEGIN {
+  for (at = 0; at < 786432; at++) {
+    printf "20/%d/524287\n", at
+    if (at % 3 == 0) printf "20/%d/524288\n", at
+  }
+}' > beside
+timeout 60 "$PROGRAM" line --max-zoom 30 --have beside --spare > out
+expect_total 'total: tiles 0, area 0, again 0, spare 274877906944'
+sed -n 's/^spare //p' out > spares
+sed -n 's/524288$/524287/p' beside | cmp - spares
