@@ -138,6 +138,14 @@ pub spec fn Ground.enters(self, tile: Tile) -> Bool {
   any shape in @shapes { shape.enters(tile) }
 }
 
+// Whether a held tile has to stay once these tiles are listed: a shape enters it, or it's on the
+// usual side of a line with no width, or on the other side where the usual one won't be there.
+pub spec fn Ground.keeps(self, tile: Tile, listed: [Tile]) -> Bool {
+  @enters(tile) or any step: Step {
+    (any shape in @shapes { shape.has_hairline(step) }) and step.keeps(tile, @held + listed)
+  }
+}
+
 pub spec fn Ground.enters_all_of(self, tile: Tile) -> Bool {
   every part: Tile {
     if tile.contains(part) { @enters(part) }

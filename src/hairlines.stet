@@ -44,6 +44,11 @@ pub spec fn Step.is_in_any(self, tiles: [Tile]) -> Bool {
   @has_square_in(tiles, false) or @has_square_in(tiles, true)
 }
 
+// Whether the tile is on the step's usual side, or on its other one if none of those present is.
+pub spec fn Step.keeps(self, tile: Tile, present: [Tile]) -> Bool {
+  @belongs_to(tile, false) or (@belongs_to(tile, true) and not @has_square_in(present, false))
+}
+
 pub fn is_on_grid_line(line: Segment) -> Bool {
   (line.from.x == line.to.x) != (line.from.y == line.to.y)
 }

@@ -119,7 +119,8 @@ pub fn plan(shapes: [Shape], map: Tile, held: [Tile], levels: Levels, limit: Int
   // No two tiles share any ground, so none contains another.
   claim if succeeds { cover.are_apart(result.tiles) }
 
-  // Every tile has an allowed size.
+  // Every tile is one of the map's, and has an allowed size.
+  claim if succeeds { ground.are_map_tiles(result.tiles, map, map.level) }
   claim if succeeds {
     every tile in result.tiles { levels.finest <= tile.level <= levels.coarsest }
   }

@@ -1,36 +1,93 @@
 // Finds the held tiles that can be deleted once the list is fetched.
 import ./cover { are_apart, area_of, covers }
-import ./ground { Ground, Shape }
+import ./ground { Ground, Shape, are_map_tiles }
 import ./held { Held, is_outermost }
 import ./planner { Plan }
-import ./position { Position }
 import ./strip
 import ./tile { Tile }
 import ./view { View }
 
 pub data Spare { tiles: List<Tile>, area: Int }
 
-// `plan` has to be the one for these shapes and held tiles.
+// What `planner.plan` claims, as far as it matters here.
+pub spec fn is_plan_for(plan: Plan, asked: Ground) -> Bool {
+  ground.are_valid(asked.shapes, asked.map)
+    and are_map_tiles(asked.held, asked.map, asked.map.level)
+    and are_map_tiles(plan.tiles, asked.map, asked.map.level)
+    and asked.is_covered_by(plan.tiles)
+    and every tile: Tile {
+      plan.dropped.has(tile) == (is_outermost(tile, asked.held) and covers(plan.tiles, tile))
+    }
+}
+
 pub fn find(shapes: [Shape], map: Tile, held: [Tile], plan: Plan) -> Spare {
+  spec asked = Ground { shapes, map, held }
+
+  proved require is_plan_for(plan, asked)
+
+  // Every spare tile is held, and none is also dropped.
+  claim every tile in result.tiles { held.has(tile) and not plan.dropped.has(tile) }
+
+  // They're just those that aren't kept for a shape, and are inside no listed or other held tile.
+  claim every tile: Tile {
+    result.tiles.has(tile)
+      == (is_outermost(tile, held)
+        and not covers(plan.tiles, tile)
+        and not asked.keeps(tile, plan.tiles))
+  }
+
+  // None comes twice, and their area is right.
+  claim are_apart(result.tiles) and result.area == area_of(result.tiles)
+
+  claim terminates
+  claim never panics except ["deep recursion"]
+
   // This view has nothing held, so it sees all that the shapes need.
   strips = strip.strips_to_keep(shapes, map, held + plan.tiles)
   view = View.new(shapes, map, proof_only([]), strips)
 
   dropped = Set.of(plan.dropped)
-  tiles = unneeded(view, Held.new(held, map)).filter(tile => not dropped.has(tile))
+  found = unneeded(view, Held.new(held, map))
+  tiles = found.filter(tile => not dropped.has(tile))
+  prove area_of(tiles) <= area_of(found)
   Spare { tiles, area: tiles.sum(tile => tile.area()) }
+}
+
+spec fn is_unneeded(tile: Tile, requested: Ground, held: [Tile]) -> Bool {
+  is_outermost(tile, held) and not requested.enters(tile) and not requested.has_strip_in(tile)
 }
 
 // The outermost held tiles in the view that no shape enters, and no strip is in.
 fn unneeded(view: View, held: Held) -> List<Tile> {
+  proved require view.tile == held.area
+  claim every tile: Tile {
+    result.has(tile) == (view.tile.contains(tile) and is_unneeded(tile, view.ground, held.tiles))
+  }
+
+  claim are_apart(result) and area_of(result) <= view.tile.area()
+  decreases view.tile.level
+
   if view.is_empty() { return held.outermost() }
   if held.is_empty() or held.is_full() or view.is_filled() { return [] }
 
   var found = List<Tile>()
   for at in 0..4 {
+    invariant every tile: Tile {
+      found.has(tile)
+        == (is_unneeded(tile, view.ground, held.tiles)
+          and any done in 0..at { view.tile.quarter(done).contains(tile) })
+    }
+
+    invariant are_apart(found) and area_of(found) <= at * view.tile.quarter(0).area()
+
     part = held.quarter(at)
-    if not part.is_empty() { found.append(unneeded(view.quarter(at), part)) }
+    if not part.is_empty() {
+      more = unneeded(view.quarter(at), part)
+      proof cover.joins_apart(found, more)
+      found.append(more)
+    }
   }
 
+  proof tile.parts_are_in_quarters(view.tile)
   found
 }

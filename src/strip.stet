@@ -100,13 +100,31 @@ pub fn usual_strips(shapes: [Shape], held: Held) -> List<Strip> {
 // The strips that keep a held tile from being spare. Each line with no width has one on its usual
 // side, and one on its other side wherever none of the tiles has the usual one.
 pub fn strips_to_keep(shapes: [Shape], map: Tile, tiles: [Tile]) -> List<Strip> {
+  spec requested = Ground { shapes, map, held: [] }
+
+  proved require ground.are_valid(shapes, map) and ground.are_map_tiles(tiles, map, map.level)
+  claim Ground { ..requested, strips: result }.is_valid()
+  claim every tile: Tile {
+    if map.contains(tile) {
+      Ground { ..requested, strips: result }.has_strip_in(tile) == any step: Step {
+        (any shape in shapes { shape.has_hairline(step) }) and step.keeps(tile, tiles)
+      }
+    }
+  }
+
   usual = usual_strips(shapes, Held.new([], map))
   two_sided = usual.filter(each => 0 < each.border < map.side())
   if two_sided.is_empty() { return usual }
 
   present = Held.new(tiles, map)
   var turned = List<Strip>()
-  for whole in two_sided {
+  for at, whole in two_sided {
+    invariant every piece in turned { piece.is_turned and piece.is_on(map) }
+    invariant every step: Step {
+      are_following(turned, step)
+        == (are_following(two_sided[..at], step) and not step.has_square_in(tiles, false))
+    }
+
     var pieces = List<Strip>()
     add_unheld(edit pieces, Strip { ..whole, is_turned: true }, is_turned: false, held: present)
     turned.append(pieces)
