@@ -10,7 +10,7 @@ import ./segment { Corridor, Fraction, Segment, Width }
 import ./strip { Strip, are_following }
 import ./tile { Level, Point, Tile }
 
-part proofs/ground, proofs/lacking
+part proofs/ground, proofs/lacking, proofs/keeping
 
 pub type Shape = polygon(points: List<Point>) | route(width: Width, points: List<Point>)
 

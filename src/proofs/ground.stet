@@ -323,6 +323,13 @@ proof fn holds_middle_of_step(ground: Ground, step: Step) {
   require ground.is_valid(), are_following(ground.strips, step)
   claim ground.holds(middle_of(step))
 
+  holds_middle_of_hairline(ground, step)
+}
+
+proof fn holds_middle_of_hairline(ground: Ground, step: Step) {
+  require is_on_map(step, ground.map), any shape in ground.shapes { shape.has_hairline(step) }
+  claim ground.holds(middle_of(step))
+
   prove middle_of(step).is_in(ground.map)
 
   if ground.shapes.first_where(shape => shape.has_hairline(step)) is some(shape) {
@@ -331,6 +338,7 @@ proof fn holds_middle_of_step(ground: Ground, step: Step) {
       :route(_, points) => legs(points)
     }
 
+    prove step.is_on_any(lines)
     if lines.first_where(line => step.heading(line) != 0) is some(line) { holds_middle(line, step) }
   }
 }
