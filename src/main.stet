@@ -6,6 +6,7 @@
 import cli
 import io
 import system
+import ./ground { are_map_tiles }
 import ./planner { OverLimit, Plan }
 import ./request { BadInput, Request }
 import ./spare { Spare }
@@ -34,6 +35,8 @@ type Failure = over_limit(Text) | bad_input(Text) | write_failed(Text)
 
 // Reads standard input if there's no path.
 fn read_text(path: Path?) -> Text {
+  claim succeeds or fails Failure.bad_input(_)
+
   bytes = io.reader_or_stdin(path).read_all() catch e { fail Failure.bad_input("{e}") }
 
   // Only a comment can have other bytes than ASCII, so its encoding doesn't matter.
@@ -47,11 +50,19 @@ fn read_request(file: cli.FileOrDash?) -> Request {
 
 fn read_held(file: cli.File, map: Tile) -> List<Tile> {
   proved require map.left == 0 and map.top == 0
+  claim if succeeds { are_map_tiles(result, map, map.level) } else { fails Failure.bad_input(_) }
 
   text = read_text(file.path())
   request.parse_held(text, map) catch bad {
     fail Failure.bad_input("\"{file.text()}\": {describe_mistake(bad)}")
   }
+}
+
+fn read_all_held(files: [cli.File], map: Tile) -> List<Tile> {
+  proved require map.left == 0 and map.top == 0
+  claim if succeeds { are_map_tiles(result, map, map.level) } else { fails Failure.bad_input(_) }
+
+  files.flat_map(file => read_held(file, map))
 }
 
 fn describe_mistake(bad: BadInput) -> Text {
@@ -94,9 +105,23 @@ fn print_plan(plan: Plan, spares: Spare?, map: Tile, is_top_up: Bool) {
 }
 
 fn run(options: Options) {
+  // --spare never changes the list, the `drop` lines or whether the limit is met. The planner gets
+  // only what the files and the other options say, and its answer is the one that's reported.
+  claim before planner.plan(shapes, map, held, levels, limit) {
+    read_request(options.file) returned Request { map, shapes }
+      and read_all_held(options.have, map) returned held
+      and map.level - levels.finest == options.max_zoom
+      and map.level - levels.coarsest == options.min_zoom
+      and limit == options.limit
+  }
+
+  claim before print_plan(plan: printed) { planner.plan returned printed }
+  claim (fails Failure.over_limit(_)) == (planner.plan failed _)
+  claim after planner.plan returned _ { print_plan called }
+
   Request { map, shapes } = read_request(options.file)
   levels = allowed_levels(options, map)
-  held = options.have.flat_map(file => read_held(file, map))
+  held = read_all_held(options.have, map)
   plan = planner.plan(shapes, map, held, levels, options.limit) catch over {
     fail Failure.over_limit(describe_shortfall(over, map))
   }
