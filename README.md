@@ -5,7 +5,7 @@ limit on the number of tiles, it merges those that waste the least ground first.
 
 Build it with `stet release -o out/tilecover`, and put `out` on your PATH.
 
-    tilecover [FILE] --max-zoom ZOOM [--min-zoom ZOOM] [--limit COUNT] [--have FILE]...
+    tilecover [FILE] --max-zoom ZOOM [--min-zoom ZOOM] [--limit COUNT] [--have FILE]... [--spare]
 
 For example:
 
@@ -70,10 +70,30 @@ fetched the list. One that's inside another held tile gets no line. `again` is t
 dropped tiles. A held tile includes its border, so a line with no width along one needs nothing.
 
 FILE has one `zoom/column/row` on each line, with blank lines, comments and line ends as in the
-input. A line whose first word is `drop` or `total:` is skipped, so earlier outputs can be given as
-they are, or joined together. The tiles may come in any order, repeat or contain one another, and
-may have any zoom that the map has. Any other line, a tile that isn't on the map, or a file that
-can't be read gives exit 2.
+input. A line whose first word is `drop`, `spare` or `total:` is skipped, so earlier outputs can be
+given as they are, or joined together. The tiles may come in any order, repeat or contain one
+another, and may have any zoom that the map has. Any other line, a tile that isn't on the map, or a
+file that can't be read gives exit 2.
+
+## Making room
+`--spare` also names the held tiles that your shapes don't need. It only works with `--have`. To
+take the routes out of the trip above:
+
+    $ grep -v route trip.txt > park.txt
+    $ tilecover park.txt --max-zoom 2 --have first.txt --spare
+    spare 2/2/2
+    spare 2/3/2
+    total: tiles 0, area 0, again 0, spare 512
+
+Fetch the list first, and then delete the spare tiles. **Strike each tile that you delete from your
+files of held tiles,** along with any that are inside it. The planner can't know what you deleted,
+and a `spare` line doesn't tell it, so it would go on counting on those tiles in later trips.
+
+The `spare` lines come after the list and the `drop` lines, and the total ends with their area. A
+held tile is judged whole, at its own zoom, and stays if any part of it is needed. A shape that just
+ends at its border, or touches its corner, doesn't need it. But a line with no width that runs along
+a border keeps the tiles on one side (see NOTES.md). A held tile inside a listed one gets only its
+`drop` line, and one inside another held tile gets no line.
 
 ## Speed
 Time and memory grow with the length of the outlines, measured in tiles of `--max-zoom`: 3 million
@@ -85,6 +105,7 @@ that's about 20 s at zoom 24, and twice as long for each zoom after, even with `
 
 A million held tiles take about a second and 200 MB, and the ground under them takes no time. If
 they're all tiny, and lie along an outline or in pairs far apart, it's up to 6 s and 1.3 GB.
+`--spare` takes about twice as long: 2 s for the million, and up to 11 s if they're tiny.
 
 ## What's proved
 These hold for all shapes and held tiles that the parser accepts, on every map. They're the claims
@@ -110,9 +131,20 @@ side that's chosen for a missing stretch of a line with no width (see NOTES.md).
 - Planning always ends, with a list or a refusal. Given the memory and stack, it never crashes,
   and no number overflows.
 
+These hold for `--spare`. They're the claims in src/spare.stet, and on `run` in src/main.stet.
+
+- It never changes the list, the dropped tiles, or whether a limit is met. The planner is given
+  only what the files and the other options say, and its answer is what goes to be printed.
+- Every spare tile is held, and none is also dropped. Each comes once, and the area is their sum.
+- After you fetch the list and delete the dropped and spare tiles, every requested point still lies
+  in a tile that you have. Planning again then lists nothing.
+- The spare tiles are just the held ones that are inside no listed or other held tile, have no
+  requested point strictly inside, and aren't kept for a line with no width.
+- Finding them always ends. Given the memory and stack, it never crashes.
+
 Where the proofs stop:
 - They begin with the parsed shapes and held tiles, and end with the tiles and their areas.
-- They take the meaning of a polygon, a route and a needed tile from the definitions in
+- They take the meaning of a polygon, a route and a needed or kept tile from the definitions in
   src/ground.stet and the spec functions that it calls, and that of merging from src/greedy.stet.
   The comparison with a plain planner, which shares no code with those, is what checks that they
   say the right thing.
@@ -123,10 +155,10 @@ Where the proofs stop:
 - That the shapes are the ones in the input. It's proved only that the parser lets through none
   that's off the map, or that's a single point with no width.
 - That the held tiles are the ones in the files. It's proved only that each is a tile of the map.
-- The order of the `drop` lines.
+- The order of the `drop` and `spare` lines.
+- That nothing is spare in a second run, once the spare tiles are deleted.
 - That when lines change sides, the sides need the fewest tiles, and no line gets both.
-- Passing the options to the planner, printing the tiles' names and the total, and the messages and
-  exit codes.
+- Reading the options, printing the tiles' names and the total, and the messages and exit codes.
 
 These are checked on examples, and by comparing the whole command with the plain planner on random
 shapes, with and without held tiles. Those include vast and tiny ones on the largest map, with
@@ -134,4 +166,5 @@ coordinates anywhere.
 
 ## What's checked as it runs
 That the input and the files of held tiles are well formed, that `--min-zoom` isn't above
-`--max-zoom`, and that the map can be divided that finely. Otherwise it exits with 2.
+`--max-zoom`, that the map can be divided that finely, and that `--spare` comes with `--have`.
+Otherwise it exits with 2.
