@@ -91,7 +91,6 @@ pub proof fn deleting_adds_nothing_to_fetch(
   spec again = Ground { shapes, map, held: after }
   prove every p: Position { not again.lacks(p) } by {
     if again.holds(p) {
-      prove Ground { shapes, map, held }.holds(p)
       prove p.is_in_any(first.tiles) or is_left(p, held, first.dropped + spares)
       prove p.is_in_any(after)
     }

@@ -66,8 +66,6 @@ proof fn keeps_a_side(asked: Ground, listed: [Tile], step: Step, p: Position) {
     if step.belongs_to(tile, false) or step.belongs_to(tile, true) { p.is_in(tile) }
   }
 
-  prove not step.is_in_any(listed)
-
   holds_middle_of_hairline(asked, step)
   prove not middle_of(step).is_in_any(listed)
   prove step.is_in_any(asked.held)
