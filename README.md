@@ -109,60 +109,66 @@ they're all tiny, and lie along an outline or in pairs far apart, it's up to 6 s
 
 ## What's proved
 These hold for all shapes and held tiles that the parser accepts, on every map. They're the claims
-on `plan`, in src/planner.stet. A requested point is *missing* if it lies in no held tile, and not
-on the border of one. A tile is *needed* if a missing point is strictly inside it, or if it's the
-side that's chosen for a missing stretch of a line with no width (see NOTES.md).
+in src/planner.stet. A requested point is *missing* if no held tile has it, even on its border. A
+tile is *needed* if a missing point is strictly inside it, or if a line with no width has a missing
+stretch along its border and takes that side (see NOTES.md).
 
 - Every requested point lies in a listed tile, or in a held tile that isn't dropped. That includes
   points with fractional coordinates, and those on a border.
 - No two listed tiles share any ground, so none contains another.
 - The list never exceeds the limit, each tile has an allowed zoom, and the area is the tiles' sum.
-- A limit is only refused if no list of allowed tiles could hold every missing point within it,
-  whichever side of a border it took. Every such list has at least as many tiles as the refusal
-  says, even with tiles as large as those of the zoom that it names.
-- Lines with no width get their usual sides, unless no list could meet the limit with those.
+- A limit is only refused if no list of allowed tiles could cover the missing points within it. The
+  count in the refusal is never too high: it takes at least that many tiles, at the zoom that it
+  names or any finer one.
 - Each listed tile is needed, and has a missing point that isn't one of its corners.
-- If the listed tiles are added to those held, planning again lists nothing, at any zooms and limit.
+- With no limit, a listed tile is needed throughout: so is each tile of `--max-zoom` inside it.
+- A line with no width along a border takes its usual side, the one with the larger x or y if the
+  map has it. Lines only change sides if no list could meet the limit otherwise.
+- With a limit, the list is what you'd get by starting from the needed tiles of `--max-zoom`, and
+  making the merge that adds the least ground until it fits. If lines changed sides, it starts from
+  their new sides, so it may leave out ground that the list with no limit has.
 - The dropped tiles are just the held ones that are inside a listed tile, and inside no other held
   one. So the list brings all of their ground back. Each comes once, and `again` is their area.
-- With no limit, a listed tile is needed throughout: so is each tile of `--max-zoom` inside it.
-- With a limit, the list is just what you'd get by starting from the one with no limit, and making
-  the merge that adds the least ground until it fits. Looking less deep never changes it.
+- If you add the listed tiles to those held, planning the same shapes again lists nothing, at any
+  zooms and limit.
 - Planning always ends, with a list or a refusal. Given the memory and stack, it never crashes,
   and no number overflows.
 
 These hold for `--spare`. They're the claims in src/spare.stet, and on `run` in src/main.stet.
 
-- It never changes the list, the dropped tiles, or whether a limit is met. The planner is given
-  only what the files and the other options say, and its answer is what goes to be printed.
+- It never changes the list, the dropped tiles, or whether a limit is met.
 - Every spare tile is held, and none is also dropped. Each comes once, and the area is their sum.
 - After you fetch the list and delete the dropped and spare tiles, every requested point still lies
   in a tile that you have. Planning again then lists nothing.
-- The spare tiles are just the held ones that are inside no listed or other held tile, have no
-  requested point strictly inside, and aren't kept for a line with no width.
-- Finding them always ends. Given the memory and stack, it never crashes.
+- A held tile is spare just if no requested point is strictly inside it, it isn't kept for a line
+  with no width, and it isn't inside a listed tile or another held one.
+- Finding the spare tiles always ends. Given the memory and stack, it never crashes.
 
 Where the proofs stop:
-- They begin with the parsed shapes and held tiles, and end with the tiles and their areas.
-- They take the meaning of a polygon, a route and a needed or kept tile from the definitions in
-  src/ground.stet and the spec functions that it calls, and that of merging from src/greedy.stet.
-  The comparison with a plain planner, which shares no code with those, is what checks that they
-  say the right thing.
+- They begin with the parsed shapes and held tiles, and end with the tiles and their areas, before
+  those are printed. They trust that you have each tile that your files name, and know nothing of
+  your other trips, which may need a tile that's spare for this one.
+- They rest on written definitions of a polygon, a route, a needed or kept tile, and merging (see
+  src/ground.stet and src/greedy.stet). That those say the right thing is only tested.
 - They set no bound on time, memory or stack, so a limit that can be met may still take too long
-  (see Speed). Nor is the area the least that the limit allows: least waste first doesn't give that.
+  (see Speed).
+- The area isn't always the least that the limit allows: least waste first doesn't give that.
 
 ## What's only tested
 - That the shapes are the ones in the input. It's proved only that the parser lets through none
   that's off the map, or that's a single point with no width.
 - That the held tiles are the ones in the files. It's proved only that each is a tile of the map.
+- That the search for spare tiles is given all of your shapes, and that the `spare` lines are its
+  answer. The proofs about spare tiles cover the search itself.
 - The order of the `drop` and `spare` lines.
 - That nothing is spare in a second run, once the spare tiles are deleted.
-- That when lines change sides, the sides need the fewest tiles, and no line gets both.
+- That when lines change sides, they take those that need the fewest tiles of `--min-zoom`, and no
+  line gets both.
 - Reading the options, printing the tiles' names and the total, and the messages and exit codes.
 
-These are checked on examples, and by comparing the whole command with the plain planner on random
-shapes, with and without held tiles. Those include vast and tiny ones on the largest map, with
-coordinates anywhere.
+These are checked on examples, and by comparing the whole command with a slow, plain planner that
+shares no code with it. The comparisons use random shapes, with and without held tiles. Those
+include vast and tiny ones on the largest map, with coordinates anywhere.
 
 ## What's checked as it runs
 That the input and the files of held tiles are well formed, that `--min-zoom` isn't above
