@@ -1,11 +1,7 @@
 # Notes
 
 ## Open questions about the spec
-- Which held tiles does a line with no width need, where it runs along their border? The ticket for
-  `--spare` says that a shape that just ends at a border doesn't make a tile needed. But such a line
-  gets nothing listed there, so deleting the tiles on both sides would break rule 1. For now it
-  keeps one side, as the list does (see the last rules below). That can keep a tile that could have
-  gone, if the line's other side stays too.
+None.
 
 ## Rules that must always hold
 1. Every point that I asked for lies in a listed tile, or in a held tile that I'm not told to drop
@@ -26,13 +22,15 @@
 10. Planning never crashes.
 11. `--spare` never changes the list, the `drop` lines, or whether a limit is met.
 12. Every spare tile is one that I hold, and none is also dropped.
+13. Repeating a route's point, or going back over one of its legs, never changes which tiles it
+    needs.
 
 ## Other rules
 - A route of width 0, or a spike in a polygon's outline, that runs along a border gets the tiles on
   one side. The usual side has the larger x or y, or at the map's far edge is the only one. It's
   taken even if the other side is listed anyway, unless the limit can't be met that way. So `map 8
   polygon 0,0 4,0 4,4 0,4 route 0 0,4 4,4` gets two tiles at zoom 1, and with `--limit 1` the whole
-  map.
+  map. A path around a region keeps its usual sides too.
 - If the usual sides can't meet the limit, lines with no width take the sides that need the fewest
   tiles of `--min-zoom`.
 - The stretch of such a line that runs along a held tile needs nothing, on either side.
@@ -41,7 +39,8 @@
 - A shape that's a single point with no width is refused, even inside a tile. A route with one
   point and a width of at least 1 is a disc, and is fine.
 - A merge's waste is the ground that it adds to the list, held or not, however many tiles it saves.
-- Even the tiniest merges are made in order, however long that takes.
+- Where the list depends on tiny merges, they're made in order, however long that takes.
+- A merge is never undone, even if a later one makes it needless.
 - Of two merges that waste the same, the one whose tiles come first in the list is made first.
 - Four tiles that fill their parent are listed as the parent, if its zoom is allowed, limit or not.
 - A refusal counts only the tiles that are missing. It may name a zoom below `--min-zoom`, if the
@@ -51,7 +50,10 @@
 - A held tile that's inside another held tile gets no `drop` or `spare` line. Four that fill their
   parent get one each.
 - The numbers in a held tile's name are digits alone, with no sign.
+- Files of held tiles are taken as they're given, with no warning about `spare` lines or a missing
+  total.
+- With no shapes, every held tile is spare.
 - A held tile on the usual side of a line with no width isn't spare, even if the other side is held
   or listed too.
-- A held tile on the line's other side isn't spare if, for some stretch along it, the usual side is
-  neither held nor listed.
+- A held tile on the line's other side is kept for it just if, for some stretch along it, the usual
+  side is neither held nor listed.
