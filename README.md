@@ -76,10 +76,19 @@ another, and may have any zoom that the map has. Any other line, a tile that isn
 file that can't be read gives exit 2.
 
 ## Making room
-`--spare` also names the held tiles that your shapes don't need. It only works with `--have`. To
-take the routes out of the trip above:
+`--spare` also names the held tiles that your shapes don't need. It only works with `--have`.
 
-    $ grep -v route trip.txt > park.txt
+To take a shape out of a trip, delete all of its words, up to the next `polygon` or `route`. Don't
+go by lines, since any points that are left behind would join the shape before, and change it. This
+takes all the routes out of the trip above, however it's laid out:
+
+    $ LC_ALL=C awk '{
+        gsub(/#[^\r]*|[\r\f]/, " ")
+        for (i = 1; i <= NF; i++) {
+          if ($i == "polygon" || $i == "route") shape = $i
+          if (shape != "route") print $i
+        }
+      }' trip.txt > park.txt
     $ tilecover park.txt --max-zoom 2 --have first.txt --spare
     spare 2/2/2
     spare 2/3/2
