@@ -119,6 +119,13 @@ test "a limit is met if the tiles on a line's other side would meet it" with sce
   })
 }
 
+test "a route may stop, and go back over its legs" with scenarios {
+  with_tool(() => {
+    input = "map 64 route 2 8,8 8,8 8,8 40,8 40,8 40,8 40,8 8,8 40,8 route 2 56,56 56,56 56,56"
+    expect run_command("--max-zoom 2", input: input) == listing("2/0/0 2/1/0 2/2/0 2/3/3", 1024)
+  })
+}
+
 // Runs the command with these held tiles.
 fn top_up(options: Str, input: Str, held: Str) -> CommandResult {
   write_file("old.txt", held)
