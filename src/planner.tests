@@ -1,18 +1,8 @@
 import random
 import ./model { Figure, Spot, Square, World }
 import ./spare
-import ./tile { Point }
-import ./worlds { random_limit, random_world, remote_world, tangled_world, vast_world, with_held }
-
-fn points_of(spots: [Spot], magnify: Int) -> List<Point> {
-  spots.map(spot => Point { x: spot.x << magnify, y: spot.y << magnify })
-}
-
-fn shapes_of(world: World, magnify: Int = 0) -> List<Shape> {
-  world.figures.map(figure => match figure {
-    :polygon(ring) => Shape.polygon(points_of(ring, magnify))
-    :route(width, path) => Shape.route(width << magnify, points_of(path, magnify))
-  })
+import ./worlds {
+  random_limit, random_world, remote_world, shapes_of, tangled_world, vast_world, with_held,
 }
 
 fn held_of(world: World, map: Tile) -> List<Tile> {
@@ -272,4 +262,13 @@ test "no point is lost by deleting the spare tiles, and a second run has nothing
   after = listed + world.held.filter(square => not deleted.any(each => each.holds(square)))
   expect_every_point_in(after, world)
   expect real_clear_out(World { ..world, held: after }, 0) == ([], [], [])
+}
+
+test "repeated points and passes change no list, refusal, or dropped or spare tile" (seed: u64) {
+  bare = each(random_world(seed), tangled_world(seed), vast_world(seed), remote_world(seed))
+  world = holding_or_not(bare, seed)
+  repeated = worlds.with_repeats(world, seed)
+  for limit in [none, some(world.fewest()), some(random_limit(world, seed))] {
+    expect real_clear_out(repeated, limit) == real_clear_out(world, limit)
+  }
 }

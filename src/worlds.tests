@@ -1,7 +1,19 @@
 // Random worlds for the tests.
 import random
+import ./ground { Shape }
 import ./model { Figure, Spot, Square, World }
-import ./tile
+import ./tile { Point }
+
+fn points_of(spots: [Spot], magnify: Int) -> List<Point> {
+  spots.map(spot => Point { x: spot.x << magnify, y: spot.y << magnify })
+}
+
+pub fn shapes_of(world: World, magnify: Int = 0) -> List<Shape> {
+  world.figures.map(figure => match figure {
+    :polygon(ring) => Shape.polygon(points_of(ring, magnify))
+    :route(width, path) => Shape.route(width << magnify, points_of(path, magnify))
+  })
+}
 
 // A few shapes on a small map. Their points are often on a coarser grid, so that they run along
 // borders and through corners.
@@ -150,4 +162,26 @@ pub fn with_much_held(world: World, seed: u64) -> World {
 pub fn random_limit(world: World, seed: u64) -> Int {
   var rng = random.new(seed)
   rng.below(world.plan(none).size + 2)
+}
+
+// The same ground with repeats: routes stop at points, go back over legs, and are given again.
+pub fn with_repeats(world: World, seed: u64) -> World {
+  var rng = random.new(seed +% 3), figures = List<Figure>(), again = List<Figure>()
+  for figure in world.figures {
+    :route(width, path) = figure else {
+      figures.push(figure)
+      continue
+    }
+
+    var longer = List<Spot>()
+    for at, spot in path {
+      longer.grow_by(1 + rng.below(3), spot)
+      for _ in 0..min(rng.below(3), at) { longer.extend([path[at - 1], spot]) }
+    }
+
+    figures.push(:route(width, longer))
+    if rng.below(2) == 0 { again.push(:route(width, longer.reversed())) }
+  }
+
+  World { ..world, figures: figures + again }
 }
