@@ -107,11 +107,18 @@ pub spec fn legs(points: [Point]) -> [Segment] {
   if points.size <= 1 { sides(points) } else { sides(points)[..points.size - 1] }
 }
 
+// Legs with the same ground as a route's. Each has its ends in order, so going back over one gives
+// an equal one. Staying at a point adds none, unless the route never leaves it.
 pub fn legs_of(points: [Point]) -> List<Segment> {
-  claim result == legs(points)
+  proved require not points.is_empty()
 
-  if points is [only] { return [Segment { from: only, to: only }] }
-  List.filled_by(points.size - 1, at => Segment { from: points[at], to: points[at + 1] })
+  var moves = List<Segment>()
+  for at in 1..points.size {
+    leg = Segment { from: points[at - 1], to: points[at] }
+    if leg.from != leg.to { moves.push(leg.in_order()) }
+  }
+
+  if moves.is_empty() { [Segment { from: points[0], to: points[0] }] } else { moves }
 }
 
 // Whether a tile has to be fetched, as itself or in part or in a larger one.

@@ -14,6 +14,11 @@ pub type Width = Int where 0 <= it <= 4 * max_side
 // Its ends may be the same point.
 pub data Segment { from: Point, to: Point }
 
+// The same segment, drawn to the right, or downward if it's upright.
+pub fn Segment.in_order(self) -> Segment {
+  if (@from.x, @from.y) <= (@to.x, @to.y) { self } else { Segment { from: @to, to: @from } }
+}
+
 // Zero if the point is in line with the segment. Otherwise its sign tells the two sides apart, and
 // its size is the point's distance from the line times the segment's length.
 pub fn Segment.offset(self, point: Point) -> Int {

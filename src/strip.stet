@@ -94,7 +94,8 @@ pub fn usual_strips(shapes: [Shape], held: Held) -> List<Strip> {
     strips.append(strips_of(shape, held.area))
   }
 
-  all_without_held(strips, held)
+  // A line that's passed many times has just one strip.
+  all_without_held(Set.of(strips).into_list(), held)
 }
 
 // The strips that keep a held tile from being spare. Each line with no width has one on its usual

@@ -75,6 +75,9 @@ pub fn View.new(shapes: [Shape], map: Tile, held: ProofOnly<List<Tile>>, strips:
 
   spec (all_outlines, all_corridors) = (outlines, corridors)
   outlines.retain(polygon => not polygon.misses_tile())
+
+  // A leg that's passed many times is only tested once.
+  corridors = Set.of(corridors).into_list()
   corridors.retain(corridor => corridor.enters(map))
   proof shows_part(all_outlines, all_corridors, outlines, corridors, shapes, map, map)
   View.of(map, outlines, corridors, strips, proof_only(requested))
