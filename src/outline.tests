@@ -1,4 +1,6 @@
+import ./model { World }
 import ./tile { Coordinate }
+import ./worlds
 
 // Draws the 16 tiles of zoom 2 on a map of side 8: # is filled, . is missed and + is neither.
 fn picture(corners: [(Coordinate, Coordinate)]) -> Text {
@@ -33,4 +35,19 @@ test "a polygon that crosses itself, or goes around twice, has all that it surro
   expect picture([(0, 0), (8, 8), (8, 0), (0, 8)]) == "+..+ #++# #++# +..+"
   expect picture([(2, 2), (6, 2), (6, 6), (2, 6), (2, 2), (6, 2), (6, 6), (2, 6)])
     == ".... .##. .##. ...."
+}
+
+// How many edges each polygon keeps for the whole map. One that goes nowhere enters just one tile
+// of each zoom, so it isn't counted.
+fn edge_counts(world: World) -> List<Int> {
+  worlds.shapes_of(world).filter_map(shape => {
+    :polygon(points) = shape else return none
+    outline = Outline.new(edges_of(points), Tile.whole_map(world.depth))
+    outline.edges.count(edge => edge.from != edge.to)
+  })
+}
+
+test "repeated passes and laps add no edges" (seed: u64) {
+  world = each(worlds.random_world(seed), worlds.tangled_world(seed), worlds.vast_world(seed))
+  expect edge_counts(worlds.with_repeats(world, seed)) == edge_counts(world)
 }

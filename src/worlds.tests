@@ -164,23 +164,32 @@ pub fn random_limit(world: World, seed: u64) -> Int {
   rng.below(world.plan(none).size + 2)
 }
 
-// The same ground with repeats: routes stop at points, go back over legs, and are given again.
+// The same path, but it stops at points and goes back over legs.
+fn dawdling(path: [Spot], edit rng: random.Rng) -> List<Spot> {
+  var longer = List<Spot>()
+  for at, spot in path {
+    longer.grow_by(1 + rng.below(3), spot)
+    for _ in 0..min(rng.below(3), at) { longer.extend([path[at - 1], spot]) }
+  }
+
+  longer
+}
+
+// The same ground with repeats. Shapes dawdle, outlines take more laps, and routes are given again.
 pub fn with_repeats(world: World, seed: u64) -> World {
   var rng = random.new(seed +% 3), figures = List<Figure>(), again = List<Figure>()
   for figure in world.figures {
-    :route(width, path) = figure else {
-      figures.push(figure)
-      continue
+    match figure {
+      :polygon(ring) => {
+        var laps = List<Spot>()
+        for _ in 0..1 + rng.below(3) { laps.append(dawdling(ring, edit rng)) }
+        figures.push(:polygon(laps))
+      }
+      :route(width, path) => {
+        figures.push(:route(width, dawdling(path, edit rng)))
+        if rng.below(2) == 0 { again.push(:route(width, path.reversed())) }
+      }
     }
-
-    var longer = List<Spot>()
-    for at, spot in path {
-      longer.grow_by(1 + rng.below(3), spot)
-      for _ in 0..min(rng.below(3), at) { longer.extend([path[at - 1], spot]) }
-    }
-
-    figures.push(:route(width, longer))
-    if rng.below(2) == 0 { again.push(:route(width, longer.reversed())) }
   }
 
   World { ..world, figures: figures + again }

@@ -37,6 +37,14 @@ for width in 0 2; do
   expect_quickly 'total: tiles 0, area 0, again 0, spare 0' trip --max-zoom 17 --have held --spare
 done
 
+# A polygon's outline that goes to and fro, and one that goes around and around.
+for points in '131072,131071 0,0' '131072,131071 1,131072 0,0'; do
+  repeat 'map 131072 polygon 0,0' "$points" 1 | "$PROGRAM" --max-zoom 17 > same
+  repeat 'map 131072 polygon 0,0' "$points" 2500 > trip
+  expect_quickly "$(tail -n 1 same)" trip --max-zoom 17
+  cmp out same
+done
+
 # A recorder that was left on at the end of a route.
 repeat 'map 1073741824 route 1000000 499000000,500000003' 500000001,500000003 1 > once
 repeat 'map 1073741824 route 1000000 499000000,500000003' 500000001,500000003 10000 > camp
