@@ -34,15 +34,21 @@ pub spec fn meets(ring: [Segment], tile: Tile) -> Bool {
   winding_around(ring, Position.of(tile.top_left())) != 0 or any edge in ring { edge.enters(tile) }
 }
 
+// All of an outline's passes between two points. `times` is how often it runs along the line, less
+// how often it runs back, so for a slit or a spike it's 0.
+data Edge { line: Segment, times: Times }
+type Times = Int where -(1 << 56) <= it <= 1 << 56
+
 pub type Outline {
-  edges: List<Segment>,
+  edges: List<Edge>,
   winding: Int,  // How often the polygon goes around the top left probe. Outside it, that's 0.
-  pub readonly ring: ProofOnly<List<Segment>>,  // all of the polygon's edges
+  all_edges: ProofOnly<List<Edge>>,
+  pub readonly ring: ProofOnly<List<Segment>>,  // all of the polygon's sides
   pub readonly tile: ProofOnly<Tile>,
 }
   // However often it's narrowed, it has what looking at the whole polygon would give.
-  claim is_closed(@ring) and @ring.size <= 1 << 56
-  claim @edges == @ring.filter(edge => edge.enters(@tile))
+  claim is_closed(@ring) and @ring.size <= 1 << 56 and stand_for(@all_edges, @ring)
+  claim @edges == @all_edges.filter(edge => edge.line.enters(@tile))
   claim @winding == winding_around(@ring, Position.of(@tile.top_left()))
 
 // The sides of a polygon, including the one from its last point back to its first.
@@ -55,18 +61,41 @@ pub fn edges_of(points: [Point]) -> List<Segment> {
   })
 }
 
+// Gives one edge for all the sides between the same two points, so that a tile only tests it once.
+fn count_passes(ring: [Segment]) -> List<Edge> {
+  claim stand_for(result, ring)
+
+  var passes = Map<Segment, Times>()
+  passes.reserve(ring.size)
+  for side in ring {
+    line = side.in_order()
+    passes.get_or_insert(line, 0) += if side.from == side.to {
+      0
+    } else if side == line {
+      1
+    } else {
+      -1
+    }
+  }
+
+  passes.map((line, times) => Edge { line, times })
+}
+
 // The whole map's view.
-pub fn Outline.new(edges: [Segment], map: Tile) -> Outline {
-  proved require is_closed(edges)
-  proved require every edge in edges { edge.from.x <= map.right() and edge.to.x <= map.right() }
-  claim result.ring == edges and result.tile == map
+pub fn Outline.new(ring: [Segment], map: Tile) -> Outline {
+  proved require is_closed(ring)
+  proved require every edge in ring { edge.from.x <= map.right() and edge.to.x <= map.right() }
+  claim result.ring == ring and result.tile == map
 
   off_the_map = Point { x: map.right(), y: map.top }
-  proof winds_from_outside(edges, off_the_map, map.top_left())
+  proof winds_from_outside(ring, off_the_map, map.top_left())
+  edges = count_passes(ring)
+  spec all_edges = edges
   Outline {
-    edges: edges.filter(edge => edge.enters(map)),
-    winding: edges.sum(edge => crossing(edge, off_the_map, map.top_left())),
-    ring: proof_only(edges),
+    edges: edges.into_filtered(edge => edge.line.enters(map)),
+    winding: ring.sum(edge => crossing(edge, off_the_map, map.top_left())),
+    all_edges: proof_only(all_edges),
+    ring: proof_only(ring),
     tile: proof_only(map),
   }
 }
@@ -77,17 +106,24 @@ pub fn Outline.narrow(self, tile: Tile, part: Tile) -> Outline {
   claim result.ring == @ring and result.tile == part
 
   // The path from one probe to the other stays inside the tile, so no other edge can cross it.
-  bend = Point { x: part.left, y: tile.top }
-  crossings = @edges.sum(
-    edge => crossing(edge, tile.top_left(), bend) + crossing(edge, bend, part.top_left())
-  )
+  (start, end) = (tile.top_left(), part.top_left())
+  bend = Point { x: end.x, y: start.y }
+  var edges = List<Edge>(), winding = i128(@winding)
+  for edge in @edges {
+    crossings = crossing(edge.line, start, bend) + crossing(edge.line, bend, end)
+    if crossings != 0 { winding += edge.times * crossings }
+    if not edge.line.enters(part) { continue }
+    if edges.is_empty() { edges.reserve(min(@edges.size, 4)) }  // Most polygons never need more.
+    edges.push(edge)
+  }
 
   proof winds_along_path(@ring, tile, bend, part)
   proof keeps_entering_edges(@ring, tile, part)
   proof sum_bounds(@ring, edge => turn(edge, Position.of(part.top_left())), -1, 1)
   Outline {
-    edges: @edges.filter(edge => edge.enters(part)),
-    winding: @winding + crossings,
+    edges,
+    winding: Int(winding),
+    all_edges: @all_edges,
     ring: @ring,
     tile: proof_only(part),
   }

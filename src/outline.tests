@@ -43,7 +43,7 @@ fn edge_counts(world: World) -> List<Int> {
   worlds.shapes_of(world).filter_map(shape => {
     :polygon(points) = shape else return none
     outline = Outline.new(edges_of(points), Tile.whole_map(world.depth))
-    outline.edges.count(edge => edge.from != edge.to)
+    outline.edges.count(edge => edge.line.from != edge.line.to)
   })
 }
 

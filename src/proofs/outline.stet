@@ -112,6 +112,28 @@ proof fn stays_clear(edge: Segment, tile: Tile, p: Position, q: Position) {
   crosses_a_ray(edge, q)
 }
 
+spec fn turns(edges: [Edge], p: Position) -> Int {
+  edges.sum(edge => edge.times * turn(edge.line, p))
+}
+
+spec fn turns_below(edges: [Edge], p: Position) -> Int {
+  edges.sum(edge => edge.times * turn_below(edge.line, p))
+}
+
+// Whether the edges run just where the sides do, and cross each ray as often.
+spec fn stand_for(edges: [Edge], sides: [Segment]) -> Bool {
+  (every side in sides {
+    any edge in edges { edge.line == side.in_order() }
+  })
+    and (every edge in edges {
+      any side in sides { edge.line == side.in_order() }
+    })
+    and every p: Position {
+      turns(edges, p) == winding_around(sides, p)
+        and turns_below(edges, p) == sides.sum(side => turn_below(side, p))
+    }
+}
+
 proof fn winds_from_outside(ring: [Segment], outside: Point, corner: Point) {
   require outside.y == corner.y,
     every edge in ring { edge.from.x <= outside.x and edge.to.x <= outside.x }
