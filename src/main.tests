@@ -78,6 +78,42 @@ test "a small limit is met or refused at once, however fine the zoom" with scena
   })
 }
 
+// The shapes on the largest map, where S is its side, and Q, H and T are 1/4, 1/2 and 3/4 of that.
+fn on_largest_map(shapes: Str) -> Text {
+  "map S {shapes}"
+    .replace("S", "{4 << 28}")
+    .replace("Q", "{1 << 28}")
+    .replace("H", "{2 << 28}")
+    .replace("T", "{3 << 28}")
+}
+
+test "a hole with a slanted slit gives its few tiles at once" with scenarios {
+  with_tool(() => {
+    input = on_largest_map("polygon 0,0 S,0 S,S 0,S 0,0 Q,Q Q,T T,T T,Q Q,Q")
+    expect run_command("--max-zoom 30 --limit 100", input: input) == listing(
+      "2/0/0 2/1/0 2/0/1 2/2/0 2/3/0 2/3/1 2/0/2 2/0/3 2/1/3 2/3/2 2/2/3 2/3/3",
+      12 << 56,
+    )
+  })
+}
+
+test "a corridor that ends on tile borders gives its few tiles at once" with scenarios {
+  with_tool(() => {
+    expect run_command("--max-zoom 30 --limit 100", input: on_largest_map("route H 0,H S,H"))
+      == listing("2/0/1 2/1/1 2/2/1 2/3/1 2/0/2 2/1/2 2/2/2 2/3/2", 8 << 56)
+  })
+}
+
+test "a slanted spike needs its tiles, and a hole in two laps isn't one" with scenarios {
+  with_tool(() => {
+    expect run_command("--max-zoom 2", input: "map 16 polygon 0,0 4,0 4,4 16,16 4,4 0,4")
+      == listing("2/0/0 2/1/1 2/2/2 2/3/3", 64)
+
+    laps = "map 16 polygon 0,0 16,0 16,16 0,16 0,0 16,0 16,16 0,16 0,0 4,4 4,12 12,12 12,4 4,4"
+    expect run_command("--max-zoom 4 --limit 100", input: laps) == listing("0/0/0", 256)
+  })
+}
+
 test "touching a corner or a side adds no tile" with scenarios {
   with_tool(() => {
     expect run_command("--max-zoom 3", input: "map 8 polygon 2,2 4,2 4,4 2,4")
