@@ -111,6 +111,23 @@ test "tiles along vast shapes' borders are seen as the plain planner sees them" 
   }
 }
 
+// Only the few tiles where lines meet or end need a closer look. Following a line would double the
+// count at each zoom.
+test "a shape that's just a few whole tiles is never followed along its lines" (first: u64) {
+  for seed in batch(first, 5) {
+    world = worlds.blocky_world(seed)
+    var unsure: List<Gap> = [gap_of(world)]
+    for _ in 0..world.depth {
+      unsure = unsure
+        .flat_map(gap => List.filled_by(4, at => gap.quarter(at)))
+        .filter(part => not part.is_empty() and not part.is_filled())
+      expect unsure.size < 1000
+    }
+
+    expect real_plan(World { ..world, max_zoom: world.depth }, 64) == world.plan(none)
+  }
+}
+
 fn expect_same_as_merging_exact_cover(world: World, next_limit: fn(Int) -> Int) {
   map = Tile.whole_map(world.depth)
   levels = levels_of(world, map)

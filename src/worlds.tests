@@ -194,3 +194,49 @@ pub fn with_repeats(world: World, seed: u64) -> World {
 
   World { ..world, figures: figures + again }
 }
+
+// A rectangle with a row of holes, all on the borders of zoom 3. Each slit runs from the top side
+// to a hole's, at any slant. It may bend, or have a point on the way in that isn't on the way out.
+fn ring_with_holes(edit rng: random.Rng) -> List<Spot> {
+  unit = tile.max_side >> 3
+  (top, lid, floor) = (rng.below(2) * unit, (2 + rng.below(2)) * unit, (4 + rng.below(4)) * unit)
+  var ring: List<Spot> = [Spot { x: 0, y: top }]
+  for left in [1, 3, 6].filter(_ => rng.below(3) > 0).map(column => column * unit) {
+    start = Spot { x: rng.below(8 * unit / 2 + 1) * 2, y: top }
+    end = Spot { x: left + rng.below(3) * unit / 2, y: lid }
+    bend = Spot { x: rng.below(8 * unit), y: top + rng.below(lid - top) }
+    middle = Spot { x: (start.x + end.x) / 2, y: (top + lid) / 2 }
+    (inward, outward): (List<Spot>, List<Spot>) = match rng.below(3) {
+      0 => ([], [])
+      1 => ([bend], [bend])
+      else => ([middle], [])
+    }
+
+    corners = [(left, lid), (left, floor), (left + unit, floor), (left + unit, lid)]
+    hole = corners.map(((x, y)) => Spot { x, y })
+    ring.append([start] + inward + [end] + hole + [end] + outward + [start])
+  }
+
+  ring + [(8, top / unit), (8, 8), (0, 8)].map(((x, y)) => Spot { x: x * unit, y: y * unit })
+}
+
+// One shape on the largest map, whose ground is just some whole tiles of zoom 3: a polygon with
+// holes, or a route right across the map, with points anywhere on the way.
+pub fn blocky_world(seed: u64) -> World {
+  var rng = random.new(seed)
+  is_polygon = rng.below(2) == 0
+  half_unit = tile.max_side >> 4
+  (center, reach) = (2 + rng.below(13), 2 + 2 * rng.below(3))
+  stops = [0] + List.filled_by(rng.below(3), _ => rng.below(tile.max_side)) + [tile.max_side]
+  var spots = if is_polygon {
+    ring_with_holes(edit rng)
+  } else {
+    stops.map(x => Spot { x, y: center * half_unit })
+  }
+
+  if rng.below(2) == 0 { spots.reverse() }
+  if rng.below(2) == 0 { spots = spots.map(spot => Spot { x: spot.y, y: spot.x }) }
+  width = 2 * (reach - center % 2) * half_unit
+  figure = if is_polygon { Figure.polygon(spots) } else { Figure.route(width, spots) }
+  World { depth: tile.max_level, figures: [figure], min_zoom: rng.below(4), max_zoom: 3 }
+}
