@@ -75,19 +75,28 @@ pub fn Corridor.enters(self, tile: Tile) -> Bool {
     or tile.corners().any(corner => @surrounds(corner))
 }
 
-// Whether the whole tile is strictly inside the corridor, which is convex.
-pub fn Corridor.fills(self, tile: Tile) -> Bool { tile.corners().all(corner => @surrounds(corner)) }
+// Whether the whole tile is in the corridor, which is convex. They may share a border.
+pub fn Corridor.fills(self, tile: Tile) -> Bool {
+  tile.corners().all(corner => @margin_at(corner) >= 0)
+}
 
 // Whether the point is less than half the width from the segment.
-fn Corridor.surrounds(self, point: Point) -> Bool {
+fn Corridor.surrounds(self, point: Point) -> Bool { @margin_at(point) > 0 }
+
+// Positive inside the corridor, 0 on its border, and negative outside.
+fn Corridor.margin_at(self, point: Point) -> i128 {
   Segment { from, to } = @center
   length_squared = distance_squared(from, to)
   along = (to.x - from.x) * (point.x - from.x) + (to.y - from.y) * (point.y - from.y)
-  if along <= 0 { return is_near(point, from, @width) }
-  if along >= length_squared { return is_near(point, to, @width) }
+  width_squared = i128(@width) * @width
+  if along <= 0 {
+    return width_squared - 4 * i128(distance_squared(point, from))
+  }
+
+  if along >= length_squared { return width_squared - 4 * i128(distance_squared(point, to)) }
 
   offset = i128(@center.offset(point))
-  4 * offset * offset < i128(@width) * @width * length_squared
+  width_squared * length_squared - 4 * offset * offset
 }
 
 // Whether two points are less than half a width apart.

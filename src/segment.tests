@@ -36,6 +36,7 @@ test "a corridor that just touches a tile doesn't enter it, and a wider one does
 
 test "a corridor fills a tile only if it holds all four corners" {
   expect Corridor { center: segment(0, 10, 16, 10), width: 5 }.fills(square())
+  expect Corridor { center: segment(0, 10, 16, 10), width: 4 }.fills(square())
   expect not Corridor { center: segment(0, 10, 16, 10), width: 3 }.fills(square())
   expect not Corridor { center: segment(0, 10, 10, 10), width: 5 }.fills(square())
 }
