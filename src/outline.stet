@@ -135,20 +135,36 @@ pub fn Outline.misses_tile(self) -> Bool {
   @edges.is_empty() and @winding == 0
 }
 
-pub fn Outline.fills_tile(self) -> Bool {
-  claim if result {
+// Whether the polygon has all of the tile that this is the view of. It may say no if the tile has
+// several lines in it, or the end of one, but then it can tell for most of the tile's parts.
+pub fn Outline.fills(self, tile: Tile) -> Bool {
+  claim if result and tile == @tile {
     every p: Position {
-      if p.is_strictly_in(@tile) { holds(@ring, p) }
-    }
-  } by {
-    prove every p: Position {
-      if result and p.is_strictly_in(@tile) { holds(@ring, p) }
-    } by {
-      winds_alike_inside(@ring, @tile, p)
+      if p.is_strictly_in(tile) { holds(@ring, p) }
     }
   }
 
-  @edges.is_empty() and @winding != 0
+  if @winding == 0 { return false }
+
+  // The winding is the same on both sides of a slit.
+  first = @edges.first_where(edge => edge.times != 0) else return true
+
+  // If the other edges are all on one line across the tile, there's just one more winding to test.
+  if not @edges.all(edge => edge.times == 0 or cuts_along(edge.line, first.line, tile)) {
+    return false
+  }
+
+  change = @edges.sum(edge => i128(edge.times))
+  @winding != if side_of_probe(first.line, tile.top_left()) == 1 { change } else { -change }
+}
+
+// Whether the edge is in line with the other, and has all of the tile's columns or all of its rows.
+fn cuts_along(edge: Segment, other: Segment, tile: Tile) -> Bool {
+  Segment { from, to } = edge
+  other.offset(from) == 0
+    and other.offset(to) == 0
+    and ((min(from.x, to.x) <= tile.left and tile.right() <= max(from.x, to.x))
+      or (min(from.y, to.y) <= tile.top and tile.bottom() <= max(from.y, to.y)))
 }
 
 // What an edge adds to the winding on the way between two probes in the same row or column.

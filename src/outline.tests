@@ -11,8 +11,9 @@ fn picture(corners: [(Coordinate, Coordinate)]) -> Text {
     if row > 0 { text.add(" ") }
     for column in 0..4 {
       parent = map.quarter(row / 2 * 2 + column / 2)
-      view = outline.narrow(map, parent).narrow(parent, parent.quarter(row % 2 * 2 + column % 2))
-      text.add(if view.fills_tile() { "#" } else if view.misses_tile() { "." } else { "+" })
+      part = parent.quarter(row % 2 * 2 + column % 2)
+      view = outline.narrow(map, parent).narrow(parent, part)
+      text.add(if view.fills(part) { "#" } else if view.misses_tile() { "." } else { "+" })
     }
   }
 
@@ -35,6 +36,18 @@ test "a polygon that crosses itself, or goes around twice, has all that it surro
   expect picture([(0, 0), (8, 8), (8, 0), (0, 8)]) == "+..+ #++# #++# +..+"
   expect picture([(2, 2), (6, 2), (6, 6), (2, 6), (2, 2), (6, 2), (6, 6), (2, 6)])
     == ".... .##. .##. ...."
+}
+
+test "a line with ground on both sides leaves its tiles filled, and a spike doesn't fill any" {
+  square: List<(Coordinate, Coordinate)> = [(0, 0), (8, 0), (8, 8), (0, 8), (0, 0)]
+  hole: List<(Coordinate, Coordinate)> = [(4, 4), (4, 6), (6, 6), (6, 4), (4, 4)]
+  expect picture(square + hole) == "#### #### ##.# ####"
+  expect picture(square + [(2, 2)] + hole) == "#### #### ##.# ####"
+
+  // A triangle that's wound around twice, and one that's cut out.
+  expect picture(square + [(8, 0), (8, 8)]) == "#### #### #### ####"
+  expect picture(square + [(8, 8), (8, 0)]) == "+... #+.. ##+. ###+"
+  expect picture([(0, 0), (2, 0), (2, 2), (8, 8), (2, 2), (0, 2)]) == "#... .+.. ..+. ...+"
 }
 
 // How many edges each polygon keeps for the whole map. One that goes nowhere enters just one tile

@@ -43,7 +43,7 @@ spec fn has_strips(strips: [Strip], requested: Ground, tile: Tile) -> Bool {
 }
 
 spec fn has_filler(outlines: [Outline], corridors: [Corridor], tile: Tile) -> Bool {
-  (any each in outlines { each.fills_tile() }) or any corridor in corridors { corridor.fills(tile) }
+  (any each in outlines { each.fills(tile) }) or any corridor in corridors { corridor.fills(tile) }
 }
 
 // The whole map's view.
@@ -100,7 +100,7 @@ fn View.of(
   }
 
   proof sees_all_if_filled(outlines, corridors, tile)
-  if outlines.first_where(each => each.fills_tile()) is some(filler) {
+  if outlines.first_where(each => each.fills(tile)) is some(filler) {
     proof sees_all_if_filled([filler], [], tile)
     return View { tile, outlines: [filler], corridors: [], strips: [], ground }
   }
@@ -159,6 +159,6 @@ pub fn View.is_filled(self) -> Bool {
   claim if result { @ground.enters_all_of(@tile) }
 
   proof sees_all_if_filled(@outlines, @corridors, @tile)
-  @outlines.any(outline => outline.fills_tile())
+  @outlines.any(outline => outline.fills(@tile))
     or @corridors.any(corridor => corridor.fills(@tile))
 }

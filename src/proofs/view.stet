@@ -135,7 +135,7 @@ proof fn sees_all_if_filled(outlines: [Outline], corridors: [Corridor], tile: Ti
   } by {
     center = Position.center_of(part)
     prove center.is_strictly_in(part) and center.is_strictly_in(tile)
-    if outlines.first_where(each => each.fills_tile()) is some(each) {
+    if outlines.first_where(each => each.fills(tile)) is some(each) {
       outline.meets_just_if_reaches(each.ring, part)
     } else if corridors.first_where(corridor => corridor.fills(tile)) is some(corridor) {
       segment.holds_if_fills(corridor, tile, center)
