@@ -104,6 +104,16 @@ test "a corridor that ends on tile borders gives its few tiles at once" with sce
   })
 }
 
+test "a limit of 1 gives its tile at once, whatever its zoom" with scenarios {
+  with_tool(() => {
+    options = "--max-zoom 30 --limit 1"
+    expect run_command(options, input: on_largest_map("polygon 0,0 S,0 0,S polygon S,0 S,S 0,S"))
+      == listing("0/0/0", 1 << 60)
+    expect run_command(options, input: on_largest_map("polygon H,Q T,Q H,H polygon T,Q T,H H,H"))
+      == listing("2/2/1", 1 << 56)
+  })
+}
+
 test "a slanted spike needs its tiles, and a hole in two laps isn't one" with scenarios {
   with_tool(() => {
     expect run_command("--max-zoom 2", input: "map 16 polygon 0,0 4,0 4,4 16,16 4,4 0,4")

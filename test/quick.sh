@@ -53,3 +53,10 @@ for options in '--max-zoom 25' '--max-zoom 30 --limit 100000'; do
   expect_quickly "$(tail -n 1 same)" camp $options
   cmp out same
 done
+
+# Close passes all over the map, in one tile.
+awk 'BEGIN {
+  print "map 1048576"
+  for (y = 100; y < 1048576; y += 200) printf "route 20 0,%d 1048576,%d\n", y, y
+}' > passes
+expect_quickly 'total: tiles 1, area 1099511627776' passes --max-zoom 20 --limit 1
