@@ -128,6 +128,14 @@ test "a shape that's just a few whole tiles is never followed along its lines" (
   }
 }
 
+// Following these shapes down to zoom 30 would take far longer than a test may.
+test "the least limit that can be met is met at once, however little that wastes" (seed: u64) {
+  (world, square) = worlds.crowded_world(seed)
+  min_zoom = each(0, square.zoom / 2, square.zoom)
+  expect real_plan(World { ..world, min_zoom }, 1) == [square]
+  expect real_plan(World { ..world, min_zoom: square.zoom + 1 }, 4) == square.children()
+}
+
 fn expect_same_as_merging_exact_cover(world: World, next_limit: fn(Int) -> Int) {
   map = Tile.whole_map(world.depth)
   levels = levels_of(world, map)

@@ -240,3 +240,36 @@ pub fn blocky_world(seed: u64) -> World {
   figure = if is_polygon { Figure.polygon(spots) } else { Figure.route(width, spots) }
   World { depth: tile.max_level, figures: [figure], min_zoom: rng.below(4), max_zoom: 3 }
 }
+
+// Any square of the largest map that's at least 64 units a side, and shapes in it that leave only
+// slivers out: one just inside its borders, two that meet, or close passes. A speck may be held.
+pub fn crowded_world(seed: u64) -> (World, Square) {
+  var rng = random.new(seed)
+  zoom = rng.below(tile.max_level - 5)
+  square = Square { zoom, column: rng.below(1 << zoom), row: rng.below(1 << zoom) }
+  side = tile.max_side >> zoom
+  (left, top) = (square.column * side, square.row * side)
+  inset = rng.below(3)
+  corners = [(0, 0), (1, 0), (1, 1), (0, 1)].map(((x, y)) => Spot {
+    x: left + inset + x * (side - 2 * inset),
+    y: top + inset + y * (side - 2 * inset),
+  })
+
+  figures: List<Figure> = match rng.below(3) {
+    0 => [:polygon(corners)]
+    1 => [:polygon(corners[..3]), :polygon([corners[2], corners[3], corners[0]])]
+    else => List.filled_by(16, at => {
+      y = top + at * side / 16 + side / 32
+      Figure.route(1, [Spot { x: left + 1, y }, Spot { x: left + side - 1, y }])
+    })
+  }
+
+  speck = Square {
+    zoom: tile.max_level,
+    column: left + rng.below(side),
+    row: top + rng.below(side),
+  }
+
+  held: List<Square> = if rng.below(2) == 0 { [speck] } else { [] }
+  (World { depth: tile.max_level, figures, min_zoom: 0, max_zoom: tile.max_level, held }, square)
+}
