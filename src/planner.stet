@@ -265,8 +265,8 @@ const detail_step = 2
 // Gives what merging the exact cover would, but seldom has to find that, which may be huge.
 //
 // A rough survey has already made the merges inside each tile of its detail, and those all waste
-// less than such a tile's area. So if the limit forces a merge that wastes that much, they would
-// all have come first anyway.
+// less than such a tile's area. So if the limit forces every merge that wastes less than that, they
+// would all have been made anyway.
 fn cover_within_limit(gap: Gap, levels: Levels, limit: Int) -> Cover {
   proved require levels.coarsest <= gap.view.tile.level and gap.view.tile == gap.view.ground.map
 
@@ -294,9 +294,9 @@ fn cover_within_limit(gap: Gap, levels: Levels, limit: Int) -> Cover {
     var found = survey(gap, levels, detail)
     spec surveyed = found
     proof merges_to_fewest(surveyed, requested, levels)
-    greatest_waste = merge_to_limit(edit found, gap.view.tile, levels, limit)
+    forced_below = merge_to_limit(edit found, gap.view.tile, levels, limit)
     proof greedy.rough_ends_alike(bare(surveyed), requested, map, levels, limit, detail)
-    if detail == levels.finest or greatest_waste >= area_at(detail) { return found }
+    if detail == levels.finest or forced_below >= area_at(detail) { return found }
     detail = max(detail - detail_step, levels.finest)
   }
 }
@@ -321,7 +321,7 @@ fn refuse_hopeless_limit(gap: Gap, levels: Levels, limit: Int) {
   }
 }
 
-// Returns the most that any one of its merges wasted.
+// Returns an area such that the limit forces every merge that wastes less.
 fn merge_to_limit(edit found: Cover, map: Tile, levels: Levels, limit: Int) -> Int {
   proved require cover.is_sound(found, map, levels)
   claim cover.is_sound(found, map, levels)
@@ -342,12 +342,12 @@ fn merge_to_limit(edit found: Cover, map: Tile, levels: Levels, limit: Int) -> I
 
   claim cover.grew_from(listed(found, map), listed(old found, map))
 
-  // It follows the rule, and can't return a waste that the limit didn't force.
+  // It follows the rule, and the area that it returns is never too large.
   spec start = bare(old found)
   claim bare(found) == greedy.merged(start, map, levels, limit)
   claim if succeeds {
     every bound: Int {
-      if 0 < bound <= result { greedy.forces_waste(start, map, levels, limit, bound) }
+      if 0 < bound <= result { greedy.forces_merges(start, map, levels, limit, bound) }
     }
   }
 
@@ -362,7 +362,13 @@ fn merge_to_limit(edit found: Cover, map: Tile, levels: Levels, limit: Int) -> I
 
     proof cover.ignores_totals(found, map, levels)
     totals = found.totals(map)
-    if totals.count <= limit { return greatest_waste }
+    if totals.count < limit { return greatest_waste }
+
+    // With no room to spare, the list would be too long without any of the merges before the next.
+    if totals.count == limit {
+      return max(greatest_waste, totals.least_waste else map.area())
+    }
+
     waste = totals.least_waste else fail OverLimit { needed: totals.count, level: levels.coarsest }
     proof greedy.merges_once(bare(found), map, levels, limit, waste)
     proof greedy.stays_on_the_way(start, bare(found), map, levels, limit, greatest_waste, waste)

@@ -1,6 +1,7 @@
 // Why a rough survey ends with the same tiles as the exact cover. Before merging makes any merge
 // that wastes `bound` or more, it makes all the cheaper ones, and their order doesn't change where
-// that leaves it. So two covers that settle to the same one end alike, if that's still too long.
+// that leaves it. So two covers that settle to the same one end alike, unless that's shorter than
+// the limit.
 part of greedy
 
 // Makes every merge that wastes less than `bound`, from the smallest tiles up.
@@ -128,9 +129,15 @@ proof fn settles_alike_after_merge(
   }
 }
 
-// Whether the cover is still too long after all the merges that waste less than `bound`.
-pub spec fn forces_waste(cover: Cover, tile: Tile, levels: Levels, limit: Int, bound: Int) -> Bool {
-  listed(settled(cover, tile, levels, bound), tile).size > limit
+// Whether the cover has no room to spare even after all the merges that waste less than `bound`.
+pub spec fn forces_merges(
+  cover: Cover,
+  tile: Tile,
+  levels: Levels,
+  limit: Int,
+  bound: Int,
+) -> Bool {
+  listed(settled(cover, tile, levels, bound), tile).size >= limit
 }
 
 pub proof fn passes_through_settled(
@@ -140,7 +147,7 @@ pub proof fn passes_through_settled(
   limit: Int,
   bound: Int,
 ) {
-  require is_bare(cover), bound > 0, forces_waste(cover, tile, levels, limit, bound)
+  require is_bare(cover), bound > 0, forces_merges(cover, tile, levels, limit, bound)
   claim merged(cover, tile, levels, limit)
     == merged(settled(cover, tile, levels, bound), tile, levels, limit)
   decreases listed(cover, tile).size
@@ -165,7 +172,7 @@ pub spec fn is_on_the_way(
 ) -> Bool {
   every bound: Int {
     if bound > 0 {
-      forces_waste(start, tile, levels, limit, bound)
+      forces_merges(start, tile, levels, limit, bound)
         or (greatest_waste < bound
           and settled(cover, tile, levels, bound) == settled(start, tile, levels, bound))
     }
@@ -317,12 +324,12 @@ pub proof fn rough_ends_alike(
   detail: Level,
 ) {
   require is_bare(cover), is_rough(cover, requested, tile, levels, detail)
-  claim if forces_waste(cover, tile, levels, limit, area_at(detail)) {
+  claim if forces_merges(cover, tile, levels, limit, area_at(detail)) {
     merged(cover, tile, levels, limit)
       == merged(exact(requested, tile, levels), tile, levels, limit)
   }
 
-  if forces_waste(cover, tile, levels, limit, area_at(detail)) {
+  if forces_merges(cover, tile, levels, limit, area_at(detail)) {
     // Both pass through the same cover, and go on alike from there.
     passes_through_settled(cover, tile, levels, limit, area_at(detail))
     passes_through_settled(exact(requested, tile, levels), tile, levels, limit, area_at(detail))
