@@ -46,6 +46,43 @@ proof fn short_if_added(a: Int, b: Int, s: Int, c: Int, d: Int, t: Int, bound: I
   scaling_keeps_order(4 * (a * c + b * d), bound * s * t, s * t)
 }
 
+// Like `is_short`, but it may be exactly that long.
+pub spec fn is_in_reach(x: Int, y: Int, scale: Int, bound: Int) -> Bool {
+  opaque
+  scale > 0 and 4 * (x * x + y * y) <= bound * scale * scale
+}
+
+pub proof fn in_reach_if_scaled(x: Int, y: Int, scale: Int, bound: Int, factor: Int) {
+  require factor > 0, is_in_reach(x, y, scale, bound)
+  claim is_in_reach(factor * x, factor * y, factor * scale, bound)
+
+  scaling_keeps_order(4 * (x * x + y * y), bound * scale * scale, factor * factor)
+}
+
+// A disc is convex with its border too.
+pub proof fn in_reach_if_added(a: Int, b: Int, s: Int, c: Int, d: Int, t: Int, bound: Int) {
+  require is_in_reach(a, b, s, bound), is_in_reach(c, d, t, bound)
+  claim is_in_reach(a + c, b + d, s + t, bound)
+
+  scaling_keeps_order(4 * (a * a + b * b), bound * s * s, t * t)
+  scaling_keeps_order(4 * (c * c + d * d), bound * t * t, s * s)
+  is_square(a * t - c * s)
+  is_square(b * t - d * s)
+  scaling_keeps_order(4 * (a * c + b * d), bound * s * t, s * t)
+}
+
+// The gap straight across from a line to x, y, scaled by the line's squared length.
+pub proof fn in_reach_across(dx: Int, dy: Int, x: Int, y: Int, bound: Int) {
+  spec (length, along, offset) = (dx * dx + dy * dy, dx * x + dy * y, dx * y - dy * x)
+
+  require length > 0, 4 * offset * offset <= bound * length
+
+  claim is_in_reach(length * x - dx * along, length * y - dy * along, length, bound)
+
+  prove length * x - dx * along == -dy * offset and length * y - dy * along == dx * offset
+  scaling_keeps_order(4 * offset * offset, bound * length, length)
+}
+
 pub proof fn is_square(n: Int) {
   claim n * n >= 0
   claim (n * n == 0) == (n == 0)

@@ -8,7 +8,7 @@ import ./position { Position }
 import ./segment { Corridor, Segment }
 import ./tile { Point, Tile }
 
-part proofs/outline
+part proofs/outline, proofs/edges
 
 // What a polygon means: its outline, and all that the outline winds around.
 pub spec fn holds(ring: [Segment], p: Position) -> Bool {
@@ -42,6 +42,7 @@ type Times = Int where -(1 << 56) <= it <= 1 << 56
 pub type Outline {
   edges: List<Edge>,
   winding: Int,  // How often the polygon goes around the top left probe. Outside it, that's 0.
+  is_filled: Bool,
   all_edges: ProofOnly<List<Edge>>,
   pub readonly ring: ProofOnly<List<Segment>>,  // all of the polygon's sides
   pub readonly tile: ProofOnly<Tile>,
@@ -50,6 +51,7 @@ pub type Outline {
   claim is_closed(@ring) and @ring.size <= 1 << 56 and stand_for(@all_edges, @ring)
   claim @edges == @all_edges.filter(edge => edge.line.enters(@tile))
   claim @winding == winding_around(@ring, Position.of(@tile.top_left()))
+  claim if @is_filled { never_unwinds(@edges, @winding, @tile) }
 
 // The sides of a polygon, including the one from its last point back to its first.
 pub fn edges_of(points: [Point]) -> List<Segment> {
@@ -67,18 +69,22 @@ fn count_passes(ring: [Segment]) -> List<Edge> {
 
   var passes = Map<Segment, Times>()
   passes.reserve(ring.size)
-  for side in ring {
-    line = side.in_order()
-    passes.get_or_insert(line, 0) += if side.from == side.to {
-      0
-    } else if side == line {
-      1
-    } else {
-      -1
-    }
+  for at, side in ring {
+    invariant stand_for(as_edges(passes), ring[..at])
+    invariant every _, times in passes { -at <= times <= at }
+
+    spec before = as_edges(passes)
+    spec place = passes.position(side.in_order()) else passes.size
+    passes.get_or_insert(side.in_order(), 0) += heading(side)
+    proof counts_one_more(before, as_edges(passes), ring[..at], side, place)
   }
 
   passes.map((line, times) => Edge { line, times })
+}
+
+// 1 if the side's ends are in order, -1 if they aren't, and 0 if it goes nowhere.
+fn heading(side: Segment) -> Int {
+  if side.from == side.to { 0 } else if side == side.in_order() { 1 } else { -1 }
 }
 
 // The whole map's view.
@@ -89,11 +95,15 @@ pub fn Outline.new(ring: [Segment], map: Tile) -> Outline {
 
   off_the_map = Point { x: map.right(), y: map.top }
   proof winds_from_outside(ring, off_the_map, map.top_left())
-  edges = count_passes(ring)
+  winding = ring.sum(side => crossing(side, off_the_map, map.top_left()))
+  var edges = count_passes(ring)
   spec all_edges = edges
+  edges = edges.into_filtered(edge => edge.line.enters(map))
+  is_filled = winds_all_over(edges, winding, map)
   Outline {
-    edges: edges.into_filtered(edge => edge.line.enters(map)),
-    winding: ring.sum(edge => crossing(edge, off_the_map, map.top_left())),
+    edges,
+    winding,
+    is_filled,
     all_edges: proof_only(all_edges),
     ring: proof_only(ring),
     tile: proof_only(map),
@@ -109,7 +119,14 @@ pub fn Outline.narrow(self, tile: Tile, part: Tile) -> Outline {
   (start, end) = (tile.top_left(), part.top_left())
   bend = Point { x: end.x, y: start.y }
   var edges = List<Edge>(), winding = i128(@winding)
-  for edge in @edges {
+  for at, edge in @edges {
+    invariant edges == @edges[..at].filter(each => each.line.enters(part))
+    invariant winding
+      == @winding
+        + @edges[..at].sum(each => each.times * change_to(Position.of(end), each.line, tile))
+    invariant -(at + 1) * (1 << 64) <= winding <= (at + 1) * (1 << 64)
+
+    proof crosses_on_the_way(edge.line, tile, bend, end)
     crossings = crossing(edge.line, start, bend) + crossing(edge.line, bend, end)
     if crossings != 0 { winding += edge.times * crossings }
     if not edge.line.enters(part) { continue }
@@ -117,12 +134,14 @@ pub fn Outline.narrow(self, tile: Tile, part: Tile) -> Outline {
     edges.push(edge)
   }
 
-  proof winds_along_path(@ring, tile, bend, part)
-  proof keeps_entering_edges(@ring, tile, part)
+  proof winds_by_edges(@all_edges, @ring, tile, Position.of(end))
+  proof keeps_entering_edges(@all_edges, tile, part)
   proof sum_bounds(@ring, edge => turn(edge, Position.of(part.top_left())), -1, 1)
+  is_filled = winds_all_over(edges, Int(winding), part)
   Outline {
     edges,
     winding: Int(winding),
+    is_filled,
     all_edges: @all_edges,
     ring: @ring,
     tile: proof_only(part),
@@ -132,30 +151,56 @@ pub fn Outline.narrow(self, tile: Tile, part: Tile) -> Outline {
 pub fn Outline.misses_tile(self) -> Bool {
   claim result == not meets(@ring, @tile)
 
+  proof enter_alike(@all_edges, @ring, @tile)
   @edges.is_empty() and @winding == 0
 }
 
-// Whether the polygon has all of the tile that this is the view of. It may say no if the tile has
-// several lines in it, or the end of one, but then it can tell for most of the tile's parts.
-pub fn Outline.fills(self, tile: Tile) -> Bool {
-  claim if result and tile == @tile {
+pub fn Outline.fills_tile(self) -> Bool {
+  claim if result {
     every p: Position {
-      if p.is_strictly_in(tile) { holds(@ring, p) }
+      if p.is_strictly_in(@tile) { holds(@ring, p) }
+    }
+  } by {
+    prove every p: Position {
+      if p.is_strictly_in(@tile) { winding_around(@ring, p) != 0 }
+    } by {
+      winds_by_edges(@all_edges, @ring, @tile, p)
     }
   }
 
-  if @winding == 0 { return false }
+  @is_filled
+}
+
+// Whether the winding is 0 nowhere in the tile. It may say no if the tile has several lines in it,
+// or the end of one, but then it can tell for most of the tile's parts.
+fn winds_all_over(edges: [Edge], winding: Int, tile: Tile) -> Bool {
+  proved require every edge in edges { edge.line == edge.line.in_order() }
+  claim if result { never_unwinds(edges, winding, tile) } by {
+    prove every p: Position {
+      if has_probe_in(p, tile) {
+        winding + edges.sum(edge => edge.times * change_to(p, edge.line, tile)) != 0
+      }
+    } by {
+      if edges.first_where(edge => edge.times != 0) is some(found) {
+        changes_across_line(edges, found.line, tile, p)
+      } else {
+        sum_bounds(edges, edge => edge.times * change_to(p, edge.line, tile), 0, 0)
+      }
+    }
+  }
+
+  if winding == 0 { return false }
 
   // The winding is the same on both sides of a slit.
-  first = @edges.first_where(edge => edge.times != 0) else return true
+  first = edges.first_where(edge => edge.times != 0) else return true
 
   // If the other edges are all on one line across the tile, there's just one more winding to test.
-  if not @edges.all(edge => edge.times == 0 or cuts_along(edge.line, first.line, tile)) {
+  if not edges.all(edge => edge.times == 0 or cuts_along(edge.line, first.line, tile)) {
     return false
   }
 
-  change = @edges.sum(edge => i128(edge.times))
-  @winding != if side_of_probe(first.line, tile.top_left()) == 1 { change } else { -change }
+  change = edges.sum(edge => i128(edge.times))
+  winding != if side_of_probe(first.line, tile.top_left()) == 1 { change } else { -change }
 }
 
 // Whether the edge is in line with the other, and has all of the tile's columns or all of its rows.

@@ -11,9 +11,8 @@ fn picture(corners: [(Coordinate, Coordinate)]) -> Text {
     if row > 0 { text.add(" ") }
     for column in 0..4 {
       parent = map.quarter(row / 2 * 2 + column / 2)
-      part = parent.quarter(row % 2 * 2 + column % 2)
-      view = outline.narrow(map, parent).narrow(parent, part)
-      text.add(if view.fills(part) { "#" } else if view.misses_tile() { "." } else { "+" })
+      view = outline.narrow(map, parent).narrow(parent, parent.quarter(row % 2 * 2 + column % 2))
+      text.add(if view.fills_tile() { "#" } else if view.misses_tile() { "." } else { "+" })
     }
   }
 

@@ -2,7 +2,7 @@
 //
 // Every test is about the tile's inside, without its border. That's why a shape that only touches
 // a corner or a side doesn't need the tile: the points it touches lie in a neighbor too.
-import ./lengths { is_short }
+import ./lengths { is_in_reach, is_short }
 import ./position { Position }
 import ./tile { Point, Tile, max_side }
 
@@ -17,6 +17,15 @@ pub data Segment { from: Point, to: Point }
 // The same segment, drawn to the right, or downward if it's upright.
 pub fn Segment.in_order(self) -> Segment {
   if (@from.x, @from.y) <= (@to.x, @to.y) { self } else { Segment { from: @to, to: @from } }
+}
+
+pub spec fn Segment.ends_at(self, point: Point) -> Bool { @from == point or @to == point }
+
+// Whether it's the other one, either way, or stays at one of its ends.
+pub spec fn Segment.retraces(self, other: Segment) -> Bool {
+  self == other
+    or (@from == other.to and @to == other.from)
+    or (@from == @to and other.ends_at(@from))
 }
 
 // Zero if the point is in line with the segment. Otherwise its sign tells the two sides apart, and

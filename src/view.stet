@@ -43,7 +43,7 @@ spec fn has_strips(strips: [Strip], requested: Ground, tile: Tile) -> Bool {
 }
 
 spec fn has_filler(outlines: [Outline], corridors: [Corridor], tile: Tile) -> Bool {
-  (any each in outlines { each.fills(tile) }) or any corridor in corridors { corridor.fills(tile) }
+  (any each in outlines { each.fills_tile() }) or any corridor in corridors { corridor.fills(tile) }
 }
 
 // The whole map's view.
@@ -65,8 +65,9 @@ pub fn View.new(shapes: [Shape], map: Tile, held: ProofOnly<List<Tile>>, strips:
         proof shows_polygon(points, outlines[outlines.size - 1], map)
       }
       :route(width, points) => {
-        corridors.append(ground.legs_of(points).map(center => Corridor { center, width }))
-        proof shows_route(width, points, corridors[old_corridors.size..], map)
+        legs = ground.legs_of(points)
+        corridors.append(legs.map(center => Corridor { center, width }))
+        proof shows_route(width, points, legs, corridors[old_corridors.size..], map)
       }
     }
 
@@ -100,7 +101,7 @@ fn View.of(
   }
 
   proof sees_all_if_filled(outlines, corridors, tile)
-  if outlines.first_where(each => each.fills(tile)) is some(filler) {
+  if outlines.first_where(each => each.fills_tile()) is some(filler) {
     proof sees_all_if_filled([filler], [], tile)
     return View { tile, outlines: [filler], corridors: [], strips: [], ground }
   }
@@ -159,6 +160,6 @@ pub fn View.is_filled(self) -> Bool {
   claim if result { @ground.enters_all_of(@tile) }
 
   proof sees_all_if_filled(@outlines, @corridors, @tile)
-  @outlines.any(outline => outline.fills(@tile))
+  @outlines.any(outline => outline.fills_tile())
     or @corridors.any(corridor => corridor.fills(@tile))
 }

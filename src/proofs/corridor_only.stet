@@ -83,21 +83,53 @@ proof fn close_if_surrounded(corridor: Corridor, point: Point) {
   }
 }
 
+// Whether the two points are at most half the width apart.
+spec fn Pair.is_within(self, corridor: Corridor) -> Bool {
+  @is_valid()
+    and is_in_reach(
+      @gap_x(corridor.center),
+      @gap_y(corridor.center),
+      @scale,
+      corridor.width * corridor.width,
+    )
+}
+
+proof fn within_if_margin(corridor: Corridor, point: Point) {
+  require corridor.margin_at(point) >= 0
+  claim closest_pair(corridor.center, point).is_within(corridor)
+
+  line = corridor.center
+  pair = closest_pair(line, point)
+  ahead = line.ahead(Position.of(point))
+  bound = corridor.width * corridor.width
+  (x, y) = (point.x - line.from.x, point.y - line.from.y)
+  if ahead <= 0 {
+    lengths.in_reach_if_scaled(x, y, 1, bound, pair.scale)
+  } else if ahead >= line.length_squared() {
+    lengths.in_reach_if_scaled(point.x - line.to.x, point.y - line.to.y, 1, bound, pair.scale)
+  } else {
+    prove pair.scale == line.length_squared() and pair.along == ahead
+    prove pair.gap_x(line) == line.length_squared() * x - (line.to.x - line.from.x) * ahead
+    prove pair.gap_y(line) == line.length_squared() * y - (line.to.y - line.from.y) * ahead
+    lengths.in_reach_across(line.to.x - line.from.x, line.to.y - line.from.y, x, y, bound)
+  }
+}
+
 // `p` is the pair's position, with a scale that's `factor` times smaller.
-proof fn holds_if_close(corridor: Corridor, pair: Pair, p: Position, factor: Int) {
-  require pair.is_close(corridor)
+proof fn holds_if_within(corridor: Corridor, pair: Pair, p: Position, factor: Int) {
+  require pair.is_within(corridor)
   require pair.x == factor * p.x, pair.y == factor * p.y, pair.scale == factor * p.scale
   claim corridor.holds(p)
 
   at = Fraction { part: pair.along, whole: pair.scale }
   q = corridor.center.point_at(at)
   (x, y) = (pair.gap_x(corridor.center), pair.gap_y(corridor.center))
-  lengths.short_if_scaled(x, y, pair.scale, corridor.width * corridor.width, p.scale)
-  within_if_short(p, q, corridor.width)
+  lengths.in_reach_if_scaled(x, y, pair.scale, corridor.width * corridor.width, p.scale)
+  within_if_in_reach(p, q, corridor.width)
 }
 
-proof fn within_if_short(p: Position, q: Position, width: Int) {
-  require is_short(
+proof fn within_if_in_reach(p: Position, q: Position, width: Int) {
+  require is_in_reach(
     p.x * q.scale - q.x * p.scale,
     p.y * q.scale - q.y * p.scale,
     p.scale * q.scale,
@@ -132,7 +164,8 @@ proof fn reaches_if_close(corridor: Corridor, tile: Tile, pair: Pair) {
   scaling_keeps_order(tile.top * pair.scale, pair.y, weight)
   scaling_keeps_order(tile.bottom() * pair.scale, pair.y, weight)
   prove moved.position().is_strictly_in(tile)
-  holds_if_close(corridor, moved, moved.position(), 1)
+  prove moved.is_close(corridor)
+  holds_if_within(corridor, moved, moved.position(), 1)
 }
 
 spec fn blend(m: Int, a: Pair, n: Int, b: Pair) -> Pair {
@@ -152,22 +185,16 @@ proof fn blend_is_linear(line: Segment, m: Int, a: Pair, n: Int, b: Pair) {
 }
 
 // A corridor is convex.
-proof fn blend_is_close(corridor: Corridor, m: Int, a: Pair, n: Int, b: Pair) {
-  require a.is_close(corridor), b.is_close(corridor), m > 0, n > 0
-  claim blend(m, a, n, b).is_close(corridor)
+proof fn blend_is_within(corridor: Corridor, m: Int, a: Pair, n: Int, b: Pair) {
+  require a.is_within(corridor), b.is_within(corridor), m > 0, n > 0
+  claim blend(m, a, n, b).is_within(corridor)
 
-  line = corridor.center
-  lengths.short_if_mixed(
-    m,
-    a.gap_x(line),
-    a.gap_y(line),
-    a.scale,
-    n,
-    b.gap_x(line),
-    b.gap_y(line),
-    b.scale,
-    corridor.width * corridor.width,
-  )
+  (line, bound) = (corridor.center, corridor.width * corridor.width)
+  (x1, y1, x2, y2) = (a.gap_x(line), a.gap_y(line), b.gap_x(line), b.gap_y(line))
+  blend_is_linear(line, m, a, n, b)
+  lengths.in_reach_if_scaled(x1, y1, a.scale, bound, m)
+  lengths.in_reach_if_scaled(x2, y2, b.scale, bound, n)
+  lengths.in_reach_if_added(m * x1, m * y1, m * a.scale, n * x2, n * y2, n * b.scale, bound)
 }
 
 // Each point inside a tile is a blend of its corners.
@@ -176,8 +203,8 @@ pub proof fn holds_if_fills(corridor: Corridor, tile: Tile, p: Position) {
   claim corridor.holds(p)
 
   corners = tile.corners()
-  prove every corner in corners { closest_pair(corridor.center, corner).is_close(corridor) } by {
-    close_if_surrounded(corridor, corner)
+  prove every corner in corners { closest_pair(corridor.center, corner).is_within(corridor) } by {
+    within_if_margin(corridor, corner)
   }
 
   (a, b) = (closest_pair(corridor.center, corners[0]), closest_pair(corridor.center, corners[1]))
@@ -197,7 +224,7 @@ proof fn holds_between_corners(
   scale: Int,
   p: Position,
 ) {
-  require a.is_close(corridor), b.is_close(corridor), c.is_close(corridor), d.is_close(corridor)
+  require a.is_within(corridor), b.is_within(corridor), c.is_within(corridor), d.is_within(corridor)
   require a.scale == scale, b.scale == scale, c.scale == scale, d.scale == scale
   require a.x == scale * left, b.x == scale * (left + side), c.x == a.x, d.x == b.x
   require a.y == scale * top, c.y == scale * (top + side), b.y == a.y, d.y == c.y
@@ -210,10 +237,15 @@ proof fn holds_between_corners(
   (upper, lower) = (blend(to_right, a, to_left, b), blend(to_right, c, to_left, d))
 
   // The corridor has the points above and below p on the tile's border, and so what's between them.
-  blend_is_close(corridor, to_right, a, to_left, b)  // above
-  blend_is_close(corridor, to_right, c, to_left, d)  // below
-  blend_is_close(corridor, to_bottom, upper, to_top, lower)
-  holds_if_close(corridor, blend(to_bottom, upper, to_top, lower), p, scale * side * side * p.scale)
+  blend_is_within(corridor, to_right, a, to_left, b)  // above
+  blend_is_within(corridor, to_right, c, to_left, d)  // below
+  blend_is_within(corridor, to_bottom, upper, to_top, lower)
+  holds_if_within(
+    corridor,
+    blend(to_bottom, upper, to_top, lower),
+    p,
+    scale * side * side * p.scale,
+  )
 }
 
 pub proof fn enters_just_if_reaches(corridor: Corridor, tile: Tile) {

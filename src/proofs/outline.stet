@@ -112,89 +112,11 @@ proof fn stays_clear(edge: Segment, tile: Tile, p: Position, q: Position) {
   crosses_a_ray(edge, q)
 }
 
-spec fn turns(edges: [Edge], p: Position) -> Int {
-  edges.sum(edge => edge.times * turn(edge.line, p))
-}
-
-spec fn turns_below(edges: [Edge], p: Position) -> Int {
-  edges.sum(edge => edge.times * turn_below(edge.line, p))
-}
-
-// Whether the edges run just where the sides do, and cross each ray as often.
-spec fn stand_for(edges: [Edge], sides: [Segment]) -> Bool {
-  (every side in sides {
-    any edge in edges { edge.line == side.in_order() }
-  })
-    and (every edge in edges {
-      any side in sides { edge.line == side.in_order() }
-    })
-    and every p: Position {
-      turns(edges, p) == winding_around(sides, p)
-        and turns_below(edges, p) == sides.sum(side => turn_below(side, p))
-    }
-}
-
 proof fn winds_from_outside(ring: [Segment], outside: Point, corner: Point) {
   require outside.y == corner.y,
     every edge in ring { edge.from.x <= outside.x and edge.to.x <= outside.x }
   claim ring.sum(edge => crossing(edge, outside, corner))
     == winding_around(ring, Position.of(corner))
-}
-
-proof fn winds_along_path(ring: [Segment], tile: Tile, bend: Point, part: Tile) {
-  spec (start, end) = (tile.top_left(), part.top_left())
-
-  require is_closed(ring), tile.contains(part), bend.x == part.left, bend.y == tile.top
-
-  claim winding_around(ring, Position.of(end))
-    == winding_around(ring, Position.of(start)) + ring
-      .filter(edge => edge.enters(tile))
-      .sum(edge => crossing(edge, start, bend) + crossing(edge, bend, end))
-
-  (p, q, r) = (Position.of(start), Position.of(bend), Position.of(end))
-  prove every edge in ring {
-    (if edge.enters(tile) { crossing(edge, start, bend) + crossing(edge, bend, end) } else { 0 })
-      == turn(edge, q) - turn(edge, p) + turn_below(edge, r) - turn_below(edge, q)
-  } by {
-    if not edge.enters(tile) {
-      stays_clear(edge, tile, p, q)
-      stays_clear(edge, tile, q, r)
-    }
-  }
-
-  prove ring.sum(edge => turn(edge, q) - turn(edge, p) + turn_below(edge, r) - turn_below(edge, q))
-    == ring.sum(edge => turn(edge, q))
-      - ring.sum(edge => turn(edge, p))
-      + ring.sum(edge => turn_below(edge, r))
-      - ring.sum(edge => turn_below(edge, q))
-  sum_same(
-    ring,
-    edge => if edge.enters(tile) {
-      crossing(edge, start, bend) + crossing(edge, bend, end)
-    } else {
-      0
-    },
-    edge => turn(edge, q) - turn(edge, p) + turn_below(edge, r) - turn_below(edge, q),
-  )
-  filter_sum(
-    ring,
-    edge => edge.enters(tile),
-    edge => crossing(edge, start, bend) + crossing(edge, bend, end),
-  )
-  rays_agree(ring, q)
-  rays_agree(ring, r)  // The way down is counted by downward rays, at both its ends.
-}
-
-proof fn keeps_entering_edges(ring: [Segment], tile: Tile, part: Tile) {
-  require tile.contains(part)
-  claim ring.filter(edge => edge.enters(tile)).filter(edge => edge.enters(part))
-    == ring.filter(edge => edge.enters(part))
-
-  prove every edge in ring {
-    if edge.enters(part) { edge.enters(tile) }
-  } by {
-    segment.enters_larger(edge, part, tile)
-  }
 }
 
 // If no edge enters a tile, the ring winds as often around all of its inside as around its probe.

@@ -20,13 +20,19 @@ spec fn shows_shape(outlines: [Outline], corridors: [Corridor], shape: Shape, ma
   }
 }
 
-proof fn shows_route(width: Width, points: List<Point>, corridors: [Corridor], map: Tile) {
-  spec legs = ground.legs(points)
-
+proof fn shows_route(
+  width: Width,
+  points: List<Point>,
+  legs: [Segment],
+  corridors: [Corridor],
+  map: Tile,
+) {
+  require ground.retraces(legs, ground.legs(points)), ground.retraces(ground.legs(points), legs)
   require corridors == legs.map(center => Corridor { center, width })
 
   claim shows_shape([], corridors, Shape.route(width, points), map)
 
+  ground.has_same_ground(legs, ground.legs(points), width)
   prove every part: Tile {
     sees([], corridors, part) == Shape.route(width, points).enters(part)
   } by {
@@ -99,7 +105,11 @@ proof fn shows_part(
 ) {
   require shows(outlines, corridors, shapes, whole), whole.contains(tile)
   require keeps_rings(outlines, kept_outlines, tile)
-  require kept_corridors == corridors.filter(corridor => corridor.enters(tile))
+  require every corridor in kept_corridors { corridors.has(corridor) }
+  require every corridor in corridors {
+    if corridor.enters(tile) { kept_corridors.has(corridor) }
+  }
+
   claim shows(kept_outlines, kept_corridors, shapes, tile)
 
   prove every part: Tile {
@@ -135,7 +145,7 @@ proof fn sees_all_if_filled(outlines: [Outline], corridors: [Corridor], tile: Ti
   } by {
     center = Position.center_of(part)
     prove center.is_strictly_in(part) and center.is_strictly_in(tile)
-    if outlines.first_where(each => each.fills(tile)) is some(each) {
+    if outlines.first_where(each => each.fills_tile()) is some(each) {
       outline.meets_just_if_reaches(each.ring, part)
     } else if corridors.first_where(corridor => corridor.fills(tile)) is some(corridor) {
       segment.holds_if_fills(corridor, tile, center)
