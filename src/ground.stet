@@ -139,14 +139,15 @@ pub fn legs_of(points: [Point]) -> List<Segment> {
   if moves.is_empty() { [Segment { from: points[0], to: points[0] }] } else { moves }
 }
 
-// Staying at a route's point, or going back to the one before and on again, changes neither what it
-// asks for nor where it has no width. Those are all that decide which tiles are needed.
+// Staying at a route's point, or going back over a leg on the way or at the end, changes neither
+// what it asks for nor where it has no width. Those are all that decide which tiles are needed.
 pub proof fn repeats_add_nothing(width: Width, points: List<Point>, longer: List<Point>, at: Int) {
   spec (plain, repeated) = (Shape.route(width, points), Shape.route(width, longer))
 
   require 0 <= at < points.size
   require longer == points[..at + 1] + points[at..]
     or (at > 0 and longer == points[..at + 1] + points[at - 1..])
+    or (0 < at == points.size - 1 and longer == points + [points[at - 1]])
 
   claim every p: Position { repeated.holds(p) == plain.holds(p) }
   claim every step: Step { repeated.has_hairline(step) == plain.has_hairline(step) }

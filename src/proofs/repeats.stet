@@ -56,6 +56,7 @@ proof fn retraces_repeats(points: [Point], longer: [Point], at: Int) {
   require 0 <= at < points.size
   require longer == points[..at + 1] + points[at..]
     or (at > 0 and longer == points[..at + 1] + points[at - 1..])
+    or (0 < at == points.size - 1 and longer == points + [points[at - 1]])
   claim retraces(legs(longer), legs(points)) and retraces(legs(points), legs(longer))
 
   added = longer.size - points.size
