@@ -108,9 +108,22 @@ a border keeps the tiles on one side (see NOTES.md). A held tile inside a listed
 Time and memory grow with the length of the outlines, measured in tiles of `--max-zoom`: 3 million
 tiles take about a second and 220 MB. A `--min-zoom` that splits filled ground adds those tiles.
 With a limit, it usually looks no deeper than that limit needs, so 1,000 tiles at zoom 30 take
-0.03 s. But if the outlines all run just beside the borders of large tiles, or on those of other
-shapes, it has to follow them down to `--max-zoom`. For a square one unit inside the largest map,
-that's about 20 s at zoom 24, and twice as long for each zoom after, even with `--limit 1`.
+0.03 s. A limit of 1 is met at once. A repeated point, or another pass between the same two points,
+costs about as much as reading it. Nor does it have to follow a slit, or a side that's exactly on
+the borders of large tiles.
+
+These are still slow:
+- **Outlines that leave only slivers out.** If they all run just beside the borders of large tiles,
+  on those of other shapes, or close together, it has to follow them down to `--max-zoom`, unless
+  the limit is the least that can be met. That's so even if the list turns out to be short. With
+  `--limit 2`, a square one unit inside the largest map takes about 20 s at zoom 24, and twice as
+  long for each zoom after. Two triangles that fill the map take half that, and 5,000 close routes
+  right across it take over a minute and 4 GB at zoom 20.
+- **Points that are close but not equal.** Each one adds a leg. A wide route with 10,000 points
+  around one spot, as from a recorder that drifts, takes minutes at zoom 25. Thin them out first.
+- **Passes that overlap but have different ends, and copies of a whole polygon.** Each is followed
+  by itself. If the passes have no width and run along a border, refusing a limit also takes about
+  200 bytes for each tile of each pass: 4 s and 1.3 GB for 50 passes of 131,072 tiles.
 
 A million held tiles take about a second and 200 MB, and the ground under them takes no time. If
 they're all tiny, and lie along an outline or in pairs far apart, it's up to 6 s and 1.3 GB.
@@ -143,6 +156,9 @@ stretch along its border and takes that side (see NOTES.md).
 - Planning always ends, with a list or a refusal. Given the memory and stack, it never crashes,
   and no number overflows.
 
+It's also proved, in src/ground.stet, that repeating a route's point, or going back over the leg
+that it has just taken, changes neither the points that it asks for nor its lines with no width.
+
 These hold for `--spare`. They're the claims in src/spare.stet, and on `run` in src/main.stet.
 
 - It never changes the list, the dropped tiles, or whether a limit is met.
@@ -173,11 +189,15 @@ Where the proofs stop:
 - That nothing is spare in a second run, once the spare tiles are deleted.
 - That when lines change sides, they take those that need the fewest tiles of `--min-zoom`, and no
   line gets both.
+- That the output is the same with such repeats, and that they add no work.
+- That a limit of 1, a hole with a slit, and a corridor on tile borders are quick.
+- The recipe that takes the routes out of a trip.
 - Reading the options, printing the tiles' names and the total, and the messages and exit codes.
 
 These are checked on examples, and by comparing the whole command with a slow, plain planner that
 shares no code with it. The comparisons use random shapes, with and without held tiles. Those
-include vast and tiny ones on the largest map, with coordinates anywhere.
+include vast and tiny ones on the largest map, with coordinates anywhere. Repeats, speed and the
+recipe are tried on random trips too.
 
 ## What's checked as it runs
 That the input and the files of held tiles are well formed, that `--min-zoom` isn't above

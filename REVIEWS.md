@@ -1,4 +1,6 @@
 # Reviews
+The four bugs and the recipe in these two reviews have since been mended, apart from the slow cases
+that README.md lists under Speed. NOTES.md has the owner's answers to the other questions.
 
 ## 2027-01-07, at 66ff825
 No wrong answer, lost point or panic was found. There are two bugs, both about time.

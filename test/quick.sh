@@ -1,5 +1,5 @@
 #!/bin/sh
-# Runs the built program, $PROGRAM, on long inputs with short answers. Each takes well under a second.
+# Runs the built program, $PROGRAM, on long inputs with short answers. Each takes under a second.
 set -eu
 
 # Runs the program, and compares the last line that it prints. It's stopped after 5 s.

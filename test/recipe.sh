@@ -16,7 +16,7 @@ echo 'total: tiles 0, area 0, again 0, spare 1536' >> expected
 diff expected out
 
 # However a trip is laid out, the recipe leaves just its polygons. Each trip here has any spaces,
-# line ends and comments between its words, and its polygons are also written plainly, by themselves.
+# line ends and comments between its words, and its polygons are also written by themselves.
 for seed in $(seq 200); do
   LC_ALL=C awk -v seed="$seed" '
     function below(count) { return int(rand() * count) }
