@@ -122,8 +122,6 @@ pub fn legs_of(points: [Point]) -> List<Segment> {
 
   var moves = List<Segment>()
   for at in 1..points.size {
-    invariant retraces(moves, legs(points))
-
     // Until the first move it's still at the start, and after that it's at the end of a move.
     invariant if moves.is_empty() {
       every done in 0..at { points[done] == points[0] }

@@ -55,8 +55,6 @@ pub spec fn is_in_reach(x: Int, y: Int, scale: Int, bound: Int) -> Bool {
 pub proof fn in_reach_if_scaled(x: Int, y: Int, scale: Int, bound: Int, factor: Int) {
   require factor > 0, is_in_reach(x, y, scale, bound)
   claim is_in_reach(factor * x, factor * y, factor * scale, bound)
-
-  scaling_keeps_order(4 * (x * x + y * y), bound * scale * scale, factor * factor)
 }
 
 // A disc is convex with its border too.
@@ -78,9 +76,6 @@ pub proof fn in_reach_across(dx: Int, dy: Int, x: Int, y: Int, bound: Int) {
   require length > 0, 4 * offset * offset <= bound * length
 
   claim is_in_reach(length * x - dx * along, length * y - dy * along, length, bound)
-
-  prove length * x - dx * along == -dy * offset and length * y - dy * along == dx * offset
-  scaling_keeps_order(4 * offset * offset, bound * length, length)
 }
 
 pub proof fn is_square(n: Int) {

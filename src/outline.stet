@@ -70,6 +70,7 @@ fn count_passes(ring: [Segment]) -> List<Edge> {
   var passes = Map<Segment, Times>()
   passes.reserve(ring.size)
   for at, side in ring {
+    // The prover can find this one by itself, but it's what the loop is for.
     invariant stand_for(as_edges(passes), ring[..at])
     invariant every _, times in passes { -at <= times <= at }
 
@@ -183,8 +184,6 @@ fn winds_all_over(edges: [Edge], winding: Int, tile: Tile) -> Bool {
     } by {
       if edges.first_where(edge => edge.times != 0) is some(found) {
         changes_across_line(edges, found.line, tile, p)
-      } else {
-        sum_bounds(edges, edge => edge.times * change_to(p, edge.line, tile), 0, 0)
       }
     }
   }

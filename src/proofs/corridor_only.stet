@@ -164,7 +164,6 @@ proof fn reaches_if_close(corridor: Corridor, tile: Tile, pair: Pair) {
   scaling_keeps_order(tile.top * pair.scale, pair.y, weight)
   scaling_keeps_order(tile.bottom() * pair.scale, pair.y, weight)
   prove moved.position().is_strictly_in(tile)
-  prove moved.is_close(corridor)
   holds_if_within(corridor, moved, moved.position(), 1)
 }
 
@@ -191,7 +190,6 @@ proof fn blend_is_within(corridor: Corridor, m: Int, a: Pair, n: Int, b: Pair) {
 
   (line, bound) = (corridor.center, corridor.width * corridor.width)
   (x1, y1, x2, y2) = (a.gap_x(line), a.gap_y(line), b.gap_x(line), b.gap_y(line))
-  blend_is_linear(line, m, a, n, b)
   lengths.in_reach_if_scaled(x1, y1, a.scale, bound, m)
   lengths.in_reach_if_scaled(x2, y2, b.scale, bound, n)
   lengths.in_reach_if_added(m * x1, m * y1, m * a.scale, n * x2, n * y2, n * b.scale, bound)

@@ -31,16 +31,6 @@ spec fn as_edges(passes: Map<Segment, Times>) -> [Edge] {
 proof fn turns_in_order(side: Segment, p: Position) {
   claim turn(side, p) == heading(side) * turn(side.in_order(), p)
   claim turn_below(side, p) == heading(side) * turn_below(side.in_order(), p)
-
-  prove Segment { from: side.to, to: side.from }.across(p) == -side.across(p)
-}
-
-proof fn enters_in_order(side: Segment, tile: Tile) {
-  claim side.in_order().enters(tile) == side.enters(tile)
-
-  prove every corner in tile.corners() {
-    Segment { from: side.to, to: side.from }.offset(corner) == -side.offset(corner)
-  }
 }
 
 // Whether the side's pass was added to the edge at this place, which may be a new one at the end.
@@ -75,10 +65,6 @@ proof fn counts_one_more(before: [Edge], after: [Edge], sides: [Segment], side: 
 proof fn enter_alike(edges: [Edge], ring: [Segment], tile: Tile) {
   require stand_for(edges, ring)
   claim (any edge in edges { edge.line.enters(tile) }) == any side in ring { side.enters(tile) }
-
-  prove every side in ring { side.in_order().enters(tile) == side.enters(tile) } by {
-    enters_in_order(side, tile)
-  }
 }
 
 proof fn keeps_entering_edges(edges: [Edge], tile: Tile, part: Tile) {
@@ -174,11 +160,6 @@ proof fn changes_by_side(line: Segment, tile: Tile, p: Position) {
       and (end.y > tile.top or is_above(end, p))
       and (end.y < tile.bottom() or not is_above(end, p))
       and is_above(end, bend_above(p, tile)) == (end.y <= tile.top)
-  } by {
-    scaling_keeps_order(end.x, tile.left, p.scale)
-    scaling_keeps_order(end.x, tile.right(), p.scale)
-    scaling_keeps_order(end.y, tile.top, p.scale)
-    scaling_keeps_order(end.y, tile.bottom(), p.scale)
   }
 
   crosses_a_ray(line, Position.of(tile.top_left()))
@@ -195,15 +176,10 @@ proof fn has_same_sides(line: Segment, other: Segment, p: Position) {
 
   (a, b) = (line.to.x - line.from.x, line.to.y - line.from.y)
   (c, d) = (other.to.x - other.from.x, other.to.y - other.from.y)
-  prove c * b == d * a
+  prove c * b == d * a  // They're parallel.
   prove c * line.across(p) == a * other.across(p)
   prove d * line.across(p) == b * other.across(p)
-  has_sign(c, b)
-  has_sign(d, a)
-  has_sign(c, line.across(p))
   has_sign(a, other.across(p))
-  has_sign(d, line.across(p))
-  has_sign(b, other.across(p))
 }
 
 // If all the edges but slits are on one line, the winding only differs between its two sides.
@@ -226,11 +202,4 @@ proof fn changes_across_line(edges: [Edge], line: Segment, tile: Tile, p: Positi
       has_same_sides(edge.line, line, Position.of(tile.top_left()))
     }
   }
-
-  sum_scaled(
-    edges,
-    change,
-    edge => Int(edge.times),
-    edge => edge.times * change_to(p, edge.line, tile),
-  )
 }

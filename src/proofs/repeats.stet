@@ -8,7 +8,7 @@ pub proof fn has_same_ground(these: [Segment], others: [Segment], width: Width) 
       == any center in others { Corridor { center, width }.holds(p) }
   } by {
     adds_no_point(these, others, width, p)
-    adds_no_point(others, these, width, p)
+    adds_no_point(others, these, width, p)  // And likewise the other way around.
   }
 
   claim every step: Step { step.is_on_any(these) == step.is_on_any(others) }
@@ -48,7 +48,6 @@ proof fn holds_if_retraced(leg: Segment, other: Segment, width: Width, p: Positi
 
     same = Fraction { part, whole: at.whole }
     prove other.point_at(same) == leg.point_at(at)
-    prove corridor.holds_at(p, same)
   }
 }
 
