@@ -90,7 +90,7 @@ fn sorted_ends(edges: [Segment]) -> List<End> {
     invariant are_ends_of(ends, edges[..at])
 
     Segment { from, to } = edge
-    if from.y != to.y { continue }
+    if from.y != to.y or from == to { continue }
     if from.x < to.x {
       ends.extend([End { point: from, rightward: 1 }, End { point: to, rightward: -1 }])
     } else {
