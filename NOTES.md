@@ -1,8 +1,5 @@
 # Notes
 
-## Open questions about the spec
-None.
-
 ## Rules that must always hold
 1. Every point that I asked for lies in a listed tile, or in a held tile that I'm not told to drop
    and that isn't called spare.
@@ -26,34 +23,25 @@ None.
     needs.
 
 ## Other rules
-- A route of width 0, or a spike in a polygon's outline, that runs along a border gets the tiles on
-  one side. The usual side has the larger x or y, or at the map's far edge is the only one. It's
-  taken even if the other side is listed anyway, unless the limit can't be met that way. So `map 8
-  polygon 0,0 4,0 4,4 0,4 route 0 0,4 4,4` gets two tiles at zoom 1, and with `--limit 1` the whole
-  map. A path around a region keeps its usual sides too.
-- If the usual sides can't meet the limit, lines with no width take the sides that need the fewest
-  tiles of `--min-zoom`.
-- The stretch of such a line that runs along a held tile needs nothing, on either side.
-- A tile of `--max-zoom` that's partly held is needed just if a requested point that isn't held is
-  left for it.
-- A shape that's a single point with no width is refused, even inside a tile. A route with one
-  point and a width of at least 1 is a disc, and is fine.
-- A merge's waste is the ground that it adds to the list, held or not, however many tiles it saves.
-- Where the list depends on tiny merges, they're made in order, however long that takes.
-- A merge is never undone, even if a later one makes it needless.
-- Of two merges that waste the same, the one whose tiles come first in the list is made first.
-- Four tiles that fill their parent are listed as the parent, if its zoom is allowed, limit or not.
-- A refusal counts only the tiles that are missing. It may name a zoom below `--min-zoom`, if the
-  limit is already too low there.
-- Tiles are listed quarter by quarter: top left, top right, bottom left, bottom right. So are the
-  dropped ones, and the spare ones.
-- A held tile that's inside another held tile gets no `drop` or `spare` line. Four that fill their
-  parent get one each.
-- The numbers in a held tile's name are digits alone, with no sign.
-- Files of held tiles are taken as they're given, with no warning about `spare` lines or a missing
-  total.
-- With no shapes, every held tile is spare.
-- A held tile on the usual side of a line with no width isn't spare, even if the other side is held
-  or listed too.
-- A held tile on the line's other side is kept for it just if, for some stretch along it, the usual
-  side is neither held nor listed.
+- **Lines with no width.** A route of width 0, or a spike in a polygon's outline, that runs along a
+  border gets the tiles on one side. The *usual* side has the larger x or y, or at the map's far
+  edge is the only one. It's taken even if the other side is listed anyway, so `map 8 polygon 0,0
+  4,0 4,4 0,4 route 0 0,4 4,4` gets two tiles at zoom 1, and with `--limit 1` the whole map. Only if
+  the usual sides can't meet the limit do the lines take the sides that need the fewest tiles of
+  `--min-zoom`. With `--spare`, a line always keeps a held tile on its usual side. It keeps one on
+  its other side just if, for some stretch along that tile, the usual side is neither held nor
+  listed.
+- **Merges.** They're ranked by waste alone, however many tiles they save. Of two that waste the
+  same, the one whose tiles come first in the list is made first. None is undone, even if a later
+  one makes it needless. Four tiles that fill their parent waste nothing, so they're listed as the
+  parent if its zoom is allowed, limit or not.
+- **Single points.** A shape that's a single point with no width is refused, even inside a tile. A
+  route with one point and a width of at least 1 is a disc, and is fine.
+- **Partly held tiles.** A tile of `--max-zoom` that's partly held is needed just if a requested
+  point that isn't held is left for it.
+- **Refusals.** A refusal counts only the tiles that are missing. It may name a zoom below
+  `--min-zoom`, if the limit is already too low there.
+- **Order.** Tiles are listed quarter by quarter: top left, top right, bottom left, bottom right. So
+  are the dropped ones, and the spare ones.
+- **Held tiles aren't merged.** Four that fill their parent get a `drop` or `spare` line each.
+- **Held tiles' names.** Their numbers are digits alone, with no sign.
