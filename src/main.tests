@@ -28,6 +28,14 @@ test "it prints the tiles and their area, from a file or standard input" with sc
   })
 }
 
+test "a trip may have comments, and any line ends" with scenarios {
+  with_tool(() => {
+    write_file("trip.txt", "map 8\r# a park\rpolygon 0,0 8,0  # its north side\r\t0,8\r")
+    expect run_command("trip.txt --max-zoom 2 --limit 6")
+      == listing("1/0/0 1/1/0 2/0/2 2/1/2 2/0/3", 44)
+  })
+}
+
 test "the zoom levels are mixed, within those allowed" with scenarios {
   with_tool(() => {
     expect run_command("triangle --max-zoom 2")
@@ -52,6 +60,13 @@ test "a limit is met by the merges that waste least" with scenarios {
     expect run_command("triangle --max-zoom 2 --limit 6")
       == listing("1/0/0 1/1/0 2/0/2 2/1/2 2/0/3", 44)
     expect run_command("--max-zoom 2 --limit 0", input: "map 8") == listing("", 0)
+  })
+}
+
+test "a merge is never undone, even if a later one makes it needless" with scenarios {
+  with_tool(() => {
+    expect run_command("--max-zoom 4 --limit 3", input: "map 16\nroute 1 9,12\nroute 2 12,4\n")
+      == listing("1/1/0 1/1/1", 128)
   })
 }
 
@@ -124,6 +139,15 @@ test "a slanted spike needs its tiles, and a hole in two laps isn't one" with sc
   })
 }
 
+test "an outline may cross itself, and a route may be wider than the map" with scenarios {
+  with_tool(() => {
+    expect run_command("--max-zoom 2", input: "map 16\npolygon 0,0 16,16 16,0 0,16\n")
+      == listing("2/0/0 2/0/1 2/1/1 2/3/0 2/2/1 2/3/1 2/0/2 2/1/2 2/0/3 2/2/2 2/3/2 2/3/3", 192)
+    expect run_command("--min-zoom 1 --max-zoom 3", input: "map 8\nroute 4294967296 0,0\n")
+      == listing("1/0/0 1/1/0 1/0/1 1/1/1", 64)
+  })
+}
+
 test "touching a corner or a side adds no tile" with scenarios {
   with_tool(() => {
     expect run_command("--max-zoom 3", input: "map 8 polygon 2,2 4,2 4,4 2,4")
@@ -141,6 +165,8 @@ test "a line with no width along a border gets the tiles on one side" with scena
   with_tool(() => {
     expect run_command("--max-zoom 2", input: "map 8 route 0 2,4 6,4") == listing("2/1/2 2/2/2", 8)
     expect run_command("--max-zoom 2", input: "map 8 route 0 8,6 8,2") == listing("2/3/1 2/3/2", 8)
+    expect run_command("--max-zoom 2", input: "map 8\nroute 0 2,4 8,4 8,0\n")
+      == listing("2/3/0 2/3/1 2/1/2 2/2/2 2/3/2", 20)
     expect run_command("--max-zoom 2", input: "map 8 polygon 0,0 2,0 2,6 2,2 0,2")
       == listing("2/0/0 2/1/1 2/1/2", 12)
 
@@ -341,6 +367,11 @@ test "a line with no width keeps the held tiles on one side of it" with scenario
 
     expect top_up(options, "map 8 route 0 4,0 0,0 0,8 8,8", "1/0/0\n1/0/1\n1/1/1") == none_spare
     expect top_up(options, "map 8 route 0 2,6 2,4", "1/0/0\n1/0/1") == above_is_spare
+
+    // Each stretch of this line is judged by itself, and two small tiles below it serve as one.
+    held = "2/0/1\n2/0/2\n2/1/1\n2/2/1\n3/4/4\n3/5/4\n2/3/2\n"
+    expect top_up("--max-zoom 2 --spare", "map 16\nroute 0 0,8 16,8\n", held)
+      == printing(["spare 2/0/1", "spare 2/2/1", "total: tiles 0, area 0, again 0, spare 32"])
   })
 }
 
@@ -472,6 +503,10 @@ test "wrong input and wrong options exit with 2" with scenarios {
       == refusal(2, "line 2, at \"9,1\": a point's x and y have to be from 0 to the map's side")
     expect run_command("--max-zoom 1", input: "")
       == refusal(2, "the input has to begin with `map` and the map's side, as in `map 1024`")
+    expect run_command("--max-zoom 2", input: "map 8\nroute 0 3,3 3,3\n") == refusal(
+      2,
+      "line 2, at \"route\": a shape that's a single point with no width has no ground to cover",
+    )
     expect run_command("triangle --max-zoom 4")
       == refusal(2, "--max-zoom can be at most 3 on a map of side 8")
 
