@@ -8,6 +8,7 @@ import ./held { Held, is_outermost }
 import ./position { Position }
 import ./strip { Strip }
 import ./tile { Level, Levels, Tile, area_at }
+import ./usual_strips
 
 part proofs/planner
 
@@ -101,7 +102,7 @@ pub fn plan(shapes: [Shape], map: Tile, held: [Tile], levels: Levels, limit: Int
       or (limit is some(most)
         and takes_at_least(
           most + 1,
-          Ground { ..asked, strips: strip.usual_strips(shapes, Held.new(held, map)) },
+          Ground { ..asked, strips: usual_strips.find(shapes, Held.new(held, map)) },
           levels,
         ))
   }
@@ -155,7 +156,7 @@ pub fn plan(shapes: [Shape], map: Tile, held: [Tile], levels: Levels, limit: Int
   claim never panics except ["deep recursion"]
 
   holdings = Held.new(held, map)
-  var strips = strip.usual_strips(shapes, holdings)
+  var strips = usual_strips.find(shapes, holdings)
   var gap = Gap.new(shapes, holdings, strips)
   found = match limit {
     some(most) => cover_within_limit(gap, levels, most) catch over {

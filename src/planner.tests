@@ -15,7 +15,7 @@ fn held_of(world: World, map: Tile) -> List<Tile> {
 fn gap_of(world: World) -> Gap {
   (shapes, map) = (shapes_of(world), Tile.whole_map(world.depth))
   held = Held.new(held_of(world, map), map)
-  Gap.new(shapes, held, strip.usual_strips(shapes, held))
+  Gap.new(shapes, held, usual_strips.find(shapes, held))
 }
 
 fn levels_of(world: World, map: Tile) -> Levels {

@@ -1,11 +1,14 @@
 // Finds the held tiles that can be deleted once the list is fetched.
 import ./cover { are_apart, area_of, covers }
 import ./ground { Ground, Shape, are_map_tiles }
+import ./hairlines { Step }
 import ./held { Held, is_outermost }
 import ./planner { Plan }
 import ./position { Position }
-import ./strip
+import ./strip { Strip, are_following }
 import ./tile { Levels, Tile }
+import ./trim
+import ./usual_strips
 import ./view { View }
 
 part proofs/spare
@@ -58,7 +61,7 @@ pub fn find(shapes: [Shape], map: Tile, held: [Tile], plan: Plan) -> Spare {
   claim never panics except ["deep recursion"]
 
   // This view has nothing held, so it sees all that the shapes need.
-  strips = strip.strips_to_keep(shapes, map, held + plan.tiles)
+  strips = strips_to_keep(shapes, map, held + plan.tiles)
   view = View.new(shapes, map, proof_only([]), strips)
 
   dropped = Set.of(plan.dropped)
@@ -97,6 +100,47 @@ pub proof fn deleting_adds_nothing_to_fetch(
   }
 
   prove are_map_tiles([], map, 0) and again.is_covered_by([])
+}
+
+// The strips that keep a held tile from being spare. Each line with no width has one on its usual
+// side, and one on its other side wherever none of the tiles has the usual one.
+fn strips_to_keep(shapes: [Shape], map: Tile, tiles: [Tile]) -> List<Strip> {
+  spec requested = Ground { shapes, map, held: [] }
+
+  proved require ground.are_valid(shapes, map) and ground.are_map_tiles(tiles, map, map.level)
+  claim Ground { ..requested, strips: result }.is_valid()
+  claim every tile: Tile {
+    if map.contains(tile) {
+      Ground { ..requested, strips: result }.has_strip_in(tile) == any step: Step {
+        (any shape in shapes { shape.has_hairline(step) }) and step.keeps(tile, tiles)
+      }
+    }
+  }
+
+  usual = usual_strips.find(shapes, Held.new([], map))
+  two_sided = usual.filter(each => 0 < each.border < map.side())
+  if two_sided.is_empty() { return usual }
+
+  present = Held.new(tiles, map)
+  var turned = List<Strip>()
+  for at, whole in two_sided {
+    invariant every piece in turned { piece.is_turned and piece.is_on(map) }
+    invariant every step: Step {
+      are_following(turned, step)
+        == (are_following(two_sided[..at], step) and not step.has_square_in(tiles, false))
+    }
+
+    var pieces = List<Strip>()
+    trim.add_unheld(
+      edit pieces,
+      Strip { ..whole, is_turned: true },
+      is_turned: false,
+      held: present,
+    )
+    turned.append(pieces)
+  }
+
+  usual + turned
 }
 
 spec fn is_unneeded(tile: Tile, requested: Ground, held: [Tile]) -> Bool {

@@ -1,5 +1,5 @@
-// Facts about strips.
-part of strip
+// A shape's lines with no width are on the map, as its points are.
+part of usual_strips
 
 proof fn stay_on_map(lines: [Segment], shape: Shape, map: Tile) {
   require shape.is_valid(map), every line in lines { is_on_grid_line(line) }

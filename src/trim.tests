@@ -1,3 +1,5 @@
+import ./tile { Tile }
+
 const map = Tile.whole_map(3)
 
 // What's left of a level line across the map, at this y.
