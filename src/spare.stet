@@ -5,7 +5,7 @@ import ./hairlines { Step }
 import ./held { Held, is_outermost }
 import ./planner { Plan }
 import ./position { Position }
-import ./strip { Strip, are_following }
+import ./strip { Strip }
 import ./tile { Levels, Tile }
 import ./trim
 import ./usual_strips
@@ -121,23 +121,13 @@ fn strips_to_keep(shapes: [Shape], map: Tile, tiles: [Tile]) -> List<Strip> {
   two_sided = usual.filter(each => 0 < each.border < map.side())
   if two_sided.is_empty() { return usual }
 
-  present = Held.new(tiles, map)
-  var turned = List<Strip>()
-  for at, whole in two_sided {
-    invariant every piece in turned { piece.is_turned and piece.is_on(map) }
-    invariant every step: Step {
-      are_following(turned, step)
-        == (are_following(two_sided[..at], step) and not step.has_square_in(tiles, false))
-    }
-
-    var pieces = List<Strip>()
-    trim.add_unheld(
-      edit pieces,
-      Strip { ..whole, is_turned: true },
-      is_turned: false,
-      held: present,
-    )
-    turned.append(pieces)
+  // Where none of the tiles is on a line's usual side, only its other side can have it.
+  unserved = trim.own_side(two_sided, Held.new(tiles, map))
+  turned = strip.flipped(unserved)
+  prove every piece in turned { piece.is_turned and piece.is_on(map) }
+  prove every step: Step {
+    strip.are_following(turned, step)
+      == (strip.are_following(two_sided, step) and not step.has_square_in(tiles, false))
   }
 
   usual + turned

@@ -42,10 +42,15 @@ pub spec fn Strip.has_square_in(self, tile: Tile) -> Bool {
   any step: Step { @follows(step) and step.belongs_to(tile, @is_turned) }
 }
 
+// Where a tile's top left corner is, measured along the strip and across it.
+pub fn Strip.corner_of(self, tile: Tile) -> (Coordinate, Coordinate) {
+  if @is_level { (tile.left, tile.top) } else { (tile.top, tile.left) }
+}
+
 pub fn Strip.overlaps(self, tile: Tile) -> Bool {
   claim result == @has_square_in(tile)
 
-  (along, across) = if @is_level { (tile.left, tile.top) } else { (tile.top, tile.left) }
+  (along, across) = @corner_of(tile)
   spec first = @step_at(max(@start, along))
   prove @has_square_in(tile) == (@follows(first) and first.belongs_to(tile, @is_turned))
   across <= @border - Int(@is_turned) < across + tile.side()
@@ -63,9 +68,14 @@ pub spec fn Strip.has_step_inside(self, tile: Tile) -> Bool {
 pub fn Strip.crosses(self, tile: Tile) -> Bool {
   claim result == @has_step_inside(tile)
 
-  (along, across) = if @is_level { (tile.left, tile.top) } else { (tile.top, tile.left) }
+  (along, across) = @corner_of(tile)
   spec first = @step_at(max(@start, along))
   prove @has_step_inside(tile)
     == (@follows(first) and first.belongs_to(tile, false) and first.belongs_to(tile, true))
   across < @border < across + tile.side() and @start < along + tile.side() and along < @end
+}
+
+// Moves each strip to the other side of its line. At the map's edge, that's off the map.
+pub fn flipped(strips: [Strip]) -> List<Strip> {
+  strips.map(strip => Strip { ..strip, is_turned: not strip.is_turned })
 }

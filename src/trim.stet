@@ -2,10 +2,11 @@
 import ./ground
 import ./hairlines { Step }
 import ./held { Held }
-import ./strip { Strip, are_following, are_usual }
-import ./tile { Coordinate }
+import ./strip { Strip, are_following, are_usual, flipped }
+import ./tile { Coordinate, Tile }
 
-pub fn all_without_held(take strips: List<Strip>, held: Held) -> List<Strip> {
+// Keeps the stretches that have no held tile on either side of their line, or around it.
+pub fn both_sides(take strips: List<Strip>, held: Held) -> List<Strip> {
   spec map = held.area
 
   proved require map.left == 0 and map.top == 0 and ground.are_map_tiles(held.tiles, map, map.level)
@@ -17,79 +18,81 @@ pub fn all_without_held(take strips: List<Strip>, held: Held) -> List<Strip> {
 
   if held.is_empty() { return strips }
 
-  var pieces = List<Strip>()
-  for whole in strips {
-    invariant are_usual(pieces, map) and every piece in pieces { piece.is_on(map) }
-
-    pieces.append(without_held(whole, held))
-  }
-
-  pieces
+  opposite = flipped(own_side(strips, held))
+  flipped(own_side(opposite, held))
 }
 
-// Cuts out the stretches that run through a held tile, or along one on either side.
-fn without_held(whole: Strip, held: Held) -> List<Strip> {
+// Keeps the stretches whose own squares aren't held, whatever is across their line.
+pub fn own_side(strips: [Strip], held: Held) -> List<Strip> {
   spec map = held.area
 
   proved require map.left == 0 and map.top == 0 and ground.are_map_tiles(held.tiles, map, map.level)
-  proved require whole.is_on(map)
-  claim are_parts_of(result, whole)
-  claim every step: Step {
-    are_following(result, step) == (whole.follows(step) and not step.is_in_any(held.tiles))
+  proved require every strip in strips { strip.end <= map.side() }
+  claim every piece in result {
+    any whole in strips { is_part_of(piece, whole) }
   }
 
-  var pieces = List<Strip>()
-  add_unheld(edit pieces, whole, whole.is_turned, held)
-  if whole.border == 0 or whole.border == held.area.side() { return pieces }
+  claim every step: Step {
+    are_following(result, step) == any whole in strips { is_unheld_at(step, whole, held.tiles) }
+  }
 
-  var rest = List<Strip>()
-  for at, piece in pieces {
+  var kept = List<Strip>()
+  for at, whole in strips {
     invariant every step: Step {
-      are_following(rest, step)
-        == (are_following(pieces[..at], step)
-          and not step.has_square_in(held.tiles, not whole.is_turned))
+      are_following(kept, step) == any each in strips[..at] { is_unheld_at(step, each, held.tiles) }
     }
 
-    var parts = List<Strip>()
-    add_unheld(edit parts, piece, not whole.is_turned, held)
-    rest.append(parts)
+    // Nothing is held off the map, so a strip that was flipped there stays whole.
+    var pieces = List<Strip>()
+    if whole.overlaps(held.area) {
+      add_unheld(edit pieces, whole, held)
+    } else {
+      pieces.push(whole)
+    }
+
+    kept.append(pieces)
   }
 
-  rest
+  kept
+}
+
+// Whether the strip follows the step, and its square there is in none of the tiles.
+pub spec fn is_unheld_at(step: Step, strip: Strip, tiles: [Tile]) -> Bool {
+  strip.follows(step) and not step.has_square_in(tiles, strip.is_turned)
+}
+
+pub spec fn is_part_of(piece: Strip, whole: Strip) -> Bool {
+  piece == Strip { ..whole, start: piece.start, end: piece.end } and piece.end <= whole.end
 }
 
 spec fn are_parts_of(pieces: [Strip], whole: Strip) -> Bool {
-  every piece in pieces {
-    piece == Strip { ..whole, start: piece.start, end: piece.end } and piece.end <= whole.end
-  }
+  every piece in pieces { is_part_of(piece, whole) }
 }
 
-// Adds the stretches whose squares on one side of the line are in the area, and aren't held.
-pub fn add_unheld(edit pieces: List<Strip>, whole: Strip, is_turned: Bool, held: Held) {
+// Goes down the tree of held tiles, and adds the strip's stretches in each area that has none.
+fn add_unheld(edit pieces: List<Strip>, whole: Strip, held: Held) {
   proved require are_parts_of(pieces, whole)
   claim are_parts_of(pieces, whole)
   claim every step: Step {
     are_following(pieces, step)
       == (are_following(old pieces, step)
-        or (whole.follows(step)
-          and step.belongs_to(held.area, is_turned)
-          and not step.has_square_in(held.tiles, is_turned)))
+        or (step.belongs_to(held.area, whole.is_turned) and is_unheld_at(step, whole, held.tiles)))
   }
 
   decreases held.area.level
 
   area = held.area
-  if held.is_full() or not Strip { ..whole, is_turned }.overlaps(area) { return }
+  if held.is_full() or not whole.overlaps(area) { return }
   if held.is_empty() {
-    along = if whole.is_level { area.left } else { area.top }
+    (along, _) = whole.corner_of(area)
     add_joined(edit pieces, whole, max(whole.start, along), min(whole.end, along + area.side()))
     return
   }
 
-  add_unheld(edit pieces, whole, is_turned, held.quarter(0))
-  add_unheld(edit pieces, whole, is_turned, held.quarter(1))
-  add_unheld(edit pieces, whole, is_turned, held.quarter(2))
-  add_unheld(edit pieces, whole, is_turned, held.quarter(3))
+  add_unheld(edit pieces, whole, held.quarter(0))
+  add_unheld(edit pieces, whole, held.quarter(1))
+  add_unheld(edit pieces, whole, held.quarter(2))
+  add_unheld(edit pieces, whole, held.quarter(3))
 }
 
 // Adds a stretch of the strip, as part of the last piece if it goes on from there.

@@ -29,7 +29,7 @@ pub fn find(shapes: [Shape], held: Held) -> List<Strip> {
   }
 
   // A line that's passed many times has just one strip.
-  trim.all_without_held(Set.of(strips).into_list(), held)
+  trim.both_sides(Set.of(strips).into_list(), held)
 }
 
 fn strips_of(shape: Shape, map: Tile) -> List<Strip> {
