@@ -23,8 +23,8 @@ pub spec fn Step.is_on_any(self, lines: [Segment]) -> Bool {
 
 // Whether an outline runs along the step, and as often one way as the other.
 pub spec fn Step.is_spike_of(self, ring: [Segment]) -> Bool {
-  forward = ring.count(edge => @heading(edge) > 0)
-  forward > 0 and forward == ring.count(edge => @heading(edge) < 0)
+  forward = ring.count(side => @heading(side) > 0)
+  forward > 0 and forward == ring.count(side => @heading(side) < 0)
 }
 
 // Whether the tile has the unit square below or to the right of the step, or if it's turned, the
@@ -55,41 +55,41 @@ pub fn is_on_grid_line(line: Segment) -> Bool {
 
 // The level and upright stretches that a polygon's outline runs along as often one way as the
 // other. Only there can it have ground on neither side.
-pub fn spikes(edges: [Segment]) -> List<Segment> {
+pub fn spikes(sides: [Segment]) -> List<Segment> {
   claim every spike in result { is_on_grid_line(spike) }
-  claim every step: Step { step.is_on_any(result) == step.is_spike_of(edges) }
+  claim every step: Step { step.is_on_any(result) == step.is_spike_of(sides) }
 
-  (level, mirrored) = (level_spikes(edges), level_spikes(edges.map(mirror)))
+  (level, mirrored) = (level_spikes(sides), level_spikes(sides.map(mirror)))
   prove every step: Step {
-    step.is_on_any(level + mirrored.map(mirror)) == step.is_spike_of(edges)
+    step.is_on_any(level + mirrored.map(mirror)) == step.is_spike_of(sides)
   } by {
-    mirrors_steps(edges, step)
+    mirrors_steps(sides, step)
     mirrors_steps(mirrored, step)
   }
 
   level + mirrored.map(mirror)
 }
 
-fn mirror(edge: Segment) -> Segment {
+fn mirror(line: Segment) -> Segment {
   Segment {
-    from: Point { x: edge.from.y, y: edge.from.x },
-    to: Point { x: edge.to.y, y: edge.to.x },
+    from: Point { x: line.from.y, y: line.from.x },
+    to: Point { x: line.to.y, y: line.to.x },
   }
 }
 
-// An end of a level edge, and how it changes the count of edges that run right and left.
+// An end of a level side, and how it changes the count of sides that run right and left.
 data End { point: Point, rightward: Change = 0, leftward: Change = 0 }
 type Change = Int where -1 <= it <= 1
 
-// The ends of the level edges, row by row and from left to right.
-fn sorted_ends(edges: [Segment]) -> List<End> {
-  claim are_sorted(result) and are_ends_of(result, edges)
+// The ends of the level sides, row by row and from left to right.
+fn sorted_ends(sides: [Segment]) -> List<End> {
+  claim are_sorted(result) and are_ends_of(result, sides)
 
   var ends = List<End>()
-  for at, edge in edges {
-    invariant are_ends_of(ends, edges[..at])
+  for at, side in sides {
+    invariant are_ends_of(ends, sides[..at])
 
-    Segment { from, to } = edge
+    Segment { from, to } = side
     if from.y != to.y or from == to { continue }
     if from.x < to.x {
       ends.extend([End { point: from, rightward: 1 }, End { point: to, rightward: -1 }])
@@ -100,27 +100,27 @@ fn sorted_ends(edges: [Segment]) -> List<End> {
 
   spec unsorted = ends
   ends.sort_by(end => (end.point.y, end.point.x))
-  proof ignores_order(unsorted, ends, edges)
+  proof ignores_order(unsorted, ends, sides)
   ends
 }
 
-fn level_spikes(edges: [Segment]) -> List<Segment> {
+fn level_spikes(sides: [Segment]) -> List<Segment> {
   claim every spike in result { spike.from.y == spike.to.y and spike.from.x < spike.to.x }
   claim every step: Step {
-    step.is_on_any(result) == (step.is_level and step.is_spike_of(edges))
+    step.is_on_any(result) == (step.is_level and step.is_spike_of(sides))
   }
 
   // Both counts are back at 0 by the end of each row.
-  ends = sorted_ends(edges)
+  ends = sorted_ends(sides)
   var found = List<Segment>(), rightward = 0, leftward = 0
   for at, end in ends {
     invariant rightward == ends[..at].sum(each => each.rightward)
     invariant leftward == ends[..at].sum(each => each.leftward)
 
     // What's found so far is just the spikes up to the previous end.
-    invariant has_spikes_before(found, ends, at, edges)
+    invariant has_spikes_before(found, ends, at, sides)
 
-    proof sweeps_past_end(found, ends, at, edges)
+    proof sweeps_past_end(found, ends, at, sides)
     if rightward > 0 and rightward == leftward and ends[at - 1].point != end.point {
       found.push(Segment { from: ends[at - 1].point, to: end.point })
     }
@@ -129,6 +129,6 @@ fn level_spikes(edges: [Segment]) -> List<Segment> {
     leftward += end.leftward
   }
 
-  proof sweeps_all(found, ends, edges)
+  proof sweeps_all(found, ends, sides)
   found
 }

@@ -1,6 +1,10 @@
 // What one tile sees of a polygon: the edges that enter it, and whether its probe is inside. Each
 // quarter's view is worked out from its parent's, so a small tile only deals with a few edges.
 //
+// A polygon's *ring* is the list of its *sides*, each from one of its points to the next. An *edge*
+// stands for all the sides between the same two points. A function that suits either takes a
+// `line`.
+//
 // A corner's *probe* is a point a hair to the right of it, and a far finer hair below. It's never
 // on an edge, so there are no ties to break, and a top left corner's probe is strictly in its tile.
 import ./lengths { has_sign }
@@ -12,15 +16,15 @@ part proofs/outline, proofs/edges
 
 // What a polygon means: its outline, and all that the outline winds around.
 pub spec fn holds(ring: [Segment], p: Position) -> Bool {
-  winding_around(ring, p) != 0 or any edge in ring { Corridor { center: edge, width: 0 }.holds(p) }
+  winding_around(ring, p) != 0 or any side in ring { Corridor { center: side, width: 0 }.holds(p) }
 }
 
-// Counts the edges that cross a ray to the right of the position: 1 going down, and -1 going up.
-pub spec fn winding_around(ring: [Segment], p: Position) -> Int { ring.sum(edge => turn(edge, p)) }
+// Counts the sides that cross a ray to the right of the position: 1 going down, and -1 going up.
+pub spec fn winding_around(ring: [Segment], p: Position) -> Int { ring.sum(side => turn(side, p)) }
 
-pub spec fn turn(edge: Segment, p: Position) -> Int {
-  if edge.from.y * p.scale <= p.y < edge.to.y * p.scale and edge.across(p) > 0 { return 1 }
-  if edge.to.y * p.scale <= p.y < edge.from.y * p.scale and edge.across(p) < 0 { return -1 }
+pub spec fn turn(line: Segment, p: Position) -> Int {
+  if line.from.y * p.scale <= p.y < line.to.y * p.scale and line.across(p) > 0 { return 1 }
+  if line.to.y * p.scale <= p.y < line.from.y * p.scale and line.across(p) < 0 { return -1 }
   0
 }
 
@@ -31,7 +35,7 @@ pub spec fn is_closed(ring: [Segment]) -> Bool {
 
 // What testing the whole polygon against a tile would say, with no narrowing.
 pub spec fn meets(ring: [Segment], tile: Tile) -> Bool {
-  winding_around(ring, Position.of(tile.top_left())) != 0 or any edge in ring { edge.enters(tile) }
+  winding_around(ring, Position.of(tile.top_left())) != 0 or any side in ring { side.enters(tile) }
 }
 
 // All of an outline's passes between two points. `times` is how often it runs along the line, less
@@ -54,7 +58,7 @@ pub type Outline {
   claim if @is_filled { never_unwinds(@edges, @winding, @tile) }
 
 // The sides of a polygon, including the one from its last point back to its first.
-pub fn edges_of(points: [Point]) -> List<Segment> {
+pub fn ring_of(points: [Point]) -> List<Segment> {
   claim is_closed(result)
 
   List.filled_by(points.size, at => Segment {
@@ -91,7 +95,7 @@ fn heading(side: Segment) -> Int {
 // The whole map's view.
 pub fn Outline.new(ring: [Segment], map: Tile) -> Outline {
   proved require is_closed(ring)
-  proved require every edge in ring { edge.from.x <= map.right() and edge.to.x <= map.right() }
+  proved require every side in ring { side.from.x <= map.right() and side.to.x <= map.right() }
   claim result.ring == ring and result.tile == map
 
   off_the_map = Point { x: map.right(), y: map.top }
@@ -137,7 +141,7 @@ pub fn Outline.narrow(self, tile: Tile, part: Tile) -> Outline {
 
   proof winds_by_edges(@all_edges, @ring, tile, Position.of(end))
   proof keeps_entering_edges(@all_edges, tile, part)
-  proof sum_bounds(@ring, edge => turn(edge, Position.of(part.top_left())), -1, 1)
+  proof sum_bounds(@ring, side => turn(side, Position.of(part.top_left())), -1, 1)
   is_filled = winds_all_over(edges, Int(winding), part)
   Outline {
     edges,
@@ -202,31 +206,32 @@ fn winds_all_over(edges: [Edge], winding: Int, tile: Tile) -> Bool {
   winding != if side_of_probe(first.line, tile.top_left()) == 1 { change } else { -change }
 }
 
-// Whether the edge is in line with the other, and has all of the tile's columns or all of its rows.
-fn cuts_along(edge: Segment, other: Segment, tile: Tile) -> Bool {
-  Segment { from, to } = edge
+// Whether the two are in line, and the first has all of the tile's columns or all of its rows.
+fn cuts_along(line: Segment, other: Segment, tile: Tile) -> Bool {
+  Segment { from, to } = line
   other.offset(from) == 0
     and other.offset(to) == 0
     and ((min(from.x, to.x) <= tile.left and tile.right() <= max(from.x, to.x))
       or (min(from.y, to.y) <= tile.top and tile.bottom() <= max(from.y, to.y)))
 }
 
-// What an edge adds to the winding on the way between two probes in the same row or column.
-fn crossing(edge: Segment, start: Point, end: Point) -> Int {
+// What one pass along a line adds to the winding, on the way between two probes in the same row or
+// column.
+fn crossing(line: Segment, start: Point, end: Point) -> Int {
   spans_path = if start.y == end.y {
-    (edge.from.y <= start.y) != (edge.to.y <= start.y)
+    (line.from.y <= start.y) != (line.to.y <= start.y)
   } else {
-    (edge.from.x <= start.x) != (edge.to.x <= start.x)
+    (line.from.x <= start.x) != (line.to.x <= start.x)
   }
 
-  if spans_path { side_of_probe(edge, end) - side_of_probe(edge, start) } else { 0 }
+  if spans_path { side_of_probe(line, end) - side_of_probe(line, start) } else { 0 }
 }
 
-// 1 if the probe's offset from the edge is positive, and 0 if it's negative.
-fn side_of_probe(edge: Segment, corner: Point) -> Int {
-  offset = edge.offset(corner)
+// 1 if the probe's offset from the line is positive, and 0 if it's negative.
+fn side_of_probe(line: Segment, corner: Point) -> Int {
+  offset = line.offset(corner)
   if offset != 0 { return Int(offset > 0) }
 
-  // The corner is in line with the edge, so the hair to the right decides, or else the one below.
-  if edge.from.y != edge.to.y { Int(edge.to.y < edge.from.y) } else { Int(edge.to.x > edge.from.x) }
+  // The corner is in line with it, so the hair to the right decides, or else the one below.
+  if line.from.y != line.to.y { Int(line.to.y < line.from.y) } else { Int(line.to.x > line.from.x) }
 }

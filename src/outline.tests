@@ -5,7 +5,7 @@ import ./worlds
 // Draws the 16 tiles of zoom 2 on a map of side 8: # is filled, . is missed and + is neither.
 fn picture(corners: [(Coordinate, Coordinate)]) -> Text {
   map = Tile.whole_map(3)
-  outline = Outline.new(edges_of(corners.map(((x, y)) => Point { x, y })), map)
+  outline = Outline.new(ring_of(corners.map(((x, y)) => Point { x, y })), map)
   var text = ""
   for row in 0..4 {
     if row > 0 { text.add(" ") }
@@ -54,7 +54,7 @@ test "a line with ground on both sides leaves its tiles filled, and a spike does
 fn edge_counts(world: World) -> List<Int> {
   worlds.shapes_of(world).filter_map(shape => {
     :polygon(points) = shape else return none
-    outline = Outline.new(edges_of(points), Tile.whole_map(world.depth))
+    outline = Outline.new(ring_of(points), Tile.whole_map(world.depth))
     outline.edges.count(edge => edge.line.from != edge.line.to)
   })
 }

@@ -38,7 +38,7 @@ fn strips_of(shape: Shape, map: Tile) -> List<Strip> {
   claim every step: Step { are_following(result, step) == shape.has_hairline(step) }
 
   lines = match shape {
-    :polygon(points) => hairlines.spikes(outline.edges_of(points))
+    :polygon(points) => hairlines.spikes(outline.ring_of(points))
     :route(0, points) => ground.legs_of(points).filter(leg => is_on_grid_line(leg))
     :route(_, _) => List<Segment>()
   }

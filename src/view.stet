@@ -61,7 +61,7 @@ pub fn View.new(shapes: [Shape], map: Tile, held: ProofOnly<List<Tile>>, strips:
     spec (old_outlines, old_corridors) = (outlines, corridors)
     match shape {
       :polygon(points) => {
-        outlines.push(Outline.new(outline.edges_of(points), map))
+        outlines.push(Outline.new(outline.ring_of(points), map))
         proof shows_polygon(points, outlines[outlines.size - 1], map)
       }
       :route(width, points) => {

@@ -152,7 +152,7 @@ proof fn crosses_on_the_way(line: Segment, tile: Tile, bend: Point, end: Point) 
 // A line right across the tile is crossed just if the way ends on its other side.
 proof fn changes_by_side(line: Segment, tile: Tile, p: Position) {
   require cuts_along(line, line, tile), has_probe_in(p, tile)
-  claim change_to(p, line, tile) == side(line, p) - side(line, Position.of(tile.top_left()))
+  claim change_to(p, line, tile) == side_of(line, p) - side_of(line, Position.of(tile.top_left()))
 
   prove every end in [line.from, line.to] {
     (end.x > tile.left or is_left(end, p))
@@ -172,7 +172,7 @@ proof fn has_same_sides(line: Segment, other: Segment, p: Position) {
   require line == line.in_order(), line.from != line.to
   require other == other.in_order(), other.from != other.to
   require other.offset(line.from) == 0, other.offset(line.to) == 0
-  claim side(line, p) == side(other, p)
+  claim side_of(line, p) == side_of(other, p)
 
   (a, b) = (line.to.x - line.from.x, line.to.y - line.from.y)
   (c, d) = (other.to.x - other.from.x, other.to.y - other.from.y)
@@ -190,9 +190,10 @@ proof fn changes_across_line(edges: [Edge], line: Segment, tile: Tile, p: Positi
   }
 
   claim edges.sum(edge => edge.times * change_to(p, edge.line, tile))
-    == (side(line, p) - side_of_probe(line, tile.top_left())) * edges.sum(edge => Int(edge.times))
+    == (side_of(line, p) - side_of_probe(line, tile.top_left()))
+      * edges.sum(edge => Int(edge.times))
 
-  change = side(line, p) - side_of_probe(line, tile.top_left())
+  change = side_of(line, p) - side_of_probe(line, tile.top_left())
   prove every edge in edges {
     edge.times * change_to(p, edge.line, tile) == change * edge.times
   } by {

@@ -150,15 +150,15 @@ proof fn polygon_needs_a_square(points: List<Point>, p: Position, map: Tile) {
   claim polygon.needs_a_square_at(p, map)
 
   ring = sides(points)
-  prove every edge in ring { edge.is_on(map) }
-  if ring.first_where(edge => Corridor { center: edge, width: 0 }.holds(p)) is some(found) {
+  prove every side in ring { side.is_on(map) }
+  if ring.first_where(side => Corridor { center: side, width: 0 }.holds(p)) is some(found) {
     segment.passes_if_holds(found, p)
     if found.from == found.to { is_on_a_real_line(points, found, p) }
-    prove every edge in ring {
-      if edge.from != edge.to and edge.passes(p) { polygon.needs_a_square_at(p, map) }
+    prove every side in ring {
+      if side.from != side.to and side.passes(p) { polygon.needs_a_square_at(p, map) }
     } by {
-      if hairlines.is_on_grid_line(edge) {
-        step = step_at(edge, p, map)
+      if hairlines.is_on_grid_line(side) {
+        step = step_at(side, p, map)
         if step.is_spike_of(ring) {
           hairline_needs_a_square(polygon, step, p, map)  // A spike gets a strip, as a route does.
         } else {
@@ -172,14 +172,14 @@ proof fn polygon_needs_a_square(points: List<Point>, p: Position, map: Tile) {
           met_square_is_needed(points, square, p, map)
         }
       } else {
-        segment.slanted_line_enters_a_square(edge, p, map)
-        corridor_needs_a_square(polygon, Corridor { center: edge, width: 0 }, p, map)
+        segment.slanted_line_enters_a_square(side, p, map)
+        corridor_needs_a_square(polygon, Corridor { center: side, width: 0 }, p, map)
       }
     }
   } else {
     winds_only_on_map(ring, p, map)
     square = segment.square_toward(p, Position { x: map.side(), y: map.side(), scale: 1 }, map)
-    if every edge in ring { not edge.enters(square) } {
+    if every side in ring { not side.enters(square) } {
       outline.winds_alike_inside(ring, square, p)
     }
 
@@ -201,34 +201,34 @@ proof fn winds_only_on_map(ring: [Segment], p: Position, map: Tile) {
   require map.left == 0,
     map.top == 0,
     outline.is_closed(ring),
-    every edge in ring { edge.is_on(map) }
+    every side in ring { side.is_on(map) }
   claim outline.has_probe_in(p, map) or outline.winding_around(ring, p) == 0
 
   if p.y < 0 or p.y >= map.side() * p.scale {
-    prove every edge in ring { outline.turn(edge, p) == 0 }
+    prove every side in ring { outline.turn(side, p) == 0 }
   } else if p.x < 0 or p.x >= map.side() * p.scale {
-    prove every edge in ring { outline.turn_below(edge, p) == 0 }
+    prove every side in ring { outline.turn_below(side, p) == 0 }
     outline.rays_agree(ring, p)
   }
 }
 
 // Where an outline runs more often one way than the other, the winding differs on its two sides.
 proof fn has_ground_beside(ring: [Segment], step: Step, map: Tile) {
-  require is_on_map(step, map), outline.is_closed(ring), every edge in ring { edge.is_on(map) }
+  require is_on_map(step, map), outline.is_closed(ring), every side in ring { side.is_on(map) }
   require step.is_on_any(ring), not step.is_spike_of(ring)
   claim outline.meets(ring, square_before(step, map))
     or outline.meets(ring, square_after(step, map))
 
   after = Position { x: step.x, y: step.y, scale: 1 }
   before = Position { x: step.x - Int(not step.is_level), y: step.y - Int(step.is_level), scale: 1 }
-  if every edge in ring {
-    not edge.enters(square_before(step, map)) and not edge.enters(square_after(step, map))
+  if every side in ring {
+    not side.enters(square_before(step, map)) and not side.enters(square_after(step, map))
   } {
     if step.is_level {
-      prove every edge in ring {
-        outline.turn_below(edge, after) - outline.turn_below(edge, before) == step.heading(edge)
+      prove every side in ring {
+        outline.turn_below(side, after) - outline.turn_below(side, before) == step.heading(side)
       } by {
-        crosses_level_step(edge, step, map, before, after)
+        crosses_level_step(side, step, map, before, after)
       }
 
       // The ray that crosses a level step goes down, but it counts the same as the usual one.
@@ -237,17 +237,17 @@ proof fn has_ground_beside(ring: [Segment], step: Step, map: Tile) {
       sums_differ(
         ring,
         step,
-        edge => outline.turn_below(edge, after),
-        edge => outline.turn_below(edge, before),
+        side => outline.turn_below(side, after),
+        side => outline.turn_below(side, before),
       )
     } else {
-      prove every edge in ring {
-        outline.turn(edge, before) - outline.turn(edge, after) == step.heading(edge)
+      prove every side in ring {
+        outline.turn(side, before) - outline.turn(side, after) == step.heading(side)
       } by {
-        crosses_upright_step(edge, step, map, before, after)
+        crosses_upright_step(side, step, map, before, after)
       }
 
-      sums_differ(ring, step, edge => outline.turn(edge, before), edge => outline.turn(edge, after))
+      sums_differ(ring, step, side => outline.turn(side, before), side => outline.turn(side, after))
     }
 
     prove outline.winding_around(ring, before) != outline.winding_around(ring, after)
@@ -257,16 +257,16 @@ proof fn has_ground_beside(ring: [Segment], step: Step, map: Tile) {
 }
 
 proof fn sums_differ(ring: [Segment], step: Step, f: fn(Segment) -> Int, g: fn(Segment) -> Int) {
-  require every edge in ring { f(edge) - g(edge) == step.heading(edge) }
+  require every side in ring { f(side) - g(side) == step.heading(side) }
   claim ring.sum(f) - ring.sum(g)
-    == ring.count(edge => step.heading(edge) > 0) - ring.count(edge => step.heading(edge) < 0)
+    == ring.count(side => step.heading(side) > 0) - ring.count(side => step.heading(side) < 0)
   decreases ring.size
 
   if not ring.is_empty() { sums_differ(ring[..ring.size - 1], step, f, g) }
 }
 
 proof fn crosses_level_step(
-  edge: Segment,
+  line: Segment,
   step: Step,
   map: Tile,
   before: Position,
@@ -274,48 +274,48 @@ proof fn crosses_level_step(
 ) {
   require step.is_level,
     is_on_map(step, map),
-    edge.is_on(map),
-    not edge.enters(square_before(step, map))
+    line.is_on(map),
+    not line.enters(square_before(step, map))
   require before == Position { x: step.x, y: step.y - 1, scale: 1 },
     after == Position { x: step.x, y: step.y, scale: 1 }
-  claim outline.turn_below(edge, after) - outline.turn_below(edge, before) == step.heading(edge)
+  claim outline.turn_below(line, after) - outline.turn_below(line, before) == step.heading(line)
 
-  outline.crosses_a_ray(edge, before)
-  outline.crosses_a_ray(edge, after)
+  outline.crosses_a_ray(line, before)
+  outline.crosses_a_ray(line, after)
 }
 
 proof fn crosses_upright_step(
-  edge: Segment,
+  line: Segment,
   step: Step,
   map: Tile,
   before: Position,
   after: Position,
 ) {
-  require not step.is_level, is_on_map(step, map), edge.is_on(map)
-  require not edge.enters(square_before(step, map)), not edge.enters(square_after(step, map))
+  require not step.is_level, is_on_map(step, map), line.is_on(map)
+  require not line.enters(square_before(step, map)), not line.enters(square_after(step, map))
   require before == Position { x: step.x - 1, y: step.y, scale: 1 },
     after == Position { x: step.x, y: step.y, scale: 1 }
-  claim outline.turn(edge, before) - outline.turn(edge, after) == step.heading(edge)
+  claim outline.turn(line, before) - outline.turn(line, after) == step.heading(line)
 
-  outline.crosses_a_ray(edge, before)
-  outline.crosses_a_ray(edge, after)
-  if edge.from.x != edge.to.x and outline.turn(edge, before) != outline.turn(edge, after) {
+  outline.crosses_a_ray(line, before)
+  outline.crosses_a_ray(line, after)
+  if line.from.x != line.to.x and outline.turn(line, before) != outline.turn(line, after) {
     // It crosses the row between the probes, and goes on into the square on one side or the other.
-    (dx, dy, offset) = (edge.to.x - edge.from.x, edge.to.y - edge.from.y, edge.across(after))
-    prove edge.across(before) == offset + dy
+    (dx, dy, offset) = (line.to.x - line.from.x, line.to.y - line.from.y, line.across(after))
+    prove line.across(before) == offset + dy
     is_after = offset == 0 and (dx > 0) == (dy > 0)
     left = if is_after { step.x } else { step.x - 1 }
-    prove min(edge.from.y, edge.to.y) <= step.y < max(edge.from.y, edge.to.y)
-    prove edge.from.x != step.x or offset == dx * (step.y - edge.from.y)
-    prove edge.to.x != step.x or offset == dx * (step.y - edge.to.y)
-    lengths.has_sign(dx, step.y - edge.from.y)
-    lengths.has_sign(dx, step.y - edge.to.y)
-    prove min(edge.from.x, edge.to.x) <= left < max(edge.from.x, edge.to.x)
+    prove min(line.from.y, line.to.y) <= step.y < max(line.from.y, line.to.y)
+    prove line.from.x != step.x or offset == dx * (step.y - line.from.y)
+    prove line.to.x != step.x or offset == dx * (step.y - line.to.y)
+    lengths.has_sign(dx, step.y - line.from.y)
+    lengths.has_sign(dx, step.y - line.to.y)
+    prove min(line.from.x, line.to.x) <= left < max(line.from.x, line.to.x)
     square = Tile.unit(left, step.y)
-    corner = edge.offset(square.top_left())
+    corner = line.offset(square.top_left())
     prove corner == if is_after { offset } else { offset + dy }
-    prove edge.offset(square.corners()[1]) == corner - dy
-    prove edge.enters(square)
+    prove line.offset(square.corners()[1]) == corner - dy
+    prove line.enters(square)
   }
 }
 

@@ -13,11 +13,11 @@ proof fn stay_on_map(lines: [Segment], shape: Shape, map: Tile) {
     }
 
     prove last.is_on_any(lines)
-    edges = match shape {
+    segments = match shape {
       :polygon(points) => ground.sides(points)
       :route(_, points) => ground.legs(points)
     }
 
-    prove any edge in edges { last.heading(edge) != 0 }
+    prove any each in segments { last.heading(each) != 0 }
   }
 }
