@@ -26,13 +26,14 @@ pub fn at_level(gap: Gap, strips: [Strip], level: Level) -> Fewest {
 
   spec requested = gap.view.ground
   spec asked = Ground { ..requested, strips: [] }
-  claim result.is_enough_for(asked, level) and asked.takes_at_least(result.tiles.size, level)
+  claim result.is_enough_for(asked, level)
+    and asked.takes_at_least_on_any_sides(result.tiles.size, level)
 
   map = gap.view.tile
   pieces = cut_all(strips, map, level)
   var wanted = pieces.map(piece => tiles_beside(piece, map, level))
   proof are_all_wanted(pieces, requested, level)
-  add_entered(edit wanted, gap, level)
+  add_lacking(edit wanted, gap, level)
 
   choice = pairs.choose(wanted)
   proof takes_one_for_each(choice.separate, requested, level)
@@ -42,7 +43,7 @@ pub fn at_level(gap: Gap, strips: [Strip], level: Level) -> Fewest {
   spec chosen = Ground { ..requested, strips: turned }
   prove chosen.is_valid()
   prove every each in choice.taken { each.is_on_grid() and each.level == level }
-  prove has_entered(choice.taken, chosen, level)
+  prove has_lacking(choice.taken, chosen, level)
 
   // Each piece has a taken tile on the side that it's now on.
   prove every piece in turned { is_served(piece, choice.taken, level) }
@@ -51,7 +52,7 @@ pub fn at_level(gap: Gap, strips: [Strip], level: Level) -> Fewest {
 }
 
 // Adds each tile of this level that has a missing point strictly inside, as a pair with itself.
-fn add_entered(edit wanted: List<Pair>, gap: Gap, level: Level) {
+fn add_lacking(edit wanted: List<Pair>, gap: Gap, level: Level) {
   proved require gap.view.tile.is_on_grid() and level <= gap.view.tile.level
   proved require every pair in wanted { is_wanted(pair, gap.view.ground, level) }
   claim every pair in wanted { is_wanted(pair, gap.view.ground, level) }
@@ -67,9 +68,9 @@ fn add_entered(edit wanted: List<Pair>, gap: Gap, level: Level) {
 
   decreases gap.view.tile.level
 
-  if not gap.is_entered() { return }
+  if not gap.lacks_inside() { return }
   if gap.view.tile.level == level {
-    proof entered_is_wanted(gap.view.tile, gap.view.ground)
+    proof lacking_is_wanted(gap.view.tile, gap.view.ground)
     wanted.push(Pair { first: gap.view.tile, second: gap.view.tile })
     return
   }
@@ -84,7 +85,7 @@ fn add_entered(edit wanted: List<Pair>, gap: Gap, level: Level) {
       }
     }
 
-    add_entered(edit wanted, gap.quarter(at), level)
+    add_lacking(edit wanted, gap.quarter(at), level)
   }
 
   proof tile.parts_are_in_quarters(gap.view.tile)

@@ -108,7 +108,7 @@ pub fn Gap.is_filled(self) -> Bool {
 }
 
 // Whether a requested point that isn't held is strictly inside the tile.
-pub fn Gap.is_entered(self) -> Bool {
+pub fn Gap.lacks_inside(self) -> Bool {
   claim result == @view.ground.lacks_inside(@view.tile)
   decreases @view.tile.level
 
@@ -123,10 +123,10 @@ pub fn Gap.is_entered(self) -> Bool {
     :split(_) => {
       proof ground.lacks_inside_by_quarters(@view.ground, @view.tile)
       @view.is_crossed()
-        or @quarter(0).is_entered()
-        or @quarter(1).is_entered()
-        or @quarter(2).is_entered()
-        or @quarter(3).is_entered()
+        or @quarter(0).lacks_inside()
+        or @quarter(1).lacks_inside()
+        or @quarter(2).lacks_inside()
+        or @quarter(3).lacks_inside()
     }
   }
 }

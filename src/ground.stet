@@ -75,8 +75,9 @@ pub spec fn are_map_tiles(tiles: [Tile], map: Tile, largest: Level) -> Bool {
   }
 }
 
-// Whether it takes this many of the map's tiles, up to this size, to have all that's lacking.
-pub spec fn Ground.takes_at_least(self, count: Int, largest: Level) -> Bool {
+// Whether it takes this many of the map's tiles, up to this size, to have all that's lacking,
+// whichever sides the lines with no width take.
+pub spec fn Ground.takes_at_least_on_any_sides(self, count: Int, largest: Level) -> Bool {
   every tiles: List<Tile> {
     if are_map_tiles(tiles, @map, largest) and @is_covered_by(tiles) { tiles.size >= count }
   }

@@ -90,7 +90,7 @@ pub spec fn outweighing(x: Int, y: Int, p: Int, q: Int) -> Int {
   8 * max(x * p + y * q, 0) + 4 * (p * p + q * q) + 1
 }
 
-// A disc with no border has room to spare around each of its points.
+// A disc with no border has some room around each of its points.
 pub proof fn short_if_nudged(x: Int, y: Int, scale: Int, bound: Int, p: Int, q: Int, weight: Int) {
   require is_short(x, y, scale, bound), bound >= 0, weight == outweighing(x, y, p, q)
   claim is_short(weight * x + p, weight * y + q, weight * scale + 2, bound)

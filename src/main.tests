@@ -93,8 +93,8 @@ test "a small limit is met or refused at once, however fine the zoom" with scena
   })
 }
 
-// The shapes on the largest map, where S is its side, and Q, H and T are 1/4, 1/2 and 3/4 of that.
-fn on_largest_map(shapes: Str) -> Text {
+// A trip on the largest map, where S is its side, and Q, H and T are 1/4, 1/2 and 3/4 of that.
+fn huge_trip(shapes: Str) -> Text {
   "map S {shapes}"
     .replace("S", "{4 << 28}")
     .replace("Q", "{1 << 28}")
@@ -104,7 +104,7 @@ fn on_largest_map(shapes: Str) -> Text {
 
 test "a hole with a slanted slit gives its few tiles at once" with scenarios {
   with_tool(() => {
-    input = on_largest_map("polygon 0,0 S,0 S,S 0,S 0,0 Q,Q Q,T T,T T,Q Q,Q")
+    input = huge_trip("polygon 0,0 S,0 S,S 0,S 0,0 Q,Q Q,T T,T T,Q Q,Q")
     expect run_command("--max-zoom 30 --limit 100", input: input) == listing(
       "2/0/0 2/1/0 2/0/1 2/2/0 2/3/0 2/3/1 2/0/2 2/0/3 2/1/3 2/3/2 2/2/3 2/3/3",
       12 << 56,
@@ -114,7 +114,7 @@ test "a hole with a slanted slit gives its few tiles at once" with scenarios {
 
 test "a corridor that ends on tile borders gives its few tiles at once" with scenarios {
   with_tool(() => {
-    expect run_command("--max-zoom 30 --limit 100", input: on_largest_map("route H 0,H S,H"))
+    expect run_command("--max-zoom 30 --limit 100", input: huge_trip("route H 0,H S,H"))
       == listing("2/0/1 2/1/1 2/2/1 2/3/1 2/0/2 2/1/2 2/2/2 2/3/2", 8 << 56)
   })
 }
@@ -122,9 +122,9 @@ test "a corridor that ends on tile borders gives its few tiles at once" with sce
 test "a limit of 1 gives its tile at once, whatever its zoom" with scenarios {
   with_tool(() => {
     options = "--max-zoom 30 --limit 1"
-    expect run_command(options, input: on_largest_map("polygon 0,0 S,0 0,S polygon S,0 S,S 0,S"))
+    expect run_command(options, input: huge_trip("polygon 0,0 S,0 0,S polygon S,0 S,S 0,S"))
       == listing("0/0/0", 1 << 60)
-    expect run_command(options, input: on_largest_map("polygon H,Q T,Q H,H polygon T,Q T,H H,H"))
+    expect run_command(options, input: huge_trip("polygon H,Q T,Q H,H polygon T,Q T,H H,H"))
       == listing("2/2/1", 1 << 56)
   })
 }

@@ -92,8 +92,8 @@ pub fn winds_around(ring: [Spot], scale: Int, p: Spot) -> Bool {
 
 pub fn World.side_of(self, square: Square) -> Int { 1 << (@depth - square.zoom) }
 
-// Whether a shape has a point strictly inside the square.
-fn World.needs(self, square: Square) -> Bool {
+// Whether a shape has a point strictly inside the square, held or not.
+fn World.enters(self, square: Square) -> Bool {
   side = @side_of(square)
   low = Spot { x: square.column * side, y: square.row * side }
   box = Rectangle { low, high: Spot { x: low.x + side, y: low.y + side } }
@@ -176,16 +176,17 @@ pub fn Square.children(self) -> List<Square> {
   })
 }
 
-pub fn World.wants(self, square: Square) -> Bool {
+// Whether the square has to be fetched, as itself or in part or in a larger one.
+pub fn World.needs(self, square: Square) -> Bool {
   if @held.any(each => each.holds(square)) { return false }
-  if @held.any(each => square.holds(each)) { return square.children().any(child => @wants(child)) }
-  @needs(square) or @has_hairline(square)
+  if @held.any(each => square.holds(each)) { return square.children().any(child => @needs(child)) }
+  @enters(square) or @has_hairline(square)
 }
 
 // Whether a requested point that isn't held is strictly inside the square.
 fn World.lacks(self, square: Square, lines: [(Spot, Spot)]) -> Bool {
   if @held.any(each => each.holds(square)) { return false }
-  if not @held.any(each => square.holds(each)) { return @needs(square) }
+  if not @held.any(each => square.holds(each)) { return @enters(square) }
   square.children().any(child => {
     @lacks(child, lines) or lines.any(((a, b)) => {
       @across(child, a, b) is some(other) and other != child and square.holds(other)
@@ -226,7 +227,7 @@ fn World.best_merge(self, listed: [Square]) -> (Square, Int)? {
     .min_by(((_, waste)) => waste)
 }
 
-// The first and last of the finest columns or rows that the figures could reach, with one to spare.
+// The first and last of the finest columns or rows that the figures could reach, and one more.
 fn World.span(self, coordinate: fn(Spot) -> Int) -> (Int, Int) {
   var low = 1 << @depth, high = 0
   for figure in @figures {
@@ -343,7 +344,7 @@ pub fn World.answer(self, limit: Int?, proposed: [Square]) -> List<Square>? {
 
 // The list is longer than the limit if that can't be met with these sides.
 pub fn World.plan(self, limit: Int?) -> List<Square> {
-  var listed = @nearby().filter(square => @wants(square))
+  var listed = @nearby().filter(square => @needs(square))
   listed.sort_by(square => square.path())
   while @best_merge(listed) is some((parent, waste))
       and (waste == 0 or listed.size > (limit else listed.size)) {
@@ -366,13 +367,13 @@ pub fn World.dropped_by(self, listed: [Square]) -> List<Square> {
   @outermost().filter(square => listed.any(each => each.holds(square)))
 }
 
-// A square stays if it would be wanted with nothing held, or if some line has only its border to
+// A square stays if it would be needed with nothing held, or if some line has only its border to
 // lie in.
 pub fn World.spare_beside(self, listed: [Square]) -> List<Square> {
   @outermost().filter(square => {
     others = World { ..self, held: @held.filter(each => not square.holds(each)) + listed }
     not listed.any(each => each.holds(square))
-      and not World { ..self, held: [] }.wants(square)
+      and not World { ..self, held: [] }.needs(square)
       and @lines().all(((a, b)) => others.across(square, a, b) is none)
   })
 }

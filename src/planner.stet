@@ -37,11 +37,11 @@ pub spec fn are_all_needed(tiles: [Tile], requested: Ground) -> Bool {
 }
 
 // Whether each of the finest tiles that this one divides into is needed.
-pub spec fn has_no_spare_ground(tile: Tile, requested: Ground, finest: Level) -> Bool {
+pub spec fn is_needed_throughout(tile: Tile, requested: Ground, finest: Level) -> Bool {
   decreases tile.level
 
   if tile.level <= finest { return requested.needs(tile) }
-  every at in 0..4 { has_no_spare_ground(tile.quarter(at), requested, finest) }
+  every at in 0..4 { is_needed_throughout(tile.quarter(at), requested, finest) }
 }
 
 // Whether some tiles, however they were chosen, would do as a list if there were no limit.
@@ -51,7 +51,8 @@ pub spec fn is_acceptable(tiles: [Tile], requested: Ground, levels: Levels) -> B
   }
 }
 
-pub spec fn takes_at_least(count: Int, requested: Ground, levels: Levels) -> Bool {
+// Whether every such list is this long, if the lines with no width keep to the ground's strips.
+pub spec fn takes_at_least_on_these_sides(count: Int, requested: Ground, levels: Levels) -> Bool {
   every tiles: List<Tile> {
     if is_acceptable(tiles, requested, levels) { tiles.size >= count }
   }
@@ -72,7 +73,7 @@ pub spec fn follows_rules(tiles: [Tile], requested: Ground, levels: Levels, limi
       // With no limit, a larger tile is only listed if all of the finest ones in it are needed.
       none => {
         tiles == listed(exact, map)
-          and every tile in tiles { has_no_spare_ground(tile, requested, levels.finest) }
+          and every tile in tiles { is_needed_throughout(tile, requested, levels.finest) }
       }
     }
 }
@@ -100,7 +101,7 @@ pub fn plan(shapes: [Shape], map: Tile, held: [Tile], levels: Levels, limit: Int
   claim if succeeds {
     strip.are_usual(result.strips, map)
       or (limit is some(most)
-        and takes_at_least(
+        and takes_at_least_on_these_sides(
           most + 1,
           Ground { ..asked, strips: usual_strips.find(shapes, Held.new(held, map)) },
           levels,
@@ -114,7 +115,7 @@ pub fn plan(shapes: [Shape], map: Tile, held: [Tile], levels: Levels, limit: Int
   // of a border it takes. At the level that's named, none is shorter than `needed`.
   claim if fails OverLimit { needed, .. } { limit is some(most) and needed > most }
   claim if fails OverLimit { needed, level } {
-    levels.coarsest <= level <= map.level and asked.takes_at_least(needed, level)
+    levels.coarsest <= level <= map.level and asked.takes_at_least_on_any_sides(needed, level)
   }
 
   // No two tiles share any ground, so none contains another.
@@ -246,7 +247,9 @@ fn sides_within_limit(
   }
 
   claim if fails OverLimit { needed, level } {
-    needed > limit and coarsest <= level <= from and asked.takes_at_least(needed, level)
+    needed > limit
+      and coarsest <= level <= from
+      and asked.takes_at_least_on_any_sides(needed, level)
   }
 
   var level = from
@@ -274,7 +277,7 @@ fn cover_within_limit(gap: Gap, levels: Levels, limit: Int) -> Cover {
   spec map = gap.view.tile
   spec requested = gap.view.ground
   claim if fails OverLimit { needed, .. } {
-    needed > limit and takes_at_least(needed, requested, levels)
+    needed > limit and takes_at_least_on_these_sides(needed, requested, levels)
   }
 
   claim if fails OverLimit { level, .. } { levels.coarsest <= level <= map.level }
@@ -307,7 +310,7 @@ fn cover_within_limit(gap: Gap, levels: Levels, limit: Int) -> Cover {
 fn refuse_hopeless_limit(gap: Gap, levels: Levels, limit: Int) {
   proved require gap.view.tile == gap.view.ground.map
   claim if fails OverLimit { needed, .. } {
-    needed > limit and takes_at_least(needed, gap.view.ground, levels)
+    needed > limit and takes_at_least_on_these_sides(needed, gap.view.ground, levels)
   }
 
   claim if fails OverLimit { level, .. } { levels.coarsest <= level <= gap.view.tile.level }
@@ -365,7 +368,7 @@ fn merge_to_limit(edit found: Cover, map: Tile, levels: Levels, limit: Int) -> I
     totals = found.totals(map)
     if totals.count < limit { return greatest_waste }
 
-    // With no room to spare, the list would be too long without any of the merges before the next.
+    // The list only just fits, so it would be too long without any of the merges before the next.
     if totals.count == limit {
       return max(greatest_waste, totals.least_waste else map.area())
     }
@@ -387,7 +390,7 @@ fn survey(gap: Gap, levels: Levels, detail: Level) -> Cover {
   claim are_all_needed(listed(result, gap.view.tile), gap.view.ground)
   claim if detail == levels.finest {
     every tile in listed(result, gap.view.tile) {
-      has_no_spare_ground(tile, gap.view.ground, levels.finest)
+      is_needed_throughout(tile, gap.view.ground, levels.finest)
     }
   }
 

@@ -102,7 +102,7 @@ test "tiles along vast shapes' borders are seen as the plain planner sees them" 
     while gap.view.tile.level > 0 {
       parts = [0, 1, 2, 3].map(at => gap.quarter(at))
       for part in parts {
-        expect part.is_empty() != world.wants(square_of(part.view.tile, world.depth))
+        expect part.is_empty() != world.needs(square_of(part.view.tile, world.depth))
       }
 
       borders = parts.filter(part => not part.is_empty() and not part.is_filled())

@@ -88,8 +88,8 @@ pub spec fn Tile.contains(self, other: Tile) -> Bool {
 pub fn Tile.encloses(self, other: Tile) -> Bool {
   claim result == @contains(other)
 
-  spare = @side() - other.side()
-  0 <= other.left - @left <= spare and 0 <= other.top - @top <= spare
+  slack = @side() - other.side()
+  0 <= other.left - @left <= slack and 0 <= other.top - @top <= slack
 }
 
 // Whether two tiles share no ground, though they may share a border.

@@ -130,7 +130,7 @@ pub fn View.quarter(self, quarter: Quarter) -> View {
   View.of(part, outlines, corridors, @strips, @ground)
 }
 
-// Whether a shape has a point strictly inside the tile.
+// Whether a shape has a point strictly inside the tile, held or not.
 pub fn View.is_entered(self) -> Bool {
   claim result == @ground.enters(@tile)
 

@@ -1,28 +1,28 @@
 // `Corridor.enters` is true if the corridor holds a point that's strictly inside the tile.
 part of segment
 
-// A position, and the point of a segment that's `along / scale` of the way along it. With one scale
-// for both, the gap between them is linear in these four numbers.
-spec data Pair { x: Int, y: Int, along: Int, scale: Int }
+// Joins a position to the point of a segment that's `along / scale` of the way along it. With one
+// scale for both, the gap between them is linear in these four numbers.
+spec data Link { x: Int, y: Int, along: Int, scale: Int }
 
-spec fn Pair.is_valid(self) -> Bool { @scale > 0 and 0 <= @along <= @scale }
+spec fn Link.is_valid(self) -> Bool { @scale > 0 and 0 <= @along <= @scale }
 
-spec fn Pair.position(self) -> Position {
+spec fn Link.position(self) -> Position {
   require @scale > 0
 
   Position { x: @x, y: @y, scale: @scale }
 }
 
-spec fn Pair.gap_x(self, line: Segment) -> Int {
+spec fn Link.gap_x(self, line: Segment) -> Int {
   @x - line.from.x * @scale - (line.to.x - line.from.x) * @along
 }
 
-spec fn Pair.gap_y(self, line: Segment) -> Int {
+spec fn Link.gap_y(self, line: Segment) -> Int {
   @y - line.from.y * @scale - (line.to.y - line.from.y) * @along
 }
 
 // Whether the two points are less than half the width apart.
-spec fn Pair.is_close(self, corridor: Corridor) -> Bool {
+spec fn Link.is_close(self, corridor: Corridor) -> Bool {
   @is_valid()
     and is_short(
       @gap_x(corridor.center),
@@ -99,20 +99,20 @@ proof fn clamp_is_closest(start: Int, low: Int, high: Int, closest: Int, other: 
   lengths.square_grows(scale * (closest - start), other - start * scale)
 }
 
-proof fn close_if_beside(corridor: Corridor, pair: Pair) {
+proof fn close_if_beside(corridor: Corridor, link: Link) {
   spec line = corridor.center
 
-  require pair.is_valid(), line.length_squared() > 0
+  require link.is_valid(), line.length_squared() > 0
 
-  claim if pair.is_close(corridor) { corridor.is_beside(pair.position()) }
-  claim if corridor.is_beside(pair.position())
-      and line.ahead(pair.position()) == line.length_squared() * pair.along {
-    pair.is_close(corridor)
+  claim if link.is_close(corridor) { corridor.is_beside(link.position()) }
+  claim if corridor.is_beside(link.position())
+      and line.ahead(link.position()) == line.length_squared() * link.along {
+    link.is_close(corridor)
   }
 
-  (x, y) = (pair.x - line.from.x * pair.scale, pair.y - line.from.y * pair.scale)
+  (x, y) = (link.x - line.from.x * link.scale, link.y - line.from.y * link.scale)
   (dx, dy) = (line.to.x - line.from.x, line.to.y - line.from.y)
-  lengths.short_across(dx, dy, x, y, pair.along, pair.scale, corridor.width * corridor.width)
+  lengths.short_across(dx, dy, x, y, link.along, link.scale, corridor.width * corridor.width)
 }
 
 // If a tile reaches from beside the corridor to behind its start, it crosses its round end.
@@ -139,9 +139,9 @@ proof fn passes_start(corridor: Corridor, tile: Tile, p: Position, q: Position) 
     bound * line.length_squared(),
   )
   prove corridor.is_beside(level) and line.ahead(level) == 0
-  pair = Pair { x: level.x, y: level.y, along: 0, scale: level.scale }
+  link = Link { x: level.x, y: level.y, along: 0, scale: level.scale }
   prove line.length_squared() > 0
-  close_if_beside(corridor, pair)
+  close_if_beside(corridor, link)
   start_is_near(corridor, tile, level)
 }
 
@@ -273,13 +273,13 @@ proof fn center_enters(line: Segment, tile: Tile, p: Position) {
   enters_if_inside(line, tile, at)
 }
 
-proof fn enters_if_close(corridor: Corridor, tile: Tile, pair: Pair) {
-  require pair.is_close(corridor), pair.position().is_in(tile)
+proof fn enters_if_close(corridor: Corridor, tile: Tile, link: Link) {
+  require link.is_close(corridor), link.position().is_in(tile)
   claim corridor.enters(tile)
 
   Segment { from, to } = corridor.center
   (dx, dy, bound) = (to.x - from.x, to.y - from.y, corridor.width * corridor.width)
-  p = pair.position()
+  p = link.position()
   seen_from_the_end(corridor, p)
   if corridor.center.ahead(p) <= 0 {
     lengths.short_if_behind(
@@ -287,7 +287,7 @@ proof fn enters_if_close(corridor: Corridor, tile: Tile, pair: Pair) {
       dy,
       p.x - from.x * p.scale,
       p.y - from.y * p.scale,
-      pair.along,
+      link.along,
       p.scale,
       bound,
     )
@@ -298,13 +298,13 @@ proof fn enters_if_close(corridor: Corridor, tile: Tile, pair: Pair) {
       -dy,
       p.x - to.x * p.scale,
       p.y - to.y * p.scale,
-      p.scale - pair.along,
+      p.scale - link.along,
       p.scale,
       bound,
     )
     start_is_near(corridor.reversed(), tile, p)
   } else {
-    close_if_beside(corridor, pair)
+    close_if_beside(corridor, link)
     enters_between_ends(corridor, tile, p)
   }
 }
@@ -333,7 +333,7 @@ pub proof fn enters_if_leaning(corridor: Corridor, tile: Tile, p: Position, at: 
   // Clamping x is no worse.
   clamp_is_closer(p.x, p.scale, q.x, q.scale, tile.left, tile.right(), x)
   clamp_is_closer(p.y, p.scale, q.y, q.scale, tile.top, tile.bottom(), y)  // And so it is for y.
-  pair = Pair { x, y, along: at.part * p.scale, scale }
+  link = Link { x, y, along: at.part * p.scale, scale }
   lengths.short_if_closer(
     x - q.x * p.scale,
     y - q.y * p.scale,
@@ -342,7 +342,7 @@ pub proof fn enters_if_leaning(corridor: Corridor, tile: Tile, p: Position, at: 
     scale,
     corridor.width * corridor.width,
   )
-  enters_if_close(corridor, tile, pair)
+  enters_if_close(corridor, tile, link)
 }
 
 proof fn clamp_is_closer(p: Int, s: Int, q: Int, t: Int, low: Int, high: Int, clamped: Int) {

@@ -20,18 +20,18 @@ pub proof fn reaches_if_enters(corridor: Corridor, tile: Tile) {
       prove corridor.center.point_at(at).is_strictly_in(tile)
     }
   } else if corridor.starts_near(tile) {
-    reaches_if_close(corridor, tile, pair_at_end(corridor, closest_point(tile, from), 0))
+    reaches_if_close(corridor, tile, link_to_end(corridor, closest_point(tile, from), 0))
   } else if corridor.reversed().starts_near(tile) {
-    reaches_if_close(corridor, tile, pair_at_end(corridor, closest_point(tile, to), 1))
+    reaches_if_close(corridor, tile, link_to_end(corridor, closest_point(tile, to), 1))
   } else {
     prove every corner in tile.corners() {
       if corridor.surrounds(corner) { corridor.reaches_into(tile) }
     } by {
       close_if_surrounded(corridor, corner)
-      pair = closest_pair(corridor.center, corner)
+      link = shortest_link(corridor.center, corner)
       prove Position.of(corner).is_in(tile)
-      prove pair.position().is_in(tile)
-      reaches_if_close(corridor, tile, pair)
+      prove link.position().is_in(tile)
+      reaches_if_close(corridor, tile, link)
     }
   }
 }
@@ -42,7 +42,7 @@ pub proof fn holds_center(corridor: Corridor, at: Fraction) {
 }
 
 // A point, with the segment's start if `along` is 0, or its end if that's 1.
-spec fn pair_at_end(corridor: Corridor, point: Point, along: Int) -> Pair {
+spec fn link_to_end(corridor: Corridor, point: Point, along: Int) -> Link {
   claim if along == 0 and is_near(corridor.center.from, point, corridor.width) {
     result.is_close(corridor)
   }
@@ -51,40 +51,40 @@ spec fn pair_at_end(corridor: Corridor, point: Point, along: Int) -> Pair {
     result.is_close(corridor)
   }
 
-  Pair { x: point.x, y: point.y, along, scale: 1 }
+  Link { x: point.x, y: point.y, along, scale: 1 }
 }
 
 // A point, with the closest one of the segment. The scale doesn't depend on the point.
-spec fn closest_pair(line: Segment, point: Point) -> Pair {
+spec fn shortest_link(line: Segment, point: Point) -> Link {
   scale = max(line.length_squared(), 1)
   along = min(max(line.ahead(Position.of(point)), 0), scale)
-  Pair { x: scale * point.x, y: scale * point.y, along, scale }
+  Link { x: scale * point.x, y: scale * point.y, along, scale }
 }
 
 proof fn close_if_surrounded(corridor: Corridor, point: Point) {
   require corridor.surrounds(point)
-  claim closest_pair(corridor.center, point).is_close(corridor)
+  claim shortest_link(corridor.center, point).is_close(corridor)
 
   line = corridor.center
-  pair = closest_pair(line, point)
+  link = shortest_link(line, point)
   ahead = line.ahead(Position.of(point))
   bound = corridor.width * corridor.width
   if ahead <= 0 {
     prove is_short(point.x - line.from.x, point.y - line.from.y, 1, bound)
-    lengths.short_if_scaled(point.x - line.from.x, point.y - line.from.y, 1, bound, pair.scale)
+    lengths.short_if_scaled(point.x - line.from.x, point.y - line.from.y, 1, bound, link.scale)
   } else if ahead >= line.length_squared() {
     // The round end is like the round start.
-    lengths.short_if_scaled(point.x - line.to.x, point.y - line.to.y, 1, bound, pair.scale)
+    lengths.short_if_scaled(point.x - line.to.x, point.y - line.to.y, 1, bound, link.scale)
   } else {
-    lengths.short_if_scaled(line.offset(point), 0, 1, bound * line.length_squared(), pair.scale)
-    prove line.across(pair.position()) == pair.scale * line.offset(point)
-    prove line.ahead(pair.position()) == pair.scale * ahead
-    close_if_beside(corridor, pair)
+    lengths.short_if_scaled(line.offset(point), 0, 1, bound * line.length_squared(), link.scale)
+    prove line.across(link.position()) == link.scale * line.offset(point)
+    prove line.ahead(link.position()) == link.scale * ahead
+    close_if_beside(corridor, link)
   }
 }
 
 // Whether the two points are at most half the width apart.
-spec fn Pair.is_within(self, corridor: Corridor) -> Bool {
+spec fn Link.is_within(self, corridor: Corridor) -> Bool {
   @is_valid()
     and is_in_reach(
       @gap_x(corridor.center),
@@ -96,35 +96,35 @@ spec fn Pair.is_within(self, corridor: Corridor) -> Bool {
 
 proof fn within_if_margin(corridor: Corridor, point: Point) {
   require corridor.margin_at(point) >= 0
-  claim closest_pair(corridor.center, point).is_within(corridor)
+  claim shortest_link(corridor.center, point).is_within(corridor)
 
   line = corridor.center
-  pair = closest_pair(line, point)
+  link = shortest_link(line, point)
   ahead = line.ahead(Position.of(point))
   bound = corridor.width * corridor.width
   (x, y) = (point.x - line.from.x, point.y - line.from.y)
   if ahead <= 0 {
-    lengths.in_reach_if_scaled(x, y, 1, bound, pair.scale)
+    lengths.in_reach_if_scaled(x, y, 1, bound, link.scale)
   } else if ahead >= line.length_squared() {
-    lengths.in_reach_if_scaled(point.x - line.to.x, point.y - line.to.y, 1, bound, pair.scale)
+    lengths.in_reach_if_scaled(point.x - line.to.x, point.y - line.to.y, 1, bound, link.scale)
   } else {
-    prove pair.scale == line.length_squared() and pair.along == ahead
-    prove pair.gap_x(line) == line.length_squared() * x - (line.to.x - line.from.x) * ahead
-    prove pair.gap_y(line) == line.length_squared() * y - (line.to.y - line.from.y) * ahead
+    prove link.scale == line.length_squared() and link.along == ahead
+    prove link.gap_x(line) == line.length_squared() * x - (line.to.x - line.from.x) * ahead
+    prove link.gap_y(line) == line.length_squared() * y - (line.to.y - line.from.y) * ahead
     lengths.in_reach_across(line.to.x - line.from.x, line.to.y - line.from.y, x, y, bound)
   }
 }
 
-// `p` is the pair's position, with a scale that's `factor` times smaller.
-proof fn holds_if_within(corridor: Corridor, pair: Pair, p: Position, factor: Int) {
-  require pair.is_within(corridor)
-  require pair.x == factor * p.x, pair.y == factor * p.y, pair.scale == factor * p.scale
+// `p` is the link's position, with a scale that's `factor` times smaller.
+proof fn holds_if_within(corridor: Corridor, link: Link, p: Position, factor: Int) {
+  require link.is_within(corridor)
+  require link.x == factor * p.x, link.y == factor * p.y, link.scale == factor * p.scale
   claim corridor.holds(p)
 
-  at = Fraction { part: pair.along, whole: pair.scale }
+  at = Fraction { part: link.along, whole: link.scale }
   q = corridor.center.point_at(at)
-  (x, y) = (pair.gap_x(corridor.center), pair.gap_y(corridor.center))
-  lengths.in_reach_if_scaled(x, y, pair.scale, corridor.width * corridor.width, p.scale)
+  (x, y) = (link.gap_x(corridor.center), link.gap_y(corridor.center))
+  lengths.in_reach_if_scaled(x, y, link.scale, corridor.width * corridor.width, p.scale)
   within_if_in_reach(p, q, corridor.width)
 }
 
@@ -139,36 +139,36 @@ proof fn within_if_in_reach(p: Position, q: Position, width: Int) {
 }
 
 // A point on the tile's border can be moved a little toward its center, and still be close.
-proof fn reaches_if_close(corridor: Corridor, tile: Tile, pair: Pair) {
-  require pair.is_close(corridor), pair.position().is_in(tile)
+proof fn reaches_if_close(corridor: Corridor, tile: Tile, link: Link) {
+  require link.is_close(corridor), link.position().is_in(tile)
   claim corridor.reaches_into(tile)
 
   line = corridor.center
   center = Position.center_of(tile)
-  pull = Pair { x: center.x, y: center.y, along: 0, scale: 2 }
+  pull = Link { x: center.x, y: center.y, along: 0, scale: 2 }
   weight =
-    lengths.outweighing(pair.gap_x(line), pair.gap_y(line), pull.gap_x(line), pull.gap_y(line))
+    lengths.outweighing(link.gap_x(line), link.gap_y(line), pull.gap_x(line), pull.gap_y(line))
   lengths.short_if_nudged(
-    pair.gap_x(line),
-    pair.gap_y(line),
-    pair.scale,
+    link.gap_x(line),
+    link.gap_y(line),
+    link.scale,
     corridor.width * corridor.width,
     pull.gap_x(line),
     pull.gap_y(line),
     weight,
   )
-  moved = blend(weight, pair, 1, pull)
-  blend_is_linear(line, weight, pair, 1, pull)
-  scaling_keeps_order(tile.left * pair.scale, pair.x, weight)
-  scaling_keeps_order(tile.right() * pair.scale, pair.x, weight)
-  scaling_keeps_order(tile.top * pair.scale, pair.y, weight)
-  scaling_keeps_order(tile.bottom() * pair.scale, pair.y, weight)
+  moved = blend(weight, link, 1, pull)
+  blend_is_linear(line, weight, link, 1, pull)
+  scaling_keeps_order(tile.left * link.scale, link.x, weight)
+  scaling_keeps_order(tile.right() * link.scale, link.x, weight)
+  scaling_keeps_order(tile.top * link.scale, link.y, weight)
+  scaling_keeps_order(tile.bottom() * link.scale, link.y, weight)
   prove moved.position().is_strictly_in(tile)
   holds_if_within(corridor, moved, moved.position(), 1)
 }
 
-spec fn blend(m: Int, a: Pair, n: Int, b: Pair) -> Pair {
-  Pair {
+spec fn blend(m: Int, a: Link, n: Int, b: Link) -> Link {
+  Link {
     x: m * a.x + n * b.x,
     y: m * a.y + n * b.y,
     along: m * a.along + n * b.along,
@@ -176,7 +176,7 @@ spec fn blend(m: Int, a: Pair, n: Int, b: Pair) -> Pair {
   }
 }
 
-proof fn blend_is_linear(line: Segment, m: Int, a: Pair, n: Int, b: Pair) {
+proof fn blend_is_linear(line: Segment, m: Int, a: Link, n: Int, b: Link) {
   require a.is_valid(), b.is_valid(), m > 0, n > 0
   claim blend(m, a, n, b).is_valid()
   claim blend(m, a, n, b).gap_x(line) == m * a.gap_x(line) + n * b.gap_x(line)
@@ -184,7 +184,7 @@ proof fn blend_is_linear(line: Segment, m: Int, a: Pair, n: Int, b: Pair) {
 }
 
 // A corridor is convex.
-proof fn blend_is_within(corridor: Corridor, m: Int, a: Pair, n: Int, b: Pair) {
+proof fn blend_is_within(corridor: Corridor, m: Int, a: Link, n: Int, b: Link) {
   require a.is_within(corridor), b.is_within(corridor), m > 0, n > 0
   claim blend(m, a, n, b).is_within(corridor)
 
@@ -201,12 +201,12 @@ pub proof fn holds_if_fills(corridor: Corridor, tile: Tile, p: Position) {
   claim corridor.holds(p)
 
   corners = tile.corners()
-  prove every corner in corners { closest_pair(corridor.center, corner).is_within(corridor) } by {
+  prove every corner in corners { shortest_link(corridor.center, corner).is_within(corridor) } by {
     within_if_margin(corridor, corner)
   }
 
-  (a, b) = (closest_pair(corridor.center, corners[0]), closest_pair(corridor.center, corners[1]))
-  (c, d) = (closest_pair(corridor.center, corners[2]), closest_pair(corridor.center, corners[3]))
+  (a, b) = (shortest_link(corridor.center, corners[0]), shortest_link(corridor.center, corners[1]))
+  (c, d) = (shortest_link(corridor.center, corners[2]), shortest_link(corridor.center, corners[3]))
   holds_between_corners(corridor, tile.left, tile.top, tile.side(), a, b, c, d, a.scale, p)
 }
 
@@ -215,10 +215,10 @@ proof fn holds_between_corners(
   left: Int,
   top: Int,
   side: Int,
-  a: Pair,
-  b: Pair,
-  c: Pair,
-  d: Pair,
+  a: Link,
+  b: Link,
+  c: Link,
+  d: Link,
   scale: Int,
   p: Position,
 ) {

@@ -21,12 +21,12 @@ spec fn is_only_in(p: Position, pair: Pair, map: Tile) -> Bool {
   }
 }
 
-proof fn entered_is_wanted(entered: Tile, requested: Ground) {
-  spec pair = Pair { first: entered, second: entered }
+proof fn lacking_is_wanted(lacking: Tile, requested: Ground) {
+  spec pair = Pair { first: lacking, second: lacking }
 
-  require entered.is_on_grid(), requested.map.contains(entered), requested.lacks_inside(entered)
+  require lacking.is_on_grid(), requested.map.contains(lacking), requested.lacks_inside(lacking)
 
-  claim is_wanted(pair, requested, entered.level)
+  claim is_wanted(pair, requested, lacking.level)
 }
 
 proof fn are_all_wanted(pieces: [Strip], requested: Ground, level: Level) {
@@ -57,7 +57,7 @@ proof fn takes_one_for_each(separate: [Pair], requested: Ground, level: Level) {
 
   require pairs.are_separate(separate), every pair in separate { is_wanted(pair, requested, level) }
 
-  claim asked.takes_at_least(separate.size, level)
+  claim asked.takes_at_least_on_any_sides(separate.size, level)
 
   prove every tiles: List<Tile> {
     if ground.are_map_tiles(tiles, asked.map, level) and asked.is_covered_by(tiles) {
@@ -118,7 +118,7 @@ spec fn is_served(piece: Strip, tiles: [Tile], level: Level) -> Bool {
     and tiles.has(first_tile(piece, level))
 }
 
-spec fn has_entered(tiles: [Tile], requested: Ground, level: Level) -> Bool {
+spec fn has_lacking(tiles: [Tile], requested: Ground, level: Level) -> Bool {
   every part: Tile {
     if part.is_on_grid()
         and part.level == level
@@ -129,9 +129,9 @@ spec fn has_entered(tiles: [Tile], requested: Ground, level: Level) -> Bool {
   }
 }
 
-// A needed square is in a tile that's entered, or else is beside a piece on a border.
+// A needed square is in a tile that lacks a point inside, or else is beside a piece on a border.
 proof fn miss_nothing(tiles: [Tile], requested: Ground, level: Level) {
-  require requested.is_valid(), level <= requested.map.level, has_entered(tiles, requested, level)
+  require requested.is_valid(), level <= requested.map.level, has_lacking(tiles, requested, level)
   require every piece in requested.strips { is_served(piece, tiles, level) }
   claim planner.misses_nothing(tiles, requested, requested.map)
 

@@ -21,11 +21,11 @@ proof fn touches_more_than_corners(found: Cover, requested: Ground) {
 }
 
 proof fn is_full_if_all_needed(tile: Tile, requested: Ground, finest: Level) {
-  claim if requested.needs_all_of(tile) { has_no_spare_ground(tile, requested, finest) }
+  claim if requested.needs_all_of(tile) { is_needed_throughout(tile, requested, finest) }
   decreases tile.level
 
   if tile.level > finest and requested.needs_all_of(tile) {
-    prove every at in 0..4 { has_no_spare_ground(tile.quarter(at), requested, finest) } by {
+    prove every at in 0..4 { is_needed_throughout(tile.quarter(at), requested, finest) } by {
       is_full_if_all_needed(tile.quarter(at), requested, finest)
     }
   }
@@ -42,7 +42,7 @@ proof fn merges_to_fewest(surveyed: Cover, requested: Ground, levels: Levels) {
     if cover.is_sound(found, map, levels)
         and cover.wastes(found, map, levels).is_empty()
         and cover.grew_from(listed(found, map), listed(surveyed, map)) {
-      takes_at_least(listed(found, map).size, requested, levels)
+      takes_at_least_on_these_sides(listed(found, map).size, requested, levels)
     }
   } by {
     has_fewest_tiles(found, requested, levels, levels)
@@ -57,7 +57,7 @@ proof fn has_fewest_tiles(found: Cover, requested: Ground, merged: Levels, level
   require cover.is_sound(found, map, merged), cover.wastes(found, map, merged).is_empty()
   require are_all_needed(listed(found, map), requested)
 
-  claim takes_at_least(listed(found, map).size, requested, levels)
+  claim takes_at_least_on_these_sides(listed(found, map).size, requested, levels)
 
   prove every other: List<Tile> {
     if is_acceptable(other, requested, levels) { other.size >= listed(found, map).size }

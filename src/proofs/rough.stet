@@ -129,7 +129,7 @@ proof fn settles_alike_after_merge(
   }
 }
 
-// Whether the cover has no room to spare even after all the merges that waste less than `bound`.
+// Whether the cover still reaches the limit after all the merges that waste less than `bound`.
 pub spec fn forces_merges(
   cover: Cover,
   tile: Tile,
