@@ -3,7 +3,7 @@
 import ./cover
 import ./hairlines { Step }
 import ./held { are_apart_from }
-import ./lengths
+import ./proofs/lengths
 import ./outline
 import ./position { Position }
 import ./segment { Corridor, Fraction, Segment, Width }

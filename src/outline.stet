@@ -7,7 +7,7 @@
 //
 // A corner's *probe* is a point a hair to the right of it, and a far finer hair below. It's never
 // on an edge, so there are no ties to break, and a top left corner's probe is strictly in its tile.
-import ./lengths { has_sign }
+import ./proofs/lengths { has_sign }
 import ./position { Position }
 import ./segment { Corridor, Segment }
 import ./tile { Point, Tile }
@@ -202,8 +202,11 @@ fn winds_all_over(edges: [Edge], winding: Int, tile: Tile) -> Bool {
     return false
   }
 
-  change = edges.sum(edge => i128(edge.times))
-  winding != if side_of_probe(first.line, tile.top_left()) == 1 { change } else { -change }
+  // The edges have their ends in order, so they agree on which side of the line is which. As in
+  // `crossing`, each pass adds 1 on the way from side 0 to side 1, and takes 1 off on the way back.
+  passes = edges.sum(edge => i128(edge.times))
+  change = if side_of_probe(first.line, tile.top_left()) == 0 { passes } else { -passes }
+  winding + change != 0
 }
 
 // Whether the two are in line, and the first has all of the tile's columns or all of its rows.

@@ -2,7 +2,7 @@
 //
 // Every test is about the tile's inside, without its border. That's why a shape that only touches
 // a corner or a side doesn't need the tile: the points it touches lie in a neighbor too.
-import ./lengths { is_in_reach, is_short }
+import ./proofs/lengths { is_in_reach, is_short }
 import ./position { Position }
 import ./tile { Point, Tile, max_side }
 
