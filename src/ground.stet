@@ -3,14 +3,14 @@
 import ./cover
 import ./hairlines { Step }
 import ./held { are_apart_from }
-import ./proofs/lengths
 import ./outline
 import ./position { Position }
+import ./proofs/lengths
 import ./segment { Corridor, Fraction, Segment, Width }
 import ./strip { Strip, are_following }
 import ./tile { Level, Point, Tile }
 
-part proofs/ground, proofs/lacking, proofs/keeping, proofs/repeats
+part proofs/ground, proofs/lacking, proofs/keeping
 
 pub type Shape = polygon(points: List<Point>) | route(width: Width, points: List<Point>)
 
@@ -106,53 +106,6 @@ pub spec fn sides(points: [Point]) -> [Segment] {
 // A route with one point has one leg, which goes nowhere.
 pub spec fn legs(points: [Point]) -> [Segment] {
   if points.size <= 1 { sides(points) } else { sides(points)[..points.size - 1] }
-}
-
-// Whether each of the legs is one of the others, either way, or stays at the end of one.
-pub spec fn retraces(these: [Segment], others: [Segment]) -> Bool {
-  every leg in these {
-    any other in others { leg.retraces(other) }
-  }
-}
-
-// Legs with the same ground as a route's. Each has its ends in order, so going back over one gives
-// an equal one. Staying at a point adds none, unless the route never leaves it.
-pub fn legs_of(points: [Point]) -> List<Segment> {
-  proved require not points.is_empty()
-  claim retraces(result, legs(points)) and retraces(legs(points), result)
-
-  var moves = List<Segment>()
-  for at in 1..points.size {
-    // Until the first move it's still at the start, and after that it's at the end of a move.
-    invariant if moves.is_empty() {
-      every done in 0..at { points[done] == points[0] }
-    } else {
-      retraces(legs(points)[..at - 1], moves) and any move in moves { move.ends_at(points[at - 1]) }
-    }
-
-    prove legs(points)[at - 1] == Segment { from: points[at - 1], to: points[at] }
-    leg = Segment { from: points[at - 1], to: points[at] }
-    if leg.from != leg.to { moves.push(leg.in_order()) }
-  }
-
-  if moves.is_empty() { [Segment { from: points[0], to: points[0] }] } else { moves }
-}
-
-// Staying at a route's point, or going back over a leg on the way or at the end, changes neither
-// what it asks for nor where it has no width. Those are all that decide which tiles are needed.
-pub proof fn repeats_add_nothing(width: Width, points: List<Point>, longer: List<Point>, at: Int) {
-  spec (plain, repeated) = (Shape.route(width, points), Shape.route(width, longer))
-
-  require 0 <= at < points.size
-  require longer == points[..at + 1] + points[at..]
-    or (at > 0 and longer == points[..at + 1] + points[at - 1..])
-    or (0 < at == points.size - 1 and longer == points + [points[at - 1]])
-
-  claim every p: Position { repeated.holds(p) == plain.holds(p) }
-  claim every step: Step { repeated.has_hairline(step) == plain.has_hairline(step) }
-
-  retraces_repeats(points, longer, at)
-  has_same_ground(legs(longer), legs(points), width)
 }
 
 // Whether a tile has to be fetched, as itself or in part or in a larger one.

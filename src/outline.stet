@@ -2,13 +2,14 @@
 // quarter's view is worked out from its parent's, so a small tile only deals with a few edges.
 //
 // A polygon's *ring* is the list of its *sides*, each from one of its points to the next. An *edge*
-// stands for all the sides between the same two points. A function that suits either takes a
-// `line`.
+// stands for all the sides between the same two points (see repeats.stet). A function that suits
+// either takes a `line`.
 //
 // A corner's *probe* is a point a hair to the right of it, and a far finer hair below. It's never
 // on an edge, so there are no ties to break, and a top left corner's probe is strictly in its tile.
-import ./proofs/lengths { has_sign }
 import ./position { Position }
+import ./proofs/lengths { has_sign }
+import ./repeats { Edge, stand_for, turns, turns_below }
 import ./segment { Corridor, Segment }
 import ./tile { Point, Tile }
 
@@ -38,11 +39,6 @@ pub spec fn meets(ring: [Segment], tile: Tile) -> Bool {
   winding_around(ring, Position.of(tile.top_left())) != 0 or any side in ring { side.enters(tile) }
 }
 
-// All of an outline's passes between two points. `times` is how often it runs along the line, less
-// how often it runs back, so for a slit or a spike it's 0.
-data Edge { line: Segment, times: Times }
-type Times = Int where -(1 << 56) <= it <= 1 << 56
-
 pub type Outline {
   edges: List<Edge>,
   winding: Int,  // How often the polygon goes around the top left probe. Outside it, that's 0.
@@ -67,31 +63,6 @@ pub fn ring_of(points: [Point]) -> List<Segment> {
   })
 }
 
-// Gives one edge for all the sides between the same two points, so that a tile only tests it once.
-fn count_passes(ring: [Segment]) -> List<Edge> {
-  claim stand_for(result, ring)
-
-  var passes = Map<Segment, Times>()
-  passes.reserve(ring.size)
-  for at, side in ring {
-    // The prover can find this one by itself, but it's what the loop is for.
-    invariant stand_for(as_edges(passes), ring[..at])
-    invariant every _, times in passes { -at <= times <= at }
-
-    spec before = as_edges(passes)
-    spec place = passes.position(side.in_order()) else passes.size
-    passes.get_or_insert(side.in_order(), 0) += heading(side)
-    proof counts_one_more(before, as_edges(passes), ring[..at], side, place)
-  }
-
-  passes.map((line, times) => Edge { line, times })
-}
-
-// 1 if the side's ends are in order, -1 if they aren't, and 0 if it goes nowhere.
-fn heading(side: Segment) -> Int {
-  if side.from == side.to { 0 } else if side == side.in_order() { 1 } else { -1 }
-}
-
 // The whole map's view.
 pub fn Outline.new(ring: [Segment], map: Tile) -> Outline {
   proved require is_closed(ring)
@@ -101,7 +72,7 @@ pub fn Outline.new(ring: [Segment], map: Tile) -> Outline {
   off_the_map = Point { x: map.right(), y: map.top }
   proof winds_from_outside(ring, off_the_map, map.top_left())
   winding = ring.sum(side => crossing(side, off_the_map, map.top_left()))
-  var edges = count_passes(ring)
+  var edges = repeats.edges_of(ring)
   spec all_edges = edges
   edges = edges.into_filtered(edge => edge.line.enters(map))
   is_filled = winds_all_over(edges, winding, map)

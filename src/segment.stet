@@ -2,8 +2,8 @@
 //
 // Every test is about the tile's inside, without its border. That's why a shape that only touches
 // a corner or a side doesn't need the tile: the points it touches lie in a neighbor too.
-import ./proofs/lengths { is_in_reach, is_short }
 import ./position { Position }
+import ./proofs/lengths { is_in_reach, is_short }
 import ./tile { Point, Tile, max_side }
 
 part proofs/segment, proofs/corridor, proofs/corridor_only, proofs/square

@@ -3,6 +3,7 @@ import ./ground { Ground, Shape }
 import ./hairlines { Step, is_on_grid_line }
 import ./held { Held }
 import ./outline
+import ./repeats
 import ./segment { Segment }
 import ./strip { Strip, are_following, are_usual }
 import ./tile { Tile }
@@ -28,8 +29,7 @@ pub fn find(shapes: [Shape], held: Held) -> List<Strip> {
     strips.append(strips_of(shape, held.area))
   }
 
-  // A line that's passed many times has just one strip.
-  trim.both_sides(Set.of(strips).into_list(), held)
+  trim.both_sides(repeats.distinct(strips), held)
 }
 
 fn strips_of(shape: Shape, map: Tile) -> List<Strip> {
@@ -39,7 +39,7 @@ fn strips_of(shape: Shape, map: Tile) -> List<Strip> {
 
   lines = match shape {
     :polygon(points) => hairlines.spikes(outline.ring_of(points))
-    :route(0, points) => ground.legs_of(points).filter(leg => is_on_grid_line(leg))
+    :route(0, points) => repeats.moves_of(points).filter(leg => is_on_grid_line(leg))
     :route(_, _) => List<Segment>()
   }
 

@@ -2,6 +2,7 @@
 import ./ground { Ground, Shape }
 import ./outline { Outline }
 import ./position { Position }
+import ./repeats
 import ./segment { Corridor, Segment, Width }
 import ./strip { Strip }
 import ./tile { Point, Quarter, Tile }
@@ -65,7 +66,7 @@ pub fn View.new(shapes: [Shape], map: Tile, held: ProofOnly<List<Tile>>, strips:
         proof shows_polygon(points, outlines[outlines.size - 1], map)
       }
       :route(width, points) => {
-        legs = ground.legs_of(points)
+        legs = repeats.moves_of(points)
         corridors.append(legs.map(center => Corridor { center, width }))
         proof shows_route(width, points, legs, corridors[old_corridors.size..], map)
       }
@@ -76,9 +77,7 @@ pub fn View.new(shapes: [Shape], map: Tile, held: ProofOnly<List<Tile>>, strips:
 
   spec (all_outlines, all_corridors) = (outlines, corridors)
   outlines.retain(polygon => not polygon.misses_tile())
-
-  // A leg that's passed many times is only tested once.
-  corridors = Set.of(corridors).into_list()
+  corridors = repeats.distinct(corridors)
   corridors.retain(corridor => corridor.enters(map))
   proof shows_part(all_outlines, all_corridors, outlines, corridors, shapes, map, map)
   View.of(map, outlines, corridors, strips, proof_only(requested))

@@ -1,5 +1,12 @@
 // A leg that retraces another adds no ground, and no line with no width.
-part of ground
+part of repeats
+
+// Whether each of the legs is one of the others, either way, or stays at the end of one.
+pub spec fn retraces(these: [Segment], others: [Segment]) -> Bool {
+  every leg in these {
+    any other in others { leg.retraces(other) }
+  }
+}
 
 pub proof fn has_same_ground(these: [Segment], others: [Segment], width: Width) {
   require retraces(these, others), retraces(others, these)

@@ -27,12 +27,12 @@ proof fn shows_route(
   corridors: [Corridor],
   map: Tile,
 ) {
-  require ground.retraces(legs, ground.legs(points)), ground.retraces(ground.legs(points), legs)
+  require repeats.retraces(legs, ground.legs(points)), repeats.retraces(ground.legs(points), legs)
   require corridors == legs.map(center => Corridor { center, width })
 
   claim shows_shape([], corridors, Shape.route(width, points), map)
 
-  ground.has_same_ground(legs, ground.legs(points), width)
+  repeats.has_same_ground(legs, ground.legs(points), width)
   prove every part: Tile {
     sees([], corridors, part) == Shape.route(width, points).enters(part)
   } by {
