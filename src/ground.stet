@@ -69,6 +69,17 @@ pub spec fn Ground.is_covered_by(self, tiles: [Tile]) -> Bool {
   }
 }
 
+// Whether every requested point is still in some tile, once these are fetched and those deleted. A
+// held tile goes if it's deleted itself, or is inside one that is.
+pub spec fn Ground.is_covered_after(self, fetching: [Tile], deleting: [Tile]) -> Bool {
+  every p: Position {
+    if @holds(p) {
+      p.is_in_any(fetching)
+        or any tile in @held { p.is_in(tile) and not cover.covers(deleting, tile) }
+    }
+  }
+}
+
 pub spec fn are_map_tiles(tiles: [Tile], map: Tile, largest: Level) -> Bool {
   every tile in tiles {
     tile.is_on_grid() and map.contains(tile) and tile.level <= largest

@@ -33,6 +33,13 @@ pub spec fn is_outermost(tile: Tile, tiles: [Tile]) -> Bool {
   tiles.has(tile) and every other in tiles { other == tile or not other.contains(tile) }
 }
 
+// Whether `dropped` has just the held tiles that are inside a listed one, and no other held one.
+pub spec fn are_replaced(dropped: [Tile], held: [Tile], listed: [Tile]) -> Bool {
+  every tile: Tile {
+    dropped.has(tile) == (is_outermost(tile, held) and cover.covers(listed, tile))
+  }
+}
+
 // Whether `found` has just the outermost tiles that are in the area, once each.
 pub spec fn are_outermost_in(found: [Tile], tiles: [Tile], area: Tile) -> Bool {
   (every each in found { is_outermost(each, tiles) and area.contains(each) })

@@ -4,7 +4,7 @@ import ./fewest { Fewest }
 import ./gap { Gap }
 import ./greedy
 import ./ground { Ground, Shape }
-import ./held { Held, is_outermost }
+import ./held { Held, are_replaced }
 import ./position { Position }
 import ./strip { Strip }
 import ./tile { Level, Levels, Tile, area_at }
@@ -131,11 +131,7 @@ pub fn plan(shapes: [Shape], map: Tile, held: [Tile], levels: Levels, limit: Int
   claim if succeeds { result.area == cover.area_of(result.tiles) }
 
   // The dropped tiles are just the held ones that are inside a listed tile, and no other held one.
-  claim if succeeds {
-    every tile: Tile {
-      result.dropped.has(tile) == (is_outermost(tile, held) and cover.covers(result.tiles, tile))
-    }
-  }
+  claim if succeeds { are_replaced(result.dropped, held, result.tiles) }
 
   // None is dropped twice, and their area is right.
   claim if succeeds {
@@ -144,12 +140,7 @@ pub fn plan(shapes: [Shape], map: Tile, held: [Tile], levels: Levels, limit: Int
 
   // No requested point is lost by deleting them, along with any held tiles inside them.
   claim if succeeds {
-    every p: Position {
-      if asked.holds(p) {
-        p.is_in_any(result.tiles)
-          or any tile in held { p.is_in(tile) and not cover.covers(result.dropped, tile) }
-      }
-    }
+    asked.is_covered_after(fetching: result.tiles, deleting: result.dropped)
   }
 
   // It always gets as far as a list or a refusal, given the memory.
@@ -181,17 +172,18 @@ pub fn plan(shapes: [Shape], map: Tile, held: [Tile], levels: Levels, limit: Int
   proof touches_more_than_corners(found, requested)
   proof cover.stays_inside(found, map)
   (dropped, dropped_area) = replaced_by(found, holdings)
-  proof loses_nothing(tiles, dropped, asked)
+  proof dropping_loses_nothing(tiles, dropped, asked)
   Plan { tiles, area: found.totals(map).area, dropped, dropped_area, strips }
 }
 
-// After a run's tiles are added to those held, another lists nothing, at any zooms and with any
-// limit. That's so whether or not the dropped tiles were deleted.
+// Once a run's list is fetched, another run lists nothing, at any zooms and with any limit. That's
+// so whichever of the `deletable` tiles are gone by then.
 pub proof fn second_run_lists_nothing(
   shapes: [Shape],
   map: Tile,
   held: [Tile],
-  first: Plan,
+  fetched: [Tile],
+  deletable: [Tile],
   after: [Tile],
   levels: Levels,
   limit: Int?,
@@ -199,27 +191,22 @@ pub proof fn second_run_lists_nothing(
   require ground.are_valid(shapes, map), ground.are_map_tiles(after, map, map.level)
   require levels.coarsest <= map.level, (limit else 0) >= 0
 
-  // `plan` claims this of the first run.
-  require Ground { shapes, map, held }.is_covered_by(first.tiles)
-  require every tile in first.dropped { cover.covers(first.tiles, tile) }
+  // `plan` claims this of the dropped tiles, and `spare.find` of those and the spare ones together.
+  require Ground { shapes, map, held }.is_covered_after(fetching: fetched, deleting: deletable)
 
-  require every tile in first.tiles { after.has(tile) }
-  require every tile in held { after.has(tile) or cover.covers(first.dropped, tile) }
+  require every tile in fetched { after.has(tile) }
+  require every tile in held { after.has(tile) or cover.covers(deletable, tile) }
+
   claim plan(shapes, map, after, levels, limit).tiles.is_empty()
 
   spec again = Ground { shapes, map, held: after }
-  loses_nothing(first.tiles, first.dropped, Ground { shapes, map, held })
   prove every p: Position { not again.lacks(p) }
   prove ground.are_map_tiles([], map, 0) and again.is_covered_by([])
 }
 
 // The outermost held tiles that are inside listed ones, and their area.
 fn replaced_by(found: Cover, holdings: Held) -> (List<Tile>, Int) {
-  spec tiles = listed(found, holdings.area)
-  claim every tile: Tile {
-    result.0.has(tile) == (is_outermost(tile, holdings.tiles) and cover.covers(tiles, tile))
-  }
-
+  claim are_replaced(result.0, holdings.tiles, listed(found, holdings.area))
   claim cover.are_apart(result.0) and result.1 == cover.area_of(result.0)
 
   outermost = holdings.outermost()

@@ -2,11 +2,11 @@
 import ./cover { are_apart, area_of, covers }
 import ./ground { Ground, Shape, are_map_tiles }
 import ./hairlines { Step }
-import ./held { Held, is_outermost }
+import ./held { Held, are_replaced, is_outermost }
 import ./planner { Plan }
 import ./position { Position }
 import ./strip { Strip }
-import ./tile { Levels, Tile }
+import ./tile { Tile }
 import ./trim
 import ./usual_strips
 import ./view { View }
@@ -21,14 +21,7 @@ pub spec fn is_plan_for(plan: Plan, asked: Ground) -> Bool {
     and are_map_tiles(asked.held, asked.map, asked.map.level)
     and are_map_tiles(plan.tiles, asked.map, asked.map.level)
     and asked.is_covered_by(plan.tiles)
-    and every tile: Tile {
-      plan.dropped.has(tile) == (is_outermost(tile, asked.held) and covers(plan.tiles, tile))
-    }
-}
-
-// Whether the position is in a held tile that isn't deleted, by itself or as part of a larger one.
-pub spec fn is_left(p: Position, held: [Tile], deleted: [Tile]) -> Bool {
-  any tile in held { p.is_in(tile) and not covers(deleted, tile) }
+    and are_replaced(plan.dropped, asked.held, plan.tiles)
 }
 
 pub fn find(shapes: [Shape], map: Tile, held: [Tile], plan: Plan) -> Spare {
@@ -40,11 +33,7 @@ pub fn find(shapes: [Shape], map: Tile, held: [Tile], plan: Plan) -> Spare {
   claim every tile in result.tiles { held.has(tile) and not plan.dropped.has(tile) }
 
   // No requested point is lost by fetching the list, and deleting the dropped and spare tiles.
-  claim every p: Position {
-    if asked.holds(p) {
-      p.is_in_any(plan.tiles) or is_left(p, held, plan.dropped + result.tiles)
-    }
-  }
+  claim asked.is_covered_after(fetching: plan.tiles, deleting: plan.dropped + result.tiles)
 
   // They're just those that aren't kept for a shape, and are inside no listed or other held tile.
   claim every tile: Tile {
@@ -68,38 +57,8 @@ pub fn find(shapes: [Shape], map: Tile, held: [Tile], plan: Plan) -> Spare {
   found = unneeded(view, Held.new(held, map))
   tiles = found.filter(tile => not dropped.has(tile))
   prove area_of(tiles) <= area_of(found)
-  proof loses_nothing(asked, plan, tiles)
+  proof deleting_loses_nothing(asked, plan, tiles)
   Spare { tiles, area: tiles.sum(tile => tile.area()) }
-}
-
-// After the list is fetched, another run lists nothing, at any zooms and with any limit, whichever
-// of the dropped and spare tiles were deleted.
-pub proof fn deleting_adds_nothing_to_fetch(
-  shapes: [Shape],
-  map: Tile,
-  held: [Tile],
-  first: Plan,
-  spares: [Tile],
-  after: [Tile],
-  levels: Levels,
-  limit: Int?,
-) {
-  require is_plan_for(first, Ground { shapes, map, held }), are_map_tiles(after, map, map.level)
-  require levels.coarsest <= map.level, (limit else 0) >= 0
-  require spares == find(shapes, map, held, first).tiles
-  require every tile in first.tiles { after.has(tile) }
-  require every tile in held { after.has(tile) or covers(first.dropped + spares, tile) }
-  claim planner.plan(shapes, map, after, levels, limit).tiles.is_empty()
-
-  spec again = Ground { shapes, map, held: after }
-  prove every p: Position { not again.lacks(p) } by {
-    if again.holds(p) {
-      prove p.is_in_any(first.tiles) or is_left(p, held, first.dropped + spares)
-      prove p.is_in_any(after)
-    }
-  }
-
-  prove are_map_tiles([], map, 0) and again.is_covered_by([])
 }
 
 // The strips that keep a held tile from being spare. Each line with no width has one on its usual

@@ -114,17 +114,11 @@ proof fn counts_by_quarters(tiles: [Tile], area: Tile) {
   if not tiles.is_empty() { counts_by_quarters(tiles[..tiles.size - 1], area) }
 }
 
-proof fn loses_nothing(tiles: [Tile], dropped: [Tile], asked: Ground) {
+proof fn dropping_loses_nothing(tiles: [Tile], dropped: [Tile], asked: Ground) {
   require asked.is_covered_by(tiles), every each in dropped { cover.covers(tiles, each) }
-  claim every p: Position {
-    if asked.holds(p) {
-      p.is_in_any(tiles)
-        or any tile in asked.held { p.is_in(tile) and not cover.covers(dropped, tile) }
-    }
-  } by {
-    if asked.held.first_where(tile => p.is_in(tile)) is some(tile) and cover.covers(dropped, tile) {
-      prove cover.covers(tiles, tile)
-      prove p.is_in_any(tiles)
-    }
+  claim asked.is_covered_after(fetching: tiles, deleting: dropped)
+
+  prove every tile in asked.held {
+    if cover.covers(dropped, tile) { cover.covers(tiles, tile) }
   }
 }

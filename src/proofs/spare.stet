@@ -1,24 +1,28 @@
 // Deleting the spare tiles loses nothing.
 part of spare
 
-proof fn loses_nothing(asked: Ground, plan: Plan, spares: [Tile]) {
+proof fn deleting_loses_nothing(asked: Ground, plan: Plan, spares: [Tile]) {
   require is_plan_for(plan, asked), every each in spares { not asked.keeps(each, plan.tiles) }
-  claim every p: Position {
-    if asked.holds(p) {
-      p.is_in_any(plan.tiles) or is_left(p, asked.held, plan.dropped + spares)
-    }
+  claim asked.is_covered_after(fetching: plan.tiles, deleting: plan.dropped + spares)
+
+  // Each point that isn't listed is in a held tile that's kept.
+  prove every p: Position {
+    if asked.holds(p) and not p.is_in_any(plan.tiles) { asked.keeps_one_at(p, plan.tiles) }
   } by {
-    if not p.is_in_any(plan.tiles) {
-      ground.keeps_each_point(asked, plan.tiles, p)
-      if asked.held.first_where(tile => p.is_in(tile) and asked.keeps(tile, plan.tiles))
-          is some(kept) {
-        prove not covers(plan.tiles, kept)
-        prove not covers(plan.dropped, kept)
-        prove every each in spares { not each.contains(kept) } by {
-          if each.contains(kept) { keeps_larger(asked, plan.tiles, kept, each) }
-        }
-      }
+    ground.keeps_each_point(asked, plan.tiles, p)
+  }
+
+  // A tile around a kept one is kept too, so it isn't spare.
+  prove every kept in asked.held {
+    if asked.keeps(kept, plan.tiles) { not covers(spares, kept) }
+  } by {
+    prove every each in spares { not each.contains(kept) } by {
+      if each.contains(kept) { keeps_larger(asked, plan.tiles, kept, each) }
     }
+  }
+
+  prove every kept in asked.held {
+    if covers(plan.dropped, kept) { covers(plan.tiles, kept) }
   }
 }
 
