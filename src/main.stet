@@ -105,8 +105,8 @@ fn print_plan(plan: Plan, spares: Spare?, map: Tile, is_top_up: Bool) {
 }
 
 fn run(options: Options) {
-  // --spare never changes the list, the `drop` lines or whether the limit is met. The planner gets
-  // only what the files and the other options say, and its answer is the one that's reported.
+  // Rule 11. --spare never changes the list, the `drop` lines or whether the limit is met. The
+  // planner gets only what the files and the other options say, and its answer is what's reported.
   claim before planner.plan(shapes, map, held, levels, limit) {
     read_request(options.file) returned Request { map, shapes }
       and read_all_held(options.have, map) returned held

@@ -17,7 +17,7 @@ pub data Plan {
   area: Int,
   dropped: List<Tile>,  // the held tiles that the listed ones replace
   dropped_area: Int,
-  strips: List<Strip>,  // the sides that were chosen for the lines with no width
+  strips: ProofOnly<List<Strip>>,  // for claims only: the sides that the lines with no width took
 }
 
 // The limit is below the number of tiles that the shapes need at this level, or any finer one.
@@ -58,7 +58,7 @@ pub spec fn takes_at_least_on_these_sides(count: Int, requested: Ground, levels:
   }
 }
 
-pub spec fn follows_rules(tiles: [Tile], requested: Ground, levels: Levels, limit: Int?) -> Bool {
+pub spec fn is_greedy_list(tiles: [Tile], requested: Ground, levels: Levels, limit: Int?) -> Bool {
   map = requested.map
   exact = greedy.exact(requested, map, levels)
 
@@ -78,26 +78,50 @@ pub spec fn follows_rules(tiles: [Tile], requested: Ground, levels: Levels, limi
     }
 }
 
+// The claims are in the order of NOTES.md's rules, and have their numbers.
 pub fn plan(shapes: [Shape], map: Tile, held: [Tile], levels: Levels, limit: Int?) -> Plan {
   spec asked = Ground { shapes, map, held }
 
   require levels.coarsest <= map.level
   proved require ground.are_valid(shapes, map) and ground.are_map_tiles(held, map, map.level)
 
-  // Every requested point lies in a listed or a held tile, even if its coordinates aren't whole.
+  // 1. Every requested point lies in a listed or a held tile, even if its coordinates aren't whole.
+  // It still does once the dropped tiles are deleted.
   claim if succeeds { asked.is_covered_by(result.tiles) }
+  claim if succeeds {
+    asked.is_covered_after(fetching: result.tiles, deleting: result.dropped)
+  }
 
-  // Each listed tile brings a requested point that isn't held, and isn't just one of its corners.
+  // 2. No two tiles share any ground, so none contains another.
+  claim if succeeds { cover.are_apart(result.tiles) }
+
+  // 3. The list never exceeds the limit, and without one there's always a list. Every tile is one
+  // of the map's, and has an allowed size.
+  claim if limit is some(most) { fails or result.tiles.size <= most } else { succeeds }
+  claim if succeeds { ground.are_map_tiles(result.tiles, map, map.level) }
+  claim if succeeds {
+    every tile in result.tiles { levels.finest <= tile.level <= levels.coarsest }
+  }
+
+  // 4. A limit is only refused if no list that has every missing point could meet it, whichever
+  // side of a border it takes. At the level that's named, none is shorter than `needed`.
+  claim if fails OverLimit { needed, .. } { limit is some(most) and needed > most }
+  claim if fails OverLimit { needed, level } {
+    levels.coarsest <= level <= map.level and asked.takes_at_least_on_any_sides(needed, level)
+  }
+
+  // 5 and 8. Each listed tile brings a requested point that isn't held, and isn't just one of its
+  // corners. The rest of rule 8 is `second_run_lists_nothing`.
   claim if succeeds {
     every tile in result.tiles { asked.touches_more_than_a_corner(tile) }
   }
 
-  // The list is the one that the rules give, for the sides that were chosen.
+  // 6. The list is the one that merging gives, for the sides that were chosen. Those are the usual
+  // ones, unless no list could meet the limit with them.
   claim if succeeds {
-    follows_rules(result.tiles, Ground { ..asked, strips: result.strips }, levels, limit)
+    is_greedy_list(result.tiles, Ground { ..asked, strips: result.strips }, levels, limit)
   }
 
-  // Those are the usual ones, unless no list could meet the limit with them.
   claim if succeeds {
     strip.are_usual(result.strips, map)
       or (limit is some(most)
@@ -108,60 +132,23 @@ pub fn plan(shapes: [Shape], map: Tile, held: [Tile], levels: Levels, limit: Int
         ))
   }
 
-  // The list never exceeds the limit, and without one there's always a list.
-  claim if limit is some(most) { fails or result.tiles.size <= most } else { succeeds }
-
-  // A limit is only refused if no list that has every missing point could meet it, whichever side
-  // of a border it takes. At the level that's named, none is shorter than `needed`.
-  claim if fails OverLimit { needed, .. } { limit is some(most) and needed > most }
-  claim if fails OverLimit { needed, level } {
-    levels.coarsest <= level <= map.level and asked.takes_at_least_on_any_sides(needed, level)
-  }
-
-  // No two tiles share any ground, so none contains another.
-  claim if succeeds { cover.are_apart(result.tiles) }
-
-  // Every tile is one of the map's, and has an allowed size.
-  claim if succeeds { ground.are_map_tiles(result.tiles, map, map.level) }
-  claim if succeeds {
-    every tile in result.tiles { levels.finest <= tile.level <= levels.coarsest }
-  }
-
-  // The area is that of the tiles.
+  // 7. The areas are those of the listed tiles, and of the dropped ones, none of which comes twice.
   claim if succeeds { result.area == cover.area_of(result.tiles) }
-
-  // The dropped tiles are just the held ones that are inside a listed tile, and no other held one.
-  claim if succeeds { are_replaced(result.dropped, held, result.tiles) }
-
-  // None is dropped twice, and their area is right.
   claim if succeeds {
     cover.are_apart(result.dropped) and result.dropped_area == cover.area_of(result.dropped)
   }
 
-  // No requested point is lost by deleting them, along with any held tiles inside them.
-  claim if succeeds {
-    asked.is_covered_after(fetching: result.tiles, deleting: result.dropped)
-  }
+  // 9. The dropped tiles are just the held ones inside a listed tile, and inside no other held one.
+  claim if succeeds { are_replaced(result.dropped, held, result.tiles) }
 
-  // It always gets as far as a list or a refusal, given the memory.
+  // 10. It always gets as far as a list or a refusal, given the memory.
   claim terminates
   claim never panics except ["deep recursion"]
 
   holdings = Held.new(held, map)
-  var strips = usual_strips.find(shapes, holdings)
-  var gap = Gap.new(shapes, holdings, strips)
-  found = match limit {
-    some(most) => cover_within_limit(gap, levels, most) catch over {
-      best = sides_within_limit(gap, strips, over.level, levels.coarsest, most)
-      prove is_acceptable(best.tiles, Ground { ..asked, strips: best.strips }, levels)
-      strips = best.strips
-      gap = Gap.new(shapes, holdings, strips)
-      cover_within_limit(gap, levels, most) catch _ { panic("the chosen sides meet the limit") }
-    }
-    none => survey(gap, levels, detail: levels.finest)
-  }
+  (found, strips) = choose_cover(shapes, holdings, levels, limit)
 
-  spec requested = gap.view.ground
+  spec requested = Ground { ..asked, strips }
   var tiles = List<Tile>()
   found.add_tiles_to(edit tiles, map)
   proof cover.never_overlaps(found, map)
@@ -176,8 +163,8 @@ pub fn plan(shapes: [Shape], map: Tile, held: [Tile], levels: Levels, limit: Int
   Plan { tiles, area: found.totals(map).area, dropped, dropped_area, strips }
 }
 
-// Once a run's list is fetched, another run lists nothing, at any zooms and with any limit. That's
-// so whichever of the `deletable` tiles are gone by then.
+// Rule 8. Once a run's list is fetched, another run lists nothing, at any zooms and with any limit.
+// That's so whichever of the `deletable` tiles are gone by then.
 pub proof fn second_run_lists_nothing(
   shapes: [Shape],
   map: Tile,
@@ -204,6 +191,43 @@ pub proof fn second_run_lists_nothing(
   prove ground.are_map_tiles([], map, 0) and again.is_covered_by([])
 }
 
+// The cover of what's missing, and the sides that it gives the lines with no width. Those are the
+// usual sides, or if they can't meet the limit, the ones that need the fewest tiles.
+fn choose_cover(
+  shapes: [Shape],
+  holdings: Held,
+  levels: Levels,
+  limit: Int?,
+) -> (Cover, ProofOnly<List<Strip>>) {
+  spec map = holdings.area
+
+  proved require ground.are_valid(shapes, map) and levels.coarsest <= map.level
+  proved require ground.are_map_tiles(holdings.tiles, map, map.level)
+
+  usual = usual_strips.find(shapes, holdings)
+  gap = Gap.new(shapes, holdings, usual)
+  most = limit else return (survey(gap, levels, detail: levels.finest), proof_only(usual))
+  found = cover_within_limit(gap, levels, most) catch over {
+    best = sides_within_limit(gap, usual, over.level, levels.coarsest, most)
+    return (cover_on_sides(best, shapes, holdings, levels, most), proof_only(best.strips))
+  }
+
+  (found, proof_only(usual))
+}
+
+// Starts again with sides that are known to meet the limit.
+fn cover_on_sides(best: Fewest, shapes: [Shape], held: Held, levels: Levels, limit: Int) -> Cover {
+  spec asked = Ground { shapes, map: held.area, held: held.tiles }
+
+  proved require best.is_enough_for(asked, levels.coarsest) and best.tiles.size <= limit
+  proved require levels.coarsest <= held.area.level
+  claim listed(result, held.area).size <= limit
+
+  gap = Gap.new(shapes, held, best.strips)
+  prove is_acceptable(best.tiles, Ground { ..asked, strips: best.strips }, levels)
+  cover_within_limit(gap, levels, limit) catch _ { panic("the chosen sides meet the limit") }
+}
+
 // The outermost held tiles that are inside listed ones, and their area.
 fn replaced_by(found: Cover, holdings: Held) -> (List<Tile>, Int) {
   claim are_replaced(result.0, holdings.tiles, listed(found, holdings.area))
@@ -218,8 +242,9 @@ fn replaced_by(found: Cover, holdings: Held) -> (List<Tile>, Int) {
 
 // Chooses the sides that need the fewest tiles of the level `coarsest`. It counts larger tiles
 // first, from the level where the usual sides needed too many, so no count gets far past the limit.
+// It takes the gap, so that its memory is free before the one for the new sides is surveyed.
 fn sides_within_limit(
-  gap: Gap,
+  take gap: Gap,
   usual: [Strip],
   from: Level,
   coarsest: Level,
@@ -228,7 +253,7 @@ fn sides_within_limit(
   proved require gap.view.tile == gap.view.ground.map and usual == gap.view.ground.strips
   proved require coarsest <= from <= gap.view.tile.level
 
-  spec asked = Ground { ..gap.view.ground, strips: [] }
+  spec asked = Ground { ..(old gap).view.ground, strips: [] }
   claim if succeeds {
     result.is_enough_for(asked, coarsest) and result.tiles.size <= limit
   }

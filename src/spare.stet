@@ -24,16 +24,24 @@ pub spec fn is_plan_for(plan: Plan, asked: Ground) -> Bool {
     and are_replaced(plan.dropped, asked.held, plan.tiles)
 }
 
+// The numbers on the claims are those of NOTES.md's rules.
 pub fn find(shapes: [Shape], map: Tile, held: [Tile], plan: Plan) -> Spare {
   spec asked = Ground { shapes, map, held }
 
   proved require is_plan_for(plan, asked)
 
-  // Every spare tile is held, and none is also dropped.
-  claim every tile in result.tiles { held.has(tile) and not plan.dropped.has(tile) }
-
-  // No requested point is lost by fetching the list, and deleting the dropped and spare tiles.
+  // 1. No requested point is lost by fetching the list, and deleting the dropped and spare tiles.
   claim asked.is_covered_after(fetching: plan.tiles, deleting: plan.dropped + result.tiles)
+
+  // 7. None comes twice, and their area is right.
+  claim are_apart(result.tiles) and result.area == area_of(result.tiles)
+
+  // 10. It always gets to its answer, given the memory.
+  claim terminates
+  claim never panics except ["deep recursion"]
+
+  // 12. Every spare tile is held, and none is also dropped.
+  claim every tile in result.tiles { held.has(tile) and not plan.dropped.has(tile) }
 
   // They're just those that aren't kept for a shape, and are inside no listed or other held tile.
   claim every tile: Tile {
@@ -42,12 +50,6 @@ pub fn find(shapes: [Shape], map: Tile, held: [Tile], plan: Plan) -> Spare {
         and not covers(plan.tiles, tile)
         and not asked.keeps(tile, plan.tiles))
   }
-
-  // None comes twice, and their area is right.
-  claim are_apart(result.tiles) and result.area == area_of(result.tiles)
-
-  claim terminates
-  claim never panics except ["deep recursion"]
 
   // This view has nothing held, so it sees all that the shapes need.
   strips = strips_to_keep(shapes, map, held + plan.tiles)
