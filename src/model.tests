@@ -43,7 +43,7 @@ fn crosses(a: Spot, b: Spot, box: Rectangle) -> Bool {
 }
 
 // The square of the distance from p to the closest point between a and b, as a fraction.
-pub fn gap_squared(p: Spot, a: Spot, b: Spot) -> (i128, i128) {
+fn gap_squared(p: Spot, a: Spot, b: Spot) -> (i128, i128) {
   (dx, dy) = (i128(b.x - a.x), i128(b.y - a.y))
   (x, y) = (i128(p.x - a.x), i128(p.y - a.y))
   whole = max(dx * dx + dy * dy, 1)
@@ -69,16 +69,16 @@ fn comes_near(a: Spot, b: Spot, width: Int, box: Rectangle) -> Bool {
   false
 }
 
-pub fn sides(ring: [Spot]) -> List<(Spot, Spot)> {
+fn sides(ring: [Spot]) -> List<(Spot, Spot)> {
   List.filled_by(ring.size, at => (ring[at], ring[(at + 1) % ring.size]))
 }
 
-pub fn legs(path: [Spot]) -> List<(Spot, Spot)> {
+fn legs(path: [Spot]) -> List<(Spot, Spot)> {
   List.filled_by(path.size, at => (path[at], path[min(at + 1, path.size - 1)]))
 }
 
 // Casts a ray to the right from p, with the ring magnified by `scale`.
-pub fn winds_around(ring: [Spot], scale: Int, p: Spot) -> Bool {
+fn winds_around(ring: [Spot], scale: Int, p: Spot) -> Bool {
   var turns = 0
   for (a, b) in sides(ring) {
     (upper, lower, turn) = if a.y < b.y { (a, b, 1) } else { (b, a, -1) }
@@ -90,7 +90,7 @@ pub fn winds_around(ring: [Spot], scale: Int, p: Spot) -> Bool {
   turns != 0
 }
 
-pub fn World.side_of(self, square: Square) -> Int { 1 << (@depth - square.zoom) }
+fn World.side_of(self, square: Square) -> Int { 1 << (@depth - square.zoom) }
 
 // Whether a shape has a point strictly inside the square, held or not.
 fn World.enters(self, square: Square) -> Bool {
@@ -156,11 +156,36 @@ fn World.held_stops(self) -> List<Int> {
 }
 
 // Whether a point, given in parts of a unit, is in one of the squares or on its border.
-pub fn World.is_in_any(self, point: Spot, parts: Int, squares: [Square]) -> Bool {
+fn World.is_in_any(self, point: Spot, parts: Int, squares: [Square]) -> Bool {
   squares.any(square => {
     side = parts * @side_of(square)
     0 <= point.x - square.column * side <= side and 0 <= point.y - square.row * side <= side
   })
+}
+
+// Whether a point, given in quarters of a unit, is on or in a shape.
+fn World.is_requested(self, point: Spot) -> Bool {
+  @figures.any(figure => match figure {
+    :polygon(ring) => {
+      winds_around(ring, 4, point) or sides(ring).any(((a, b)) => is_within(point, a, b, 0))
+    }
+    :route(width, path) => legs(path).any(((a, b)) => is_within(point, a, b, width))
+  })
+}
+
+fn is_within(point: Spot, a: Spot, b: Spot, width: Int) -> Bool {
+  (over, under) =
+    gap_squared(point, Spot { x: 4 * a.x, y: 4 * a.y }, Spot { x: 4 * b.x, y: 4 * b.y })
+  over <= under * 4 * width * width
+}
+
+// Tries each point of the map whose coordinates are whole quarters of a unit.
+pub fn World.expect_every_point_in(self, squares: [Square]) {
+  for x in 0..=4 << @depth {
+    for y in 0..=4 << @depth {
+      expect @is_in_any(Spot { x, y }, 4, squares) or not @is_requested(Spot { x, y })
+    }
+  }
 }
 
 // Whether the unit of line from x, y to the right, or else downward, is held.

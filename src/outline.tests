@@ -1,4 +1,5 @@
 import ./model { World }
+import ./real
 import ./tile { Coordinate }
 import ./worlds
 
@@ -52,9 +53,10 @@ test "a line with ground on both sides leaves its tiles filled, and a spike does
 // How many edges each polygon keeps for the whole map. One that goes nowhere enters just one tile
 // of each zoom, so it isn't counted.
 fn edge_counts(world: World) -> List<Int> {
-  worlds.shapes_of(world).filter_map(shape => {
+  input = real.input(world)
+  input.shapes.filter_map(shape => {
     :polygon(points) = shape else return none
-    outline = Outline.new(ring_of(points), Tile.whole_map(world.depth))
+    outline = Outline.new(ring_of(points), input.map)
     outline.edges.count(edge => edge.line.from != edge.line.to)
   })
 }

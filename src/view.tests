@@ -1,14 +1,12 @@
-import ./held { Held }
 import ./model { Spot, World }
-import ./usual_strips
-import ./worlds { random_world, shapes_of, tangled_world, vast_world }
+import ./real
+import ./worlds { random_world, tangled_world, vast_world }
 
 // How many things the whole map's view has to test its quarters against, or cut into pieces.
 fn work_for(world: World) -> Int {
-  (shapes, map) = (shapes_of(world), Tile.whole_map(world.depth))
-  strips = usual_strips.find(shapes, Held.new([], map))
-  view = View.new(shapes, map, proof_only([]), strips)
-  view.outlines.size + view.corridors.size + strips.size
+  input = real.input(world)
+  view = input.gap().view
+  view.outlines.size + view.corridors.size + input.strips().size
 }
 
 test "repeated points and passes add no work" (seed: u64) {

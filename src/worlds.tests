@@ -1,19 +1,7 @@
-// Random worlds for the tests.
+// Worlds for the tests, most of them random.
 import random
-import ./ground { Shape }
 import ./model { Figure, Spot, Square, World }
-import ./tile { Point }
-
-fn points_of(spots: [Spot], magnify: Int) -> List<Point> {
-  spots.map(spot => Point { x: spot.x << magnify, y: spot.y << magnify })
-}
-
-pub fn shapes_of(world: World, magnify: Int = 0) -> List<Shape> {
-  world.figures.map(figure => match figure {
-    :polygon(ring) => Shape.polygon(points_of(ring, magnify))
-    :route(width, path) => Shape.route(width << magnify, points_of(path, magnify))
-  })
-}
+import ./tile
 
 // A few shapes on a small map. Their points are often on a coarser grid, so that they run along
 // borders and through corners.
@@ -75,6 +63,21 @@ pub fn tangled_world(seed: u64) -> World {
   }
 
   World { depth, figures, min_zoom, max_zoom: min_zoom + rng.below(depth - min_zoom + 1) }
+}
+
+// Merging two specks can waste nearly all of a tile, which is the most that a rough survey hides.
+pub fn scattered_specks(seed: u64, most: Int) -> World {
+  var rng = random.new(seed), figures = List<Figure>()
+  for _ in 0..2 + rng.below(most) {
+    figures.push(:route(1, [Spot { x: rng.below(65), y: rng.below(65) }]))
+  }
+
+  World { depth: 6, figures, min_zoom: rng.below(2), max_zoom: 6 }
+}
+
+pub fn rectangle(left: Int, top: Int, width: Int, height: Int) -> Figure {
+  corners = [(0, 0), (width, 0), (width, height), (0, height)]
+  :polygon(corners.map(((x, y)) => Spot { x: left + x, y: top + y }))
 }
 
 // Puts the figures on the largest map, with each coordinate and width changed as given. Equal
@@ -151,11 +154,18 @@ pub fn with_held(world: World, seed: u64) -> World {
 }
 
 // Holds about half of the squares near the shapes as well, so lines often have both sides held.
-pub fn with_much_held(world: World, seed: u64) -> World {
+fn with_much_held(world: World, seed: u64) -> World {
   var rng = random.new(seed +% 2)
   coarse = World { ..world, max_zoom: max(world.max_zoom - rng.below(2), 0) }
   half = coarse.nearby().filter(_ => rng.below(2) == 0)
   World { ..world, held: with_held(world, seed).held + half }
+}
+
+// With either of these, a test runs once for each of the two worlds.
+pub fn holding_or_not(world: World, seed: u64) -> World { each(world, with_held(world, seed)) }
+
+pub fn holding_some_or_much(world: World, seed: u64) -> World {
+  each(with_held(world, seed), with_much_held(world, seed))
 }
 
 // Any limit up to the size of the exact cover, or one more.
