@@ -1,7 +1,7 @@
 // These tests run the real main on a simulated machine.
 import server/scenarios { CommandResult, run_command, start_command, write_file }
 import ./model { Square, World }
-import ./worlds
+import ./worlds { random_world, remote_world, tangled_world, vast_world, with_held }
 
 const triangle = "map 8\npolygon 0,0 8,0 0,8\n"
 
@@ -9,9 +9,24 @@ fn with_tool(scene: fn()) {
   scenarios.run(main, autostart: false, files: [("triangle", triangle)], scene)
 }
 
-fn listing(names: Str, area: Int) -> CommandResult {
-  lines = names.words().map(name => "{name}\n")
-  CommandResult { stdout: "{lines.join("")}total: tiles {lines.size}, area {area}\n" }
+// What a run prints. Each list is of tiles' names, with spaces or line breaks between them. The
+// total only has `again` and `spare_area` if they're given.
+fn listing(
+  names: Str,
+  area: Int,
+  drop: Str = "",
+  again: Int? = none,
+  spare: Str = "",
+  spare_area: Int? = none,
+) -> CommandResult {
+  var stdout = ""
+  for name in names.words() { stdout.add("{name}\n") }
+  for name in drop.words() { stdout.add("drop {name}\n") }
+  for name in spare.words() { stdout.add("spare {name}\n") }
+  stdout.add("total: tiles {names.words().count()}, area {area}")
+  if again is some(amount) { stdout.add(", again {amount}") }
+  if spare_area is some(amount) { stdout.add(", spare {amount}") }
+  CommandResult { stdout: "{stdout}\n" }
 }
 
 fn refusal(exit_code: u8, message: Str) -> CommandResult {
@@ -204,36 +219,26 @@ fn top_up(options: Str, input: Str, held: Str) -> CommandResult {
   run_command("{options} --have old.txt", input: input)
 }
 
-fn printing(lines: [Str]) -> CommandResult { CommandResult { stdout: "{lines.join("\n")}\n" } }
-
 const top_half = "map 16\npolygon 0,0 16,0 16,8 0,8\n"
 
 test "an earlier output is topped up with only what's missing" with scenarios {
   with_tool(() => {
     trip = "map 64\npolygon 0,0 32,0 0,32\nroute 4 40,40 56,40\n"
     expect top_up("--max-zoom 2 --limit 2", trip, "2/0/0\n2/1/0\n2/0/1\ntotal: tiles 3, area 768\n")
-      == printing(["2/2/2", "2/3/2", "total: tiles 2, area 512, again 0"])
-    expect top_up("--max-zoom 0", triangle, "")
-      == printing(["0/0/0", "total: tiles 1, area 64, again 0"])
+      == listing("2/2/2 2/3/2", 512, again: 0)
+    expect top_up("--max-zoom 0", triangle, "") == listing("0/0/0", 64, again: 0)
   })
 }
 
 test "a merge may take in held tiles, which are then dropped" with scenarios {
   with_tool(() => {
     expect top_up("--max-zoom 3 --limit 7", top_half, "3/4/0\n2/1/1\n2/0/0\n")
-      == printing(["2/1/0", "2/0/1", "1/1/0", "drop 3/4/0", "total: tiles 3, area 96, again 4"])
+      == listing("2/1/0 2/0/1 1/1/0", 96, drop: "3/4/0", again: 4)
 
     write_file("a.txt", "# spring\r\n3/4/0\r\n\r\n2/1/1  # the lake\r\n3/0/0\r\n")
     write_file("b.txt", "2/0/0\n2/1/1\n1/1/1\ndrop 3/0/0\ntotal: tiles 3, area 96, again 4\n")
     expect run_command("--max-zoom 3 --limit 2 --have a.txt --have b.txt", input: top_half)
-      == printing([
-        "1/0/0",
-        "1/1/0",
-        "drop 2/0/0",
-        "drop 2/1/1",
-        "drop 3/4/0",
-        "total: tiles 2, area 128, again 36",
-      ])
+      == listing("1/0/0 1/1/0", 128, drop: "2/0/0 2/1/1 3/4/0", again: 36)
   })
 }
 
@@ -241,25 +246,25 @@ test "a tile that's partly held is needed just if a requested point is left for 
   with_tool(() => {
     parks = "map 8\npolygon 0,0 2,0 2,2 0,2\npolygon 4,0 8,0 8,2 4,2\n"
     expect top_up("--max-zoom 1", parks, "2/0/0\n2/2/0\n")
-      == printing(["1/1/0", "drop 2/2/0", "total: tiles 1, area 16, again 4"])
+      == listing("1/1/0", 16, drop: "2/2/0", again: 4)
 
     // This line is inside the one tile, but all on the borders of held ones.
     expect top_up("--max-zoom 0", "map 8 route 0 0,4 8,4", "1/0/0\n1/1/1\n")
-      == printing(["total: tiles 0, area 0, again 0"])
+      == listing("", 0, again: 0)
   })
 }
 
 test "a line with no width needs nothing where it runs along a held tile" with scenarios {
   with_tool(() => {
     expect top_up("--max-zoom 2", "map 8\nroute 0 0,4 8,4\n", "1/0/0\n2/3/2\n")
-      == printing(["2/2/2", "total: tiles 1, area 4, again 0"])
+      == listing("2/2/2", 4, again: 0)
 
     // What's left of this one fits in one tile, but only on its other side.
     expect top_up(
       "--min-zoom 1 --max-zoom 1 --limit 1",
       "map 8 route 0 4,0 4,4 0,4 0,8",
       "2/0/2\n2/0/3",
-    ) == printing(["1/0/0", "total: tiles 1, area 16, again 0"])
+    ) == listing("1/0/0", 16, again: 0)
   })
 }
 
@@ -267,7 +272,7 @@ test "the limit, and a refusal, count only what's missing" with scenarios {
   with_tool(() => {
     huge = "map 1073741824\npolygon 0,0 536870912,0 0,536870912\n"
     expect top_up("--min-zoom 20 --max-zoom 30 --limit 0", huge, "1/0/0\n")
-      == printing(["total: tiles 0, area 0, again 0"])
+      == listing("", 0, again: 0)
     expect top_up("--min-zoom 2 --max-zoom 3 --limit 5", top_half, "3/4/0\n2/1/1\n2/0/0\n")
       == refusal(
         1,
@@ -295,19 +300,18 @@ const first_trip = "2/0/0\n2/1/0\n2/0/1\n2/2/2\n2/3/2\ntotal: tiles 5, area 1280
 test "the held tiles that a trip no longer needs are spare, unless they're dropped" with scenarios {
   with_tool(() => {
     expect top_up("--max-zoom 2 --spare", park, first_trip)
-      == printing(["spare 2/2/2", "spare 2/3/2", "total: tiles 0, area 0, again 0, spare 512"])
+      == listing("", 0, again: 0, spare: "2/2/2 2/3/2", spare_area: 512)
     expect top_up("--max-zoom 2 --limit 1 --spare", "map 64\nroute 4 40,56 56,56\n", first_trip)
-      == printing([
+      == listing(
         "1/1/1",
-        "drop 2/2/2",
-        "drop 2/3/2",
-        "spare 2/0/0",
-        "spare 2/1/0",
-        "spare 2/0/1",
-        "total: tiles 1, area 1024, again 512, spare 768",
-      ])
+        1024,
+        drop: "2/2/2 2/3/2",
+        again: 512,
+        spare: "2/0/0 2/1/0 2/0/1",
+        spare_area: 768,
+      )
     expect top_up("--max-zoom 2 --spare", "map 64", "0/0/0\n1/0/0\n")
-      == printing(["spare 0/0/0", "total: tiles 0, area 0, again 0, spare 4096"])
+      == listing("", 0, again: 0, spare: "0/0/0", spare_area: 4096)
   })
 }
 
@@ -315,16 +319,10 @@ test "a held tile that a shape only ends at, or touches at a corner, is spare" w
   with_tool(() => {
     square = "map 64\npolygon 16,16 32,16 32,32 16,32\n"
     held = "1/1/1\n2/2/1\n2/0/1\n2/1/1\n2/1/0\n2/0/0\n2/2/1\n"
-    expect top_up("--max-zoom 2 --spare", square, held) == printing([
-      "spare 2/0/0",
-      "spare 2/1/0",
-      "spare 2/0/1",
-      "spare 2/2/1",
-      "spare 1/1/1",
-      "total: tiles 0, area 0, again 0, spare 2048",
-    ])
+    expect top_up("--max-zoom 2 --spare", square, held)
+      == listing("", 0, again: 0, spare: "2/0/0 2/1/0 2/0/1 2/2/1 1/1/1", spare_area: 2048)
     expect top_up("--max-zoom 2 --spare", "map 64\nroute 10 13,12\n", "2/1/1\n2/1/0\n2/0/1\n")
-      == printing(["2/0/0", "spare 2/1/1", "total: tiles 1, area 256, again 0, spare 256"])
+      == listing("2/0/0", 256, again: 0, spare: "2/1/1", spare_area: 256)
   })
 }
 
@@ -332,22 +330,15 @@ test "a held tile is judged whole, at its own zoom" with scenarios {
   with_tool(() => {
     held = "1/0/0\n3/3/3\n3/7/0\n1/1/0\n6/63/63\n6/62/62\n6/62/63\n6/63/62\n"
     expect top_up("--max-zoom 3 --min-zoom 2 --spare", "map 64\npolygon 1,1 3,1 1,3\n", held)
-      == printing([
-        "spare 1/1/0",
-        "spare 6/62/62",
-        "spare 6/63/62",
-        "spare 6/62/63",
-        "spare 6/63/63",
-        "total: tiles 0, area 0, again 0, spare 1028",
-      ])
+      == listing("", 0, again: 0, spare: "1/1/0 6/62/62 6/63/62 6/62/63 6/63/63", spare_area: 1028)
   })
 }
 
 test "a line with no width keeps the held tiles on one side of it" with scenarios {
   with_tool(() => {
     options = "--max-zoom 1 --spare"
-    none_spare = printing(["total: tiles 0, area 0, again 0, spare 0"])
-    above_is_spare = printing(["spare 1/0/0", "total: tiles 0, area 0, again 0, spare 16"])
+    none_spare = listing("", 0, again: 0, spare_area: 0)
+    above_is_spare = listing("", 0, again: 0, spare: "1/0/0", spare_area: 16)
     for line in ["map 8 route 0 0,4 4,4", "map 8 polygon 0,4 4,4 2,4"] {
       expect top_up(options, line, "1/0/1") == none_spare
       expect top_up(options, line, "1/0/0") == none_spare
@@ -359,7 +350,7 @@ test "a line with no width keeps the held tiles on one side of it" with scenario
 
       // The usual side will be fetched anyway, for a speck.
       expect top_up(options, "{line} route 1 2,6", "1/0/0")
-        == printing(["1/0/1", "spare 1/0/0", "total: tiles 1, area 16, again 0, spare 16"])
+        == listing("1/0/1", 16, again: 0, spare: "1/0/0", spare_area: 16)
 
       // As in the list, the usual side stays even if the other one does.
       expect top_up(options, "{line} route 1 2,2", "1/0/0\n1/0/1") == none_spare
@@ -371,7 +362,7 @@ test "a line with no width keeps the held tiles on one side of it" with scenario
     // Each stretch of this line is judged by itself, and two small tiles below it serve as one.
     held = "2/0/1\n2/0/2\n2/1/1\n2/2/1\n3/4/4\n3/5/4\n2/3/2\n"
     expect top_up("--max-zoom 2 --spare", "map 16\nroute 0 0,8 16,8\n", held)
-      == printing(["spare 2/0/1", "spare 2/2/1", "total: tiles 0, area 0, again 0, spare 32"])
+      == listing("", 0, again: 0, spare: "2/0/1 2/2/1", spare_area: 32)
   })
 }
 
@@ -379,7 +370,7 @@ test "a spare line in an earlier output doesn't make its tile held" with scenari
   with_tool(() => {
     earlier = "2/2/2\nspare 2/3/2\ntotal: tiles 1, area 256, again 0, spare 256\n"
     expect top_up("--max-zoom 2 --spare", "map 64\nroute 4 40,40 56,40\n", earlier)
-      == printing(["2/3/2", "total: tiles 1, area 256, again 0, spare 0"])
+      == listing("2/3/2", 256, again: 0, spare_area: 0)
   })
 }
 
@@ -412,6 +403,12 @@ fn input_for(world: World) -> Text {
   input
 }
 
+// A name on each line, as in a file of held tiles.
+fn names_of(squares: [Square]) -> Text {
+  squares.map(square => "{square.zoom}/{square.column}/{square.row}\n").join("")
+}
+
+// The listed squares, without those on `drop` and `spare` lines.
 fn squares_in(output: Str) -> List<Square> {
   output.lines().filter_map(line => {
     [zoom, column, row] = line.split('/').filter_map(part => part.to_int()) else return none
@@ -419,81 +416,80 @@ fn squares_in(output: Str) -> List<Square> {
   })
 }
 
-// The proofs start from parsed shapes and end with tiles, so this covers the text on either side.
-test "from text to text, the command agrees with the plain planner" (seed: u64) with scenarios {
-  with_tool(() => {
-    for world in [worlds.random_world(seed), worlds.vast_world(seed), worlds.remote_world(seed)] {
-      zooms = "--min-zoom {world.min_zoom} --max-zoom {world.max_zoom}"
-      for limit in [none, some(worlds.random_limit(world, seed))] {
-        options = if limit is some(most) { "{zooms} --limit {most}" } else { zooms }
-        outcome = run_command(options, input: input_for(world))
-        if world.answer(limit, squares_in(outcome.stdout)) is some(squares) {
-          names = squares.map(square => "{square.zoom}/{square.column}/{square.row}")
-          expect outcome == listing(names.join(" "), world.area_of(squares))
-        } else {
-          expect outcome.exit_code == 1 and outcome.stdout == ""
-          expect outcome.stderr.starts_with("tilecover: the limit can't be met")
-        }
-      }
+// A world and a limit, and the same as the command's input and options.
+data Trial { world: World, limit: Int?, input: Text, options: Text }
+
+// Tries each world with no limit, and with a random one.
+fn try_each(tried: [World], seed: u64, check: fn(Trial)) {
+  for world in tried {
+    zooms = "--min-zoom {world.min_zoom} --max-zoom {world.max_zoom}"
+    for limit in [none, some(worlds.random_limit(world, seed))] {
+      options = if limit is some(most) { "{zooms} --limit {most}" } else { zooms }
+      check(Trial { world, limit, input: input_for(world), options })
     }
-  })
+  }
 }
 
-fn lines_for(squares: [Square], prefix: Str = "") -> Text {
-  squares.map(square => "{prefix}{square.zoom}/{square.column}/{square.row}\n").join("")
+// The plain planner's list. If it has none, the command has to have refused too.
+fn Trial.plain_list(self, outcome: CommandResult) -> List<Square>? {
+  listed = @world.answer(@limit, squares_in(outcome.stdout))
+  if listed is none {
+    expect outcome.exit_code == 1 and outcome.stdout == ""
+    expect outcome.stderr.starts_with("tilecover: the limit can't be met")
+  }
+
+  listed
+}
+
+// The proofs start from parsed shapes and end with tiles, so this covers the text on either side.
+test "from text to text, the command agrees with the plain planner" (seed: u64) with scenarios {
+  tried = [random_world(seed), vast_world(seed), remote_world(seed)]
+  with_tool(() => try_each(tried, seed, trial => {
+    outcome = run_command(trial.options, input: trial.input)
+    listed = trial.plain_list(outcome) else return
+    expect outcome == listing(names_of(listed), trial.world.area_of(listed))
+  }))
 }
 
 test "from text to text, topping up agrees with the plain planner, and leaves nothing to add" (
   seed: u64,
 ) with scenarios {
-  with_tool(() => {
-    for bare in [
-      worlds.random_world(seed),
-      worlds.tangled_world(seed),
-      worlds.vast_world(seed),
-      worlds.remote_world(seed),
-    ] {
-      world = worlds.with_held(bare, seed)
-      zooms = "--min-zoom {world.min_zoom} --max-zoom {world.max_zoom}"
-      for limit in [none, some(worlds.random_limit(world, seed))] {
-        options = if limit is some(most) { "{zooms} --limit {most}" } else { zooms }
-        outcome = top_up(options, input_for(world), lines_for(world.held))
-        listed = world.answer(limit, squares_in(outcome.stdout)) else {
-          expect outcome.exit_code == 1 and outcome.stdout == ""
-          continue
-        }
-
-        dropped = world.dropped_by(listed)
-        total =
-          "total: tiles {listed.size}, area {world.area_of(listed)}, again {world.area_of(dropped)}"
-        expect outcome
-          == CommandResult { stdout: "{lines_for(listed)}{lines_for(dropped, "drop ")}{total}\n" }
-        expect top_up(options, input_for(world), lines_for(world.held) + outcome.stdout)
-          == printing(["total: tiles 0, area 0, again 0"])
-      }
-    }
-  })
+  bare = [random_world(seed), tangled_world(seed), vast_world(seed), remote_world(seed)]
+  with_tool(() => try_each(bare.map(world => with_held(world, seed)), seed, trial => {
+    Trial { world, input, options, .. } = trial
+    outcome = top_up(options, input, names_of(world.held))
+    listed = trial.plain_list(outcome) else return
+    dropped = world.dropped_by(listed)
+    expect outcome == listing(
+      names_of(listed),
+      world.area_of(listed),
+      drop: names_of(dropped),
+      again: world.area_of(dropped),
+    )
+    expect top_up(options, input, names_of(world.held) + outcome.stdout) == listing("", 0, again: 0)
+  }))
 }
 
 test "from text to text, --spare adds the plain planner's spare tiles, and changes nothing else" (
   seed: u64,
 ) with scenarios {
-  with_tool(() => {
-    for bare in [worlds.random_world(seed), worlds.tangled_world(seed), worlds.remote_world(seed)] {
-      world = worlds.with_held(bare, seed)
-      zooms = "--min-zoom {world.min_zoom} --max-zoom {world.max_zoom}"
-      for options in [zooms, "{zooms} --limit {worlds.random_limit(world, seed)}"] {
-        var expected = top_up(options, input_for(world), lines_for(world.held))
-        if expected.stdout.trim_end().cut_text("total:") is (list, some(total)) {
-          spares = world.spare_beside(squares_in(list))
-          expected.stdout =
-            "{list}{lines_for(spares, "spare ")}total:{total}, spare {world.area_of(spares)}\n"
-        }
-
-        expect top_up("{options} --spare", input_for(world), lines_for(world.held)) == expected
-      }
+  bare = [random_world(seed), tangled_world(seed), remote_world(seed)]
+  with_tool(() => try_each(bare.map(world => with_held(world, seed)), seed, trial => {
+    Trial { world, input, options, .. } = trial
+    without = top_up(options, input, names_of(world.held))
+    outcome = top_up("{options} --spare", input, names_of(world.held))
+    if without.exit_code != 0 {
+      expect outcome == without
+      return
     }
-  })
+
+    listed = squares_in(without.stdout)
+    (dropped, spares) = (world.dropped_by(listed), world.spare_beside(listed))
+    (names, area) = (names_of(listed), world.area_of(listed))
+    (drop, again) = (names_of(dropped), world.area_of(dropped))
+    expect without == listing(names, area, drop, again)
+    expect outcome == listing(names, area, drop, again, names_of(spares), world.area_of(spares))
+  }))
 }
 
 test "wrong input and wrong options exit with 2" with scenarios {
