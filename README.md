@@ -1,13 +1,21 @@
 # tilecover
 
-Chooses square map tiles of mixed zoom levels that cover some regions and route corridors. Given a
-limit on the number of tiles, it merges those that waste the least ground first.
+tilecover plans the download of an offline map. You describe the regions and routes of a trip, and
+it lists the map tiles to fetch, so that you have all of the trip without fetching half the country.
+It only makes the list, and downloads nothing itself.
 
-Build it with `stet release -o out/tilecover`, and put `out` on your PATH.
+The map is a flat square. At zoom 0 it's one tile, and each zoom after that divides every tile into
+four. The list mixes zooms: it has large tiles where your shapes fill them, and small ones along
+their outlines.
 
-    tilecover [FILE] --max-zoom ZOOM [--min-zoom ZOOM] [--limit COUNT] [--have FILE]... [--spare]
+If you can only fetch so many tiles, give a limit. tilecover then shortens the list by *merging*,
+which replaces two or more listed tiles with one larger tile that contains them. The ground that a
+merge adds to the list is its *waste*, and the merge that wastes least is made first.
 
-For example:
+## Planning a trip
+Build the program with `stet release -o out/tilecover`, and put the folder `out` on your PATH. Then
+write your trip in a file, and say the zoom of the smallest tiles that you want. This trip has a
+triangular park, and a route that's 4 units wide:
 
     $ cat > trip.txt <<END
     map 64
@@ -21,17 +29,30 @@ For example:
     2/2/2
     2/3/2
     total: tiles 5, area 1280
+
+Each line names a tile as `zoom/column/row`. With a limit of three tiles, the park's three are
+merged into one, which wastes 256 square units:
+
     $ tilecover trip.txt --max-zoom 2 --limit 3
     1/0/0
     2/2/2
     2/3/2
     total: tiles 3, area 1536
+
+`--min-zoom` sets the zoom of the largest tiles that may be listed, and is 0 if you leave it out. If
+the allowed tiles can't meet your limit, you're told so, and get no list:
+
     $ tilecover trip.txt --max-zoom 2 --min-zoom 1 --limit 1
     tilecover: the limit can't be met: the shapes need 2 tiles even at zoom 1. Raise --limit, or lower --min-zoom
 
+Here is the whole command line. The sections below explain `--have` and `--spare`.
+
+    tilecover [FILE] --max-zoom ZOOM [--min-zoom ZOOM] [--limit COUNT] [--have FILE]... [--spare]
+
 ## Input
-It reads FILE, or standard input if there's none or it's `-`. Spaces and line breaks separate words,
-and `#` starts a comment. A line ends with LF, CR LF or CR. All numbers are whole.
+The trip is read from FILE, or from standard input if there's none or it's `-`. Spaces and line
+breaks separate words, and `#` starts a comment. A line ends with LF, CR LF or CR. All numbers are
+whole.
 
 - `map SIDE` comes first. The side is a power of two, up to 2^30. Points run from `0,0` at the top
   left to `SIDE,SIDE`, and have to be on the map.
@@ -41,12 +62,15 @@ and `#` starts a comment. A line ends with LF, CR LF or CR. All numbers are whol
   ends and bends are round. WIDTH is from 0 to 2^32.
 
 ## Output
-Each tile is a line, `zoom/column/row`. Zoom 0 is the whole map, each zoom halves the side, and a
-tile is at least one unit wide. The last line has the count, and the area in square units. A tile
-includes its border, so one that a shape only touches isn't needed. NOTES.md has the finer points.
+Each tile has a line, `zoom/column/row`, and a tile is at least one unit wide. The last line has the
+number of tiles, and their area in square units. A tile includes its border, so one that a shape
+only touches isn't needed. A *line with no width*, such as a route of width 0, may run right along a
+border, and then gets the tiles on one side. NOTES.md says which, and has the other finer points.
 
-It exits with 1 if the limit can't be met, 2 for wrong input or options, and 3 if output was lost.
-If the reader of its output goes away, as with `| head`, it ends quietly with 141.
+The program exits with 1 if the limit can't be met, and with 3 if output was lost. It exits with 2
+if the input or the options are wrong, as when `--min-zoom` is above `--max-zoom`, or the map can't
+be divided that finely. If the reader of its output goes away, as with `| head`, it ends quietly
+with 141.
 
 ## Topping up
 `--have FILE` names tiles that you already hold, and the list then has only what's missing. It may
@@ -73,10 +97,11 @@ FILE has one `zoom/column/row` on each line, with blank lines, comments and line
 input. A line whose first word is `drop`, `spare` or `total:` is skipped, so earlier outputs can be
 given as they are, or joined together. The tiles may come in any order, repeat or contain one
 another, and may have any zoom that the map has. Any other line, a tile that isn't on the map, or a
-file that can't be read gives exit 2.
+file that can't be read makes the program exit with 2. Otherwise a file is taken as it's given.
 
 ## Making room
-`--spare` also names the held tiles that your shapes don't need. It only works with `--have`.
+`--spare` also names the held tiles that your shapes don't need, which is all of them if the trip
+has no shapes. It only works with `--have`.
 
 To take a shape out of a trip, delete all of its words, up to the next `polygon` or `route`. Don't
 go by lines, since any points that are left behind would join the shape before, and change it. This
@@ -107,10 +132,10 @@ a border keeps the tiles on one side (see NOTES.md). A held tile inside a listed
 ## Speed
 Time and memory grow with the length of the outlines, measured in tiles of `--max-zoom`: 3 million
 tiles take about a second and 220 MB. A `--min-zoom` that splits filled ground adds those tiles.
-With a limit, it usually looks no deeper than that limit needs, so 1,000 tiles at zoom 30 take
-0.03 s. A limit of 1 is met at once. A repeated point, or another pass between the same two points,
-costs about as much as reading it. Nor does it have to follow a slit, or a side that's exactly on
-the borders of large tiles.
+With a limit, the program usually looks no deeper than that limit needs, so 1,000 tiles at zoom 30
+take 0.03 s. A limit of 1 is met at once. A repeated point, or another pass between the same two
+points, costs about as much as reading it. A slit costs little too, and so does a side that's
+exactly on the borders of large tiles.
 
 These are still slow:
 - **Outlines that leave only slivers out.** If they all run just beside the borders of large tiles,
@@ -124,82 +149,78 @@ These are still slow:
 - **Passes that overlap but have different ends, and copies of a whole polygon.** Each is followed
   by itself. If the passes have no width and run along a border, refusing a limit also takes about
   200 bytes for each tile of each pass: 4 s and 1.3 GB for 50 passes of 131,072 tiles.
+- **Many tiny held tiles.** Each may have to be followed down to `--max-zoom`, or further. With
+  `--max-zoom 30 --limit 1000`, a million random ones of zoom 30 under a polygon of the whole
+  largest map take about 27 s and 1.4 GB. If they lie along an outline, or in pairs far apart, even
+  a low `--max-zoom` can take about 8 s and 1.7 GB, or 12 s with `--spare`.
 
-A million held tiles take about a second and 200 MB, and the ground under them takes no time. If
-they're all tiny, and lie along an outline or in pairs far apart, it's up to 6 s and 1.3 GB.
-`--spare` takes about twice as long: 2 s for the million, and up to 11 s if they're tiny.
+Otherwise a million held tiles take about a second and 200 MB, or 2 s with `--spare`, and the ground
+under them takes no time.
 
 ## What's proved
-These hold for all shapes and held tiles that the parser accepts, on every map. They're the claims
-in src/planner.stet. A requested point is *missing* if no held tile has it, even on its border. A
-tile is *needed* if a missing point is strictly inside it, or if a line with no width has a missing
-stretch along its border and takes that side (see NOTES.md).
+The compiler proves the following for all shapes and held tiles that the parser accepts, on every
+map. A requested point is *missing* if no held tile has it, even on its border. A tile is *needed*
+if a missing point is strictly inside it, or if a line with no width has a missing stretch along its
+border and takes that side.
 
-- Every requested point lies in a listed tile, or in a held tile that isn't dropped. That includes
-  points with fractional coordinates, and those on a border.
+**You get all that you asked for.**
+- Every requested point lies in a listed tile or a held one, even if it's on a border or its
+  coordinates aren't whole. That's still so after you delete the dropped and spare tiles.
+- Once you've fetched the list, planning the same shapes again lists nothing, at any zooms and
+  limit, whether or not you deleted those tiles.
+
+**You get no more than the rules call for.**
 - No two listed tiles share any ground, so none contains another.
-- The list never exceeds the limit, each tile has an allowed zoom, and the area is the tiles' sum.
+- Each listed tile is needed, and has a missing point that isn't one of its corners. With no limit,
+  each tile of `--max-zoom` inside it is needed too.
+- With a limit, the list is what you'd get by starting from the needed tiles of `--max-zoom`, and
+  making the merge that wastes least until it fits. That isn't always the least area that would fit.
+- A line with no width takes its usual side, unless no list could meet the limit that way. If lines
+  change sides, merging starts from the new ones, so the list may leave out ground that the list
+  with no limit has.
+- Repeating a route's point, or going back over the leg that it has just taken, changes neither the
+  points that it asks for nor its lines with no width.
+
+**Your limit is kept.**
+- The list never exceeds the limit, and each tile has an allowed zoom.
 - A limit is only refused if no list of allowed tiles could cover the missing points within it. The
   count in the refusal is never too high: it takes at least that many tiles, at the zoom that it
   names or any finer one.
-- Each listed tile is needed, and has a missing point that isn't one of its corners.
-- With no limit, a listed tile is needed throughout: so is each tile of `--max-zoom` inside it.
-- A line with no width along a border takes its usual side, the one with the larger x or y if the
-  map has it. Lines only change sides if no list could meet the limit otherwise.
-- With a limit, the list is what you'd get by starting from the needed tiles of `--max-zoom`, and
-  making the merge that adds the least ground until it fits. If lines changed sides, it starts from
-  their new sides, so it may leave out ground that the list with no limit has.
-- The dropped tiles are just the held ones that are inside a listed tile, and inside no other held
-  one. So the list brings all of their ground back. Each comes once, and `again` is their area.
-- If you add the listed tiles to those held, planning the same shapes again lists nothing, at any
-  zooms and limit.
-- Planning always ends, with a list or a refusal. Given the memory and stack, it never crashes,
-  and no number overflows.
 
-It's also proved, in src/ground.stet, that repeating a route's point, or going back over the leg
-that it has just taken, changes neither the points that it asks for nor its lines with no width.
-
-These hold for `--spare`. They're the claims in src/spare.stet, and on `run` in src/main.stet.
-
-- It never changes the list, the dropped tiles, or whether a limit is met.
-- Every spare tile is held, and none is also dropped. Each comes once, and the area is their sum.
-- After you fetch the list and delete the dropped and spare tiles, every requested point still lies
-  in a tile that you have. Planning again then lists nothing.
+**You're told just which tiles can go.**
+- A held tile is dropped just if it's inside a listed tile, and inside no other held one. So the
+  list brings all of its ground back.
 - A held tile is spare just if no requested point is strictly inside it, it isn't kept for a line
-  with no width, and it isn't inside a listed tile or another held one.
-- Finding the spare tiles always ends. Given the memory and stack, it never crashes.
+  with no width, and it isn't inside a listed tile or another held one. So none is also dropped.
+- No tile is dropped twice or spare twice, and each of the three areas is the sum of its tiles'.
+- `--spare` never changes the list, the dropped tiles, or whether a limit is met.
 
-Where the proofs stop:
-- They begin with the parsed shapes and held tiles, and end with the tiles and their areas, before
-  those are printed. They trust that you have each tile that your files name, and know nothing of
-  your other trips, which may need a tile that's spare for this one.
-- They rest on written definitions of a polygon, a route, a needed or kept tile, and merging (see
-  src/ground.stet and src/greedy.stet). That those say the right thing is only tested.
-- They set no bound on time, memory or stack, so a limit that can be met may still take too long
-  (see Speed).
-- The area isn't always the least that the limit allows: least waste first doesn't give that.
+**It doesn't crash.** Planning always ends with a list or a refusal, and the search for spare tiles
+always ends too. Given the memory and stack, neither panics, and no number overflows. But there's no
+bound on time, memory or stack, so a limit that can be met may still take too long (see Speed).
+
+The proofs begin with the parsed shapes and held tiles, and end with the tiles and their areas,
+before those are printed. They trust that you have each tile that your files name, and know nothing
+of your other trips, which may need a tile that's spare for this one. The claims are in
+src/planner.stet, src/spare.stet and src/repeats.stet, and on `run` in src/main.stet.
 
 ## What's only tested
-- That the shapes are the ones in the input. It's proved only that the parser lets through none
-  that's off the map, or that's a single point with no width.
-- That the held tiles are the ones in the files. It's proved only that each is a tile of the map.
-- That the search for spare tiles is given all of your shapes, and that the `spare` lines are its
-  answer. The proofs about spare tiles cover the search itself.
-- The order of the `drop` and `spare` lines.
-- That nothing is spare in a second run, once the spare tiles are deleted.
-- That when lines change sides, they take those that need the fewest tiles of `--min-zoom`, and no
-  line gets both.
-- That the output is the same with such repeats, and that they add no work.
-- That a limit of 1, a hole with a slit, and a corridor on tile borders are quick.
-- The recipe that takes the routes out of a trip.
-- Reading the options, printing the tiles' names and the total, and the messages and exit codes.
+- The proofs rest on written definitions of a polygon, a route, a needed or kept tile, and merging,
+  in src/ground.stet and src/greedy.stet. It's only tested that those say the right thing.
+- The shapes are the ones in the input, and the held tiles are the ones in the files. It's proved
+  only that the parser lets through no shape or tile that's off the map, and no shape that's a
+  single point with no width.
+- The options are read correctly, and the printed names, totals, messages and exit codes are right.
+- When lines with no width change sides, they take those that need the fewest tiles of `--min-zoom`,
+  and no line gets both.
+- The search for spare tiles is given all of your shapes, and the `spare` lines are its answer.
+- The `drop` and `spare` lines come in the right order.
+- Nothing is spare in a second run, once the spare tiles are deleted.
+- The output is the same, and takes no more work, if a shape repeats a point or passes again between
+  the same two points.
+- A limit of 1, a hole with a slit, and a corridor on tile borders are quick.
+- The recipe under "Making room" takes just the routes out of a trip.
 
-These are checked on examples, and by comparing the whole command with a slow, plain planner that
-shares no code with it. The comparisons use random shapes, with and without held tiles. Those
-include vast and tiny ones on the largest map, with coordinates anywhere. Repeats, speed and the
-recipe are tried on random trips too.
-
-## What's checked as it runs
-That the input and the files of held tiles are well formed, that `--min-zoom` isn't above
-`--max-zoom`, that the map can be divided that finely, and that `--spare` comes with `--have`.
-Otherwise it exits with 2.
+The tests use examples, and compare the whole command with a slow, plain planner that shares no code
+with it. The comparisons use random shapes, with and without held tiles, including vast and tiny
+ones anywhere on the largest map. Repeats, speed and the recipe are tried on random trips too.
