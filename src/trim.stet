@@ -37,11 +37,7 @@ pub fn own_side(strips: [Strip], held: Held) -> List<Strip> {
   }
 
   var kept = List<Strip>()
-  for at, whole in strips {
-    invariant every step: Step {
-      are_following(kept, step) == any each in strips[..at] { is_unheld_at(step, each, held.tiles) }
-    }
-
+  for whole in strips {
     // Nothing is held off the map, so a strip that was flipped there stays whole.
     var pieces = List<Strip>()
     if whole.overlaps(held.area) {

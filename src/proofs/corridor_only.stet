@@ -191,7 +191,7 @@ proof fn blend_is_within(corridor: Corridor, m: Int, a: Link, n: Int, b: Link) {
   (line, bound) = (corridor.center, corridor.width * corridor.width)
   (x1, y1, x2, y2) = (a.gap_x(line), a.gap_y(line), b.gap_x(line), b.gap_y(line))
   lengths.in_reach_if_scaled(x1, y1, a.scale, bound, m)
-  lengths.in_reach_if_scaled(x2, y2, b.scale, bound, n)
+  lengths.in_reach_if_scaled(x2, y2, b.scale, bound, n)  // And likewise for the other link.
   lengths.in_reach_if_added(m * x1, m * y1, m * a.scale, n * x2, n * y2, n * b.scale, bound)
 }
 

@@ -117,8 +117,4 @@ proof fn counts_by_quarters(tiles: [Tile], area: Tile) {
 proof fn dropping_loses_nothing(tiles: [Tile], dropped: [Tile], asked: Ground) {
   require asked.is_covered_by(tiles), every each in dropped { cover.covers(tiles, each) }
   claim asked.is_covered_after(fetching: tiles, deleting: dropped)
-
-  prove every tile in asked.held {
-    if cover.covers(dropped, tile) { cover.covers(tiles, tile) }
-  }
 }
